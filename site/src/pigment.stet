@@ -1,0 +1,126 @@
+// The ledger of all the pigment in the world, in whole units. Other modules can change it only by
+// `paint` and `move`, so its rules hold whatever the birds do.
+import ./counts {
+  BirdId, Cell, FeatherId, NestId, bird_count, cell_count, feather_count, nest_count,
+}
+
+pub const deepest_shade = 100
+pub const thickest_algae = 2_000
+
+// It would take months of painting to bury the lake this deep in feathers.
+const deepest_litter = 1_000_000_000
+
+pub type Units = Int where 0 <= it <= deepest_litter
+
+// A bird's shade is the number of units in its plumage.
+pub type Shade = Int where 0 <= it <= deepest_shade
+pub type Algae = Int where 0 <= it <= thickest_algae
+
+// A shed feather floats for a while, and then joins the litter of the cell where it comes to rest.
+pub type Holder = algae(Cell) | bird(BirdId) | chick(NestId) | feather(FeatherId) | litter(Cell)
+
+pub type Ledger {
+  pub readonly algae: List<Algae>,
+  pub readonly birds: List<Shade>,
+  pub readonly chicks: List<Shade>,
+  pub readonly feathers: List<Shade>,
+  pub readonly litter: List<Units>,
+  pub readonly at_start: Int,
+  pub readonly painted: Int = 0,
+}
+  where algae.size == cell_count
+    and litter.size == cell_count
+    and birds.size == bird_count
+    and chicks.size == nest_count
+    and feathers.size == feather_count
+  // Every unit was there at the start or has been painted since, and none is ever lost.
+  claim @algae.sum() + @birds.sum() + @chicks.sum() + @feathers.sum() + @litter.sum()
+    == @at_start + @painted
+
+pub fn Ledger.new(take algae: List<Algae>, take birds: List<Shade>) -> Ledger {
+  require algae.size == cell_count, birds.size == bird_count
+  claim result.painted == 0
+
+  at_start = algae.sum() + birds.sum()
+  Ledger {
+    algae,
+    birds,
+    chicks: List.filled(nest_count, 0),
+    feathers: List.filled(feather_count, 0),
+    litter: List.filled(cell_count, 0),
+    at_start,
+  }
+}
+
+pub fn Ledger.held_by(self, holder: Holder) -> Units {
+  match holder {
+    :algae(cell) => @algae[cell]
+    :bird(bird) => @birds[bird]
+    :chick(nest) => @chicks[nest]
+    :feather(feather) => @feathers[feather]
+    :litter(cell) => @litter[cell]
+  }
+}
+
+table capacity(holder: Holder) -> Units {
+  :algae(_)  => thickest_algae
+  :litter(_) => deepest_litter
+  else       => deepest_shade
+}
+
+// Adds as many of these units to a cell's algae as it has room for.
+pub fn Ledger.paint(edit self, cell: Cell, units: Algae) {
+  claim @algae[cell] == min(old @algae[cell] + units, thickest_algae)
+  claim @painted - old @painted == @algae[cell] - old @algae[cell]
+  claim every other: Holder {
+    other == :algae(cell) or @held_by(other) == (old self).held_by(other)
+  }
+
+  added = min(units, thickest_algae - @algae[cell])
+  @algae[cell] += added
+  @painted += added
+}
+
+// Moves as many of the wanted units as one holder has, and the other has room for.
+pub fn Ledger.move(edit self, from: Holder, to: Holder, wanted: Units) {
+  require from != to
+  spec moved = min(wanted, min(old @held_by(from), capacity(to) - old @held_by(to)))
+  claim @held_by(from) == old @held_by(from) - moved
+  claim @held_by(to) == old @held_by(to) + moved
+  claim every other: Holder {
+    other == from or other == to or @held_by(other) == (old self).held_by(other)
+  }
+
+  claim @painted == old @painted and @at_start == old @at_start
+
+  units = min(wanted, min(@held_by(from), capacity(to) - @held_by(to)))
+  match from {
+    :algae(cell) => @algae[cell] -= units
+    :bird(bird) => @birds[bird] -= units
+    :chick(nest) => @chicks[nest] -= units
+    :feather(feather) => @feathers[feather] -= units
+    :litter(cell) => @litter[cell] -= units
+  }
+
+  match to {
+    :algae(cell) => @algae[cell] += units
+    :bird(bird) => @birds[bird] += units
+    :chick(nest) => @chicks[nest] += units
+    :feather(feather) => @feathers[feather] += units
+    :litter(cell) => @litter[cell] += units
+  }
+}
+
+pub data Totals { algae: Int, birds: Int, chicks: Int, feathers: Int }
+
+// The figures that the page shows. Shed feathers count the same whether they float or lie still.
+pub fn Ledger.totals(self) -> Totals {
+  claim result.algae + result.birds + result.chicks + result.feathers == @at_start + @painted
+
+  Totals {
+    algae: @algae.sum(),
+    birds: @birds.sum(),
+    chicks: @chicks.sum(),
+    feathers: @feathers.sum() + @litter.sum(),
+  }
+}

@@ -1,0 +1,23 @@
+// All that the birds share. A bird's turn changes only itself and this, so it's also how they learn
+// of each other.
+import ../rules/counts { bird_count, cell_count }
+import ../rules/pigment { Ledger, Shade }
+import ./crowd { Crowd }
+import ./dice { Dice }
+import ./shallows { Shallows }
+import ./ticks { Tick }
+
+pub data Habitat { ledger: Ledger, shallows: Shallows, crowd: Crowd, dice: Dice, tick: Tick = 0 }
+
+// The birds arrive with no more than a trace of color.
+const most_starting_shade = 4
+
+pub fn Habitat.new(seed: u32) -> Habitat {
+  shades: List<Shade> = List.filled_by(bird_count, id => id % (most_starting_shade + 1))
+  Habitat {
+    ledger: Ledger(List.filled(cell_count, 0), shades),
+    shallows: Shallows(),
+    crowd: Crowd(),
+    dice: Dice(seed),
+  }
+}

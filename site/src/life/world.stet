@@ -1,0 +1,40 @@
+// The lake and its birds, a tick at a time.
+import shading { vec2 }
+import ../rules/counts { BirdId, bird_count }
+import ./bird { Bird, Track, Waypoint }
+import ./habitat { Habitat }
+import ./ticks
+
+pub data World { birds: List<Bird>, habitat: Habitat }
+
+pub fn World.new(seed: u32) -> World {
+  var habitat = Habitat(seed), birds = List<Bird>()
+  for id in 0..bird_count { birds.push(settle(id, edit habitat)) }
+  World { birds, habitat }
+}
+
+fn settle(id: BirdId, edit habitat: Habitat) -> Bird {
+  var at = habitat.shallows.place_in_flock(edit habitat.dice)
+  while not habitat.crowd.has_room(at, 0) {
+    at = habitat.shallows.place_in_flock(edit habitat.dice)
+  }
+
+  habitat.crowd.stand(at, 0)
+  facing = (habitat.shallows.drift_at(at) + habitat.dice.within(0.3)).normalize() else vec2(1, 0)
+  Bird { id, track: Track(Waypoint { at, facing }) }
+}
+
+pub fn World.step(edit self) {
+  @habitat.tick += 1
+  @habitat.shallows.step(@habitat.tick)
+  (start, end) = ticks.due_at(@habitat.tick, bird_count)
+  for edit bird in @birds[start..end] { take_turn(edit bird, edit @habitat) }
+}
+
+fn take_turn(edit bird: Bird, edit habitat: Habitat) {
+  bird.track.begin_turn()
+
+  // Looking a little to one side keeps the cells' edges from showing in the flock.
+  glance = bird.at() + habitat.dice.within(5)
+  bird.wade(habitat.shallows.drift_at(glance), edit habitat)
+}

@@ -4,6 +4,8 @@ import gpu
 import graphics
 import shading { Camera2d, vec2 }
 import ./life/lake
+import ./life/ticks { ticks_per_second }
+import ./life/world { World }
 import ./picture/scene { Scene }
 
 var screen: HTMLCanvasElement? = none
@@ -25,13 +27,24 @@ task find_gpu {
 task play {
   run while @has_gpu == true and @screen is some(canvas)
 
-  scene = Scene()
+  var world = World(1), scene = Scene(world)
+  var last_frame = await Window.next_frame(), ticks_owed = 0.0
   loop {
     now = await Window.next_frame()
+
+    // A hidden tab gets no frames, so the gap is limited.
+    ticks_owed += min(now - last_frame, 250.0) / 1000.0 * ticks_per_second
+    last_frame = now
+    while ticks_owed >= 1.0 {
+      world.step()
+      ticks_owed -= 1.0
+    }
+
+    scene.refresh(world, F32(ticks_owed))
     graphics.resize_to_display(canvas)
     window = vec2(F32(max(canvas.width, 1)), F32(max(canvas.height, 1)))
     size = window * (lake.size / window).max_abs_component()
-    scene.draw(canvas, Camera2d { top_left: lake.middle - size / 2, size }, F32(now / 1000.0))
+    scene.draw(canvas, Camera2d { top_left: lake.middle - size / 2, size })
   }
 }
 

@@ -17,6 +17,15 @@ fn color_at(tab: BrowserTab, x: Int, y: Int) -> TestColor {
   tab.color_at(css("main > canvas"), F64(x), F64(y))
 }
 
+// How many of the pixels in a square of 5 by 5, three pixels apart, pass the test.
+fn count_near(tab: BrowserTab, x: Int, y: Int, passes: fn(TestColor) -> Bool) -> Int {
+  List
+    .filled_by(25, k => color_at(tab, x + k % 5 * 3 - 6, y + k / 5 * 3 - 6))
+    .count(color => passes(color))
+}
+
+fn is_white(color: TestColor) -> Bool { color.r > 150 and color.g > 150 and color.b > 150 }
+
 test "the lake has deep water, brighter shallows, an island and a shore" {
   set_time_limit(2m)
   tab = open_lake()
@@ -27,6 +36,13 @@ test "the lake has deep water, brighter shallows, an island and a shore" {
   (island, shore) = (color_at(tab, 415, 255), color_at(tab, 520, 465))
   expect (island.r - island.b).abs() < 12 and island.r < 90
   expect shore.r > shore.b and shore.r > 120
+}
+
+test "white flocks stand in the shallows, and none in deep water" {
+  set_time_limit(2m)
+  tab = open_lake()
+  expect count_near(tab, 440, 182, is_white) > 5
+  expect count_near(tab, 260, 260, is_white) == 0
 }
 
 test "a browser with no GPU is told so" {

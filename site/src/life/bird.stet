@@ -22,7 +22,8 @@ pub fn Waypoint.turn_toward(edit self, direction: Vec2, eagerness: F32) {
   @facing = (@facing + direction.normalize_or_zero() * eagerness).normalize() else @facing
 }
 
-pub data Bird { id: BirdId, track: Track }
+// `lane` is how far from the middle of a flock the bird likes to walk.
+pub data Bird { id: BirdId, lane: F32, track: Track }
 
 pub fn Bird.at(self) -> Vec2 { @track.now.at }
 

@@ -7,7 +7,13 @@ import ./ticks { Tick, seconds_at }
 
 // `contours` is the depth, bent by noise that changes slowly. Flocks gather along two of its level
 // lines and file along them, so they make ribbons that wind around the lake and never run aground.
-pub type Shallows { depths: List<F32>, contours: List<F32>, drifts: List<Vec2> }
+pub type Shallows { depths: List<F32>, contours: List<F32>, ribbons: List<Ribbon> }
+
+// The nearest ribbon, as seen from a cell. `offset` is how far outward of its line the cell lies.
+data Ribbon { outward: Vec2, offset: F32, comfort: F32 }
+
+// Each bird keeps to its own lane, and the lanes from -1 to 1 make up the body of the flock.
+fn Ribbon.offset_from(self, lane: F32) -> F32 { @offset - lane * (3 + @comfort * 19) }
 
 const inshore_line = 0.17
 const offshore_line = 0.63
@@ -15,8 +21,8 @@ const offshore_line = 0.63
 pub fn Shallows.new() -> Shallows {
   depths = List.filled_by(cell_count, cell => lake.depth_at(center_of(cell)))
   contours = List.filled_by(cell_count, cell => contour(center_of(cell), depths[cell], 0))
-  var shallows = Shallows { depths, contours, drifts: [] }
-  shallows.drifts = List.filled_by(cell_count, cell => shallows.work_out_drift(cell, 0))
+  var shallows = Shallows { depths, contours, ribbons: [] }
+  shallows.ribbons = List.filled_by(cell_count, cell => shallows.find_ribbon(cell, 0))
   shallows
 }
 
@@ -35,22 +41,18 @@ pub fn Shallows.step(edit self, tick: Tick) {
   first = Int(tick % rows) * columns
   for cell in first..first + columns {
     @contours[cell] = contour(center_of(cell), @depths[cell], seconds_at(tick))
-    @drifts[cell] = @work_out_drift(cell, seconds_at(tick))
+    @ribbons[cell] = @find_ribbon(cell, seconds_at(tick))
   }
 }
 
-fn Shallows.work_out_drift(self, cell: Cell, time: F32) -> Vec2 {
-  outward = slope(@contours, cell).normalize_or_zero()
-  ease = comfort(center_of(cell), time)
-  along = outward.perpendicular() * (1 - ease * 0.8)
-  along - outward * clamp(@distance_from_line(cell) / (8 + ease * 50), -1.2, 1.2)
-}
-
-// The distance is negative on the landward side of the nearer line.
-fn Shallows.distance_from_line(self, cell: Cell) -> F32 {
-  level = @contours[cell]
-  line = if level < (inshore_line + offshore_line) / 2 { inshore_line } else { offshore_line }
-  (level - F32(line)) / max(slope(@contours, cell).length(), 0.002)
+fn Shallows.find_ribbon(self, cell: Cell, time: F32) -> Ribbon {
+  (level, rise) = (@contours[cell], slope(@contours, cell))
+  line: F32 = if level < (inshore_line + offshore_line) / 2 { inshore_line } else { offshore_line }
+  Ribbon {
+    outward: rise.normalize_or_zero(),
+    offset: (level - line) / max(rise.length(), 0.002),
+    comfort: comfort(center_of(cell), time),
+  }
 }
 
 fn slope(heights: [F32], cell: Cell) -> Vec2 {
@@ -63,14 +65,19 @@ fn slope(heights: [F32], cell: Cell) -> Vec2 {
 
 pub fn Shallows.depth_at(self, at: Vec2) -> F32 { @depths[cell_at(at)] }
 pub fn Shallows.has(self, at: Vec2) -> Bool { lake.is_shallow(@depth_at(at)) }
-pub fn Shallows.drift_at(self, at: Vec2) -> Vec2 { @drifts[cell_at(at)] }
 
-// A random place in one of the flocks' ribbons, as they lie at the start.
-pub fn Shallows.place_in_flock(self, edit dice: Dice) -> Vec2 {
+pub fn Shallows.drift_at(self, at: Vec2, lane: F32) -> Vec2 {
+  ribbon = @ribbons[cell_at(at)]
+  along = ribbon.outward.perpendicular() * (1 - ribbon.comfort * 0.75)
+  along - ribbon.outward * clamp(ribbon.offset_from(lane) / 25, -0.8, 0.8)
+}
+
+// A random place in the shallows that's in this lane.
+pub fn Shallows.place_in_flock(self, lane: F32, edit dice: Dice) -> Vec2 {
   loop {
     at = dice.in_square() * lake.size
     if not @has(at) { continue }
-    half_width = (2 + comfort(at, 0) * 22) * (1 - dice.roll() * dice.roll())
-    if @distance_from_line(cell_at(at + dice.within(5))).abs() < half_width { return at }
+    ribbon = @ribbons[cell_at(at + dice.within(6))]
+    if ribbon.offset_from(lane).abs() < 6 and dice.chance(0.12 + ribbon.comfort) { return at }
   }
 }

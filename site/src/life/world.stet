@@ -14,14 +14,17 @@ pub fn World.new(seed: u32) -> World {
 }
 
 fn settle(id: BirdId, edit habitat: Habitat) -> Bird {
-  var at = habitat.shallows.place_in_flock(edit habitat.dice)
+  is_loner = habitat.dice.chance(0.07)
+  lane = habitat.dice.within(if is_loner { 4.5 } else { 1 }).x
+  var at = habitat.shallows.place_in_flock(lane, edit habitat.dice)
   while not habitat.crowd.has_room(at, 0) {
-    at = habitat.shallows.place_in_flock(edit habitat.dice)
+    at = habitat.shallows.place_in_flock(lane, edit habitat.dice)
   }
 
   habitat.crowd.stand(at, 0)
-  facing = (habitat.shallows.drift_at(at) + habitat.dice.within(0.3)).normalize() else vec2(1, 0)
-  Bird { id, track: Track(Waypoint { at, facing }) }
+  facing =
+    (habitat.shallows.drift_at(at, lane) + habitat.dice.within(0.3)).normalize() else vec2(1, 0)
+  Bird { id, lane, track: Track(Waypoint { at, facing }) }
 }
 
 pub fn World.step(edit self) {
@@ -36,5 +39,5 @@ fn take_turn(edit bird: Bird, edit habitat: Habitat) {
 
   // Looking a little to one side keeps the cells' edges from showing in the flock.
   glance = bird.at() + habitat.dice.within(5)
-  bird.wade(habitat.shallows.drift_at(glance), edit habitat)
+  bird.wade(habitat.shallows.drift_at(glance, bird.lane), edit habitat)
 }

@@ -2,19 +2,31 @@
 import browser
 import graphics as g
 import shading { Camera2d, black }
+import ../life/ticks { seconds_at, ticks_per_second }
+import ../life/world { World }
+import ./flock { Flock }
 import ./lens { Lens }
 import ./terrain
 
-pub type Scene { relief: g.Texture }
+pub type Scene { relief: g.Texture, flock: Flock, time: F32 = 0, since_tick: F32 = 0 }
 
-pub fn Scene.new() -> Scene { Scene { relief: terrain.survey() } }
+pub fn Scene.new(world: World) -> Scene { Scene { relief: terrain.survey(), flock: Flock(world) } }
 
-pub fn Scene.draw(self, canvas: HTMLCanvasElement, camera: Camera2d, time: F32) {
+// `since_tick` is the part of a tick that has passed since the world's last step.
+pub fn Scene.refresh(edit self, world: World, since_tick: F32) {
+  @flock.refresh(world)
+  @time = seconds_at(world.habitat.tick) + since_tick / ticks_per_second
+  @since_tick = since_tick
+}
+
+pub fn Scene.draw(self, canvas: HTMLCanvasElement, camera: Camera2d) {
   frame = g.Frame.new(canvas)
-  lens = Lens { camera, pixel: camera.size.y / F32(frame.height), time }
+  pixel = camera.size.y / F32(frame.height)
+  lens = Lens { camera, pixel, time: @time, since_tick: @since_tick }
   frame.render_to_screen(black, (edit pass) => {
     pass.camera = camera
     terrain.draw(edit pass, @relief, lens)
+    @flock.draw(edit pass, lens)
     terrain.draw_cloud_shadows(edit pass, lens)
   })
 }

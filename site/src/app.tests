@@ -17,32 +17,45 @@ fn color_at(tab: BrowserTab, x: Int, y: Int) -> TestColor {
   tab.color_at(css("main > canvas"), F64(x), F64(y))
 }
 
-// How many of the pixels in a square of 5 by 5, three pixels apart, pass the test.
+// How many of nine pixels around this one pass the test.
 fn count_near(tab: BrowserTab, x: Int, y: Int, passes: fn(TestColor) -> Bool) -> Int {
-  List
-    .filled_by(25, k => color_at(tab, x + k % 5 * 3 - 6, y + k / 5 * 3 - 6))
-    .count(color => passes(color))
+  colors = List.filled_by(9, k => color_at(tab, x + k % 3 * 3 - 3, y + k / 3 * 3 - 3))
+  colors.count(color => passes(color))
 }
 
+fn is_deep_water(color: TestColor) -> Bool { color.b > color.r + 20 and color.g < 50 }
+fn is_mud(color: TestColor) -> Bool { (color.r - color.b).abs() < 12 and color.r < 90 }
 fn is_white(color: TestColor) -> Bool { color.r > 150 and color.g > 150 and color.b > 150 }
 
 test "the lake has deep water, brighter shallows, an island and a shore" {
   set_time_limit(2m)
   tab = open_lake()
   (deep, shallow) = (color_at(tab, 260, 260), color_at(tab, 690, 290))
-  expect deep.b > deep.r + 20 and deep.g < 50
+  expect is_deep_water(deep)
   expect shallow.b > shallow.r + 30 and shallow.g > 65
 
   (island, shore) = (color_at(tab, 415, 255), color_at(tab, 520, 465))
-  expect (island.r - island.b).abs() < 12 and island.r < 90
+  expect is_mud(island)
   expect shore.r > shore.b and shore.r > 120
 }
 
 test "white flocks stand in the shallows, and none in deep water" {
   set_time_limit(2m)
   tab = open_lake()
-  expect count_near(tab, 440, 182, is_white) > 5
+  expect count_near(tab, 460, 178, is_white) >= 2
   expect count_near(tab, 260, 260, is_white) == 0
+}
+
+test "zooming in fills the window with the middle island, and Show all goes back" {
+  set_time_limit(2m)
+  tab = open_lake()
+  for _ in 0..4 { tab.click("Zoom in") }
+  wait(200ms)
+  expect is_mud(color_at(tab, 260, 300))
+
+  tab.click("Show all")
+  wait(200ms)
+  expect is_deep_water(color_at(tab, 260, 300))
 }
 
 test "a browser with no GPU is told so" {

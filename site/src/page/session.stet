@@ -1,0 +1,72 @@
+// Runs the world, and draws it at each frame.
+import browser
+import gpu
+import graphics
+import ../life/ticks { ticks_per_second }
+import ../life/world { World }
+import ../picture/scene { Scene }
+import ./camera
+
+// A hidden tab gets no frames, and the lake doesn't try to make up for the time that it missed.
+const longest_frame_seconds = 0.25
+const hurried_speed = 3.0
+
+pub var has_gpu: Bool? = none
+pub var is_paused = false
+pub var is_hurried = false
+
+var has_new_gpu = false
+var screen: HTMLCanvasElement? = none
+
+pub fn show_on(canvas: HTMLCanvasElement) { @screen = canvas }
+pub fn toggle_pause() { @is_paused = not @is_paused }
+pub fn toggle_hurry() { @is_hurried = not @is_hurried }
+
+// A browser may take its GPU away, as after a long sleep, and then have none for a while.
+task find_gpu {
+  loop {
+    @has_gpu = await gpu.start()
+    if @has_gpu == true {
+      @has_new_gpu = true
+      await gpu.lost()
+      @has_gpu = none
+    }
+
+    await sleep(2s)
+  }
+}
+
+// The GPU holds only a copy of the world, so the lake outlives the loss of it.
+task play {
+  var world = World(1), scene: Scene? = none
+  var last_frame = await Window.next_frame(), ticks_owed = 0.0
+  loop {
+    now = await Window.next_frame()
+    seconds = min((now - last_frame) / 1000.0, longest_frame_seconds)
+    last_frame = now
+    if @has_gpu != true { continue }
+    if replace(edit @has_new_gpu, false) { scene = Scene(world) }
+
+    advance(edit world, edit ticks_owed, seconds)
+    if edit scene is some(picture) {
+      picture.refresh(world, F32(ticks_owed))
+      draw(picture)
+    }
+  }
+}
+
+fn advance(edit world: World, edit ticks_owed: F64, seconds: F64) {
+  speed = if @is_paused { 0.0 } else if @is_hurried { hurried_speed } else { 1.0 }
+  ticks_owed += seconds * speed * ticks_per_second
+  while ticks_owed >= 1.0 {
+    world.step()
+    ticks_owed -= 1.0
+  }
+}
+
+fn draw(scene: Scene) {
+  canvas = @screen else return
+  graphics.resize_to_display(canvas)
+  camera.resize(F64(canvas.client_width), F64(canvas.client_height))
+  scene.draw(canvas, camera.shown())
+}

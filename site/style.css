@@ -5,6 +5,8 @@
 html, body { height: 100%; overflow: hidden; background: #0a1c33; }
 
 main > canvas { position: fixed; inset: 0; width: 100%; height: 100%; touch-action: none; }
+.tool-paint { cursor: crosshair; }
+.tool-look { cursor: grab; }
 .no-gpu { position: fixed; inset: 45% 0 auto; text-align: center; font-size: 1.2rem; }
 
 .panel { position: fixed; border-radius: 14px; background: rgb(14 18 28 / 0.8); box-shadow: 0 0 0 1px rgb(255 255 255 / 0.08); }
@@ -14,4 +16,5 @@ main > canvas { position: fixed; inset: 0; width: 100%; height: 100%; touch-acti
 
 .toolbar { top: var(--gap-to-edge); right: var(--gap-to-edge); display: flex; gap: 2px; padding: 5px; }
 .toolbar [aria-pressed="true"] { background: #ff9fc0; color: #26101a; }
+.toolbar hr { width: 1px; height: auto; margin: 6px 4px; border: 0; background: #fff2; }
 .zoom { position: fixed; top: 116px; right: 6px; }

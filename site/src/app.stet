@@ -6,7 +6,7 @@ import ./page/surface { Surface }
 
 view Page() {
   <main class="dark" on.keydown={controls.press(event)}>
-    <Surface/>
+    if session.has_gpu != false { <Surface/> }
     <header class="title">
       <h1>"Earning the Pink"</h1>
     </header>

@@ -17,6 +17,21 @@ fn color_at(tab: BrowserTab, x: Int, y: Int) -> TestColor {
   tab.color_at(css("main > canvas"), F64(x), F64(y))
 }
 
+// Lets time pass with nothing drawn, and then draws a frame.
+fn skip(tab: BrowserTab, time: Duration) {
+  tab.set_gpu_drawing(false)
+  wait(time)
+  tab.set_gpu_drawing(true)
+  wait(200ms)
+}
+
+fn hold_at(tab: BrowserTab, x: Int, y: Int, time: Duration) {
+  tab.point_at(css("main > canvas"), F64(x), F64(y))
+  tab.pointer_down()
+  skip(tab, time)
+  tab.pointer_up()
+}
+
 // How many of nine pixels around this one pass the test.
 fn count_near(tab: BrowserTab, x: Int, y: Int, passes: fn(TestColor) -> Bool) -> Int {
   colors = List.filled_by(9, k => color_at(tab, x + k % 3 * 3 - 3, y + k / 3 * 3 - 3))
@@ -24,6 +39,7 @@ fn count_near(tab: BrowserTab, x: Int, y: Int, passes: fn(TestColor) -> Bool) ->
 }
 
 fn is_deep_water(color: TestColor) -> Bool { color.b > color.r + 20 and color.g < 50 }
+fn is_green(color: TestColor) -> Bool { color.g > color.b + 25 and color.g > color.r + 25 }
 fn is_mud(color: TestColor) -> Bool { (color.r - color.b).abs() < 12 and color.r < 90 }
 fn is_white(color: TestColor) -> Bool { color.r > 150 and color.g > 150 and color.b > 150 }
 
@@ -56,6 +72,19 @@ test "zooming in fills the window with the middle island, and Show all goes back
   tab.click("Show all")
   wait(200ms)
   expect is_deep_water(color_at(tab, 260, 300))
+}
+
+test "a bloom shows where it's painted, and is still there after the GPU has been lost" {
+  set_time_limit(2m)
+  tab = open_lake()
+  tab.click("Pause")
+  hold_at(tab, 670, 310, 1s)
+  expect count_near(tab, 670, 310, is_green) >= 7
+  expect not is_green(color_at(tab, 670, 350))
+
+  tab.lose_gpu()
+  skip(tab, 10s)
+  expect count_near(tab, 670, 310, is_green) >= 7
 }
 
 test "a browser with no GPU is told so" {

@@ -1,5 +1,9 @@
+import shading { vec2 }
 import ./ticks { ticks_per_second }
 import ./world { World }
+
+pub const east_shallows = vec2(1_340, 620)
+pub const deep_water = vec2(520, 520)
 
 pub fn run_for(edit world: World, seconds: Int) {
   for _ in 0..seconds * ticks_per_second { world.step() }

@@ -62,3 +62,14 @@ pub fn cell_at(at: Vec2) -> Cell {
 pub fn center_of(cell: Cell) -> Vec2 {
   vec2(F32(cell % columns) + 0.5, F32(cell / columns) + 0.5) * cell_width
 }
+
+// The cells of the square around a circle.
+pub fn cells_around(center: Vec2, radius: F32) -> List<Cell> {
+  (first, last) = (cell_at(center - radius), cell_at(center + radius))
+  var cells = List<Cell>()
+  for row in first / columns..=last / columns {
+    for column in first % columns..=last % columns { cells.push(row * columns + column) }
+  }
+
+  cells
+}

@@ -44,3 +44,5 @@ pub fn shown() -> Camera2d {
   top_left = place_under(0.0, 0.0)
   Camera2d { top_left, size: place_under(@across.frame, @down.frame) - top_left }
 }
+
+pub fn paces_across(pixels: F64) -> F32 { F32(pixels / (@fit * @place.scale)) }

@@ -5,10 +5,13 @@ import extra/zoomable/buttons
 import widgets/shortcuts { Command }
 import ./camera
 import ./session
+import ./surface
 
-type Action = pause | hurry
+type Action = paint | look | pause | hurry
 
 const commands = [
+  Command { id: Action.paint, label: "Paint algae", keys: "b" },
+  Command { id: Action.look, label: "Look around", keys: "l" },
   Command { id: Action.pause, label: "Pause", keys: "p" },
   Command { id: Action.hurry, label: "Hurry time", keys: "h" },
 ]
@@ -17,6 +20,8 @@ var listener = shortcuts.Listener()
 
 fn perform(chosen: Action) {
   match chosen {
+    :paint => surface.pick_up(:paint)
+    :look => surface.pick_up(:look)
     :pause => session.toggle_pause()
     :hurry => session.toggle_hurry()
   }
@@ -32,6 +37,19 @@ pub fn press(event: KeyEvent) {
 
 pub view Toolbar() {
   <div class="toolbar panel" role="group" aria-label="Controls">
+    <Toggle
+      label="Paint algae"
+      icon={icons.brush}
+      is_on={surface.tool == :paint}
+      on.click={perform(:paint)}
+    />
+    <Toggle
+      label="Look around"
+      icon={icons.hand}
+      is_on={surface.tool == :look}
+      on.click={perform(:look)}
+    />
+    <hr/>
     <Toggle label="Pause" icon={icons.pause} is_on={session.is_paused} on.click={perform(:pause)}/>
     <Toggle
       label="Hurry time"

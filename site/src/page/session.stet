@@ -6,6 +6,7 @@ import ../life/ticks { ticks_per_second }
 import ../life/world { World }
 import ../picture/scene { Scene }
 import ./camera
+import ./painter
 
 // A hidden tab gets no frames, and the lake doesn't try to make up for the time that it missed.
 const longest_frame_seconds = 0.25
@@ -47,10 +48,11 @@ task play {
     if @has_gpu != true { continue }
     if replace(edit @has_new_gpu, false) { scene = Scene(world) }
 
+    painter.paint(edit world.habitat, F32(seconds))
     advance(edit world, edit ticks_owed, seconds)
     if edit scene is some(picture) {
       picture.refresh(world, F32(ticks_owed))
-      draw(picture)
+      draw(picture, world)
     }
   }
 }
@@ -64,9 +66,9 @@ fn advance(edit world: World, edit ticks_owed: F64, seconds: F64) {
   }
 }
 
-fn draw(scene: Scene) {
+fn draw(scene: Scene, world: World) {
   canvas = @screen else return
   graphics.resize_to_display(canvas)
   camera.resize(F64(canvas.client_width), F64(canvas.client_height))
-  scene.draw(canvas, camera.shown())
+  scene.draw(canvas, camera.shown(), [painter.outline(world.habitat)].filter_map(ring => ring))
 }

@@ -2,19 +2,53 @@
 import browser
 import extra/gestures
 import ./camera
+import ./painter
 import ./session
 
+pub type Tool = paint | look
+
+pub var tool = Tool.paint
+
 var pointers = gestures.Pointers()
+var is_painting = false
+
+pub fn pick_up(chosen: Tool) { @tool = chosen }
+
+// A second finger, another button or Shift moves the view, whichever tool is in hand.
+fn press(event: PointerEvent) {
+  @pointers.press(event)
+  @is_painting =
+    @tool == :paint and @pointers.count() == 1 and event.button == 0 and not event.shift
+  if @is_painting { painter.press(event.x, event.y) } else { painter.lift() }
+}
+
+fn move(event: PointerEvent) {
+  if @pointers.move(event) is some(motion) and not @is_painting { camera.follow(motion) }
+  if @tool == :paint { painter.move(event.x, event.y) } else { painter.leave() }
+}
+
+fn lift(event: PointerEvent) {
+  @pointers.lift(event)
+  painter.lift()
+}
+
+fn cancel(event: PointerEvent) {
+  @pointers.cancel(event)
+  painter.lift()
+}
 
 pub view Surface() {
   <canvas
     role="img"
     aria-label="A soda lake seen from above, with fifty thousand flamingos"
+    class="tool-{@tool.name}"
     on.mount={session.show_on(element)}
-    on.pointerdown={@pointers.press(event)}
-    on.pointermove={if @pointers.move(event) is some(motion) { camera.follow(motion) }}
-    on.pointerup={@pointers.lift(event)}
-    on.pointercancel={@pointers.cancel(event)}
+    on.pointerdown={press(event)}
+    on.pointermove={move(event)}
+    on.pointerup={lift(event)}
+    on.pointercancel={cancel(event)}
+    on.pointerleave={painter.leave()}
+    on.contextmenu={event.prevent_default()}
     on.wheel.prevent={camera.follow(gestures.wheel(event, always_zooms: true))}
   ></canvas>
 }

@@ -4,29 +4,42 @@ import graphics as g
 import shading { Camera2d, black }
 import ../life/ticks { seconds_at, ticks_per_second }
 import ../life/world { World }
+import ./algae
+import ./rings { Ring }
 import ./flock { Flock }
 import ./lens { Lens }
 import ./terrain
 
-pub type Scene { relief: g.Texture, flock: Flock, time: F32 = 0, since_tick: F32 = 0 }
+pub type Scene {
+  relief: g.Texture,
+  blooms: g.Texture,
+  flock: Flock,
+  time: F32 = 0,
+  since_tick: F32 = 0,
+}
 
-pub fn Scene.new(world: World) -> Scene { Scene { relief: terrain.survey(), flock: Flock(world) } }
+pub fn Scene.new(world: World) -> Scene {
+  Scene { relief: terrain.survey(), blooms: algae.new_map(), flock: Flock(world) }
+}
 
 // `since_tick` is the part of a tick that has passed since the world's last step.
 pub fn Scene.refresh(edit self, world: World, since_tick: F32) {
+  algae.refresh_map(@blooms, world.habitat.ledger)
   @flock.refresh(world)
   @time = seconds_at(world.habitat.tick) + since_tick / ticks_per_second
   @since_tick = since_tick
 }
 
-pub fn Scene.draw(self, canvas: HTMLCanvasElement, camera: Camera2d) {
+pub fn Scene.draw(self, canvas: HTMLCanvasElement, camera: Camera2d, marks: [Ring]) {
   frame = g.Frame.new(canvas)
   pixel = camera.size.y / F32(frame.height)
   lens = Lens { camera, pixel, time: @time, since_tick: @since_tick }
   frame.render_to_screen(black, (edit pass) => {
     pass.camera = camera
     terrain.draw(edit pass, @relief, lens)
+    algae.draw(edit pass, @blooms, lens)
     @flock.draw(edit pass, lens)
     terrain.draw_cloud_shadows(edit pass, lens)
+    rings.draw(edit pass, marks, lens)
   })
 }

@@ -1,0 +1,55 @@
+// Carries the pointer's strokes to the world. Events come between frames, so they wait in a queue.
+import shading { Vec2, clamp, srgb }
+import ../life/brush { Stroke }
+import ../life/habitat { Habitat }
+import ../picture/rings { Ring }
+import ./camera
+
+const brush_pixels = 42.0
+const fertile = srgb(0xc6f27a)
+const barren = srgb(0x7c8590)
+
+// Points are in the window's pixels.
+type Point = (F64, F64)
+type Touch = press(Point) | drag(Point) | lift
+
+var touches: List<Touch> = []
+var stroke: Stroke? = none
+var cursor: Point? = none
+
+pub fn press(x: F64, y: F64) { @touches.push(:press((x, y))) }
+pub fn lift() { @touches.push(:lift) }
+pub fn leave() { @cursor = none }
+
+pub fn move(x: F64, y: F64) {
+  @cursor = (x, y)
+  @touches.push(:drag((x, y)))
+}
+
+// The brush stays the same size in the window, so it's finer when the view is closer.
+fn radius() -> F32 { clamp(camera.paces_across(brush_pixels), 12, 56) }
+
+pub fn paint(edit habitat: Habitat, seconds: F32) {
+  for touch in replace(edit @touches, []) {
+    match touch {
+      :press((x, y)) => @stroke = Stroke.begin(camera.place_under(x, y), radius(), edit habitat)
+      :drag((x, y)) => if edit @stroke is some(stroke) {
+        stroke.drag_to(camera.place_under(x, y), edit habitat)
+      }
+      :lift => @stroke = none
+    }
+  }
+
+  if @stroke is some(stroke) { stroke.hold(seconds, edit habitat) }
+}
+
+// The brush's outline, which is green where algae would grow.
+pub fn outline(habitat: Habitat) -> Ring? {
+  (x, y) = try @cursor
+  center = camera.place_under(x, y)
+  Ring {
+    center,
+    radius: radius(),
+    color: if habitat.shallows.has(center) { fertile } else { barren },
+  }
+}

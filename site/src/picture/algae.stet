@@ -1,0 +1,41 @@
+// The blooms, which the ledger keeps in square cells and this draws as swirls.
+import gpu
+import graphics as g
+import shading { Rgba, Vec2, noise, rgba, sin, smoothstep, sqrt, srgb, transparent, vec2 }
+import ../life/lake { noise_2d }
+import ../rules/counts { columns, rows }
+import ../rules/pigment { Ledger, thickest_algae }
+import ./lens { Lens }
+
+const thin = srgb(0x2f9a6c)
+const thick = srgb(0x1c7a2b)
+const scum = srgb(0x9fd14a)
+
+// A texture with a pixel for each cell.
+pub fn new_map() -> g.Texture { g.create_writable_texture(columns, rows) }
+
+pub fn refresh_map(map: g.Texture, ledger: Ledger) {
+  algae = gpu.Buffer.of(ledger.algae.map(units => F32(units)))
+  map.fill((column, row) => {
+    units = try algae.items().get(row * columns + column)
+    rgba(units / thickest_algae, 0, 0, 1)
+  })
+}
+
+pub fn draw(edit pass: g.RenderPass, map: g.Texture, lens: Lens) {
+  pass.fill_with_alpha(:alpha, pixel => {
+    at = pixel.position_2d()
+    eddy = noise_2d(at / 26 + vec2(lens.time * 0.04, 0))
+    density = map.sample((at + eddy * 13) / lake.size).r
+    if density < 0.002 { transparent } else { bloom(at + eddy * 34, sqrt(density), lens) }
+  })
+}
+
+// The wind combs a bloom into pale threads.
+fn bloom(stirred: Vec2, richness: F32, lens: Lens) -> Rgba {
+  grain = noise(stirred / 1.3) * lens.detail()
+  marbling = noise(stirred / 30) * 24 + noise(stirred / 6) * 3 + grain * 1.5 + richness * 9
+  threads = smoothstep(0.1, 1, sin(marbling - lens.time * 0.4))
+  color = thin.mix(thick, smoothstep(0.25, 0.8, richness)).mix(scum, threads * richness * 0.4)
+  color.with_alpha(smoothstep(0.05, 0.5, richness * (0.8 + threads * 0.4)) * 0.94)
+}

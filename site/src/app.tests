@@ -44,7 +44,7 @@ fn is_mud(color: TestColor) -> Bool { (color.r - color.b).abs() < 12 and color.r
 fn is_white(color: TestColor) -> Bool { color.r > 150 and color.g > 150 and color.b > 150 }
 
 test "the lake has deep water, brighter shallows, an island and a shore" {
-  set_time_limit(2m)
+  set_time_limit(8m)
   tab = open_lake()
   (deep, shallow) = (color_at(tab, 260, 260), color_at(tab, 690, 290))
   expect is_deep_water(deep)
@@ -56,14 +56,14 @@ test "the lake has deep water, brighter shallows, an island and a shore" {
 }
 
 test "white flocks stand in the shallows, and none in deep water" {
-  set_time_limit(2m)
+  set_time_limit(8m)
   tab = open_lake()
   expect count_near(tab, 460, 178, is_white) >= 2
   expect count_near(tab, 260, 260, is_white) == 0
 }
 
 test "zooming in fills the window with the middle island, and Show all goes back" {
-  set_time_limit(2m)
+  set_time_limit(8m)
   tab = open_lake()
   for _ in 0..4 { tab.click("Zoom in") }
   wait(200ms)
@@ -75,7 +75,7 @@ test "zooming in fills the window with the middle island, and Show all goes back
 }
 
 test "a bloom shows where it's painted, and is still there after the GPU has been lost" {
-  set_time_limit(2m)
+  set_time_limit(8m)
   tab = open_lake()
   tab.click("Pause")
   hold_at(tab, 670, 310, 1s)

@@ -1,31 +1,28 @@
 // A flamingo, and how it gets about.
 import shading { Vec2 }
-import ../rules/counts { BirdId }
+import ../rules/counts { BirdId, Cell }
+import ../rules/pigment { Shade }
+import ./track { Track }
 import ./habitat { Habitat }
 
 const stride = 1.9
 
-// `facing` has a length of 1.
-pub data Waypoint { at: Vec2, facing: Vec2, altitude: F32 = 0 }
+pub type Activity = resting | feeding(Cell)
 
-// Where a creature has been at its last three turns. The picture draws a curve through them.
-pub data Track { earlier: Waypoint, last: Waypoint, now: Waypoint }
-
-pub fn Track.new(start: Waypoint) -> Track { Track { earlier: start, last: start, now: start } }
-
-pub fn Track.begin_turn(edit self) {
-  @earlier = @last
-  @last = @now
+// `lane` is how far from the middle of a flock the bird likes to walk. A bird with a `destination`
+// flies there before it goes on with its activity, and `seconds` doesn't count the flight.
+pub data Bird {
+  id: BirdId,
+  lane: F32,
+  track: Track,
+  destination: Vec2? = none,
+  activity: Activity = :resting,
+  seconds: u32 = 0,
 }
-
-pub fn Waypoint.turn_toward(edit self, direction: Vec2, eagerness: F32) {
-  @facing = (@facing + direction.normalize_or_zero() * eagerness).normalize() else @facing
-}
-
-// `lane` is how far from the middle of a flock the bird likes to walk.
-pub data Bird { id: BirdId, lane: F32, track: Track }
 
 pub fn Bird.at(self) -> Vec2 { @track.now.at }
+pub fn Bird.shade(self, habitat: Habitat) -> Shade { habitat.ledger.birds[@id] }
+pub fn Bird.begin(edit self, activity: Activity) { (@activity, @seconds) = (activity, 0) }
 
 // Takes a step roughly the way that it wishes to go, unless the place is taken or is no place to
 // wade. The weaker the wish, the likelier it is to stand still.

@@ -7,7 +7,15 @@ import ./dice { Dice }
 import ./shallows { Shallows }
 import ./ticks { Tick }
 
-pub data Habitat { ledger: Ledger, shallows: Shallows, crowd: Crowd, dice: Dice, tick: Tick = 0 }
+// `diners` counts the birds that are feeding at each cell, or on their way to it.
+pub data Habitat {
+  ledger: Ledger,
+  diners: List<u8>,
+  shallows: Shallows,
+  crowd: Crowd,
+  dice: Dice,
+  tick: Tick = 0,
+}
 
 // The birds arrive with no more than a trace of color.
 const most_starting_shade = 4
@@ -16,6 +24,7 @@ pub fn Habitat.new(seed: u32) -> Habitat {
   shades: List<Shade> = List.filled_by(bird_count, id => id % (most_starting_shade + 1))
   Habitat {
     ledger: Ledger(List.filled(cell_count, 0), shades),
+    diners: List.filled(cell_count, 0),
     shallows: Shallows(),
     crowd: Crowd(),
     dice: Dice(seed),

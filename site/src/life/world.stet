@@ -1,7 +1,10 @@
 // The lake and its birds, a tick at a time.
 import shading { vec2 }
 import ../rules/counts { BirdId, bird_count }
-import ./bird { Bird, Track, Waypoint }
+import ./bird { Bird }
+import ./feeding
+import ./resting
+import ./track { Track, Waypoint }
 import ./habitat { Habitat }
 import ./ticks
 
@@ -36,8 +39,14 @@ pub fn World.step(edit self) {
 
 fn take_turn(edit bird: Bird, edit habitat: Habitat) {
   bird.track.begin_turn()
+  if bird.destination is some(destination) {
+    if bird.track.now.fly_toward(destination) { bird.destination = none }
+    return
+  }
 
-  // Looking a little to one side keeps the cells' edges from showing in the flock.
-  glance = bird.at() + habitat.dice.within(5)
-  bird.wade(habitat.shallows.drift_at(glance, bird.lane), edit habitat)
+  bird.seconds += 1
+  match bird.activity {
+    :resting => resting.rest(edit bird, edit habitat)
+    :feeding(cell) => feeding.feed(edit bird, cell, edit habitat)
+  }
 }

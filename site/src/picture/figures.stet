@@ -1,8 +1,8 @@
 // The GPU's copy of the creatures, and where each of them is between its turns.
 import gpu
 import shading { Vec2, fract, mix, random, smoothstep }
-import ../life/bird { Track }
 import ../life/ticks { Tick, ticks_per_second }
+import ../life/track { Track }
 
 pub type Posture = standing
 

@@ -40,6 +40,7 @@ fn count_near(tab: BrowserTab, x: Int, y: Int, passes: fn(TestColor) -> Bool) ->
 
 fn is_deep_water(color: TestColor) -> Bool { color.b > color.r + 20 and color.g < 50 }
 fn is_green(color: TestColor) -> Bool { color.g > color.b + 25 and color.g > color.r + 25 }
+fn is_pink(color: TestColor) -> Bool { color.r > 160 and color.r > color.g + 40 }
 fn is_mud(color: TestColor) -> Bool { (color.r - color.b).abs() < 12 and color.r < 90 }
 fn is_white(color: TestColor) -> Bool { color.r > 150 and color.g > 150 and color.b > 150 }
 
@@ -85,6 +86,20 @@ test "a bloom shows where it's painted, and is still there after the GPU has bee
   tab.lose_gpu()
   skip(tab, 10s)
   expect count_near(tab, 670, 310, is_green) >= 7
+}
+
+test "birds gather on a bloom and turn pink, but not while time is paused" {
+  set_time_limit(8m)
+  tab = open_lake()
+  tab.press("p")
+  hold_at(tab, 670, 310, 3s)
+  skip(tab, 16s)
+  expect count_near(tab, 670, 310, is_pink) == 0
+
+  tab.press("p")
+  tab.click("Hurry time")
+  skip(tab, 5s)
+  expect count_near(tab, 670, 310, is_pink) >= 2
 }
 
 test "a browser with no GPU is told so" {

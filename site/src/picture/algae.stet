@@ -7,9 +7,9 @@ import ../rules/counts { columns, rows }
 import ../rules/pigment { Ledger, thickest_algae }
 import ./lens { Lens }
 
-const thin = srgb(0x2f9a6c)
-const thick = srgb(0x1c7a2b)
-const scum = srgb(0x9fd14a)
+const thin = srgb(0x238a68)
+const thick = srgb(0x075230)
+const scum = srgb(0x6fc456)
 
 // A texture with a pixel for each cell.
 pub fn new_map() -> g.Texture { g.create_writable_texture(columns, rows) }
@@ -34,8 +34,8 @@ pub fn draw(edit pass: g.RenderPass, map: g.Texture, lens: Lens) {
 // The wind combs a bloom into pale threads.
 fn bloom(stirred: Vec2, richness: F32, lens: Lens) -> Rgba {
   grain = noise(stirred / 1.3) * lens.detail()
-  marbling = noise(stirred / 30) * 24 + noise(stirred / 6) * 3 + grain * 1.5 + richness * 9
+  marbling = noise(stirred / 30) * 40 + noise(stirred / 6) * 4 + grain * 1.5 + richness * 9
   threads = smoothstep(0.1, 1, sin(marbling - lens.time * 0.4))
-  color = thin.mix(thick, smoothstep(0.25, 0.8, richness)).mix(scum, threads * richness * 0.4)
+  color = thin.mix(thick, smoothstep(0.25, 0.8, richness)).mix(scum, threads * richness * 0.28)
   color.with_alpha(smoothstep(0.05, 0.5, richness * (0.8 + threads * 0.4)) * 0.94)
 }

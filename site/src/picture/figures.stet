@@ -1,10 +1,10 @@
 // The GPU's copy of the creatures, and where each of them is between its turns.
 import gpu
-import shading { Vec2, fract, mix, random, smoothstep }
+import shading { Vec2, random, smoothstep }
 import ../life/ticks { Tick, ticks_per_second }
 import ../life/track { Track }
 
-pub type Posture = standing
+pub type Posture = standing | feeding
 
 pub data Figure { track: Track, shade: F32, posture: Posture }
 
@@ -52,3 +52,6 @@ pub fn Figure.pose(self, index: Size, progress: F32) -> Pose {
     quirk: random(index),
   }
 }
+
+// Goes from 0 to 1 as a bird takes off.
+pub fn Pose.flight(self) -> F32 { smoothstep(0, 1.5, @altitude) }

@@ -1,17 +1,20 @@
 // What a flamingo looks like from above. It faces along x, with the middle of its body at (0, 0).
-import shading { Rgb, Rgba, Vec2, abs, direction, sin, smoothstep, srgb, vec2 }
+import shading { Rgb, Rgba, Vec2, abs, direction, saturate, sin, smoothstep, srgb, vec2 }
 import ./figures { Pose }
 import ./lens { Lens, away_from_sun }
 import ./plumage { plumage }
 import ./shapes { Sketch, oval, stroke }
 
 const ink = srgb(0x17121a)
+const legs = srgb(0xd9536a)
 const bill = srgb(0x8c2438)
 
 pub fn color_at(point: Vec2, pose: Pose, lens: Lens) -> Rgba {
   far = speck(point, pose, lens)
   if lens.detail() <= 0 { return far }
   var sketch = Sketch { pixel: lens.pixel }
+  if pose.altitude > 0 { add_legs(edit sketch, point, pose) }
+  add_wings(edit sketch, point, pose, lens.time)
   add_body(edit sketch, point, pose)
   add_neck(edit sketch, point, pose, lens.time)
   far.mix(sketch.color, lens.detail())
@@ -21,38 +24,65 @@ pub fn color_at(point: Vec2, pose: Pose, lens: Lens) -> Rgba {
 fn speck(point: Vec2, pose: Pose, lens: Lens) -> Rgba {
   var sketch = Sketch { pixel: lens.pixel }
   sketch.add(oval(point, vec2(0.95, 0.4) + lens.pixel * 0.08), plumage(pose.shade))
+  span = wing_length(pose, lens.time)
+  wings = stroke(point, vec2(0, -span * 0.7), vec2(0, span * 0.7), 0.12)
+  sketch.add(wings, plumage(pose.shade * 1.2), opacity: saturate(span))
   sketch.color
 }
 
+// How far each wing reaches to the side. It looks shorter at the top and the bottom of a beat.
+pub fn wing_length(pose: Pose, time: F32) -> F32 {
+  pose.flight() * (1.45 + 0.4 * sin(time * (11 + pose.quirk * 3) + pose.quirk * 90))
+}
+
+// The flight feathers are black on every bird, and the rest of the wing is its deepest color.
+fn add_wings(edit sketch: Sketch, point: Vec2, pose: Pose, time: F32) {
+  span = wing_length(pose, time)
+  if span < 0.1 { return }
+  out = abs(point.y) / span
+  forward = point.x - out * 0.55 + out * out * 0.75
+  outline = oval(vec2(forward, point.y), vec2(0.38, span))
+  sketch.add(outline + sin(out * 55) * 0.015, ink)
+  coverts = oval(vec2(forward - 0.1, point.y), vec2(0.3, span * 0.8))
+  sketch.add(coverts, plumage(pose.shade * 1.2 + 4) * (0.85 + forward * 0.4))
+}
+
+fn add_legs(edit sketch: Sketch, point: Vec2, pose: Pose) {
+  toes = vec2(-0.6 - pose.flight() * 1.35, 0.05)
+  sketch.add(stroke(vec2(point.x, abs(point.y)), vec2(-0.5, 0.08), toes, 0.022), legs)
+}
+
 fn add_body(edit sketch: Sketch, point: Vec2, pose: Pose) {
-  width = 0.4 * (0.35 + 0.65 * smoothstep(-1.1, 0.1, point.x))
+  width = 0.37 * (0.35 + 0.65 * smoothstep(-1.1, 0.1, point.x))
   sunlit = 0.86 - (point * vec2(0.3, 0.8)).rotate(pose.facing).dot(away_from_sun)
 
   // The folded wings deepen in color toward the tail, where their black tips cross.
   streaks = sin(abs(point.y) / width * 10 + point.x * 3) * smoothstep(0.3, -0.5, point.x)
   shade = pose.shade * (0.92 + smoothstep(0.1, -0.8, point.x) * 0.35 + streaks * 0.1)
   sketch.add(stroke(vec2(point.x, abs(point.y)), vec2(-0.6, 0.12), vec2(-0.98, 0.02), 0.04), ink)
-  sketch.add(
-    oval(point + vec2(0.1, 0), vec2(0.8, width)),
-    plumage(shade) * (sunlit + streaks * 0.04),
-  )
+  body = oval(point + vec2(0.18, 0), vec2(0.72, width))
+  sketch.add(body - 0.04, ink, opacity: 0.25)
+  sketch.add(body, plumage(shade) * (sunlit + streaks * 0.06))
 }
 
 fn add_neck(edit sketch: Sketch, point: Vec2, pose: Pose, time: F32) {
-  (head, gaze) = head_of(pose, time)
+  (held, turned) = head_of(pose, time)
+  (head, gaze) = (held.mix(vec2(1.75, 0), pose.flight()), direction(turned * (1 - pose.flight())))
   feathers = plumage(pose.shade * 1.1)
-  bend = vec2(head.x * 0.5 + 0.35, head.y * 0.15)
-  neck = min(stroke(point, vec2(0.5, 0), bend, 0.085), stroke(point, bend, head, 0.07))
+  bend = vec2(head.x * 0.5 + 0.3, head.y * 0.3 - gaze.y * 0.12)
+  neck = min(stroke(point, vec2(0.45, 0), bend, 0.065), stroke(point, bend, head, 0.052))
   sketch.add(neck, feathers * 0.85)
-  sketch.add(stroke(point, head, head + gaze * 0.34, 0.045), ink)
-  sketch.add(stroke(point, head, head + gaze * 0.22, 0.065), bill)
-  sketch.add(stroke(point, head, head + gaze * 0.06, 0.125), feathers)
+  sketch.add(stroke(point, head, head + gaze * 0.33, 0.04), ink)
+  sketch.add(stroke(point, head, head + gaze * 0.22, 0.058), bill)
+  sketch.add(stroke(point, head, head + gaze * 0.06, 0.1), feathers)
 }
 
-// Where the head is, and which way the bill points.
-fn head_of(pose: Pose, time: F32) -> (Vec2, Vec2) {
+// Where the head is, and the angle of the bill. A feeding bird sweeps it through the water.
+fn head_of(pose: Pose, time: F32) -> (Vec2, F32) {
   idle = sin(time * (0.4 + pose.quirk * 0.5) + pose.quirk * 40)
+  sweep = sin(time * 3.5 + pose.quirk * 40)
   match pose.posture {
-    :standing => (vec2(0.98, idle * 0.1), direction(idle * 0.7))
+    :standing => (vec2(1.08, idle * 0.14), idle * 0.9)
+    :feeding => (vec2(1.4, sweep * 0.4), sweep * 1.1)
   }
 }

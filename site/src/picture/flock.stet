@@ -1,9 +1,11 @@
 // Draws every bird.
 import graphics as g
-import shading { Rgba, Vec2, vec2 }
+import shading { vec2 }
 import ../life/world { World }
 import ../rules/counts { BirdId, bird_count }
-import ./figures { Figure, Mirror, Pose }
+import ./figures { Figure, Mirror, Pose, Posture }
+import ./cards { Card }
+import ../life/bird { Activity }
 import ./flamingo
 import ./lens { Lens, away_from_sun }
 import ./shadow
@@ -19,67 +21,60 @@ pub fn Flock.refresh(edit self, world: World) {
 }
 
 fn figure_of(world: World, id: BirdId) -> Figure {
+  bird = world.birds[id]
   Figure {
-    track: world.birds[id].track,
-    shade: F32(world.habitat.ledger.birds[id]),
-    posture: :standing,
+    track: bird.track,
+    shade: F32(bird.shade(world.habitat)),
+    posture: posture_for(bird.activity),
   }
 }
 
+table posture_for(activity: Activity) -> Posture {
+  :resting    => :standing
+  :feeding(_) => :feeding
+}
+
 pub fn Flock.draw(self, edit pass: g.RenderPass, lens: Lens) {
-  draw_layer(
+  cards.draw(
     edit pass,
     @birds,
     lens,
-    pose => Card { origin: pose.at, facing: away_from_sun, from: vec2(0, -1.2), to: vec2(3, 1.2) },
+    pose => shadow_card(pose),
     (point, pose) => shadow.color_at(point, pose, lens),
   )
-  draw_layer(
-    edit pass,
-    @birds,
-    lens,
-    pose => Card {
+
+  // Birds in the air are drawn over those on the ground.
+  for is_aloft in [false, true] {
+    cards.draw(
+      edit pass,
+      @birds,
+      lens,
+      pose => if (pose.altitude > 0) == is_aloft { bird_card(pose, lens) } else { none },
+      (point, pose) => flamingo.color_at(point, pose, lens),
+    )
+  }
+}
+
+fn bird_card(pose: Pose, lens: Lens) -> Card {
+  side = max(flamingo.wing_length(pose, lens.time) + 0.05, 0.75)
+  Card {
+    origin: pose.at,
+    facing: pose.facing * (1 + pose.altitude * 0.012),
+    from: vec2(-1.1 - pose.flight(), -side),
+    to: vec2(1.8 + pose.flight() * 0.4, side),
+  }
+}
+
+fn shadow_card(pose: Pose) -> Card {
+  if pose.flight() < 0.5 {
+    return Card {
       origin: pose.at,
-      facing: pose.facing,
-      from: vec2(-1.1, -0.7),
-      to: vec2(1.5, 0.7),
-    },
-    (point, pose) => flamingo.color_at(point, pose, lens),
-  )
-}
+      facing: away_from_sun,
+      from: vec2(-0.1, -1.3),
+      to: vec2(2.9, 1.3),
+    }
+  }
 
-// The rectangle that a drawing fits in, in the drawing's own units, and where that lies on the map.
-data Card { origin: Vec2, facing: Vec2, from: Vec2, to: Vec2 }
-
-// `place` gives none for a figure that isn't in this layer. The cards are one long list of
-// triangles, since many tiny instances are slow, and very slow on a GPU that's run in software.
-fn draw_layer(
-  edit pass: g.RenderPass,
-  figures: Mirror<Figure>,
-  lens: Lens,
-  place: pure fn(Pose) -> Card?,
-  paint: pure fn(Vec2, Pose) -> Rgba,
-) {
-  pass.draw(
-    :triangles,
-    figures.items.size * 6,
-    1,
-    :premultiplied,
-    (vertex, _) => {
-      index = Int(u32.wrap(vertex) / 6)
-      pose =
-        (try figures.items.items().get(index)).pose(index, figures.progress(index, lens.since_tick))
-      card = try place(pose)
-      (from, to) = (card.from - lens.pixel, card.to + lens.pixel)
-      point = from + (to - from) * corner_of(u32.wrap(vertex) % 6)
-      (lens.camera.project(card.origin + point.rotate(card.facing)), (point, pose))
-    },
-    (_, (point, pose), _) => paint(point, pose),
-  )
-}
-
-// The corners of the two triangles that make up a square.
-fn corner_of(vertex: u32) -> Vec2 {
-  corner = if vertex < 3 { vertex } else { vertex - 2 }
-  vec2(F32(corner & 1), F32(corner >> 1))
+  origin = pose.at + away_from_sun * (1.5 + pose.altitude * 0.8)
+  Card { origin, facing: pose.facing, from: vec2(-2, -2), to: vec2(2, 2) }
 }

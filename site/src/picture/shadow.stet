@@ -2,18 +2,31 @@
 // the curve of its neck.
 import shading { Rgba, Vec2, abs, sin, srgb, vec2 }
 import ./figures { Pose }
+import ./flamingo { wing_length }
 import ./lens { Lens, away_from_sun }
 import ./shapes { Sketch, oval, stroke }
 
 const shade = srgb(0x030c1c)
 
-// In `point`, x runs from the bird's feet up to its head.
 pub fn color_at(point: Vec2, pose: Pose, lens: Lens) -> Rgba {
-  var sketch = Sketch { pixel: lens.pixel + 0.05 }
-  sketch.add(profile(point, pose, lens.time), shade, opacity: 0.5)
+  var sketch = Sketch { pixel: lens.pixel + 0.05 + pose.altitude * 0.02 }
+  outline = if pose.flight() < 0.5 {
+    profile(point, pose, lens.time)
+  } else {
+    cross(point, pose, lens.time)
+  }
+
+  sketch.add(outline, shade, opacity: abs(pose.flight() - 0.5))
   sketch.color
 }
 
+// A flier's shadow, which faces along x.
+fn cross(point: Vec2, pose: Pose, time: F32) -> F32 {
+  wings = oval(point + vec2(point.y * point.y * 0.08, 0), vec2(0.36, wing_length(pose, time)))
+  min(wings, oval(point, vec2(1.9, 0.12)))
+}
+
+// A wader's shadow, in which x runs from its feet up to its head.
 fn profile(point: Vec2, pose: Pose, time: F32) -> F32 {
   // A bird that faces the sun has no profile to show.
   side = vec2(1, pose.facing.dot(away_from_sun.perpendicular()))
@@ -22,9 +35,24 @@ fn profile(point: Vec2, pose: Pose, time: F32) -> F32 {
   legs =
     min(stroke(point, step, vec2(1.3, 0.06), 0.025), stroke(point, -step, vec2(1.3, -0.06), 0.025))
 
-  (throat, nape, head) = (vec2(1.9, 0.8) * side, vec2(2.45, 0.55) * side, vec2(2.75, 0.72) * side)
-  neck =
-    min(stroke(point, vec2(1.55, 0.55) * side, throat, 0.07), stroke(point, throat, nape, 0.06))
-  face = min(stroke(point, nape, head, 0.07), stroke(point, head, vec2(2.6, 1) * side, 0.08))
-  min(min(body, legs), min(neck, face))
+  neck = if pose.posture == :feeding {
+    chain(point, side, [
+      vec2(1.6, 0.5), vec2(1.55, 0.9), vec2(0.9, 1.15), vec2(0.2, 1.15), vec2(0.05, 0.9),
+    ])
+  } else {
+    chain(point, side, [
+      vec2(1.55, 0.55), vec2(1.9, 0.8), vec2(2.45, 0.55), vec2(2.75, 0.72), vec2(2.6, 1),
+    ])
+  }
+
+  min(min(body, legs), neck)
+}
+
+fn chain(point: Vec2, scale: Vec2, joints: [Vec2; 5]) -> F32 {
+  var nearest: F32 = 9
+  for k in 0..4 {
+    nearest = min(nearest, stroke(point, joints[k] * scale, joints[k + 1] * scale, 0.07))
+  }
+
+  nearest
 }

@@ -7,22 +7,35 @@ import ./habitat { Habitat }
 import ./lake
 
 const meal_seconds = 14
-const near_glance = 140
-const far_glance = 650
+const near_glance = 60
+const far_glance = 600
 
-// Each turn, a hungry bird glances at one place nearby and one far off. So a large bloom is noticed
-// sooner than a small one, and the neighbors come first.
+// A few birds notice a bloom for themselves, and the rest follow a neighbor who has left for it. So
+// the news runs along a flock, which peels away in a stream.
 pub fn look_for_food(edit bird: Bird, edit habitat: Habitat) {
-  for reach in [near_glance, far_glance] {
-    spot = bird.at() + habitat.dice.within(F32(reach))
-    if has_a_portion_spare(spot, habitat) {
-      cell = lake.cell_at(spot)
-      habitat.diners[cell] += 1
-      bird.begin(:feeding(cell))
-      bird.destination = spot
-      return
-    }
+  spot = place_to_try(bird, edit habitat) else return
+  here = lake.cell_at(bird.at())
+  if not has_a_portion_spare(spot, habitat) {
+    habitat.rumors[here] = none
+    return
   }
+
+  cell = lake.cell_at(spot)
+  habitat.rumors[here] = spot
+  habitat.diners[cell] += 1
+  bird.begin(:feeding(cell))
+  bird.destination = spot
+}
+
+fn place_to_try(bird: Bird, edit habitat: Habitat) -> Vec2? {
+  edit dice = habitat.dice
+  if habitat.rumors[lake.cell_at(bird.at() + dice.within(7))] is some(rumor) {
+    return rumor + dice.within(22)
+  }
+
+  luck = dice.roll()
+  if luck < 0.01 { return bird.at() + dice.within(far_glance) }
+  if luck < 0.2 { bird.at() + dice.within(near_glance) } else { none }
 }
 
 // Portions are larger where the algae are thick. A thin wash makes many birds a little pink, and a

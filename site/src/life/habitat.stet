@@ -1,5 +1,6 @@
 // All that the birds share. A bird's turn changes only itself and this, so it's also how they learn
 // of each other.
+import shading { Vec2 }
 import ../rules/counts { bird_count, cell_count }
 import ../rules/pigment { Ledger, Shade }
 import ./crowd { Crowd }
@@ -7,10 +8,12 @@ import ./dice { Dice }
 import ./shallows { Shallows }
 import ./ticks { Tick }
 
-// `diners` counts the birds that are feeding at each cell, or on their way to it.
+// `diners` counts the birds that are feeding at each cell, or on their way to it. `rumors` has
+// where the last bird to leave each cell went for food.
 pub data Habitat {
   ledger: Ledger,
   diners: List<u8>,
+  rumors: List<Vec2?>,
   shallows: Shallows,
   crowd: Crowd,
   dice: Dice,
@@ -25,6 +28,7 @@ pub fn Habitat.new(seed: u32) -> Habitat {
   Habitat {
     ledger: Ledger(List.filled(cell_count, 0), shades),
     diners: List.filled(cell_count, 0),
+    rumors: List.filled(cell_count, none),
     shallows: Shallows(),
     crowd: Crowd(),
     dice: Dice(seed),

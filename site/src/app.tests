@@ -1,105 +1,81 @@
-import test_tabs { BrowserTab, TestColor, css, open_blank_tab, open_tab, wait }
+import shading { Vec2, vec2 }
+import test_tabs { TestColor, css, open_tab, wait }
+import ./life/bird { Bird }
+import ./life/helpers { deep_water, east_shallows }
+import ./life/track { Track }
+import ./rules/counts { bird_count }
+import ./visit { Visit }
 
 with test_tabs
 
-// At this size, a pixel is two paces wide. Frames are few, since they're drawn in software.
-fn open_lake() -> BrowserTab {
-  tab = open_blank_tab()
-  tab.add_gpu()
-  tab.resize(800, 500)
-  tab.set_frame_rate(5)
-  tab.visit("/")
-  wait(400ms)
-  tab
-}
-
-fn color_at(tab: BrowserTab, x: Int, y: Int) -> TestColor {
-  tab.color_at(css("main > canvas"), F64(x), F64(y))
-}
-
-// Lets time pass with nothing drawn, and then draws a frame.
-fn skip(tab: BrowserTab, time: Duration) {
-  tab.set_gpu_drawing(false)
-  wait(time)
-  tab.set_gpu_drawing(true)
-  wait(200ms)
-}
-
-fn hold_at(tab: BrowserTab, x: Int, y: Int, time: Duration) {
-  tab.point_at(css("main > canvas"), F64(x), F64(y))
-  tab.pointer_down()
-  skip(tab, time)
-  tab.pointer_up()
-}
-
-// How many of nine pixels around this one pass the test.
-fn count_near(tab: BrowserTab, x: Int, y: Int, passes: fn(TestColor) -> Bool) -> Int {
-  colors = List.filled_by(9, k => color_at(tab, x + k % 3 * 3 - 3, y + k / 3 * 3 - 3))
-  colors.count(color => passes(color))
-}
-
 fn is_deep_water(color: TestColor) -> Bool { color.b > color.r + 20 and color.g < 50 }
-fn is_green(color: TestColor) -> Bool { color.g > color.b + 25 and color.g > color.r + 25 }
-fn is_pink(color: TestColor) -> Bool { color.r > 160 and color.r > color.g + 40 }
-fn is_mud(color: TestColor) -> Bool { (color.r - color.b).abs() < 12 and color.r < 90 }
-fn is_white(color: TestColor) -> Bool { color.r > 150 and color.g > 150 and color.b > 150 }
+fn is_shallows(color: TestColor) -> Bool { color.b > color.r + 30 and color.b > color.g > 60 }
+fn is_mud(color: TestColor) -> Bool { (color.r - color.b).abs() < 12 and color.r < 80 }
+fn is_green(color: TestColor) -> Bool { color.g > color.b + 20 and color.g > color.r + 20 }
+fn is_white(color: TestColor) -> Bool { color.r > 170 and color.g > 170 and color.b > 170 }
+fn is_rose(color: TestColor) -> Bool { color.r > color.g + 60 and color.b > color.g + 25 }
 
-test "the lake has deep water, brighter shallows, an island and a shore" {
+// Where a creature should be drawn at a whole second. The later its turn comes in each second, the
+// less far it has got since.
+fn place_on(track: Track, index: Int, count: Int) -> Vec2 {
+  progress = F32((50 - index * 50 / count) % 50) / 50
+  (from, to) = (track.earlier.at.mix(track.last.at, 0.5), track.last.at.mix(track.now.at, 0.5))
+  from.mix(track.last.at, progress).mix(track.last.at.mix(to, progress), progress)
+}
+
+fn place_of(bird: Bird) -> Vec2 { place_on(bird.track, bird.id, bird_count) }
+
+// Finds a bird of this kind, and zooms in on it.
+fn look_for(edit visit: Visit, is_wanted: fn(Bird, Int) -> Bool) -> Bird {
+  found = visit.twin.birds.last_where(bird => is_wanted(bird, bird.shade(visit.twin.habitat)))
+  bird = copy (found else panic("there's no such bird"))
+  visit.look_at(place_of(bird))
+  bird
+}
+
+test "the first screen has deep water, shallows, an island, a shore and white flocks" {
   set_time_limit(8m)
-  tab = open_lake()
-  (deep, shallow) = (color_at(tab, 260, 260), color_at(tab, 690, 290))
-  expect is_deep_water(deep)
-  expect shallow.b > shallow.r + 30 and shallow.g > 65
-
-  (island, shore) = (color_at(tab, 415, 255), color_at(tab, 520, 465))
-  expect is_mud(island)
+  visit = Visit()
+  expect is_deep_water(visit.color_at(deep_water))
+  expect is_shallows(visit.color_at(vec2(1_380, 580)))
+  expect is_mud(visit.color_at(vec2(830, 510)))
+  shore = visit.color_at(vec2(1_040, 930))
   expect shore.r > shore.b and shore.r > 120
-}
 
-test "white flocks stand in the shallows, and none in deep water" {
-  set_time_limit(8m)
-  tab = open_lake()
-  expect count_near(tab, 460, 178, is_white) >= 2
-  expect count_near(tab, 260, 260, is_white) == 0
-}
-
-test "zooming in fills the window with the middle island, and Show all goes back" {
-  set_time_limit(8m)
-  tab = open_lake()
-  for _ in 0..4 { tab.click("Zoom in") }
-  wait(200ms)
-  expect is_mud(color_at(tab, 260, 300))
-
-  tab.click("Show all")
-  wait(200ms)
-  expect is_deep_water(color_at(tab, 260, 300))
+  // From here a bird is smaller than a pixel, so it only lightens the water.
+  for bird in visit.twin.birds[..6] { expect visit.color_at(bird.at()).r > 90 }
 }
 
 test "a bloom shows where it's painted, and is still there after the GPU has been lost" {
   set_time_limit(8m)
-  tab = open_lake()
-  tab.click("Pause")
-  hold_at(tab, 670, 310, 1s)
-  expect count_near(tab, 670, 310, is_green) >= 7
-  expect not is_green(color_at(tab, 670, 350))
+  var visit = Visit()
+  visit.paint(east_shallows)
+  visit.draw()
+  expect is_green(visit.color_at(east_shallows))
+  expect is_shallows(visit.color_at(east_shallows - vec2(76, 0)))
 
-  tab.lose_gpu()
-  skip(tab, 10s)
-  expect count_near(tab, 670, 310, is_green) >= 7
+  visit.tab.lose_gpu()
+  visit.tab.set_gpu_drawing(true)
+  wait(6.4s)
+  expect is_green(visit.color_at(east_shallows))
+  expect is_deep_water(visit.color_at(deep_water))
 }
 
-test "birds gather on a bloom and turn pink, but not while time is paused" {
+test "white birds fly to a bloom on outspread wings, and turn rose as they feed" {
   set_time_limit(8m)
-  tab = open_lake()
-  tab.press("p")
-  hold_at(tab, 670, 310, 3s)
-  skip(tab, 16s)
-  expect count_near(tab, 670, 310, is_pink) == 0
+  var visit = Visit()
+  visit.paint(east_shallows)
+  visit.run(14)
 
-  tab.press("p")
-  tab.click("Hurry time")
-  skip(tab, 5s)
-  expect count_near(tab, 670, 310, is_pink) >= 2
+  flier = look_for(edit visit, (bird, shade) => bird.track.earlier.altitude > 11 and shade < 5)
+  expect is_white(visit.color_at(place_of(flier)))
+  expect is_white(visit.color_at(place_of(flier) + vec2(0.2, 0.7).rotate(flier.track.last.facing)))
+
+  diner = look_for(edit visit, (bird, shade) => bird.activity is :feeding(_) and 45 < shade < 55)
+  expect is_rose(visit.color_at(place_of(diner)))
+
+  visit.show_all()
+  expect is_deep_water(visit.color_at(deep_water))
 }
 
 test "a browser with no GPU is told so" {

@@ -1,0 +1,110 @@
+// A visit to the page, for tests that look at the picture. The lake always unfolds in the same way,
+// so a twin that's stepped alongside the page's says where each thing ought to be drawn.
+import shading { Vec2 }
+import test_tabs { BrowserTab, TestColor, css, open_blank_tab, wait }
+import ./life/brush { Stroke }
+import ./life/helpers { run_for }
+import ./life/lake
+import ./life/world { World }
+
+// `middle` is the place in the middle of the window. The page is paused, except during `run`.
+pub data Visit {
+  tab: BrowserTab,
+  twin: World,
+  middle: Vec2 = lake.middle,
+  pixels_per_pace: F32 = 0.5,
+}
+
+const frame = 200ms
+
+// Frames are few, and only those that are looked at are drawn, since that's done in software.
+pub fn Visit.new() -> Visit {
+  tab = open_blank_tab()
+  tab.add_gpu()
+  tab.resize(800, 500)
+  tab.set_frame_rate(5)
+  tab.visit("/")
+  tab.press("p")
+  visit = Visit { tab, twin: World(1) }
+  wait(frame)
+  visit.draw()
+  visit
+}
+
+pub fn Visit.draw(self) {
+  @tab.set_gpu_drawing(true)
+  wait(frame)
+  @tab.set_gpu_drawing(false)
+}
+
+pub fn Visit.run(edit self, seconds: Int) {
+  @tab.press("p")
+  wait(1s * seconds)
+  @tab.press("p")
+  run_for(edit @twin, seconds)
+}
+
+pub fn Visit.point_at(self, place: Vec2) {
+  (x, y) = @pixel_of(place)
+  @tab.point_at(css("main > canvas"), x, y)
+}
+
+pub fn Visit.click_at(self, place: Vec2) {
+  @point_at(place)
+  @tab.pointer_down()
+  @tab.pointer_up()
+}
+
+// Four touches make a bloom as thick as it can be.
+pub fn Visit.paint(edit self, place: Vec2) {
+  for _ in 0..4 {
+    @click_at(place)
+    _ = Stroke.begin(place, 56, edit @twin.habitat)
+  }
+
+  wait(frame)
+}
+
+// Drags a place to the middle of the window, zooms all the way in, and draws a frame.
+pub fn Visit.look_at(edit self, place: Vec2) {
+  @tab.click("Look around")
+  @zoom_to(4)
+  way = place - @middle
+  drags = (way.length() / 60).ceil()
+  for _ in 0..drags.to_int_clamped() { @move_view(way / drags) }
+  @zoom_to(16)
+  @draw()
+}
+
+fn Visit.zoom_to(edit self, wanted: F32) {
+  while @pixels_per_pace != wanted {
+    @tab.click(if @pixels_per_pace < wanted { "Zoom in" } else { "Zoom out" })
+    @pixels_per_pace *= if @pixels_per_pace < wanted { 2 } else { 0.5 }
+  }
+}
+
+pub fn Visit.show_all(edit self) {
+  @tab.click("Show all")
+  (@middle, @pixels_per_pace) = (lake.middle, 0.5)
+  @draw()
+}
+
+// The pointer goes by way of a corner, since a very short drag would count as a click.
+fn Visit.move_view(edit self, way: Vec2) {
+  @point_at(@middle)
+  @tab.pointer_down()
+  @point_at(@middle + 9)
+  @point_at(@middle - way)
+  @tab.pointer_up()
+  @middle += way
+}
+
+pub fn Visit.color_at(self, place: Vec2) -> TestColor {
+  (x, y) = @pixel_of(place)
+  @tab.color_at(css("main > canvas"), x, y)
+}
+
+fn Visit.pixel_of(self, place: Vec2) -> (F64, F64) {
+  offset = (place - @middle) * @pixels_per_pace
+  (400.0 + F64(offset.x), 250.0 + F64(offset.y))
+}

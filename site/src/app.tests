@@ -3,6 +3,7 @@ import test_tabs { TestColor, css, open_tab, wait }
 import ./life/bird { Bird }
 import ./life/helpers { deep_water, east_shallows }
 import ./life/track { Track }
+import ./life/world { World }
 import ./rules/counts { bird_count }
 import ./visit { Visit }
 
@@ -13,6 +14,7 @@ fn is_shallows(color: TestColor) -> Bool { color.b > color.r + 30 and color.b > 
 fn is_mud(color: TestColor) -> Bool { (color.r - color.b).abs() < 12 and color.r < 80 }
 fn is_green(color: TestColor) -> Bool { color.g > color.b + 20 and color.g > color.r + 20 }
 fn is_white(color: TestColor) -> Bool { color.r > 170 and color.g > 170 and color.b > 170 }
+fn is_coral(color: TestColor) -> Bool { color.r > color.g + 90 and color.b < color.g }
 fn is_rose(color: TestColor) -> Bool { color.r > color.g + 60 and color.b > color.g + 25 }
 
 // Where a creature should be drawn at a whole second. The later its turn comes in each second, the
@@ -31,6 +33,21 @@ fn look_for(edit visit: Visit, is_wanted: fn(Bird, Int) -> Bool) -> Bird {
   bird = copy (found else panic("there's no such bird"))
   visit.look_at(place_of(bird))
   bird
+}
+
+// The founder's place, in the largest parade whose founder's shade is in this range.
+fn heart_of_parade(world: World, palest: Int, deepest: Int) -> Vec2 {
+  var largest = 0, heart = Vec2.zero()
+  for bird in world.birds {
+    :marching(member) = bird.activity else continue
+    parade = world.habitat.parades.all[member.parade]
+    is_founder = (world.habitat.parades.place_of(member) - parade.middle_after(0)).length() < 0.5
+    if is_founder and palest <= bird.shade(world.habitat) <= deepest and parade.size > largest {
+      (largest, heart) = (parade.size, place_of(bird))
+    }
+  }
+
+  heart
 }
 
 test "the first screen has deep water, shallows, an island, a shore and white flocks" {
@@ -76,6 +93,16 @@ test "white birds fly to a bloom on outspread wings, and turn rose as they feed"
 
   visit.show_all()
   expect is_deep_water(visit.color_at(deep_water))
+}
+
+test "a coral parade and a rose one can be told apart from afar" {
+  set_time_limit(8m)
+  var visit = Visit()
+  visit.paint(east_shallows)
+  visit.hurry(42)
+  visit.draw()
+  expect is_coral(visit.color_at(heart_of_parade(visit.twin, 85, 100)))
+  expect is_rose(visit.color_at(heart_of_parade(visit.twin, 45, 62)))
 }
 
 test "a browser with no GPU is told so" {

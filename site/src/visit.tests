@@ -44,6 +44,14 @@ pub fn Visit.run(edit self, seconds: Int) {
   run_for(edit @twin, seconds)
 }
 
+// The same, at three times the speed.
+pub fn Visit.hurry(edit self, seconds: Int) {
+  @tab.click("Hurry time")
+  @run(seconds / 3)
+  @tab.click("Hurry time")
+  run_for(edit @twin, seconds / 3 * 2)
+}
+
 pub fn Visit.point_at(self, place: Vec2) {
   (x, y) = @pixel_of(place)
   @tab.point_at(css("main > canvas"), x, y)

@@ -2,12 +2,13 @@
 import shading { Vec2 }
 import ../rules/counts { BirdId, Cell }
 import ../rules/pigment { Shade }
+import ./parades { Membership }
 import ./track { Track }
 import ./habitat { Habitat }
 
 const stride = 1.9
 
-pub type Activity = resting | feeding(Cell)
+pub type Activity = resting | feeding(Cell) | marching(Membership)
 
 // `lane` is how far from the middle of a flock the bird likes to walk. A bird with a `destination`
 // flies there before it goes on with its activity, and `seconds` doesn't count the flight.

@@ -5,6 +5,7 @@ import ../rules/pigment { deepest_shade }
 import ./bird { Bird }
 import ./habitat { Habitat }
 import ./lake
+import ./marching
 
 const meal_seconds = 14
 const near_glance = 60
@@ -54,6 +55,6 @@ pub fn feed(edit bird: Bird, cell: Cell, edit habitat: Habitat) {
 
   if bird.seconds >= meal_seconds or bird.shade(habitat) == deepest_shade {
     habitat.diners[cell] -= 1
-    bird.begin(:resting)
+    marching.join_parade(edit bird, edit habitat)
   }
 }

@@ -5,6 +5,7 @@ import ../rules/counts { bird_count, cell_count }
 import ../rules/pigment { Ledger, Shade }
 import ./crowd { Crowd }
 import ./dice { Dice }
+import ./parades { Parades }
 import ./shallows { Shallows }
 import ./ticks { Tick }
 
@@ -16,6 +17,7 @@ pub data Habitat {
   rumors: List<Vec2?>,
   shallows: Shallows,
   crowd: Crowd,
+  parades: Parades = Parades(),
   dice: Dice,
   tick: Tick = 0,
 }

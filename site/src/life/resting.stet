@@ -1,4 +1,5 @@
 // Life in the flock, between one meal and the next.
+import shading { Vec2 }
 import ./bird { Bird }
 import ./feeding
 import ./habitat { Habitat }
@@ -7,10 +8,26 @@ import ./habitat { Habitat }
 const sated_shade = 70
 
 pub fn rest(edit bird: Bird, edit habitat: Habitat) {
+  if not habitat.crowd.is_calm(bird.at(), habitat.tick) {
+    settle_near(bird.at(), 45, edit bird, edit habitat)
+    return
+  }
+
   // Looking a little to one side keeps the cells' edges from showing in the flock.
   glance = bird.at() + habitat.dice.within(5)
   bird.wade(habitat.shallows.drift_at(glance, bird.lane), edit habitat)
 
   hunger = 1 - F32(bird.shade(habitat)) / sated_shade
   if habitat.dice.chance(hunger) { feeding.look_for_food(edit bird, edit habitat) }
+}
+
+// Flies to calm shallows near a place. A bird that doesn't find any soon stays where it is.
+pub fn settle_near(place: Vec2, reach: F32, edit bird: Bird, edit habitat: Habitat) {
+  for _ in 0..12 {
+    spot = place + habitat.dice.within(reach)
+    if habitat.shallows.has(spot) and habitat.crowd.is_calm(spot, habitat.tick) {
+      bird.destination = spot
+      return
+    }
+  }
 }

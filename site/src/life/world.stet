@@ -3,6 +3,7 @@ import shading { vec2 }
 import ../rules/counts { BirdId, bird_count }
 import ./bird { Bird }
 import ./feeding
+import ./marching
 import ./resting
 import ./track { Track, Waypoint }
 import ./habitat { Habitat }
@@ -33,6 +34,7 @@ fn settle(id: BirdId, edit habitat: Habitat) -> Bird {
 pub fn World.step(edit self) {
   @habitat.tick += 1
   @habitat.shallows.step(@habitat.tick)
+  @habitat.parades.step()
   (start, end) = ticks.due_at(@habitat.tick, bird_count)
   for edit bird in @birds[start..end] { take_turn(edit bird, edit @habitat) }
 }
@@ -48,5 +50,6 @@ fn take_turn(edit bird: Bird, edit habitat: Habitat) {
   match bird.activity {
     :resting => resting.rest(edit bird, edit habitat)
     :feeding(cell) => feeding.feed(edit bird, cell, edit habitat)
+    :marching(member) => marching.march(edit bird, member, edit habitat)
   }
 }

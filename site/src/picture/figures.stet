@@ -4,7 +4,7 @@ import shading { Vec2, random, smoothstep }
 import ../life/ticks { Tick, ticks_per_second }
 import ../life/track { Track }
 
-pub type Posture = standing | feeding
+pub type Posture = standing | feeding | marching
 
 pub data Figure { track: Track, shade: F32, posture: Posture }
 

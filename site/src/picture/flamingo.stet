@@ -1,5 +1,5 @@
 // What a flamingo looks like from above. It faces along x, with the middle of its body at (0, 0).
-import shading { Rgb, Rgba, Vec2, abs, direction, saturate, sin, smoothstep, srgb, vec2 }
+import shading { Rgb, Rgba, Vec2, abs, direction, saturate, sin, smoothstep, srgb, tanh, vec2 }
 import ./figures { Pose }
 import ./lens { Lens, away_from_sun }
 import ./plumage { plumage }
@@ -32,7 +32,14 @@ fn speck(point: Vec2, pose: Pose, lens: Lens) -> Rgba {
 
 // How far each wing reaches to the side. It looks shorter at the top and the bottom of a beat.
 pub fn wing_length(pose: Pose, time: F32) -> F32 {
-  pose.flight() * (1.45 + 0.4 * sin(time * (11 + pose.quirk * 3) + pose.quirk * 90))
+  beat = 1.45 + 0.4 * sin(time * (11 + pose.quirk * 3) + pose.quirk * 90)
+  max(pose.flight() * beat, salute(pose, time) * 1.5)
+}
+
+// Marchers flash their wings open, in waves that run through the parade.
+fn salute(pose: Pose, time: F32) -> F32 {
+  if pose.posture != :marching or pose.quirk > 0.45 { return 0 }
+  smoothstep(0.86, 0.98, sin(pose.at.dot(vec2(0.05, 0.04)) - time * 0.9 + pose.quirk))
 }
 
 // The flight feathers are black on every bird, and the rest of the wing is its deepest color.
@@ -77,12 +84,14 @@ fn add_neck(edit sketch: Sketch, point: Vec2, pose: Pose, time: F32) {
   sketch.add(stroke(point, head, head + gaze * 0.06, 0.1), feathers)
 }
 
-// Where the head is, and the angle of the bill. A feeding bird sweeps it through the water.
+// Where the head is, and the angle of the bill. A feeding bird sweeps it through the water, and
+// marchers snap it from side to side in unison.
 fn head_of(pose: Pose, time: F32) -> (Vec2, F32) {
   idle = sin(time * (0.4 + pose.quirk * 0.5) + pose.quirk * 40)
   sweep = sin(time * 3.5 + pose.quirk * 40)
   match pose.posture {
     :standing => (vec2(1.08, idle * 0.14), idle * 0.9)
     :feeding => (vec2(1.4, sweep * 0.4), sweep * 1.1)
+    :marching => (vec2(0.92, 0), tanh(sin(time * 4 + pose.quirk * 0.6) * 4) * 1.2)
   }
 }

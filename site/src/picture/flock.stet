@@ -30,8 +30,9 @@ fn figure_of(world: World, id: BirdId) -> Figure {
 }
 
 table posture_for(activity: Activity) -> Posture {
-  :resting    => :standing
-  :feeding(_) => :feeding
+  :resting     => :standing
+  :feeding(_)  => :feeding
+  :marching(_) => :marching
 }
 
 pub fn Flock.draw(self, edit pass: g.RenderPass, lens: Lens) {

@@ -1,0 +1,136 @@
+// The marching parties, and each bird's place in one.
+import shading { Vec2, direction, sqrt, vec2 }
+import ../rules/choice { Sighting, Spot }
+import ../rules/pigment { Shade }
+import ./dice { Dice }
+import ./route { Route, footing }
+import ./shallows { Shallows }
+import ./ticks { ticks_per_second }
+
+const paces_per_second = 3.2
+
+// A parade takes new members for this long, and then breaks up from its front to its back.
+const open_seconds = 36
+const breakup_seconds = 18
+
+// `joined` counts every bird that has ever had a place, and `size` those that are still here.
+pub type Parade {
+  route: Route,
+  seconds: F32 = 0,
+  joined: Size = 0,
+  pub readonly size: Size = 0,
+  total_shade: Size = 0,
+}
+
+// `offset` is from the middle of the parade, and `shade` is what the bird brought to it.
+pub type Membership { pub readonly parade: Size, offset: Vec2, shade: Shade }
+
+// A parade keeps its index for as long as it has members, and then the next one may have it.
+pub type Parades { pub readonly all: List<Parade> = [] }
+
+pub fn Parades.new() -> Parades { Parades {} }
+
+pub fn Parades.step(edit self) {
+  for edit parade in @all { parade.seconds += 1 / F32(ticks_per_second) }
+}
+
+pub fn Parades.join(
+  edit self,
+  at: Vec2,
+  shade: Shade,
+  shallows: Shallows,
+  edit dice: Dice,
+) -> Membership {
+  index = match choice.choose(@all.map(parade => parade.sighting()), spot_at(at), shade) {
+    :join(chosen) => chosen
+    :start_own => @add(Parade { route: @plan_route(at, shallows, edit dice) })
+  }
+
+  edit parade = @all[index]
+  offset = place_in_formation(parade.joined, edit dice)
+  parade.joined += 1
+  parade.size += 1
+  parade.total_shade += shade
+  Membership { parade: index, offset, shade }
+}
+
+pub fn Parades.leave(edit self, member: Membership) {
+  edit parade = @all[member.parade]
+  parade.size -= 1
+  parade.total_shade -= member.shade
+}
+
+fn Parades.add(edit self, take parade: Parade) -> Size {
+  if @all.find_where(other => other.size == 0) is some(vacant) {
+    @all[vacant] = parade
+    return vacant
+  }
+
+  @all.push(parade)
+  @all.size - 1
+}
+
+// Of a few routes that start nearby, this takes the one with the most room and the best footing.
+fn Parades.plan_route(self, near: Vec2, shallows: Shallows, edit dice: Dice) -> Route {
+  var routes = List<Route>()
+  for _ in 0..14 {
+    start = near + dice.within(90)
+    routes.push(Route(start, direction(dice.roll() * 6.283), shallows))
+  }
+
+  routes.max_by(route => @appeal_of(route, shallows)) else panic("there are routes to choose from")
+}
+
+fn Parades.appeal_of(self, route: Route, shallows: Shallows) -> F32 {
+  var appeal: F32 = 0
+  for seconds in -10..=50 by 10 {
+    at = route.place(vec2(F32(seconds) * paces_per_second, 0))
+    var room: F32 = 70
+    for other in @all {
+      if other.size > 0 {
+        room = min(room, (other.middle_after(F32(seconds)) - at).length())
+      }
+    }
+
+    appeal += room + footing(at, shallows) * 250
+  }
+
+  appeal
+}
+
+// Places wind outward like a sunflower's seeds, so a parade keeps its shape as it grows. Its back
+// is drawn out into a tail, where a few birds straggle.
+fn place_in_formation(rank: Size, edit dice: Dice) -> Vec2 {
+  golden_angle: F32 = 2.399963
+  bearing = direction(F32(rank) * golden_angle)
+  tail = max(-bearing.x, 0).powi(4) * (0.7 + dice.roll().powi(5) * 0.9)
+  bearing * formation_radii(rank) * vec2(1 + tail, 1) + dice.within(0.45)
+}
+
+fn formation_radii(size: Size) -> Vec2 { vec2(1.6, 0.56) * sqrt(F32(size)) }
+
+pub fn Parade.middle_after(self, seconds: F32) -> Vec2 {
+  @route.place(vec2((@seconds + seconds) * paces_per_second, 0))
+}
+
+// A parade's shade is the mean of its members'.
+fn Parade.sighting(self) -> Sighting? {
+  if @size == 0 or @seconds >= open_seconds { return none }
+  Sighting { spot: spot_at(@middle_after(0)), shade: (@total_shade + @size / 2) / @size }
+}
+
+fn spot_at(at: Vec2) -> Spot {
+  Spot { x: i16(at.x.to_int_clamped(-9_999, 9_999)), y: i16(at.y.to_int_clamped(-9_999, 9_999)) }
+}
+
+// Where the member should be, this many seconds from now.
+pub fn Parades.place_of(self, member: Membership, after: F32 = 0) -> Vec2 {
+  parade = @all[member.parade]
+  parade.route.place(member.offset + vec2((parade.seconds + after) * paces_per_second, 0))
+}
+
+pub fn Parades.has_finished(self, member: Membership) -> Bool {
+  parade = @all[member.parade]
+  rearward = min((1 - member.offset.x / formation_radii(parade.joined).x) / 2.5, 1)
+  parade.seconds > open_seconds + rearward * breakup_seconds
+}

@@ -1,0 +1,44 @@
+import ./brush
+import ./helpers { east_shallows, run_for }
+import ./world { World }
+
+test "a newcomer goes by a parade's mean shade, and by whether it can see it" {
+  var parades = Parades(), dice = Dice(1)
+  shallows = Shallows()
+  var joined = List<Int>()
+  for shade in [40, 60, 48, 53, 51, 49] {
+    joined.push(parades.join(east_shallows, shade, shallows, edit dice).parade)
+  }
+
+  // The means go from 40 and 60 to 44 and 60, then 44 and 57, and then 44 and 55.
+  expect joined == [0, 1, 0, 1, 1, 0]
+  expect parades.join(vec2(200, 400), 46, shallows, edit dice).parade == 2
+}
+
+test "a parade that's breaking up takes nobody new, and its index is free once it's empty" {
+  var parades = Parades(), dice = Dice(1)
+  shallows = Shallows()
+  founder = parades.join(east_shallows, 50, shallows, edit dice)
+  for _ in 0..37 * ticks_per_second { parades.step() }
+  expect parades.join(parades.place_of(founder), 50, shallows, edit dice).parade == 1
+
+  parades.leave(founder)
+  expect parades.join(east_shallows, 90, shallows, edit dice).parade == 0
+}
+
+test "the birds from one bloom sort themselves into parades of like shades, in the shallows" {
+  var world = World(1)
+  brush.dab(east_shallows, 56, 2_000, edit world.habitat)
+  run_for(edit world, 45)
+
+  var shades = Map<Int, List<Int>>(), marchers = 0, astray = 0
+  for bird in world.birds {
+    :marching(member) = bird.activity else continue
+    shades.get_or_insert(member.parade, []).push(bird.shade(world.habitat))
+    marchers += 1
+    if bird.destination is none and not world.habitat.shallows.has(bird.at()) { astray += 1 }
+  }
+
+  expect shades.size >= 4 and marchers > 1_000 and astray < marchers / 20
+  for _, party in shades { expect (party.max() else 0) - (party.min() else 0) <= 30 }
+}

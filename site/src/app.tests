@@ -4,7 +4,7 @@ import ./life/bird { Bird }
 import ./life/helpers { deep_water, east_shallows }
 import ./life/track { Track }
 import ./life/world { World }
-import ./rules/counts { bird_count }
+import ./rules/counts { bird_count, feather_count }
 import ./visit { Visit }
 
 with test_tabs
@@ -103,6 +103,22 @@ test "a coral parade and a rose one can be told apart from afar" {
   visit.draw()
   expect is_coral(visit.color_at(heart_of_parade(visit.twin, 85, 100)))
   expect is_rose(visit.color_at(heart_of_parade(visit.twin, 45, 62)))
+}
+
+test "a shed feather floats on the water, in its bird's color" {
+  set_time_limit(8m)
+  var visit = Visit()
+  visit.paint(east_shallows)
+  visit.hurry(132)
+  habitat = visit.twin.habitat
+  ids = List.filled_by(feather_count, id => id)
+  id = ids.last_where(
+    id => 7 <= habitat.ledger.feathers[id] <= 11 and 6 < habitat.feathers.all[id].seconds < 30
+  ) else panic("no rose feather is afloat")
+  place = place_on(habitat.feathers.all[id].track, id, feather_count)
+  visit.look_at(place)
+  color = visit.color_at(place)
+  expect color.r > 180 and color.r > color.g + 30
 }
 
 test "a browser with no GPU is told so" {

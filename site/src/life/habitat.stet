@@ -5,6 +5,7 @@ import ../rules/counts { bird_count, cell_count }
 import ../rules/pigment { Ledger, Shade }
 import ./crowd { Crowd }
 import ./dice { Dice }
+import ./feathers { Feathers }
 import ./parades { Parades }
 import ./shallows { Shallows }
 import ./ticks { Tick }
@@ -17,6 +18,7 @@ pub data Habitat {
   rumors: List<Vec2?>,
   shallows: Shallows,
   crowd: Crowd,
+  feathers: Feathers,
   parades: Parades = Parades(),
   dice: Dice,
   tick: Tick = 0,
@@ -33,6 +35,14 @@ pub fn Habitat.new(seed: u32) -> Habitat {
     rumors: List.filled(cell_count, none),
     shallows: Shallows(),
     crowd: Crowd(),
+    feathers: Feathers(),
     dice: Dice(seed),
   }
+}
+
+pub fn Habitat.step(edit self) {
+  @tick += 1
+  @shallows.step(@tick)
+  @parades.step()
+  @feathers.step(@tick, @shallows, edit @ledger)
 }

@@ -6,6 +6,7 @@ import ./habitat { Habitat }
 
 // The paler a bird is the hungrier it is, and one as bright as this doesn't look for food.
 const sated_shade = 70
+const seconds_per_feather = 50
 
 pub fn rest(edit bird: Bird, edit habitat: Habitat) {
   if not habitat.crowd.is_calm(bird.at(), habitat.tick) {
@@ -16,6 +17,10 @@ pub fn rest(edit bird: Bird, edit habitat: Habitat) {
   // Looking a little to one side keeps the cells' edges from showing in the flock.
   glance = bird.at() + habitat.dice.within(5)
   bird.wade(habitat.shallows.drift_at(glance, bird.lane), edit habitat)
+
+  if habitat.dice.chance(1 / F32(seconds_per_feather)) {
+    habitat.feathers.shed(:bird(bird.id), bird.shade(habitat) / 5, bird.at(), edit habitat.ledger)
+  }
 
   hunger = 1 - F32(bird.shade(habitat)) / sated_shade
   if habitat.dice.chance(hunger) { feeding.look_for_food(edit bird, edit habitat) }

@@ -32,9 +32,7 @@ fn settle(id: BirdId, edit habitat: Habitat) -> Bird {
 }
 
 pub fn World.step(edit self) {
-  @habitat.tick += 1
-  @habitat.shallows.step(@habitat.tick)
-  @habitat.parades.step()
+  @habitat.step()
   (start, end) = ticks.due_at(@habitat.tick, bird_count)
   for edit bird in @birds[start..end] { take_turn(edit bird, edit @habitat) }
 }

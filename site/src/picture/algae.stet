@@ -11,14 +11,16 @@ const thin = srgb(0x238a68)
 const thick = srgb(0x075230)
 const scum = srgb(0x6fc456)
 
-// A texture with a pixel for each cell.
+// A texture with a pixel for each cell, whose red is its algae and whose green is its litter.
 pub fn new_map() -> g.Texture { g.create_writable_texture(columns, rows) }
 
 pub fn refresh_map(map: g.Texture, ledger: Ledger) {
   algae = gpu.Buffer.of(ledger.algae.map(units => F32(units)))
+  litter = gpu.Buffer.of(ledger.litter.map(units => F32(units)))
   map.fill((column, row) => {
-    units = try algae.items().get(row * columns + column)
-    rgba(units / thickest_algae, 0, 0, 1)
+    cell = row * columns + column
+    (growing, lying) = (try algae.items().get(cell), try litter.items().get(cell))
+    rgba(growing / thickest_algae, min(lying / 1_500, 1), 0, 1)
   })
 }
 

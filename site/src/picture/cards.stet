@@ -24,12 +24,13 @@ pub fn draw(
     :premultiplied,
     (vertex, _) => {
       index = Int(u32.wrap(vertex) / 6)
-      pose =
-        (try figures.items.items().get(index)).pose(index, figures.progress(index, lens.since_tick))
+      figure = try figures.items.items().get(index)
+      if figure.size == 0 { return none }
+      pose = figure.pose(index, figures.progress(index, lens.since_tick))
       card = try place(pose)
       (from, to) = (card.from - lens.pixel, card.to + lens.pixel)
       point = from + (to - from) * corner_of(u32.wrap(vertex) % 6)
-      (lens.camera.project(card.origin + point.rotate(card.facing)), (point, pose))
+      (lens.camera.project(card.origin + point.rotate(card.facing) * figure.size), (point, pose))
     },
     (_, (point, pose), _) => paint(point, pose),
   )

@@ -6,7 +6,8 @@ import ../life/track { Track }
 
 pub type Posture = standing | feeding | marching
 
-pub data Figure { track: Track, shade: F32, posture: Posture }
+// A figure whose size is 0 isn't drawn.
+pub data Figure { track: Track, shade: F32, posture: Posture = :standing, size: F32 = 1 }
 
 // A figure at one moment. `quirk` is a random number that keeps it out of step with its neighbors.
 pub data Pose { at: Vec2, facing: Vec2, altitude: F32, shade: F32, posture: Posture, quirk: F32 }

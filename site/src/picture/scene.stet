@@ -4,6 +4,9 @@ import graphics as g
 import shading { Camera2d, black }
 import ../life/ticks { seconds_at, ticks_per_second }
 import ../life/world { World }
+import ../rules/counts { feather_count }
+import ./figures { Figure, Mirror }
+import ./molt
 import ./algae
 import ./rings { Ring }
 import ./flock { Flock }
@@ -12,20 +15,27 @@ import ./terrain
 
 pub type Scene {
   relief: g.Texture,
-  blooms: g.Texture,
+  cells: g.Texture,
   flock: Flock,
+  feathers: Mirror<Figure>,
   time: F32 = 0,
   since_tick: F32 = 0,
 }
 
 pub fn Scene.new(world: World) -> Scene {
-  Scene { relief: terrain.survey(), blooms: algae.new_map(), flock: Flock(world) }
+  Scene {
+    relief: terrain.survey(),
+    cells: algae.new_map(),
+    flock: Flock(world),
+    feathers: Mirror(feather_count, world.habitat.tick, id => molt.figure_of(world.habitat, id)),
+  }
 }
 
 // `since_tick` is the part of a tick that has passed since the world's last step.
 pub fn Scene.refresh(edit self, world: World, since_tick: F32) {
-  algae.refresh_map(@blooms, world.habitat.ledger)
+  algae.refresh_map(@cells, world.habitat.ledger)
   @flock.refresh(world)
+  @feathers.refresh(world.habitat.tick, id => molt.figure_of(world.habitat, id))
   @time = seconds_at(world.habitat.tick) + since_tick / ticks_per_second
   @since_tick = since_tick
 }
@@ -37,7 +47,9 @@ pub fn Scene.draw(self, canvas: HTMLCanvasElement, camera: Camera2d, marks: [Rin
   frame.render_to_screen(black, (edit pass) => {
     pass.camera = camera
     terrain.draw(edit pass, @relief, lens)
-    algae.draw(edit pass, @blooms, lens)
+    algae.draw(edit pass, @cells, lens)
+    molt.draw_litter(edit pass, @cells, @relief)
+    molt.draw_afloat(edit pass, @feathers, lens)
     @flock.draw(edit pass, lens)
     terrain.draw_cloud_shadows(edit pass, lens)
     rings.draw(edit pass, marks, lens)

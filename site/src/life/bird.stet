@@ -1,6 +1,6 @@
 // A flamingo, and how it gets about.
 import shading { Vec2 }
-import ../rules/counts { BirdId, Cell }
+import ../rules/counts { BirdId, Cell, NestId }
 import ../rules/pigment { Shade }
 import ./parades { Membership }
 import ./track { Track }
@@ -8,13 +8,15 @@ import ./habitat { Habitat }
 
 const stride = 1.9
 
-pub type Activity = resting | feeding(Cell) | marching(Membership)
+pub type Activity = resting | feeding(Cell) | marching(Membership) | nesting(NestId)
 
-// `lane` is how far from the middle of a flock the bird likes to walk. A bird with a `destination`
-// flies there before it goes on with its activity, and `seconds` doesn't count the flight.
+// `lane` is how far from the middle of a flock the bird likes to walk, and `haunt` is where it last
+// fed. A bird with a `destination` flies there before it goes on with its activity, and `seconds`
+// doesn't count the flight.
 pub data Bird {
   id: BirdId,
   lane: F32,
+  haunt: Vec2,
   track: Track,
   destination: Vec2? = none,
   activity: Activity = :resting,

@@ -25,7 +25,7 @@ pub fn look_for_food(edit bird: Bird, edit habitat: Habitat) {
   habitat.rumors[here] = spot
   habitat.diners[cell] += 1
   bird.begin(:feeding(cell))
-  bird.destination = spot
+  (bird.destination, bird.haunt) = (spot, spot)
 }
 
 fn place_to_try(bird: Bird, edit habitat: Habitat) -> Vec2? {

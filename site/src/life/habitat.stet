@@ -3,6 +3,7 @@
 import shading { Vec2 }
 import ../rules/counts { bird_count, cell_count }
 import ../rules/pigment { Ledger, Shade }
+import ./colony { Colony }
 import ./crowd { Crowd }
 import ./dice { Dice }
 import ./feathers { Feathers }
@@ -18,6 +19,7 @@ pub data Habitat {
   rumors: List<Vec2?>,
   shallows: Shallows,
   crowd: Crowd,
+  colony: Colony,
   feathers: Feathers,
   parades: Parades = Parades(),
   dice: Dice,
@@ -29,14 +31,18 @@ const most_starting_shade = 4
 
 pub fn Habitat.new(seed: u32) -> Habitat {
   shades: List<Shade> = List.filled_by(bird_count, id => id % (most_starting_shade + 1))
+  var dice = Dice(seed)
+  shallows = Shallows()
+  colony = Colony(shallows, edit dice)
   Habitat {
     ledger: Ledger(List.filled(cell_count, 0), shades),
     diners: List.filled(cell_count, 0),
     rumors: List.filled(cell_count, none),
-    shallows: Shallows(),
+    shallows,
+    colony,
     crowd: Crowd(),
     feathers: Feathers(),
-    dice: Dice(seed),
+    dice,
   }
 }
 

@@ -27,6 +27,10 @@ pub fn Island.distance_to(self, at: Vec2) -> F32 {
   (scaled - 1) * (scaled + 0.001) / ((offset / @radii / @radii).length() + 0.001 / @radii.y)
 }
 
+pub fn nearest_island(at: Vec2) -> Island {
+  islands.min_by(island => (island.center - at).length_squared()) else panic("there are islands")
+}
+
 pub fn depth_at(at: Vec2) -> F32 {
   shelf_width = 80 + 190 * noise(at / 330 + vec2(7.3, 2.1))
   ragged = at + noise_2d(at / 75) * 42 + noise_2d(at / 24) * 15 + noise_2d(at / 9) * 4

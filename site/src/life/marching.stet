@@ -1,10 +1,15 @@
 // Joining a parade, and keeping step with it.
 import ./bird { Bird }
 import ./habitat { Habitat }
+import ./nesting
+import ./resting
 import ./parades { Membership }
 
 // Even a bird that arrives as the parade is breaking up displays for this long.
 const least_seconds = 6
+
+// Nobody chooses a bird that's paler than this.
+pub const breeding_shade = 25
 
 pub fn join_parade(edit bird: Bird, edit habitat: Habitat) {
   member = habitat.parades.join(bird.at(), bird.shade(habitat), habitat.shallows, edit habitat.dice)
@@ -23,7 +28,24 @@ pub fn march(edit bird: Bird, member: Membership, edit habitat: Habitat) {
   habitat.crowd.stir(place, habitat.tick)
 
   if bird.seconds >= least_seconds and habitat.parades.has_finished(member) {
-    habitat.parades.leave(member)
-    bird.begin(:resting)
+    court(edit bird, member, edit habitat)
   }
+}
+
+// A bird leaves the parade once it has a mate, or has no hope of one.
+fn court(edit bird: Bird, member: Membership, edit habitat: Habitat) {
+  if habitat.colony.home_of(bird.id) is some(nest) {
+    habitat.parades.leave(bird.id, member)
+    nesting.go_to_nest(edit bird, nest, habitat)
+  } else if not has_hope(bird, member, habitat) {
+    habitat.parades.leave(bird.id, member)
+    resting.go_home(edit bird, edit habitat)
+  } else if habitat.parades.find_partner(bird.id, member) is some(partner) {
+    habitat.colony.pair_off(bird.id, partner, habitat.parades.all[member.parade].nesting_ground)
+  }
+}
+
+fn has_hope(bird: Bird, member: Membership, habitat: Habitat) -> Bool {
+  has_company = habitat.parades.all[member.parade].size > 1
+  has_company and bird.shade(habitat) >= breeding_shade and not habitat.colony.is_full()
 }

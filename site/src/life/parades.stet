@@ -1,6 +1,8 @@
 // The marching parties, and each bird's place in one.
 import shading { Vec2, direction, sqrt, vec2 }
 import ../rules/choice { Sighting, Spot }
+import ../rules/counts { BirdId }
+import ./lake
 import ../rules/pigment { Shade }
 import ./dice { Dice }
 import ./route { Route, footing }
@@ -14,8 +16,11 @@ const open_seconds = 36
 const breakup_seconds = 18
 
 // `joined` counts every bird that has ever had a place, and `size` those that are still here.
+// Its pairs nest as near as they can to `nesting_ground`, and `suitor` is waiting for a partner.
 pub type Parade {
   route: Route,
+  pub readonly nesting_ground: Vec2,
+  suitor: BirdId? = none,
   seconds: F32 = 0,
   joined: Size = 0,
   pub readonly size: Size = 0,
@@ -43,7 +48,10 @@ pub fn Parades.join(
 ) -> Membership {
   index = match choice.choose(@all.map(parade => parade.sighting()), spot_at(at), shade) {
     :join(chosen) => chosen
-    :start_own => @add(Parade { route: @plan_route(at, shallows, edit dice) })
+    :start_own => @add(Parade {
+      route: @plan_route(at, shallows, edit dice),
+      nesting_ground: ground_near(at, edit dice),
+    })
   }
 
   edit parade = @all[index]
@@ -54,10 +62,24 @@ pub fn Parades.join(
   Membership { parade: index, offset, shade }
 }
 
-pub fn Parades.leave(edit self, member: Membership) {
+pub fn Parades.leave(edit self, bird: BirdId, member: Membership) {
   edit parade = @all[member.parade]
   parade.size -= 1
   parade.total_shade -= member.shade
+  if parade.suitor == bird { parade.suitor = none }
+}
+
+// Returns the member who was waiting for a partner. If there's none, this bird waits for the next.
+pub fn Parades.find_partner(edit self, bird: BirdId, member: Membership) -> BirdId? {
+  edit parade = @all[member.parade]
+  if parade.suitor is some(suitor) and suitor != bird { return parade.suitor.take() }
+  parade.suitor = bird
+  none
+}
+
+fn ground_near(at: Vec2, edit dice: Dice) -> Vec2 {
+  island = lake.nearest_island(at)
+  island.center + (dice.within(1) * island.radii).rotate(direction(island.turn))
 }
 
 fn Parades.add(edit self, take parade: Parade) -> Size {

@@ -22,7 +22,7 @@ test "a parade that's breaking up takes nobody new, and its index is free once i
   for _ in 0..37 * ticks_per_second { parades.step() }
   expect parades.join(parades.place_of(founder), 50, shallows, edit dice).parade == 1
 
-  parades.leave(founder)
+  parades.leave(0, founder)
   expect parades.join(east_shallows, 90, shallows, edit dice).parade == 0
 }
 

@@ -2,6 +2,7 @@
 import shading { Vec2 }
 import ./bird { Bird }
 import ./feeding
+import ./marching
 import ./habitat { Habitat }
 
 // The paler a bird is the hungrier it is, and one as bright as this doesn't look for food.
@@ -23,11 +24,27 @@ pub fn rest(edit bird: Bird, edit habitat: Habitat) {
   }
 
   hunger = 1 - F32(bird.shade(habitat)) / sated_shade
-  if habitat.dice.chance(hunger) { feeding.look_for_food(edit bird, edit habitat) }
+  if habitat.dice.chance(hunger) {
+    feeding.look_for_food(edit bird, edit habitat)
+  } else if is_ready_to_court(bird, habitat) and habitat.dice.chance(0.05) {
+    marching.join_parade(edit bird, edit habitat)
+  }
 }
 
-// Flies to calm shallows near a place. A bird that doesn't find any soon stays where it is.
-pub fn settle_near(place: Vec2, reach: F32, edit bird: Bird, edit habitat: Habitat) {
+// A bird that still has its color tries again, after a rest.
+fn is_ready_to_court(bird: Bird, habitat: Habitat) -> Bool {
+  bird.seconds > 60 and bird.shade(habitat) >= marching.breeding_shade + 10
+}
+
+// Birds rest near where they last fed, so the flocks there keep the color of that feeding ground.
+pub fn go_home(edit bird: Bird, edit habitat: Habitat) {
+  bird.begin(:resting)
+  settle_near(bird.haunt, 40, edit bird, edit habitat)
+}
+
+// Flies to calm shallows near a place, or to the place itself if it doesn't soon find any.
+fn settle_near(place: Vec2, reach: F32, edit bird: Bird, edit habitat: Habitat) {
+  bird.destination = place
   for _ in 0..12 {
     spot = place + habitat.dice.within(reach)
     if habitat.shallows.has(spot) and habitat.crowd.is_calm(spot, habitat.tick) {

@@ -1,9 +1,11 @@
 // The lake and its birds, a tick at a time.
 import shading { vec2 }
-import ../rules/counts { BirdId, bird_count }
+import ../rules/counts { BirdId, bird_count, nest_count }
 import ./bird { Bird }
 import ./feeding
 import ./marching
+import ./chicks
+import ./nesting
 import ./resting
 import ./track { Track, Waypoint }
 import ./habitat { Habitat }
@@ -28,13 +30,15 @@ fn settle(id: BirdId, edit habitat: Habitat) -> Bird {
   habitat.crowd.stand(at, 0)
   facing =
     (habitat.shallows.drift_at(at, lane) + habitat.dice.within(0.3)).normalize() else vec2(1, 0)
-  Bird { id, lane, track: Track(Waypoint { at, facing }) }
+  Bird { id, lane, haunt: at, track: Track(Waypoint { at, facing }) }
 }
 
 pub fn World.step(edit self) {
   @habitat.step()
   (start, end) = ticks.due_at(@habitat.tick, bird_count)
   for edit bird in @birds[start..end] { take_turn(edit bird, edit @habitat) }
+  (first_nest, end_nest) = ticks.due_at(@habitat.tick, nest_count)
+  for nest in first_nest..end_nest { chicks.grow(nest, edit @habitat) }
 }
 
 fn take_turn(edit bird: Bird, edit habitat: Habitat) {
@@ -49,5 +53,6 @@ fn take_turn(edit bird: Bird, edit habitat: Habitat) {
     :resting => resting.rest(edit bird, edit habitat)
     :feeding(cell) => feeding.feed(edit bird, cell, edit habitat)
     :marching(member) => marching.march(edit bird, member, edit habitat)
+    :nesting(nest) => nesting.tend(edit bird, nest, edit habitat)
   }
 }

@@ -1,4 +1,6 @@
+import ./brush
 import ./helpers { run_for }
+import ./lake
 
 test "fifty thousand pale birds wade about, and keep to the shallows" {
   var world = World(1)
@@ -9,4 +11,40 @@ test "fifty thousand pale birds wade about, and keep to the shallows" {
   run_for(edit world, 10)
   expect world.birds.all(bird => world.habitat.shallows.has(bird.at()))
   expect world.birds.count(bird => bird.at() != starts[bird.id]) > 30_000
+}
+
+// The birds' own ideas of what they're doing agree with the habitat's.
+fn check_books(world: World) {
+  Habitat { colony, parades, ledger, .. } = world.habitat
+  var parents = List.filled(nest_count, 0), marchers = List.filled(parades.all.size, 0)
+  for bird in world.birds {
+    (mate, home) = (colony.mates.mate_of(bird.id), colony.home_of(bird.id))
+    expect (mate is none) == (home is none)
+    if mate is some(other) { expect colony.home_of(other) == home }
+    match bird.activity {
+      :nesting(nest) => parents[nest] += 1
+      :marching(member) => marchers[member.parade] += 1
+      :resting | :feeding(_) => { expect mate is none }
+    }
+  }
+
+  expect marchers == parades.all.map(parade => Int(parade.size))
+  for id, nest in colony.nests {
+    expect parents[id] <= (if nest.stage == :vacant { 0 } else { 2 })
+    expect nest.stage is :chick | :fledgling or ledger.chicks[id] == 0
+  }
+}
+
+test "through a glut that fills every nest, no nest has a third parent and no pigment appears" {
+  set_time_limit(5m)
+  var world = World(2), was_full = false
+  brush.dab(lake.middle, 1_200, 2_000, edit world.habitat)
+  painted = world.habitat.ledger.painted
+  for _ in 0..60 {
+    run_for(edit world, 5)
+    check_books(world)
+    was_full = was_full or world.habitat.colony.is_full()
+  }
+
+  expect was_full and world.habitat.ledger.painted == painted
 }

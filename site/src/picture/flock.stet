@@ -33,6 +33,7 @@ table posture_for(activity: Activity) -> Posture {
   :resting     => :standing
   :feeding(_)  => :feeding
   :marching(_) => :marching
+  :nesting(_)  => :standing
 }
 
 pub fn Flock.draw(self, edit pass: g.RenderPass, lens: Lens) {

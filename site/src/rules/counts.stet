@@ -1,7 +1,7 @@
 // How many there are of each thing, and the numbers that stand for them.
 
 pub const bird_count = 50_000
-pub const nest_count = 8_000
+pub const nest_count = 5_000
 pub const feather_count = 10_000
 
 // The lake is divided into square cells, which are numbered in rows from the top left.

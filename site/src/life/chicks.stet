@@ -1,0 +1,39 @@
+// A chick's life, from the egg until it leaves for another lake.
+import shading { Vec2, vec2 }
+import ../rules/counts { NestId }
+import ./habitat { Habitat }
+import ./lake
+
+const egg_seconds = 8
+pub const chick_seconds = 36
+
+// A fledgling sheds its down in tufts of this many units.
+const tuft = 16
+
+pub fn grow(id: NestId, edit habitat: Habitat) {
+  edit nest = habitat.colony.nests[id]
+  nest.seconds += 1
+  match nest.stage {
+    :vacant | :claimed => {}
+    :egg => if nest.seconds >= egg_seconds { nest.enter(:chick) }
+    :chick => if nest.seconds >= chick_seconds { nest.enter(:fledgling) }
+    :fledgling => fledge(id, edit habitat)
+  }
+}
+
+// It sheds all of its pigment before it flies, so none leaves the lake with it.
+fn fledge(id: NestId, edit habitat: Habitat) {
+  edit nest = habitat.colony.nests[id]
+  if habitat.ledger.chicks[id] > 0 {
+    habitat.feathers.shed(:chick(id), tuft, nest.site, edit habitat.ledger)
+    return
+  }
+
+  nest.chick.begin_turn()
+  if nest.chick.now.fly_toward(way_out(nest.site)) { habitat.colony.vacate(id) }
+}
+
+// Fledglings leave by one of two passes, to the north and the south.
+fn way_out(from: Vec2) -> Vec2 {
+  if from.y < lake.middle.y { vec2(1_000, -150) } else { vec2(620, 1_150) }
+}

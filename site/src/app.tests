@@ -105,6 +105,28 @@ test "a coral parade and a rose one can be told apart from afar" {
   expect is_rose(visit.color_at(heart_of_parade(visit.twin, 45, 62)))
 }
 
+test "a nest has an egg between two bright parents, and then a gray chick" {
+  set_time_limit(8m)
+  var visit = Visit()
+  visit.paint(east_shallows)
+  visit.hurry(75)
+  (colony, shades) = (copy visit.twin.habitat.colony, copy visit.twin.habitat.ledger.birds)
+  parent = look_for(edit visit, (bird, shade) => {
+    mate = colony.mates.mate_of(bird.id) else return false
+    bird.activity is :nesting(_) and bird.seconds == 5 and min(shade, shades[mate]) > 85
+  })
+
+  site = colony.nests[colony.home_of(parent.id) else panic("it has no nest")].site
+  expect is_coral(visit.color_at(parent.at())) and is_coral(visit.color_at(site * 2 - parent.at()))
+  egg = visit.color_at(site)
+  expect egg.g > 180 and egg.r > egg.b + 15
+
+  visit.run(5)
+  visit.draw()
+  chick = visit.color_at(site)
+  expect 110 < chick.g < 170 and (chick.r - chick.b).abs() < 20
+}
+
 test "a shed feather floats on the water, in its bird's color" {
   set_time_limit(8m)
   var visit = Visit()

@@ -21,6 +21,11 @@ fn place_beside(id: NestId, bird: BirdId, habitat: Habitat) -> Vec2 {
 }
 
 pub fn tend(edit bird: Bird, id: NestId, edit habitat: Habitat) {
+  if habitat.colony.home_of(bird.id) != id {
+    resting.go_home(edit bird, edit habitat)
+    return
+  }
+
   edit nest = habitat.colony.nests[id]
 
   // Each has the nest on its right, and curls its neck that way.
@@ -31,8 +36,6 @@ pub fn tend(edit bird: Bird, id: NestId, edit habitat: Habitat) {
     :chick => feed_chick(bird, id, edit habitat)
     :fledgling | :vacant => habitat.colony.part(bird.id)
   }
-
-  if habitat.colony.home_of(bird.id) is none { resting.go_home(edit bird, edit habitat) }
 }
 
 // The share is rounded up or down by chance, since pigment comes in whole units.

@@ -4,7 +4,7 @@ import shading { Vec2, random, smoothstep }
 import ../life/ticks { Tick, ticks_per_second }
 import ../life/track { Track }
 
-pub type Posture = standing | feeding | marching
+pub type Posture = standing | feeding | marching | nesting | in_egg | begging
 
 // A figure whose size is 0 isn't drawn.
 pub data Figure { track: Track, shade: F32, posture: Posture = :standing, size: F32 = 1 }

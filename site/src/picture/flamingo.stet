@@ -1,5 +1,6 @@
 // What a flamingo looks like from above. It faces along x, with the middle of its body at (0, 0).
 import shading { Rgb, Rgba, Vec2, abs, direction, saturate, sin, smoothstep, srgb, tanh, vec2 }
+import ./cards { Card }
 import ./figures { Pose }
 import ./lens { Lens, away_from_sun }
 import ./plumage { plumage }
@@ -8,6 +9,16 @@ import ./shapes { Sketch, oval, stroke }
 const ink = srgb(0x17121a)
 const legs = srgb(0xd9536a)
 const bill = srgb(0x8c2438)
+
+pub fn card(pose: Pose, lens: Lens) -> Card {
+  side = max(wing_length(pose, lens.time) + 0.05, 0.85)
+  Card {
+    origin: pose.at,
+    facing: pose.facing * (1 + pose.altitude * 0.012),
+    from: vec2(-1.1 - pose.flight(), -side),
+    to: vec2(1.8 + pose.flight() * 0.4, side),
+  }
+}
 
 pub fn color_at(point: Vec2, pose: Pose, lens: Lens) -> Rgba {
   far = speck(point, pose, lens)
@@ -90,8 +101,9 @@ fn head_of(pose: Pose, time: F32) -> (Vec2, F32) {
   idle = sin(time * (0.4 + pose.quirk * 0.5) + pose.quirk * 40)
   sweep = sin(time * 3.5 + pose.quirk * 40)
   match pose.posture {
-    :standing => (vec2(1.08, idle * 0.14), idle * 0.9)
+    :standing | :in_egg | :begging => (vec2(1.08, idle * 0.14), idle * 0.9)
     :feeding => (vec2(1.4, sweep * 0.4), sweep * 1.1)
+    :nesting => (vec2(0.98, 0.36 + idle * 0.08), 1.9 + idle * 0.4)
     :marching => (vec2(0.92, 0), tanh(sin(time * 4 + pose.quirk * 0.6) * 4) * 1.2)
   }
 }

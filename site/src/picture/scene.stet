@@ -8,6 +8,7 @@ import ../rules/counts { feather_count }
 import ./figures { Figure, Mirror }
 import ./molt
 import ./algae
+import ./nursery { Nursery }
 import ./rings { Ring }
 import ./flock { Flock }
 import ./lens { Lens }
@@ -17,6 +18,7 @@ pub type Scene {
   relief: g.Texture,
   cells: g.Texture,
   flock: Flock,
+  nursery: Nursery,
   feathers: Mirror<Figure>,
   time: F32 = 0,
   since_tick: F32 = 0,
@@ -27,6 +29,7 @@ pub fn Scene.new(world: World) -> Scene {
     relief: terrain.survey(),
     cells: algae.new_map(),
     flock: Flock(world),
+    nursery: Nursery(world.habitat),
     feathers: Mirror(feather_count, world.habitat.tick, id => molt.figure_of(world.habitat, id)),
   }
 }
@@ -35,6 +38,7 @@ pub fn Scene.new(world: World) -> Scene {
 pub fn Scene.refresh(edit self, world: World, since_tick: F32) {
   algae.refresh_map(@cells, world.habitat.ledger)
   @flock.refresh(world)
+  @nursery.refresh(world.habitat)
   @feathers.refresh(world.habitat.tick, id => molt.figure_of(world.habitat, id))
   @time = seconds_at(world.habitat.tick) + since_tick / ticks_per_second
   @since_tick = since_tick
@@ -48,9 +52,13 @@ pub fn Scene.draw(self, canvas: HTMLCanvasElement, camera: Camera2d, marks: [Rin
     pass.camera = camera
     terrain.draw(edit pass, @relief, lens)
     algae.draw(edit pass, @cells, lens)
+    @nursery.draw_nests(edit pass, lens)
     molt.draw_litter(edit pass, @cells, @relief)
     molt.draw_afloat(edit pass, @feathers, lens)
-    @flock.draw(edit pass, lens)
+    @flock.draw_shadows(edit pass, lens)
+    @flock.draw(edit pass, lens, aloft: false)
+    @nursery.draw_young(edit pass, lens)
+    @flock.draw(edit pass, lens, aloft: true)
     terrain.draw_cloud_shadows(edit pass, lens)
     rings.draw(edit pass, marks, lens)
   })

@@ -1,12 +1,27 @@
 // The sun is low, so a wading bird's shadow shows what can't be seen from above: its long legs and
 // the curve of its neck.
 import shading { Rgba, Vec2, abs, sin, srgb, vec2 }
+import ./cards { Card }
 import ./figures { Pose }
 import ./flamingo { wing_length }
 import ./lens { Lens, away_from_sun }
 import ./shapes { Sketch, oval, stroke }
 
 const shade = srgb(0x030c1c)
+
+pub fn card(pose: Pose) -> Card {
+  if pose.flight() < 0.5 {
+    return Card {
+      origin: pose.at,
+      facing: away_from_sun,
+      from: vec2(-0.1, -1.3),
+      to: vec2(2.9, 1.3),
+    }
+  }
+
+  origin = pose.at + away_from_sun * (1.5 + pose.altitude * 0.8)
+  Card { origin, facing: pose.facing, from: vec2(-2, -2), to: vec2(2, 2) }
+}
 
 pub fn color_at(point: Vec2, pose: Pose, lens: Lens) -> Rgba {
   var sketch = Sketch { pixel: lens.pixel + 0.05 + pose.altitude * 0.02 }

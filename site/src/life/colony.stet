@@ -52,6 +52,7 @@ fn find_sites(shallows: Shallows, edit dice: Dice) -> List<Vec2> {
 }
 
 pub fn Colony.home_of(self, bird: BirdId) -> NestId? { @homes[bird] }
+pub fn Colony.percent_taken(self) -> Int { 100 - @vacant.size * 100 / nest_count }
 pub fn Colony.is_full(self) -> Bool { @vacant.is_empty() }
 
 // Pairs two single birds, and gives them the vacant nest that's nearest to a place. It does nothing

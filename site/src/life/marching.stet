@@ -45,7 +45,9 @@ fn court(edit bird: Bird, member: Membership, edit habitat: Habitat) {
   }
 }
 
+// The birds grow choosier as the islands fill, so the last nests go to the brightest.
 fn has_hope(bird: Bird, member: Membership, habitat: Habitat) -> Bool {
   has_company = habitat.parades.all[member.parade].size > 1
-  has_company and bird.shade(habitat) >= breeding_shade and not habitat.colony.is_full()
+  standard = max(breeding_shade, habitat.colony.percent_taken() * 3 / 4)
+  has_company and bird.shade(habitat) >= standard and not habitat.colony.is_full()
 }

@@ -1,6 +1,7 @@
 import ./brush
 import ./helpers { east_shallows, run_for }
 import ./lake
+import ./marching
 import ./world { World }
 
 test "a bright pair fades as its chick gains color, and parts when the chick has grown" {
@@ -33,4 +34,29 @@ test "every nest is on an island" {
   for nest in Habitat(1).colony.nests {
     expect lake.depth_at(nest.site) < 0 and lake.distance_from_shore(nest.site) > 30
   }
+}
+
+// Has two birds of this shade parade together, after others have taken this many of the nests.
+fn would_pair(shade: Int, nests_taken: Int) -> Bool {
+  var world = World(1)
+  edit habitat = world.habitat
+  for pair in 1..=nests_taken {
+    habitat.colony.pair_off(pair * 2 + 10, pair * 2 + 11, lake.middle)
+  }
+
+  for id in [0, 5] {
+    habitat.ledger.paint(0, shade)
+    habitat.ledger.move(:algae(0), :bird(id), shade)
+    world.birds[id].track.now.at = east_shallows
+    marching.join_parade(edit world.birds[id], edit habitat)
+  }
+
+  run_for(edit world, 60)
+  world.habitat.colony.mates.mate_of(0) == 5
+}
+
+test "a pale bird finds no mate, and it takes more color as the islands fill" {
+  expect not would_pair(24, 0) and would_pair(25, 0)
+  expect not would_pair(59, 4_000) and would_pair(60, 4_000)
+  expect not would_pair(100, 5_000)
 }

@@ -37,7 +37,8 @@ pub fn Feathers.step(edit self, tick: Tick, shallows: Shallows, edit ledger: Led
     if ledger.feathers[id] == 0 { continue }
     edit feather = @all[id]
     feather.drift()
-    has_washed_up = feather.seconds > 5 and shallows.depth_at(feather.track.now.at) < 0
+    Track { last, now, .. } = feather.track
+    has_washed_up = shallows.depth_at(now.at) < -0.02 <= shallows.depth_at(last.at)
     if has_washed_up or feather.seconds >= seconds_afloat { @settle(id, edit ledger) }
   }
 }

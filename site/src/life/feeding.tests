@@ -9,23 +9,31 @@ fn world_after_meal(thickness: F32) -> World {
   world
 }
 
+// The lake's own first bloom is far to the west.
+fn is_east(at: Vec2) -> Bool { at.x > 900 }
+
+fn eastern_shades(world: World) -> List<Int> {
+  world.birds.filter(bird => is_east(bird.at())).map(bird => bird.shade(world.habitat))
+}
+
 test "only birds that come to the bloom gain color" {
   world = world_after_meal(2_000)
-  colored = world.birds.filter(bird => bird.shade(world.habitat) > 4)
+  colored = world.birds.filter(bird => is_east(bird.at()) and bird.shade(world.habitat) > 4)
   expect colored.size > 800
   expect colored.all(bird => (bird.at() - east_shallows).length() < 200)
 }
 
 test "a thick bloom makes coral birds, and a thin one doesn't" {
-  expect world_after_meal(2_000).habitat.ledger.birds.count(shade => shade >= 70) > 200
-  thin = world_after_meal(400).habitat.ledger.birds
+  expect eastern_shades(world_after_meal(2_000)).count(shade => shade >= 70) > 200
+  thin = eastern_shades(world_after_meal(400))
   expect thin.all(shade => shade < 70) and thin.count(shade => shade >= 20) > 100
 }
 
 test "a bloom is eaten down to crumbs, and then its diners leave" {
   var world = world_after_meal(2_000)
   run_for(edit world, 75)
-  expect world.habitat.ledger.totals().algae < world.habitat.ledger.painted / 20
+  ledger = world.habitat.ledger
+  expect lake.cells_around(east_shallows, 50).sum(cell => ledger.algae[cell]) < ledger.painted / 20
   expect world.habitat.diners.sum(count => Int(count))
     == world.birds.count(bird => bird.activity is :feeding(_))
 }

@@ -1,12 +1,13 @@
 // All that the birds share. A bird's turn changes only itself and this, so it's also how they learn
 // of each other.
-import shading { Vec2 }
+import shading { Vec2, smoothstep, vec2 }
 import ../rules/counts { bird_count, cell_count }
-import ../rules/pigment { Ledger, Shade }
+import ../rules/pigment { Algae, Ledger, Shade, thickest_algae }
 import ./colony { Colony }
 import ./crowd { Crowd }
 import ./dice { Dice }
 import ./feathers { Feathers }
+import ./lake
 import ./parades { Parades }
 import ./shallows { Shallows }
 import ./ticks { Tick }
@@ -35,7 +36,10 @@ pub fn Habitat.new(seed: u32) -> Habitat {
   shallows = Shallows()
   colony = Colony(shallows, edit dice)
   Habitat {
-    ledger: Ledger(List.filled(cell_count, 0), shades),
+    ledger: Ledger(
+      List.filled_by(cell_count, cell => first_algae(lake.center_of(cell), shallows)),
+      shades,
+    ),
     diners: List.filled(cell_count, 0),
     rumors: List.filled(cell_count, none),
     shallows,
@@ -44,6 +48,13 @@ pub fn Habitat.new(seed: u32) -> Habitat {
     feathers: Feathers(),
     dice,
   }
+}
+
+// One bloom is there from the start, to show the viewer what a bloom does.
+fn first_algae(at: Vec2, shallows: Shallows) -> Algae {
+  if not shallows.has(at) { return 0 }
+  offset = (at + lake.noise_2d(at / 40) * 36 - vec2(440, 320)) / vec2(74, 50)
+  (smoothstep(1, 0.1, offset.length()) * thickest_algae).to_int_clamped(0, thickest_algae)
 }
 
 pub fn Habitat.step(edit self) {

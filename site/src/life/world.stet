@@ -6,12 +6,13 @@ import ./feeding
 import ./marching
 import ./chicks
 import ./nesting
+import ./regrowth { Regrowth }
 import ./resting
 import ./track { Track, Waypoint }
 import ./habitat { Habitat }
 import ./ticks
 
-pub data World { birds: List<Bird>, habitat: Habitat }
+pub data World { birds: List<Bird>, habitat: Habitat, regrowth: Regrowth = Regrowth() }
 
 pub fn World.new(seed: u32) -> World {
   var habitat = Habitat(seed), birds = List<Bird>()
@@ -35,6 +36,7 @@ fn settle(id: BirdId, edit habitat: Habitat) -> Bird {
 
 pub fn World.step(edit self) {
   @habitat.step()
+  @regrowth.step(edit @habitat)
   (start, end) = ticks.due_at(@habitat.tick, bird_count)
   for edit bird in @birds[start..end] { take_turn(edit bird, edit @habitat) }
   (first_nest, end_nest) = ticks.due_at(@habitat.tick, nest_count)

@@ -2,14 +2,16 @@ import ./brush
 import ./helpers { run_for }
 import ./lake
 
-test "fifty thousand pale birds wade about, and keep to the shallows" {
+test "fifty thousand pale birds wade about, and stand only in the shallows" {
   var world = World(1)
   starts = world.birds.map(bird => bird.at())
   expect starts.size == 50_000
   expect world.habitat.ledger.birds.all(shade => shade < 5)
 
   run_for(edit world, 10)
-  expect world.birds.all(bird => world.habitat.shallows.has(bird.at()))
+  expect world.birds.all(
+    bird => bird.destination is not none or world.habitat.shallows.has(bird.at())
+  )
   expect world.birds.count(bird => bird.at() != starts[bird.id]) > 30_000
 }
 

@@ -18,3 +18,25 @@ main > canvas { position: fixed; inset: 0; width: 100%; height: 100%; touch-acti
 .toolbar [aria-pressed="true"] { background: #ff9fc0; color: #26101a; }
 .toolbar hr { width: 1px; height: auto; margin: 6px 4px; border: 0; background: #fff2; }
 .zoom { position: fixed; top: 116px; right: 6px; }
+
+.title p { margin: 3px 0 0; font-size: 1rem; }
+.happenings, .hues { display: flex; gap: 0 12px; margin: 0; padding: 0; list-style: none; font-variant-numeric: tabular-nums; }
+.happenings { margin-top: 3px; font-size: 0.8rem; flex-wrap: wrap; }
+.happenings li, .hues li { margin: 0; white-space: nowrap; }
+
+.almanac { left: var(--gap-to-edge); bottom: var(--gap-to-edge); width: 272px; padding: 10px 12px; font-size: 11.5px; pointer-events: none; user-select: none; }
+.hues { justify-content: space-between; gap: 0; margin-top: 4px; }
+.is-white { color: #f7f3ee; }
+.is-rose { color: #ff9fc0; }
+.is-coral { color: #ff8870; }
+
+/* Each bar shows its own slice of the colors in picture/plumage.stet. */
+.spectrum { display: flex; align-items: end; gap: 2px; height: 34px; }
+.spectrum span { flex: 1; min-height: 2px; border-radius: 2px 2px 0 0; transition: height 0.5s linear; background: linear-gradient(90deg, #f7f3ee, #ffc4d2, #ff88b0, #ff7672, #ff5c3c) 0 / 2000%; }
+
+.accounts { margin-top: 6px; padding-top: 6px; border-top: 1px solid #fff2; font-variant-numeric: tabular-nums; }
+.panel h2 { margin: 0; font: italic 400 14px/1.4 var(--serif); color: #ffd9e2; }
+.accounts dl { display: grid; grid-template-columns: 1fr 1.1fr; gap: 0 12px; margin: 0; }
+.accounts dl div { display: flex; justify-content: space-between; }
+.accounts :is(dt, dd, p) { margin: 0; font: inherit; }
+.accounts :is(dt, p) { color: #b4bcc8; }

@@ -1,5 +1,6 @@
 // The page: the lake fills the window, and the panels lie over its corners.
 import widgets/tooltips { Tooltips }
+import ./page/almanac { Almanac, Happenings }
 import ./page/controls { Toolbar }
 import ./page/session
 import ./page/surface { Surface }
@@ -9,12 +10,17 @@ view Page() {
     if session.has_gpu != false { <Surface/> }
     <header class="title">
       <h1>"Earning the Pink"</h1>
+      if session.latest_census is some(census) {
+        if census.painted == 0 { <p>"Drag across the shallows to paint algae."</p> }
+        <Happenings census={census}/>
+      }
     </header>
     if session.has_gpu == false {
       <p class="no-gpu">"This page needs WebGPU."</p>
     } else {
       <Toolbar/>
     }
+    if session.latest_census is some(census) { <Almanac census={census}/> }
     <Tooltips/>
   </main>
 }

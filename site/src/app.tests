@@ -1,6 +1,7 @@
 import shading { Vec2, vec2 }
 import test_tabs { TestColor, css, open_tab, wait }
 import ./life/bird { Bird }
+import ./life/census { Census }
 import ./life/helpers { deep_water, east_shallows }
 import ./life/track { Track }
 import ./life/world { World }
@@ -141,6 +142,28 @@ test "a shed feather floats on the water, in its bird's color" {
   visit.look_at(place)
   color = visit.color_at(place)
   expect color.r > 180 and color.r > color.g + 30
+}
+
+test "the panels give the census, and the hint goes once something has been painted" {
+  set_time_limit(8m)
+  var visit = Visit()
+  (tab, hint) = (visit.tab, "Drag across the shallows to paint algae.")
+  expect tab.is_visible(hint)
+  expect tab.texts(css(".hues li")) == ["50,000 white", "0 rose", "0 coral"]
+  expect tab.texts(css(".happenings li")) == ["0 feeding", "0 parades", "0 pairs", "0 fledged"]
+
+  visit.paint(east_shallows)
+  visit.hurry(135)
+  wait(600ms)
+  Census { pigment, at_start, painted, by_hue, feeding, parades, pairs, fledged, .. } =
+    Census(visit.twin)
+  expect not tab.is_visible(hint)
+  expect tab.texts(css(".accounts dt")) == ["Algae", "Birds", "Chicks", "Feathers"]
+  expect visit.numbers_in(".accounts dd")
+    == [pigment.algae, pigment.birds, pigment.chicks, pigment.feathers]
+  expect visit.numbers_in(".accounts p") == [at_start, painted]
+  expect visit.numbers_in(".hues li") == by_hue.map(count => Int(count))
+  expect visit.numbers_in(".happenings li") == [feeding, parades, pairs, fledged]
 }
 
 test "a browser with no GPU is told so" {

@@ -116,3 +116,12 @@ fn Visit.pixel_of(self, place: Vec2) -> (F64, F64) {
   offset = (place - @middle) * @pixels_per_pace
   (400.0 + F64(offset.x), 250.0 + F64(offset.y))
 }
+
+pub fn Visit.numbers_in(self, selector: Str) -> List<Int> {
+  @tab.texts(css(selector))
+    .join(" ")
+    .replace(",", "")
+    .split(' ')
+    .list()
+    .filter_map(word => word.to_int())
+}

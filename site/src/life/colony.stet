@@ -18,6 +18,7 @@ pub fn Nest.enter(edit self, stage: Stage) { (@stage, @seconds) = (stage, 0) }
 pub type Colony {
   pub nests: List<Nest>,
   pub readonly mates: Mates,
+  pub readonly fledged: Size = 0,
   homes: List<NestId?>,
   vacant: List<NestId>,
 }
@@ -73,7 +74,9 @@ pub fn Colony.part(edit self, bird: BirdId) {
   @mates.part(bird)
 }
 
+// Frees the nest of a chick that has flown.
 pub fn Colony.vacate(edit self, id: NestId) {
   @nests[id] = empty_nest(@nests[id].site)
   @vacant.push(id)
+  @fledged += 1
 }

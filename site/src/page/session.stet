@@ -2,6 +2,7 @@
 import browser
 import gpu
 import graphics
+import ../life/census { Census }
 import ../life/ticks { ticks_per_second }
 import ../life/world { World }
 import ../picture/scene { Scene }
@@ -11,10 +12,12 @@ import ./painter
 // A hidden tab gets no frames, and the lake doesn't try to make up for the time that it missed.
 const longest_frame_seconds = 0.25
 const hurried_speed = 3.0
+const census_interval_ms = 400.0
 
 pub var has_gpu: Bool? = none
 pub var is_paused = false
 pub var is_hurried = false
+pub var latest_census: Census? = none
 
 var has_new_gpu = false
 var screen: HTMLCanvasElement? = none
@@ -40,7 +43,7 @@ task find_gpu {
 // The GPU holds only a copy of the world, so the lake outlives the loss of it.
 task play {
   var world = World(1), scene: Scene? = none
-  var last_frame = await Window.next_frame(), ticks_owed = 0.0
+  var last_frame = await Window.next_frame(), ticks_owed = 0.0, next_census = 0.0
   loop {
     now = await Window.next_frame()
     seconds = min((now - last_frame) / 1000.0, longest_frame_seconds)
@@ -50,6 +53,11 @@ task play {
 
     painter.paint(edit world.habitat, F32(seconds))
     advance(edit world, edit ticks_owed, seconds)
+    if now >= next_census {
+      @latest_census = Census(world)
+      next_census = now + census_interval_ms
+    }
+
     if edit scene is some(picture) {
       picture.refresh(world, F32(ticks_owed))
       draw(picture, world)

@@ -14,6 +14,7 @@ pub fn Mates.new() -> Mates {
 }
 
 pub fn Mates.mate_of(self, bird: BirdId) -> BirdId? { @mates[bird] }
+pub fn Mates.pair_count(self) -> Int { @mates.count(mate => mate is not none) / 2 }
 
 // Returns false, and changes nothing, unless these are two birds that are both single.
 pub fn Mates.pair(edit self, one: BirdId, other: BirdId) -> Bool {

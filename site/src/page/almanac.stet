@@ -1,0 +1,50 @@
+// The panels that say who has what color, and where all the pigment is.
+import ../life/census { Census, Hue, bands }
+
+pub view Happenings(census: Census) {
+  <ul class="happenings">
+    <li>"{census.feeding.with_commas()} feeding"</li>
+    <li>{census.parades.with_noun("parade", "parades")}</li>
+    <li>{census.pairs.with_noun("pair", "pairs")}</li>
+    <li>"{census.fledged.with_commas()} fledged"</li>
+  </ul>
+}
+
+pub view Almanac(census: Census) {
+  <aside class="almanac panel" aria-label="Who has the pigment">
+    <Spectrum by_band={census.by_band}/>
+    <ul class="hues">
+      for hue in Hue.all {
+        <li class="is-{hue.name}">"{census.by_hue[Int(hue)].with_commas()} {hue.name}"</li>
+      }
+    </ul>
+    <Accounts census={census}/>
+  </aside>
+}
+
+// Heights go by the square root, or the white birds would flatten every other band.
+view Spectrum(by_band: [Size]) {
+  tallest = max(by_band.max() else 1, 1)
+
+  <div class="spectrum" role="img" aria-label="How many birds have each shade, from white to coral">
+    for band, count in by_band key band {
+      <span
+        style.height="{(F64(count) / F64(tallest)).sqrt() * 100.0}%"
+        style.background-position-x="{band * 100 / (bands - 1)}%"
+      ></span>
+    }
+  </div>
+}
+
+view Accounts(census: Census) {
+  <section class="accounts">
+    <h2>"Units of pigment"</h2>
+    <dl>
+      <div><dt>"Algae"</dt><dd>{census.pigment.algae.with_commas()}</dd></div>
+      <div><dt>"Birds"</dt><dd>{census.pigment.birds.with_commas()}</dd></div>
+      <div><dt>"Chicks"</dt><dd>{census.pigment.chicks.with_commas()}</dd></div>
+      <div><dt>"Feathers"</dt><dd>{census.pigment.feathers.with_commas()}</dd></div>
+    </dl>
+    <p>"= {census.at_start.with_commas()} at first + {census.painted.with_commas()} painted"</p>
+  </section>
+}

@@ -40,3 +40,9 @@ main > canvas { position: fixed; inset: 0; width: 100%; height: 100%; touch-acti
 .accounts dl div { display: flex; justify-content: space-between; }
 .accounts :is(dt, dd, p) { margin: 0; font: inherit; }
 .accounts :is(dt, p) { color: #b4bcc8; }
+
+.spyglass { right: var(--gap-to-edge); bottom: var(--gap-to-edge); width: 232px; overflow: hidden; font-size: 11.5px; }
+.spyglass canvas { display: block; width: 100%; height: 140px; }
+.spyglass .caption { padding: 6px 12px 9px; }
+.spyglass p { margin: 0; }
+.spyglass button { position: absolute; top: 6px; right: 6px; }

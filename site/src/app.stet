@@ -3,6 +3,7 @@ import widgets/tooltips { Tooltips }
 import ./page/almanac { Almanac, Happenings }
 import ./page/controls { Toolbar }
 import ./page/session
+import ./page/spyglass { Spyglass }
 import ./page/surface { Surface }
 
 view Page() {
@@ -19,6 +20,7 @@ view Page() {
       <p class="no-gpu">"This page needs WebGPU."</p>
     } else {
       <Toolbar/>
+      <Spyglass/>
     }
     if session.latest_census is some(census) { <Almanac census={census}/> }
     <Tooltips/>

@@ -166,6 +166,35 @@ test "the panels give the census, and the hint goes once something has been pain
   expect visit.numbers_in(".happenings li") == [feeding, parades, pairs, fledged]
 }
 
+test "a click puts a bird in the spyglass, which names it and keeps it in the middle" {
+  set_time_limit(8m)
+  var visit = Visit()
+  visit.hurry(39)
+  bird = look_for(
+    edit visit,
+    (bird, shade) => bird.activity is :marching(_) and bird.seconds > 5 and shade > 90,
+  )
+  visit.click_at(bird.track.last.at)
+  visit.run(2)
+  visit.draw()
+
+  :marching(member) = bird.activity else panic("it was marching")
+  tab = visit.tab
+  expect tab.texts(css(".caption > *")) == [
+    "No. {(bird.id + 1).with_commas()}",
+    "{bird.shade(visit.twin.habitat)} units of pigment",
+    "Marching in a parade of {visit.twin.habitat.parades.all[member.parade].size}",
+  ]
+
+  expect is_coral(tab.color_at(css(".spyglass canvas"), 116.0, 70.0))
+  ring = visit.color_at(place_of(visit.twin.birds[bird.id]) + vec2(2.3, 0))
+  expect ring.g > 150 and ring.g > ring.b + 50
+
+  tab.click("Follow another bird")
+  wait(200ms)
+  expect visit.numbers_in(".caption h2") == [visit.twin.busy_bird_after(bird.id) + 1]
+}
+
 test "a browser with no GPU is told so" {
   expect open_tab("/").is_visible("This page needs WebGPU.")
 }

@@ -30,6 +30,9 @@ pub data Habitat {
 // The birds arrive with no more than a trace of color.
 const most_starting_shade = 4
 
+// One bloom is there from the start, to show the viewer what a bloom does.
+pub const first_bloom = vec2(440, 320)
+
 pub fn Habitat.new(seed: u32) -> Habitat {
   shades: List<Shade> = List.filled_by(bird_count, id => id % (most_starting_shade + 1))
   var dice = Dice(seed)
@@ -50,10 +53,9 @@ pub fn Habitat.new(seed: u32) -> Habitat {
   }
 }
 
-// One bloom is there from the start, to show the viewer what a bloom does.
 fn first_algae(at: Vec2, shallows: Shallows) -> Algae {
   if not shallows.has(at) { return 0 }
-  offset = (at + lake.noise_2d(at / 40) * 36 - vec2(440, 320)) / vec2(74, 50)
+  offset = (at + lake.noise_2d(at / 40) * 36 - first_bloom) / vec2(74, 50)
   (smoothstep(1, 0.1, offset.length()) * thickest_algae).to_int_clamped(0, thickest_algae)
 }
 

@@ -1,5 +1,5 @@
 // The lake and its birds, a tick at a time.
-import shading { vec2 }
+import shading { Vec2, vec2 }
 import ../rules/counts { BirdId, bird_count, nest_count }
 import ./bird { Bird }
 import ./feeding
@@ -57,4 +57,20 @@ fn take_turn(edit bird: Bird, edit habitat: Habitat) {
     :marching(member) => marching.march(edit bird, member, edit habitat)
     :nesting(nest) => nesting.tend(edit bird, nest, edit habitat)
   }
+}
+
+pub fn World.bird_nearest(self, place: Vec2) -> BirdId {
+  // A bird is drawn near where it was at its last turn.
+  nearest = @birds.min_by(bird => (bird.track.last.at - place).length_squared())
+  nearest?.id else panic("there are birds")
+}
+
+// The next bird that's doing more than resting, or simply the next if there's none.
+pub fn World.busy_bird_after(self, id: BirdId) -> BirdId {
+  for offset in 1..bird_count {
+    other = (id + offset) % bird_count
+    if @birds[other].activity is not :resting { return other }
+  }
+
+  (id + 1) % bird_count
 }

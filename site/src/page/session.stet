@@ -5,9 +5,11 @@ import graphics
 import ../life/census { Census }
 import ../life/ticks { ticks_per_second }
 import ../life/world { World }
+import ../picture/rings { Ring }
 import ../picture/scene { Scene }
 import ./camera
 import ./painter
+import ./spyglass
 
 // A hidden tab gets no frames, and the lake doesn't try to make up for the time that it missed.
 const longest_frame_seconds = 0.25
@@ -53,6 +55,7 @@ task play {
 
     painter.paint(edit world.habitat, F32(seconds))
     advance(edit world, edit ticks_owed, seconds)
+    spyglass.update(world)
     if now >= next_census {
       @latest_census = Census(world)
       next_census = now + census_interval_ms
@@ -78,5 +81,8 @@ fn draw(scene: Scene, world: World) {
   canvas = @screen else return
   graphics.resize_to_display(canvas)
   camera.resize(F64(canvas.client_width), F64(canvas.client_height))
-  scene.draw(canvas, camera.shown(), [painter.outline(world.habitat)].filter_map(ring => ring))
+  var marks: List<Ring> = [spyglass.marker(scene, world)]
+  if painter.outline(world.habitat) is some(outline) { marks.push(outline) }
+  scene.draw(canvas, camera.shown(), marks)
+  spyglass.draw(scene, world)
 }

@@ -4,6 +4,7 @@ import extra/gestures
 import ./camera
 import ./painter
 import ./session
+import ./spyglass
 
 pub type Tool = paint | look
 
@@ -28,7 +29,11 @@ fn move(event: PointerEvent) {
 }
 
 fn lift(event: PointerEvent) {
-  @pointers.lift(event)
+  was_click = @pointers.lift(event)
+  if was_click and not @is_painting {
+    spyglass.follow_nearest(camera.place_under(event.x, event.y))
+  }
+
   painter.lift()
 }
 

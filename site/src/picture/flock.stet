@@ -1,5 +1,6 @@
 // Draws every bird.
 import graphics as g
+import shading { Vec2 }
 import ../life/world { World }
 import ../rules/counts { BirdId, bird_count }
 import ./figures { Figure, Mirror, Posture }
@@ -26,6 +27,10 @@ fn figure_of(world: World, id: BirdId) -> Figure {
     shade: F32(bird.shade(world.habitat)),
     posture: posture_for(bird.activity),
   }
+}
+
+pub fn Flock.place_of(self, world: World, id: BirdId, since_tick: F32) -> Vec2 {
+  figure_of(world, id).pose(id, @birds.progress(id, since_tick)).at
 }
 
 table posture_for(activity: Activity) -> Posture {

@@ -1,10 +1,10 @@
 // All that's kept on the GPU, and the order in which it's drawn.
 import browser
 import graphics as g
-import shading { Camera2d, black }
+import shading { Camera2d, Vec2, black }
 import ../life/ticks { seconds_at, ticks_per_second }
 import ../life/world { World }
-import ../rules/counts { feather_count }
+import ../rules/counts { BirdId, feather_count }
 import ./figures { Figure, Mirror }
 import ./molt
 import ./algae
@@ -42,6 +42,11 @@ pub fn Scene.refresh(edit self, world: World, since_tick: F32) {
   @feathers.refresh(world.habitat.tick, id => molt.figure_of(world.habitat, id))
   @time = seconds_at(world.habitat.tick) + since_tick / ticks_per_second
   @since_tick = since_tick
+}
+
+// Where a bird is being drawn.
+pub fn Scene.place_of(self, world: World, id: BirdId) -> Vec2 {
+  @flock.place_of(world, id, @since_tick)
 }
 
 pub fn Scene.draw(self, canvas: HTMLCanvasElement, camera: Camera2d, marks: [Ring]) {

@@ -1,0 +1,43 @@
+// What the page says about one bird.
+import ../rules/counts { BirdId, NestId }
+import ../rules/pigment { Shade }
+import ./bird { Bird }
+import ./habitat { Habitat }
+
+pub data Portrait { id: BirdId, shade: Shade, mate: BirdId?, doing: Text }
+
+pub fn Portrait.new(bird: Bird, habitat: Habitat) -> Portrait {
+  Portrait {
+    id: bird.id,
+    shade: bird.shade(habitat),
+    mate: habitat.colony.mates.mate_of(bird.id),
+    doing: if bird.destination is none { on_the_ground(bird, habitat) } else { in_the_air(bird) },
+  }
+}
+
+fn in_the_air(bird: Bird) -> Text {
+  match bird.activity {
+    :resting => "Flying back to the flock"
+    :feeding(_) => "Flying to a bloom"
+    :marching(_) => "Flying to a parade"
+    :nesting(_) => "Flying to a nest"
+  }
+}
+
+fn on_the_ground(bird: Bird, habitat: Habitat) -> Text {
+  match bird.activity {
+    :resting => "Wading with the flock"
+    :feeding(_) => "Feeding on algae"
+    :marching(member) =>
+      "Marching in a parade of {habitat.parades.all[member.parade].size.with_commas()}"
+    :nesting(nest) => at_the_nest(nest, habitat)
+  }
+}
+
+fn at_the_nest(nest: NestId, habitat: Habitat) -> Text {
+  match habitat.colony.nests[nest].stage {
+    :claimed | :egg => "Tending an egg"
+    :chick => "Feeding a chick, which has {habitat.ledger.chicks[nest]}"
+    :fledgling | :vacant => "Seeing its chick off"
+  }
+}

@@ -12,7 +12,7 @@ main > canvas { position: fixed; inset: 0; width: 100%; height: 100%; touch-acti
 .panel { position: fixed; border-radius: 14px; background: rgb(14 18 28 / 0.8); box-shadow: 0 0 0 1px rgb(255 255 255 / 0.08); }
 
 .title { position: fixed; top: var(--gap-to-edge); left: 18px; pointer-events: none; user-select: none; color: white; text-shadow: 0 1px 3px #000, 0 0 14px #000b; }
-.title h1 { font: italic 400 1.9rem/1.15 var(--serif); color: #ffd9e2; }
+.title h1 { margin: 0; font: italic 400 1.9rem/1.15 var(--serif); color: #ffd9e2; }
 
 .toolbar { top: var(--gap-to-edge); right: var(--gap-to-edge); display: flex; gap: 2px; padding: 5px; }
 .toolbar [aria-pressed="true"] { background: #ff9fc0; color: #26101a; }
@@ -46,3 +46,26 @@ main > canvas { position: fixed; inset: 0; width: 100%; height: 100%; touch-acti
 .spyglass .caption { padding: 6px 12px 9px; }
 .spyglass p { margin: 0; }
 .spyglass button { position: absolute; top: 6px; right: 6px; }
+
+@media (max-width: 900px), (max-height: 600px) {
+  :root { --gap-to-edge: 8px; }
+  .title { left: 10px; }
+  .title h1 { font-size: 1.35rem; }
+  .title p { font-size: 0.85rem; }
+  .almanac { width: min(250px, 100vw - 184px); padding: 8px; font-size: 10px; }
+  .spectrum { height: 20px; }
+  .hues { flex-wrap: wrap; }
+  .accounts dl { gap: 0 6px; }
+  .panel h2 { font-size: 12px; }
+  .spyglass { width: 160px; font-size: 10px; }
+  .spyglass canvas { height: 90px; }
+  .spyglass .caption { padding: 4px 8px 6px; }
+}
+
+/* On a phone there's no room beside the title, so the tools stand in a column. */
+@media (max-width: 560px) {
+  .title { right: 64px; }
+  .toolbar { flex-direction: column; }
+  .toolbar hr { width: auto; height: 1px; margin: 4px 6px; }
+  .zoom { top: auto; bottom: 164px; right: 0; }
+}

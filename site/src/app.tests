@@ -1,5 +1,5 @@
 import shading { Vec2, vec2 }
-import test_tabs { TestColor, css, open_tab, wait }
+import test_tabs { TestColor, css, open_blank_tab, open_tab, wait }
 import ./life/bird { Bird }
 import ./life/census { Census }
 import ./life/helpers { deep_water, east_shallows }
@@ -186,13 +186,43 @@ test "a click puts a bird in the spyglass, which names it and keeps it in the mi
     "Marching in a parade of {visit.twin.habitat.parades.all[member.parade].size}",
   ]
 
-  expect is_coral(tab.color_at(css(".spyglass canvas"), 116.0, 70.0))
+  expect is_coral(tab.color_at(css(".spyglass canvas"), 80.0, 45.0))
   ring = visit.color_at(place_of(visit.twin.birds[bird.id]) + vec2(2.3, 0))
   expect ring.g > 150 and ring.g > ring.b + 50
 
   tab.click("Follow another bird")
   wait(200ms)
   expect visit.numbers_in(".caption h2") == [visit.twin.busy_bird_after(bird.id) + 1]
+}
+
+test "on a phone the panels fit side by side, one finger paints, and two only zoom" {
+  set_time_limit(8m)
+  tab = open_blank_tab()
+  tab.add_gpu()
+  tab.add_touch_screen()
+  tab.resize(390, 800)
+  tab.set_frame_rate(20)
+  tab.visit("/")
+  tab.set_gpu_drawing(false)
+  wait(200ms)
+  (almanac, spyglass) = (tab.bounding_box(css(".almanac")), tab.bounding_box(css(".spyglass")))
+  expect not almanac.overlaps(spyglass) and almanac.x >= 0.0
+  expect not tab.bounding_box(css(".title")).overlaps(tab.bounding_box(css(".toolbar")))
+
+  (surface, hint) = (css("main > canvas"), "Drag across the shallows to paint algae.")
+  tab.finger_down(surface, 100.0, 430.0)
+  wait(50ms)
+  tab.finger_down(surface, 300.0, 430.0, finger: 2)
+  tab.finger_move(surface, 120.0, 430.0, finger: 2)
+  tab.finger_up()
+  tab.finger_up(finger: 2)
+  wait(600ms)
+  expect tab.is_disabled("Zoom out") and tab.is_visible(hint)
+
+  tab.finger_down(surface, 326.0, 429.0)
+  tab.finger_up()
+  wait(600ms)
+  expect not tab.is_visible(hint)
 }
 
 test "a browser with no GPU is told so" {

@@ -15,9 +15,18 @@ type Touch = press(Point) | drag(Point) | lift
 
 var touches: List<Touch> = []
 var stroke: Stroke? = none
+var seconds_held_back: F32 = 0
 var cursor: Point? = none
 
-pub fn press(x: F64, y: F64) { @touches.push(:press((x, y))) }
+// A finger may be the first of two that are about to pinch, so its paint is held back a moment.
+pub fn press(x: F64, y: F64, is_finger: Bool) {
+  @touches.push(:press((x, y)))
+  @seconds_held_back = if is_finger { 0.15 } else { 0 }
+}
+
+// Ends the stroke, and forgets whatever hasn't reached the water yet.
+pub fn cancel() { @touches = [:lift] }
+
 pub fn lift() { @touches.push(:lift) }
 pub fn leave() { @cursor = none }
 
@@ -30,6 +39,11 @@ pub fn move(x: F64, y: F64) {
 fn radius() -> F32 { clamp(camera.paces_across(brush_pixels), 12, 56) }
 
 pub fn paint(edit habitat: Habitat, seconds: F32) {
+  if @seconds_held_back > 0 {
+    @seconds_held_back -= seconds
+    return
+  }
+
   for touch in replace(edit @touches, []) {
     match touch {
       :press((x, y)) => @stroke = Stroke.begin(camera.place_under(x, y), radius(), edit habitat)

@@ -20,7 +20,7 @@ fn press(event: PointerEvent) {
   @pointers.press(event)
   @is_painting =
     @tool == :paint and @pointers.count() == 1 and event.button == 0 and not event.shift
-  if @is_painting { painter.press(event.x, event.y) } else { painter.lift() }
+  if @is_painting { painter.press(event.x, event.y, event.touch) } else { painter.cancel() }
 }
 
 fn move(event: PointerEvent) {
@@ -39,7 +39,7 @@ fn lift(event: PointerEvent) {
 
 fn cancel(event: PointerEvent) {
   @pointers.cancel(event)
-  painter.lift()
+  painter.cancel()
 }
 
 pub view Surface() {

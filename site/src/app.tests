@@ -2,6 +2,7 @@ import shading { Vec2, vec2 }
 import test_tabs { TestColor, css, open_blank_tab, open_tab, wait }
 import ./life/bird { Bird }
 import ./life/census { Census }
+import ./life/eagle
 import ./life/helpers { deep_water, east_shallows }
 import ./life/track { Track }
 import ./life/world { World }
@@ -223,6 +224,17 @@ test "on a phone the panels fit side by side, one finger paints, and two only zo
   tab.finger_up()
   wait(600ms)
   expect not tab.is_visible(hint)
+}
+
+test "the eagle has a chestnut back, and flies with its white head first" {
+  set_time_limit(8m)
+  var visit = Visit()
+  visit.run(6)
+  at = eagle.place_at(6)
+  visit.look_at(at)
+  back = visit.color_at(at)
+  expect back.r > back.g + 40 and back.g > back.b + 20
+  expect is_white(visit.color_at(at + (eagle.place_at(7) - at).normalize_or_zero() * 1.5))
 }
 
 test "a browser with no GPU is told so" {

@@ -6,6 +6,7 @@ import ../rules/pigment { Algae, Ledger, Shade, thickest_algae }
 import ./colony { Colony }
 import ./crowd { Crowd }
 import ./dice { Dice }
+import ./eagle
 import ./feathers { Feathers }
 import ./lake
 import ./parades { Parades }
@@ -63,5 +64,6 @@ pub fn Habitat.step(edit self) {
   @tick += 1
   @shallows.step(@tick)
   @parades.step()
+  eagle.frighten(edit @crowd, @tick)
   @feathers.step(@tick, @shallows, edit @ledger)
 }

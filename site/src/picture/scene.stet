@@ -9,6 +9,7 @@ import ./figures { Figure, Mirror }
 import ./molt
 import ./algae
 import ./nursery { Nursery }
+import ./raptor
 import ./rings { Ring }
 import ./flock { Flock }
 import ./lens { Lens }
@@ -64,6 +65,7 @@ pub fn Scene.draw(self, canvas: HTMLCanvasElement, camera: Camera2d, marks: [Rin
     @flock.draw(edit pass, lens, aloft: false)
     @nursery.draw_young(edit pass, lens)
     @flock.draw(edit pass, lens, aloft: true)
+    raptor.draw(edit pass, lens)
     terrain.draw_cloud_shadows(edit pass, lens)
     rings.draw(edit pass, marks, lens)
   })

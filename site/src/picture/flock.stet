@@ -10,7 +10,7 @@ import ./flamingo
 import ./lens { Lens }
 import ./shadow
 
-pub type Flock { birds: Mirror<Figure> }
+pub type Flock { pub readonly birds: Mirror<Figure> }
 
 pub fn Flock.new(world: World) -> Flock {
   Flock { birds: Mirror(bird_count, world.habitat.tick, id => figure_of(world, id)) }

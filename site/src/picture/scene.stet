@@ -10,6 +10,7 @@ import ./molt
 import ./algae
 import ./nursery { Nursery }
 import ./raptor
+import ./reflection { Reflection }
 import ./rings { Ring }
 import ./flock { Flock }
 import ./lens { Lens }
@@ -19,6 +20,7 @@ pub type Scene {
   relief: g.Texture,
   cells: g.Texture,
   flock: Flock,
+  reflection: Reflection,
   nursery: Nursery,
   feathers: Mirror<Figure>,
   time: F32 = 0,
@@ -30,6 +32,7 @@ pub fn Scene.new(world: World) -> Scene {
     relief: terrain.survey(),
     cells: algae.new_map(),
     flock: Flock(world),
+    reflection: Reflection(),
     nursery: Nursery(world.habitat),
     feathers: Mirror(feather_count, world.habitat.tick, id => molt.figure_of(world.habitat, id)),
   }
@@ -39,6 +42,7 @@ pub fn Scene.new(world: World) -> Scene {
 pub fn Scene.refresh(edit self, world: World, since_tick: F32) {
   algae.refresh_map(@cells, world.habitat.ledger)
   @flock.refresh(world)
+  @reflection.refresh(@flock.birds)
   @nursery.refresh(world.habitat)
   @feathers.refresh(world.habitat.tick, id => molt.figure_of(world.habitat, id))
   @time = seconds_at(world.habitat.tick) + since_tick / ticks_per_second
@@ -57,6 +61,7 @@ pub fn Scene.draw(self, canvas: HTMLCanvasElement, camera: Camera2d, marks: [Rin
   frame.render_to_screen(black, (edit pass) => {
     pass.camera = camera
     terrain.draw(edit pass, @relief, lens)
+    @reflection.draw(edit pass, @relief, lens)
     algae.draw(edit pass, @cells, lens)
     @nursery.draw_nests(edit pass, lens)
     molt.draw_litter(edit pass, @cells, @relief)

@@ -1,8 +1,9 @@
 // Life in the flock, between one meal and the next.
-import shading { Vec2 }
+import shading { Vec2, sin }
 import ./bird { Bird }
 import ./feeding
 import ./marching
+import ./ticks { seconds_at }
 import ./habitat { Habitat }
 
 // The paler a bird is the hungrier it is, and one as bright as this doesn't look for food.
@@ -26,14 +27,16 @@ pub fn rest(edit bird: Bird, edit habitat: Habitat) {
   hunger = 1 - F32(bird.shade(habitat)) / sated_shade
   if habitat.dice.chance(hunger) {
     feeding.look_for_food(edit bird, edit habitat)
-  } else if is_ready_to_court(bird, habitat) and habitat.dice.chance(0.05) {
+  } else if is_ready_to_court(bird, habitat) and habitat.dice.chance(0.25) {
     marching.join_parade(edit bird, edit habitat)
   }
 }
 
-// A bird that still has its color tries again, after a rest.
+// A bird that still has its color tries again, after a rest. The mood crosses the lake in waves, so
+// that whole flocks catch it together and the parades are large.
 fn is_ready_to_court(bird: Bird, habitat: Habitat) -> Bool {
-  bird.seconds > 60 and bird.shade(habitat) >= marching.breeding_shade + 10
+  if bird.seconds < 30 or bird.shade(habitat) < marching.breeding_shade + 10 { return false }
+  sin(seconds_at(habitat.tick) * 0.07 + bird.at().x / 260) > 0.95
 }
 
 // Birds rest near where they last fed, so the flocks there keep the color of that feeding ground.

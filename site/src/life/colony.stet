@@ -43,7 +43,8 @@ fn find_sites(shallows: Shallows, edit dice: Dice) -> List<Vec2> {
     for column in 0..533 {
       at = vec2(F32(column) + F32(row % 2) / 2, F32(row)) * vec2(3, 2.6)
       if shallows.depth_at(at) < 0.05 and lake.nearest_island(at).distance_to(at) < 30 {
-        sites.push((lake.depth_at(at), at + dice.within(0.5)))
+        site = at + lake.noise_2d(at / 26) * 7 + dice.within(0.4)
+        sites.push((lake.depth_at(site), site))
       }
     }
   }

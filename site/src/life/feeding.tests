@@ -2,10 +2,10 @@ import ./brush
 import ./helpers { east_shallows, run_for }
 import ./world { World }
 
-fn world_after_meal(thickness: F32) -> World {
+fn world_after_meal(thickness: F32, seconds: Int = 25) -> World {
   var world = World(1)
   brush.dab(east_shallows, 50, thickness, edit world.habitat)
-  run_for(edit world, 25)
+  run_for(edit world, seconds)
   world
 }
 
@@ -24,8 +24,8 @@ test "only birds that come to the bloom gain color" {
 }
 
 test "a thick bloom makes coral birds, and a thin one doesn't" {
-  expect eastern_shades(world_after_meal(2_000)).count(shade => shade >= 70) > 200
-  thin = eastern_shades(world_after_meal(400))
+  expect eastern_shades(world_after_meal(2_000, seconds: 35)).count(shade => shade >= 70) > 300
+  thin = eastern_shades(world_after_meal(400, seconds: 35))
   expect thin.all(shade => shade < 70) and thin.count(shade => shade >= 20) > 100
 }
 

@@ -1,14 +1,14 @@
-import ./helpers { run_for }
+import ./ticks { ticks_per_second }
 import ./world { World }
 
 test "the first bird that the page follows goes through its whole story, in order" {
   var world = World(1), story = List<Text>()
   id = world.bird_nearest(habitat.first_bloom)
-  for _ in 0..150 {
+  for _ in 0..150 * ticks_per_second {
     doing = Portrait(world.birds[id], world.habitat).doing
     words = doing.split(' ').list().filter(word => not word[0].is_digit()).join(" ")
     if story.last() != words { story.push(words) }
-    run_for(edit world, 1)
+    world.step()
   }
 
   expect story[..10] == [

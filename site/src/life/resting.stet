@@ -20,9 +20,7 @@ pub fn rest(edit bird: Bird, edit habitat: Habitat) {
   glance = bird.at() + habitat.dice.within(5)
   bird.wade(habitat.shallows.drift_at(glance, bird.lane), edit habitat)
 
-  if habitat.dice.chance(1 / F32(seconds_per_feather)) {
-    habitat.feathers.shed(:bird(bird.id), bird.shade(habitat) / 5, bird.at(), edit habitat.ledger)
-  }
+  if habitat.dice.chance(1 / F32(seconds_per_feather)) { shed_feather(bird, edit habitat) }
 
   hunger = 1 - F32(bird.shade(habitat)) / sated_shade
   if habitat.dice.chance(hunger) {
@@ -30,6 +28,13 @@ pub fn rest(edit bird: Bird, edit habitat: Habitat) {
   } else if is_ready_to_court(bird, habitat) and habitat.dice.chance(0.25) {
     marching.join_parade(edit bird, edit habitat)
   }
+}
+
+// A feather takes a fifth of the bird's pigment. That's rounded up, or the last few units of every
+// bird would be stuck there for good.
+fn shed_feather(bird: Bird, edit habitat: Habitat) {
+  units = bird.shade(habitat).ceil_div(5)
+  habitat.feathers.shed(:bird(bird.id), units, bird.at(), edit habitat.ledger)
 }
 
 // A bird that still has its color tries again, after a rest. The mood crosses the lake in waves, so

@@ -27,3 +27,8 @@ test "birds that have kept their color parade again in large parties, with no me
   expect ids.count(id => world.birds[id].activity is :marching(_)) > ids.size / 2
   expect world.habitat.parades.all.any(parade => parade.size > 1_000)
 }
+
+test "even a bird's last few units are shed" {
+  (world, ids) = eastern_birds_after(4, 20)
+  expect ids.count(id => world.habitat.ledger.birds[id] == 3) > ids.size / 5
+}

@@ -10,7 +10,8 @@ import ./ticks { Tick, seconds_at }
 pub type Shallows { depths: List<F32>, contours: List<F32>, ribbons: List<Ribbon> }
 
 // The nearest ribbon, as seen from a cell. `offset` is how far outward of its line the cell lies.
-data Ribbon { outward: Vec2, offset: F32, comfort: F32 }
+// `caution` turns birds back from the shore and from deep water, where they would pile up.
+data Ribbon { outward: Vec2, offset: F32, comfort: F32, caution: Vec2 }
 
 // Each bird keeps to its own lane, and the lanes from -1 to 1 make up the body of the flock.
 fn Ribbon.offset_from(self, lane: F32) -> F32 { @offset - lane * (3 + @comfort * 19) }
@@ -48,10 +49,12 @@ pub fn Shallows.step(edit self, tick: Tick) {
 fn Shallows.find_ribbon(self, cell: Cell, time: F32) -> Ribbon {
   (level, rise) = (@contours[cell], slope(@contours, cell))
   line: F32 = if level < (inshore_line + offshore_line) / 2 { inshore_line } else { offshore_line }
+  too_shallow = smoothstep(0.13, 0, @depths[cell]) - smoothstep(0.82, 1, @depths[cell])
   Ribbon {
     outward: rise.normalize_or_zero(),
     offset: (level - line) / max(rise.length(), 0.002),
     comfort: comfort(center_of(cell), time),
+    caution: slope(@depths, cell).normalize_or_zero() * too_shallow,
   }
 }
 
@@ -69,7 +72,8 @@ pub fn Shallows.has(self, at: Vec2) -> Bool { lake.is_shallow(@depth_at(at)) }
 pub fn Shallows.drift_at(self, at: Vec2, lane: F32) -> Vec2 {
   ribbon = @ribbons[cell_at(at)]
   along = ribbon.outward.perpendicular() * (1 - ribbon.comfort * 0.75)
-  along - ribbon.outward * clamp(ribbon.offset_from(lane) / 25, -0.8, 0.8)
+  to_lane = clamp(-ribbon.offset_from(lane) / 25, -0.7, 0.7)
+  along + ribbon.outward * to_lane + ribbon.caution * 1.3
 }
 
 // A random place in the shallows that's in this lane.

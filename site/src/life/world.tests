@@ -50,3 +50,16 @@ test "through a glut that fills every nest, no nest has a third parent and no pi
 
   expect was_full and world.habitat.ledger.painted == painted
 }
+
+test "the flocks don't pile up against the shore or the deep as time goes by" {
+  set_time_limit(5m)
+  var world = World(1)
+  run_for(edit world, 400)
+  at_an_edge = world.birds.count(bird => {
+    is_wading = bird.activity is :resting and bird.destination is none
+    is_wading and not 0.03 < world.habitat.shallows.depth_at(bird.at()) < 0.96
+  })
+
+  // Some two hundred loners like it there. With nothing to turn birds back, it's about 1,700.
+  expect at_an_edge < 300
+}

@@ -35,8 +35,8 @@ pub fn draw(edit pass: g.RenderPass, map: g.Texture, lens: Lens) {
 
 // The wind combs a bloom into pale threads.
 fn bloom(stirred: Vec2, richness: F32, lens: Lens) -> Rgba {
-  grain = noise(stirred / 1.3) * lens.detail()
-  marbling = noise(stirred / 30) * 40 + noise(stirred / 6) * 4 + grain * 1.5 + richness * 9
+  grain = (noise(stirred / 1.7) + noise(stirred * 2.5) * 0.4) * lens.detail()
+  marbling = noise(stirred / 30) * 40 + noise(stirred / 6) * 4 + grain * 2.2 + richness * 9
   threads = smoothstep(0.1, 1, sin(marbling - lens.time * 0.4))
   color = thin.mix(thick, smoothstep(0.25, 0.8, richness)).mix(scum, threads * richness * 0.28)
   color.with_alpha(smoothstep(0.05, 0.5, richness * (0.8 + threads * 0.4)) * 0.94)

@@ -51,15 +51,16 @@ pub fn Nursery.draw_nests(self, edit pass: g.RenderPass, lens: Lens) {
     @sites,
     :alpha,
     site => Quad.square(site, 1),
-    (pixel, _) => mound(pixel.uv * 2 - 1, lens),
+    (pixel, site) => mound(pixel.uv * 2 - 1, site, lens),
   )
 }
 
-// A cone of mud with a hollow top, so its slope turns over at the rim.
-fn mound(point: Vec2, lens: Lens) -> Rgba {
+// A cone of mud with a hollow top, so its slope turns over at the rim. Many have worn away.
+fn mound(point: Vec2, site: Vec2, lens: Lens) -> Rgba {
+  height = smoothstep(0.25, 0.8, noise(site / 14) * 0.55 + noise(site * 3) * 0.45)
   slope = smoothstep(0.4, 0.6, point.length()) * 2 - 1
   color = clay * (0.9 - point.dot(away_from_sun) * slope * 0.9)
-  color.with_alpha(smoothstep(1, 0.8, point.length()) * smoothstep(1, 0.4, lens.pixel))
+  color.with_alpha(smoothstep(1, 0.8, point.length()) * smoothstep(1, 0.3, lens.pixel) * height)
 }
 
 pub fn Nursery.draw_young(self, edit pass: g.RenderPass, lens: Lens) {

@@ -1,6 +1,6 @@
 // The sun is low, so a wading bird's shadow shows what can't be seen from above: its long legs and
 // the curve of its neck.
-import shading { Rgba, Vec2, abs, sin, srgb, vec2 }
+import shading { Rgba, Vec2, abs, fract, sin, srgb, vec2 }
 import ./cards { Card }
 import ./figures { Pose }
 import ./flamingo { wing_length }
@@ -8,13 +8,14 @@ import ./lens { Lens, away_from_sun }
 import ./shapes { Sketch, oval, stroke }
 
 const shade = srgb(0x030c1c)
+const ripple = srgb(0xa8d4e0)
 
 pub fn card(pose: Pose) -> Card {
   if pose.flight() < 0.5 {
     return Card {
       origin: pose.at,
       facing: away_from_sun,
-      from: vec2(-0.1, -1.3),
+      from: vec2(-1.3, -1.3),
       to: vec2(2.9, 1.3),
     }
   }
@@ -32,7 +33,15 @@ pub fn color_at(point: Vec2, pose: Pose, lens: Lens) -> Rgba {
   }
 
   sketch.add(outline, shade, opacity: abs(pose.flight() - 0.5))
+  if pose.altitude == 0 and pose.posture != :nesting { add_ripple(edit sketch, point, pose, lens) }
   sketch.color
+}
+
+// Each step sends out a ring.
+fn add_ripple(edit sketch: Sketch, point: Vec2, pose: Pose, lens: Lens) {
+  age = fract(lens.time * 0.5 + pose.quirk * 7)
+  ring = abs(point.length() - 0.3 - age * 0.95) - 0.02
+  sketch.add(ring, ripple, opacity: age * (1 - age) * 0.6 * lens.detail())
 }
 
 // A flier's shadow, which faces along x.

@@ -41,7 +41,7 @@ pub fn draw(edit pass: g.RenderPass, relief: g.Texture, lens: Lens) {
     at = pixel.position_2d()
     ground = relief.sample(at / lake.size)
     depth = ground.r + (noise(at / 3.1) - 0.5) * 0.012
-    wetness = smoothstep(-0.006, 0.012, depth)
+    wetness = smoothstep(0, 0.004 + lens.pixel * 0.012, depth)
     if wetness >= 1 { return water(at, depth, ground.g, lens) }
     land(at, -depth, lens).mix(milky_water.mix(soda, 0.12), wetness)
   })
@@ -52,7 +52,15 @@ fn water(at: Vec2, depth: F32, swirl: F32, lens: Lens) -> Rgb {
   drop_off = smoothstep(0.92, 1.06, depth) * 0.45 + smoothstep(0.5, 1.6, depth) * 0.55
   streaks = smoothstep(0.55, 1, sin(swirl * 60 + lens.time * 0.1)) * smoothstep(0.4, 0.8, swirl)
   color = shallows.mix(deep_water, drop_off).mix(sky, streaks * 0.03)
-  color * (1 + ripples(at, lens) * 0.2)
+  (color * (1 + ripples(at, lens) * 0.24)).mix(sky, crests(at, lens) * 0.045)
+}
+
+// From close by, the crests of the wavelets catch the sky.
+fn crests(at: Vec2, lens: Lens) -> F32 {
+  if lens.detail() <= 0 { return 0 }
+  one = noise(at.rotate(vec2(0.9, 0.436)) * vec2(0.75, 0.3) + vec2(lens.time * 0.6, 0))
+  other = noise(at.rotate(vec2(0.98, -0.2)) * vec2(1.1, 0.45) + vec2(lens.time * 0.35, 9))
+  smoothstep(0.09, 0, abs(one - other)) * smoothstep(0.35, 0.8, one) * lens.detail()
 }
 
 // Gusts roughen the water in patches. The finest ripples are left out until they can be seen.

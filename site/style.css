@@ -9,9 +9,10 @@ main > canvas { position: fixed; inset: 0; width: 100%; height: 100%; touch-acti
 .tool-look { cursor: grab; }
 .no-gpu { position: fixed; inset: 45% 0 auto; text-align: center; font-size: 1.2rem; }
 
-.panel { position: fixed; border-radius: 14px; background: rgb(14 18 28 / 0.8); box-shadow: 0 0 0 1px rgb(255 255 255 / 0.08); }
+.panel { position: fixed; border-radius: 14px; background: rgb(14 18 28 / 0.88); box-shadow: 0 0 0 1px rgb(255 255 255 / 0.08); }
 
 .title { position: fixed; top: var(--gap-to-edge); left: 18px; pointer-events: none; user-select: none; color: white; text-shadow: 0 1px 3px #000, 0 0 14px #000b; }
+.title::before { content: ""; position: absolute; z-index: -1; inset: -30px -12px -8px -40px; border-radius: 30px; background: rgb(14 18 28 / 0.7); filter: blur(16px); }
 .title h1 { margin: 0; font: italic 400 1.9rem/1.15 var(--serif); color: #ffd9e2; }
 
 .toolbar { top: var(--gap-to-edge); right: var(--gap-to-edge); display: flex; gap: 2px; padding: 5px; }
@@ -46,6 +47,9 @@ main > canvas { position: fixed; inset: 0; width: 100%; height: 100%; touch-acti
 .spyglass .caption { padding: 6px 12px 9px; }
 .spyglass p { margin: 0; }
 .spyglass button { position: absolute; top: 6px; right: 6px; }
+
+.guide { width: 38rem; }
+.guide h2 { font: italic 400 1.5rem var(--serif); color: #ffd9e2; }
 
 @media (max-width: 900px), (max-height: 600px) {
   :root { --gap-to-edge: 8px; }

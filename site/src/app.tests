@@ -155,8 +155,8 @@ test "the panels give the census, and the hint goes once something has been pain
 
   visit.paint(east_shallows)
   visit.hurry(135)
-  wait(600ms)
-  Census { pigment, at_start, painted, by_hue, feeding, parades, pairs, fledged, .. } =
+  wait(1.2s)
+  Census { pigment, at_start, painted, by_band, by_hue, feeding, parades, pairs, fledged, .. } =
     Census(visit.twin)
   expect not tab.is_visible(hint)
   expect tab.texts(css(".accounts dt")) == ["Algae", "Birds", "Chicks", "Feathers"]
@@ -165,6 +165,13 @@ test "the panels give the census, and the hint goes once something has been pain
   expect visit.numbers_in(".accounts p") == [at_start, painted]
   expect visit.numbers_in(".hues li") == by_hue.map(count => Int(count))
   expect visit.numbers_in(".happenings li") == [feeding, parades, pairs, fledged]
+
+  heights = tab.bounding_boxes(css(".spectrum span")).map(bar => bar.height)
+  for band in 2..20 {
+    if heights[band] > heights[band - 1] { expect by_band[band] > by_band[band - 1] }
+  }
+
+  expect heights[1..].max() == 20.0 and heights.min() == 2.0
 }
 
 test "a click puts a bird in the spyglass, which names it and keeps it in the middle" {
@@ -235,6 +242,26 @@ test "the eagle has a chestnut back, and flies with its white head first" {
   back = visit.color_at(at)
   expect back.r > back.g + 40 and back.g > back.b + 20
   expect is_white(visit.color_at(at + (eagle.place_at(7) - at).normalize_or_zero() * 1.5))
+}
+
+test "the keyboard can move the view, paint and open the guide" {
+  set_time_limit(8m)
+  visit = Visit()
+  tab = visit.tab
+  tab.click("Zoom in")
+  tab.press("left")
+  for _ in 0..4 { tab.press("a") }
+  wait(200ms)
+  tab.press("0")
+  visit.draw()
+
+  // A flock stands there, so some of these pixels show a bird.
+  expect [490, 496, 502, 508].any(y => is_green(visit.color_at(vec2(716, F32(y)))))
+
+  tab.press("?")
+  expect tab.is_visible("Flamingos have to earn their pink")
+  tab.click("Back to the lake")
+  expect not tab.is_visible("Flamingos have to earn their pink")
 }
 
 test "a browser with no GPU is told so" {

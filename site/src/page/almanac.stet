@@ -22,14 +22,14 @@ pub view Almanac(census: Census) {
   </aside>
 }
 
-// Heights go by the square root, or the white birds would flatten every other band.
+// The palest band is cut off at the top, or it would flatten all the others.
 view Spectrum(by_band: [Size]) {
-  tallest = max(by_band.max() else 1, 1)
+  tallest = max(by_band[1..].max() else 0, 500)
 
   <div class="spectrum" role="img" aria-label="How many birds have each shade, from white to coral">
     for band, count in by_band key band {
       <span
-        style.height="{(F64(count) / F64(tallest)).sqrt() * 100.0}%"
+        style.height="{min(count * 100 / tallest, 100)}%"
         style.background-position-x="{band * 100 / (bands - 1)}%"
       ></span>
     }

@@ -4,35 +4,45 @@ import extra/gestures
 import extra/zoomable/buttons
 import widgets/shortcuts { Command }
 import ./camera
+import ./guide { Guide }
+import ./painter
 import ./session
+import ./spyglass
 import ./surface
 
-type Action = paint | look | pause | hurry
+type Action = paint | dab | look | follow | pause | hurry | explain
 
 const commands = [
   Command { id: Action.paint, label: "Paint algae", keys: "b" },
+  Command { id: Action.dab, label: "Paint in the middle of the view", keys: "a" },
   Command { id: Action.look, label: "Look around", keys: "l" },
+  Command { id: Action.follow, label: "Follow another bird", keys: "n" },
   Command { id: Action.pause, label: "Pause", keys: "p" },
   Command { id: Action.hurry, label: "Hurry time", keys: "h" },
+  Command { id: Action.explain, label: "About the lake", keys: "?" },
 ]
 
 var listener = shortcuts.Listener()
+var shows_guide = false
 
 fn perform(chosen: Action) {
   match chosen {
     :paint => surface.pick_up(:paint)
+    :dab => painter.touch(camera.width / 2.0, camera.height / 2.0)
     :look => surface.pick_up(:look)
+    :follow => spyglass.follow_another()
     :pause => session.toggle_pause()
     :hurry => session.toggle_hurry()
+    :explain => @shows_guide = true
   }
 }
 
 pub fn press(event: KeyEvent) {
-  if @listener.press(event, commands) is some(chosen) {
-    perform(chosen)
-  } else if gestures.key(event, camera.width, camera.height) is some(motion) {
-    camera.follow(motion)
-  }
+  if @listener.press(event, commands) is some(chosen) { perform(chosen) }
+
+  // No button has a use for the arrow keys, so they move the view wherever the focus is.
+  unclaimed = KeyEvent { ..event, target_is_self: true }
+  if gestures.key(unclaimed, camera.width, camera.height) is some(motion) { camera.follow(motion) }
 }
 
 pub view Toolbar() {
@@ -57,7 +67,18 @@ pub view Toolbar() {
       is_on={session.is_hurried}
       on.click={perform(:hurry)}
     />
+    <button
+      class="ghost icon"
+      aria-label="About the lake"
+      data-tip="About the lake"
+      on.click={perform(:explain)}
+    >
+      <Icon name={icons.info}/>
+    </button>
   </div>
+  if @shows_guide {
+    <Guide on.close={@shows_guide = false}><shortcuts.Sheet commands={commands}/></Guide>
+  }
   <div class="zoom">
     <buttons.Buttons
       can_zoom_in={camera.can_zoom_in}

@@ -27,6 +27,7 @@ pub fn press(x: F64, y: F64, is_finger: Bool) {
 // Ends the stroke, and forgets whatever hasn't reached the water yet.
 pub fn cancel() { @touches = [:lift] }
 
+pub fn touch(x: F64, y: F64) { @touches.extend([:press((x, y)), :lift]) }
 pub fn lift() { @touches.push(:lift) }
 pub fn leave() { @cursor = none }
 

@@ -1,0 +1,28 @@
+// The dialog that explains the lake.
+import widgets/dialog { Dialog }
+
+// Its children are the list of keys.
+pub view Guide(children: view(), on.close) {
+  <Dialog class="guide" aria-label="About the lake" on.close={on.close()}>
+    <h2>"Flamingos have to earn their pink"</h2>
+    <p>
+      "Drag across the shallows to paint algae. A quick stroke turns many birds rose, and holding "
+      "still makes a thick bloom, which turns them coral."
+    </p>
+    <p>
+      "A bird that has fed joins the parade in sight that's nearest its own shade. Marchers pair off "
+      "and nest on the islands, where they fade as they feed their chicks. The last nests go to the "
+      "brightest, and pale birds find no mate at all."
+    </p>
+    <p>
+      "Pigment is never lost. It's shed in feathers, which rot and feed wild blooms. Only your brush "
+      "adds more."
+    </p>
+    <p>
+      "Scroll or pinch to zoom, and move with the hand, two fingers or the arrow keys. Click a bird "
+      "with the hand to follow it in the spyglass."
+    </p>
+    children()
+    <button class="primary" on.click={on.close()}>"Back to the lake"</button>
+  </Dialog>
+}

@@ -35,6 +35,10 @@ fn settle(id: BirdId, edit habitat: Habitat) -> Bird {
 }
 
 pub fn World.step(edit self) {
+  // Nothing that happens by itself adds pigment, or takes any away.
+  claim @habitat.ledger.painted == old @habitat.ledger.painted
+  claim @habitat.ledger.at_start == old @habitat.ledger.at_start
+
   @habitat.step()
   @regrowth.step(edit @habitat)
   (start, end) = ticks.due_at(@habitat.tick, bird_count)

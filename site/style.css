@@ -42,14 +42,15 @@ main > canvas { position: fixed; inset: 0; width: 100%; height: 100%; touch-acti
 .accounts :is(dt, dd, p) { margin: 0; font: inherit; }
 .accounts :is(dt, p) { color: #b4bcc8; }
 
-.spyglass { right: var(--gap-to-edge); bottom: var(--gap-to-edge); width: 232px; overflow: hidden; font-size: 11.5px; }
+.spyglass { right: var(--gap-to-edge); bottom: var(--gap-to-edge); width: 232px; overflow: hidden; box-shadow: 0 0 0 3px #0e121c; font-size: 11.5px; }
 .spyglass canvas { display: block; width: 100%; height: 140px; }
 .spyglass .caption { padding: 6px 12px 9px; }
 .spyglass p { margin: 0; }
 .spyglass button { position: absolute; top: 6px; right: 6px; }
 
 .guide { width: 38rem; }
-.guide h2 { font: italic 400 1.5rem var(--serif); color: #ffd9e2; }
+.guide p { color: inherit; }
+.guide h2 { outline: none; font: italic 400 1.5rem var(--serif); color: #ffd9e2; }
 
 @media (max-width: 900px), (max-height: 600px) {
   :root { --gap-to-edge: 8px; }

@@ -8,7 +8,7 @@ import ./page/surface { Surface }
 
 view Page() {
   <main class="dark" on.keydown={controls.press(event)}>
-    if session.has_gpu != false { <Surface/> }
+    <Surface/>
     <header class="title">
       <h1>"Earning the Pink"</h1>
       if session.latest_census is some(census) {

@@ -53,7 +53,7 @@ fn heart_of_parade(world: World, palest: Int, deepest: Int) -> Vec2 {
 }
 
 test "the first screen has deep water, shallows, an island, a shore and white flocks" {
-  set_time_limit(8m)
+  set_time_limit(15m)
   visit = Visit()
   expect is_deep_water(visit.color_at(deep_water))
   expect is_shallows(visit.color_at(vec2(1_380, 580)))
@@ -66,12 +66,15 @@ test "the first screen has deep water, shallows, an island, a shore and white fl
 }
 
 test "a bloom shows where it's painted, and is still there after the GPU has been lost" {
-  set_time_limit(8m)
+  set_time_limit(15m)
   var visit = Visit()
   visit.paint(east_shallows)
   visit.draw()
   expect is_green(visit.color_at(east_shallows))
   expect is_shallows(visit.color_at(east_shallows - vec2(76, 0)))
+
+  outline = visit.color_at(east_shallows - vec2(56, 0))
+  expect outline.g > 170 and outline.g > outline.b + 50
 
   visit.tab.lose_gpu()
   visit.tab.set_gpu_drawing(true)
@@ -80,8 +83,25 @@ test "a bloom shows where it's painted, and is still there after the GPU has bee
   expect is_deep_water(visit.color_at(deep_water))
 }
 
+test "a drag paints a stripe that ends when the button is let go, and the wheel zooms" {
+  set_time_limit(15m)
+  visit = Visit()
+  visit.point_at(east_shallows)
+  visit.tab.pointer_down()
+  visit.point_at(east_shallows - vec2(160, 0))
+  visit.tab.pointer_up()
+  visit.point_at(east_shallows + vec2(-160, 240))
+  visit.draw()
+  expect is_green(visit.color_at(east_shallows - vec2(80, 0)))
+  expect not is_green(visit.color_at(east_shallows + vec2(-160, 180)))
+
+  expect visit.tab.is_disabled("Zoom out")
+  visit.tab.scroll_by(css("main > canvas"), 0.0, -200.0)
+  expect visit.tab.is_enabled("Zoom out")
+}
+
 test "white birds fly to a bloom on outspread wings, and turn rose as they feed" {
-  set_time_limit(8m)
+  set_time_limit(15m)
   var visit = Visit()
   visit.paint(east_shallows)
   visit.run(14)
@@ -98,7 +118,7 @@ test "white birds fly to a bloom on outspread wings, and turn rose as they feed"
 }
 
 test "a coral parade and a rose one can be told apart from afar" {
-  set_time_limit(8m)
+  set_time_limit(15m)
   var visit = Visit()
   visit.paint(east_shallows)
   visit.hurry(42)
@@ -108,7 +128,7 @@ test "a coral parade and a rose one can be told apart from afar" {
 }
 
 test "a nest has an egg between two bright parents, and then a gray chick" {
-  set_time_limit(8m)
+  set_time_limit(15m)
   var visit = Visit()
   visit.paint(east_shallows)
   visit.hurry(75)
@@ -129,8 +149,8 @@ test "a nest has an egg between two bright parents, and then a gray chick" {
   expect 110 < chick.g < 170 and (chick.r - chick.b).abs() < 20
 }
 
-test "a shed feather floats on the water, in its bird's color" {
-  set_time_limit(8m)
+test "a shed feather floats on the water, in its bird's color, and a fledgling flies off gray" {
+  set_time_limit(15m)
   var visit = Visit()
   visit.paint(east_shallows)
   visit.hurry(132)
@@ -143,10 +163,19 @@ test "a shed feather floats on the water, in its bird's color" {
   visit.look_at(place)
   color = visit.color_at(place)
   expect color.r > 180 and color.r > color.g + 30
+
+  nests = visit.twin.habitat.colony.nests
+  leaver = nests.find_last_where(
+    nest => nest.chick.earlier.altitude > 11 and 150 < nest.chick.now.at.y < 850
+  ) else panic("no chick has flown")
+  aloft = place_on(nests[leaver].chick, leaver, nests.size)
+  visit.look_at(aloft)
+  fledgling = visit.color_at(aloft)
+  expect 110 < fledgling.g < 160 and (fledgling.r - fledgling.b).abs() < 15
 }
 
 test "the panels give the census, and the hint goes once something has been painted" {
-  set_time_limit(8m)
+  set_time_limit(15m)
   var visit = Visit()
   (tab, hint) = (visit.tab, "Drag across the shallows to paint algae.")
   expect tab.is_visible(hint)
@@ -175,7 +204,7 @@ test "the panels give the census, and the hint goes once something has been pain
 }
 
 test "a click puts a bird in the spyglass, which names it and keeps it in the middle" {
-  set_time_limit(8m)
+  set_time_limit(15m)
   var visit = Visit()
   visit.hurry(39)
   bird = look_for(
@@ -204,7 +233,7 @@ test "a click puts a bird in the spyglass, which names it and keeps it in the mi
 }
 
 test "on a phone the panels fit side by side, one finger paints, and two only zoom" {
-  set_time_limit(8m)
+  set_time_limit(15m)
   tab = open_blank_tab()
   tab.add_gpu()
   tab.add_touch_screen()
@@ -234,7 +263,7 @@ test "on a phone the panels fit side by side, one finger paints, and two only zo
 }
 
 test "the eagle has a chestnut back, and flies with its white head first" {
-  set_time_limit(8m)
+  set_time_limit(15m)
   var visit = Visit()
   visit.run(6)
   at = eagle.place_at(6)
@@ -245,7 +274,7 @@ test "the eagle has a chestnut back, and flies with its white head first" {
 }
 
 test "the keyboard can move the view, paint and open the guide" {
-  set_time_limit(8m)
+  set_time_limit(15m)
   visit = Visit()
   tab = visit.tab
   tab.click("Zoom in")

@@ -4,7 +4,7 @@ import widgets/dialog { Dialog }
 // Its children are the list of keys.
 pub view Guide(children: view(), on.close) {
   <Dialog class="guide" aria-label="About the lake" on.close={on.close()}>
-    <h2>"Flamingos have to earn their pink"</h2>
+    <h2 tabindex="-1" autofocus>"Flamingos have to earn their pink"</h2>
     <p>
       "Drag across the shallows to paint algae. A quick stroke turns many birds rose, and holding "
       "still makes a thick bloom, which turns them coral."

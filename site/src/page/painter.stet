@@ -28,13 +28,10 @@ pub fn press(x: F64, y: F64, is_finger: Bool) {
 pub fn cancel() { @touches = [:lift] }
 
 pub fn touch(x: F64, y: F64) { @touches.extend([:press((x, y)), :lift]) }
+pub fn drag(x: F64, y: F64) { @touches.push(:drag((x, y))) }
 pub fn lift() { @touches.push(:lift) }
 pub fn leave() { @cursor = none }
-
-pub fn move(x: F64, y: F64) {
-  @cursor = (x, y)
-  @touches.push(:drag((x, y)))
-}
+pub fn hover(x: F64, y: F64) { @cursor = (x, y) }
 
 // The brush stays the same size in the window, so it's finer when the view is closer.
 fn radius() -> F32 { clamp(camera.paces_across(brush_pixels), 12, 56) }

@@ -13,7 +13,10 @@ pub var tool = Tool.paint
 var pointers = gestures.Pointers()
 var is_painting = false
 
-pub fn pick_up(chosen: Tool) { @tool = chosen }
+pub fn pick_up(chosen: Tool) {
+  @tool = chosen
+  painter.leave()
+}
 
 // A second finger, another button or Shift moves the view, whichever tool is in hand.
 fn press(event: PointerEvent) {
@@ -25,7 +28,8 @@ fn press(event: PointerEvent) {
 
 fn move(event: PointerEvent) {
   if @pointers.move(event) is some(motion) and not @is_painting { camera.follow(motion) }
-  if @tool == :paint { painter.move(event.x, event.y) } else { painter.leave() }
+  if @is_painting { painter.drag(event.x, event.y) }
+  if @tool == :paint { painter.hover(event.x, event.y) }
 }
 
 fn lift(event: PointerEvent) {
@@ -34,11 +38,13 @@ fn lift(event: PointerEvent) {
     spyglass.follow_nearest(camera.place_under(event.x, event.y))
   }
 
+  @is_painting = false
   painter.lift()
 }
 
 fn cancel(event: PointerEvent) {
   @pointers.cancel(event)
+  @is_painting = false
   painter.cancel()
 }
 

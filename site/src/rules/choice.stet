@@ -17,6 +17,9 @@ pub data Sighting { spot: Spot, shade: Shade }
 pub type Choice = join(Size) | start_own
 
 fn can_see(from: Spot, to: Spot) -> Bool {
+  claim result
+    == ((to.x - from.x) * (to.x - from.x) + (to.y - from.y) * (to.y - from.y) <= 170 * 170)
+
   (across, down) = (Int(to.x) - from.x, Int(to.y) - from.y)
   across * across + down * down <= sight * sight
 }

@@ -100,6 +100,17 @@ test "a drag paints a stripe that ends when the button is let go, and the wheel 
   expect visit.tab.is_enabled("Zoom out")
 }
 
+test "holding the brush still goes on adding algae" {
+  set_time_limit(15m)
+  visit = Visit()
+  visit.point_at(east_shallows)
+  visit.tab.pointer_down()
+  wait(600ms)
+  at_first = visit.numbers_in(".accounts p")[1]
+  wait(600ms)
+  expect visit.numbers_in(".accounts p")[1] > at_first > 0
+}
+
 test "white birds fly to a bloom on outspread wings, and turn rose as they feed" {
   set_time_limit(15m)
   var visit = Visit()

@@ -28,6 +28,10 @@ test "a bright pair fades as its chick gains color, and parts when the chick has
   expect world.habitat.colony.mates.mate_of(parent) is none
   expect world.habitat.ledger.chicks[nest] == 0
   expect world.habitat.colony.nests[nest].chick.now.altitude > 0
+
+  // The parent is on its way back to where it fed.
+  landing = world.birds[parent].destination else world.birds[parent].at()
+  expect (landing - world.birds[parent].haunt).length() < 50
 }
 
 test "every nest is on an island" {

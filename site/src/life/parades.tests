@@ -15,6 +15,16 @@ test "a newcomer goes by a parade's mean shade, and by whether it can see it" {
   expect parades.join(vec2(200, 400), 46, shallows, edit dice).parade == 2
 }
 
+test "a bird that leaves takes its shade out of the parade's mean" {
+  var parades = Parades(), dice = Dice(1)
+  shallows = Shallows()
+  first = parades.join(east_shallows, 40, shallows, edit dice)
+  _ = parades.join(east_shallows, 50, shallows, edit dice)
+  expect parades.all[0].sighting()?.shade == 45
+  parades.leave(0, first)
+  expect parades.all[0].sighting()?.shade == 50
+}
+
 test "a parade that's breaking up takes nobody new, and its index is free once it's empty" {
   var parades = Parades(), dice = Dice(1)
   shallows = Shallows()

@@ -49,6 +49,9 @@ test "through a glut that fills every nest, no nest has a third parent and no pi
   }
 
   expect was_full and world.habitat.ledger.painted == painted
+
+  // Nests are used again once their chicks have flown.
+  expect world.habitat.colony.fledged > nest_count
 }
 
 test "the flocks don't pile up against the shore or the deep as time goes by" {

@@ -46,6 +46,7 @@ pub fn choose(parades: [Sighting?], spot: Spot, shade: Shade) -> Choice {
 
   var best = Choice.start_own, best_difference = tolerance + 1
   for index, sighting in parades {
+    // The best so far is at least as near as every visible parade that has been looked at.
     invariant none_nearer(parades[..index], spot, shade, best_difference)
     invariant match best {
       :join(at) => at < index

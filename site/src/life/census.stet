@@ -26,6 +26,11 @@ pub data Census {
 }
 
 pub fn Census.new(world: World) -> Census {
+  // The page is given the ledger's own figures.
+  spec ledger = world.habitat.ledger
+  claim result.pigment == ledger.totals()
+  claim result.at_start == ledger.at_start and result.painted == ledger.painted
+
   habitat = world.habitat
   var by_band: List<Size> = List.filled(bands, 0), by_hue: List<Size> = [0, 0, 0]
   for shade in habitat.ledger.birds {

@@ -39,7 +39,8 @@ pub type Ledger {
 
 pub fn Ledger.new(take algae: List<Algae>, take birds: List<Shade>) -> Ledger {
   require algae.size == cell_count, birds.size == bird_count
-  claim result.painted == 0
+  claim result.algae == algae and result.birds == birds
+  claim result.at_start == algae.sum() + birds.sum() and result.painted == 0
 
   at_start = algae.sum() + birds.sum()
   Ledger {
@@ -53,6 +54,13 @@ pub fn Ledger.new(take algae: List<Algae>, take birds: List<Shade>) -> Ledger {
 }
 
 pub fn Ledger.held_by(self, holder: Holder) -> Units {
+  // The claims of `paint` and `move` rely on this to look in the right place.
+  claim if holder is :algae(cell) { result == @algae[cell] }
+  claim if holder is :bird(bird) { result == @birds[bird] }
+  claim if holder is :chick(nest) { result == @chicks[nest] }
+  claim if holder is :feather(feather) { result == @feathers[feather] }
+  claim if holder is :litter(cell) { result == @litter[cell] }
+
   match holder {
     :algae(cell) => @algae[cell]
     :bird(bird) => @birds[bird]
@@ -116,6 +124,10 @@ pub data Totals { algae: Int, birds: Int, chicks: Int, feathers: Int }
 // The figures that the page shows. Shed feathers count the same whether they float or lie still.
 pub fn Ledger.totals(self) -> Totals {
   claim result.algae + result.birds + result.chicks + result.feathers == @at_start + @painted
+
+  // Each unit is counted under its holder's heading.
+  claim result.algae == @algae.sum() and result.birds == @birds.sum()
+  claim result.chicks == @chicks.sum() and result.feathers == @feathers.sum() + @litter.sum()
 
   Totals {
     algae: @algae.sum(),

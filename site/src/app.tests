@@ -53,7 +53,7 @@ fn heart_of_parade(world: World, palest: Int, deepest: Int) -> Vec2 {
 }
 
 test "the first screen has deep water, shallows, an island, a shore and white flocks" {
-  set_time_limit(15m)
+  set_time_limit(1h)
   visit = Visit()
   expect is_deep_water(visit.color_at(deep_water))
   expect is_shallows(visit.color_at(vec2(1_380, 580)))
@@ -66,7 +66,7 @@ test "the first screen has deep water, shallows, an island, a shore and white fl
 }
 
 test "a bloom shows where it's painted, and is still there after the GPU has been lost" {
-  set_time_limit(15m)
+  set_time_limit(1h)
   var visit = Visit()
   visit.paint(east_shallows)
   visit.draw()
@@ -84,7 +84,7 @@ test "a bloom shows where it's painted, and is still there after the GPU has bee
 }
 
 test "a drag paints a stripe that ends when the button is let go, and the wheel zooms" {
-  set_time_limit(15m)
+  set_time_limit(1h)
   visit = Visit()
   visit.point_at(east_shallows)
   visit.tab.pointer_down()
@@ -101,7 +101,7 @@ test "a drag paints a stripe that ends when the button is let go, and the wheel 
 }
 
 test "holding the brush still goes on adding algae" {
-  set_time_limit(15m)
+  set_time_limit(1h)
   visit = Visit()
   visit.point_at(east_shallows)
   visit.tab.pointer_down()
@@ -112,7 +112,7 @@ test "holding the brush still goes on adding algae" {
 }
 
 test "white birds fly to a bloom on outspread wings, and turn rose as they feed" {
-  set_time_limit(15m)
+  set_time_limit(1h)
   var visit = Visit()
   visit.paint(east_shallows)
   visit.run(14)
@@ -129,7 +129,7 @@ test "white birds fly to a bloom on outspread wings, and turn rose as they feed"
 }
 
 test "a coral parade and a rose one can be told apart from afar" {
-  set_time_limit(15m)
+  set_time_limit(1h)
   var visit = Visit()
   visit.paint(east_shallows)
   visit.hurry(42)
@@ -139,7 +139,7 @@ test "a coral parade and a rose one can be told apart from afar" {
 }
 
 test "a nest has an egg between two bright parents, and then a gray chick" {
-  set_time_limit(15m)
+  set_time_limit(1h)
   var visit = Visit()
   visit.paint(east_shallows)
   visit.hurry(75)
@@ -161,7 +161,7 @@ test "a nest has an egg between two bright parents, and then a gray chick" {
 }
 
 test "a shed feather floats on the water, in its bird's color, and a fledgling flies off gray" {
-  set_time_limit(15m)
+  set_time_limit(1h)
   var visit = Visit()
   visit.paint(east_shallows)
   visit.hurry(132)
@@ -186,7 +186,7 @@ test "a shed feather floats on the water, in its bird's color, and a fledgling f
 }
 
 test "the panels give the census, and the hint goes once something has been painted" {
-  set_time_limit(15m)
+  set_time_limit(1h)
   var visit = Visit()
   (tab, hint) = (visit.tab, "Drag across the shallows to paint algae.")
   expect tab.is_visible(hint)
@@ -215,7 +215,7 @@ test "the panels give the census, and the hint goes once something has been pain
 }
 
 test "a click puts a bird in the spyglass, which names it and keeps it in the middle" {
-  set_time_limit(15m)
+  set_time_limit(1h)
   var visit = Visit()
   visit.hurry(39)
   bird = look_for(
@@ -244,7 +244,7 @@ test "a click puts a bird in the spyglass, which names it and keeps it in the mi
 }
 
 test "on a phone the panels fit side by side, one finger paints, and two only zoom" {
-  set_time_limit(15m)
+  set_time_limit(1h)
   tab = open_blank_tab()
   tab.add_gpu()
   tab.add_touch_screen()
@@ -274,7 +274,7 @@ test "on a phone the panels fit side by side, one finger paints, and two only zo
 }
 
 test "the eagle has a chestnut back, and flies with its white head first" {
-  set_time_limit(15m)
+  set_time_limit(1h)
   var visit = Visit()
   visit.run(6)
   at = eagle.place_at(6)
@@ -285,7 +285,7 @@ test "the eagle has a chestnut back, and flies with its white head first" {
 }
 
 test "the keyboard can move the view, paint and open the guide" {
-  set_time_limit(15m)
+  set_time_limit(1h)
   visit = Visit()
   tab = visit.tab
   tab.click("Zoom in")

@@ -1,10 +1,17 @@
 // The page: the lake fills the window, and the panels lie over its corners.
 import widgets/tooltips { Tooltips }
+import ./life/world { World }
 import ./page/almanac { Almanac, Happenings }
 import ./page/controls { Toolbar }
+import ./page/painter
 import ./page/session
 import ./page/spyglass { Spyglass }
 import ./page/surface { Surface }
+import ./rules/pigment { Ledger }
+
+// Nothing on the page adds pigment but the viewer's brush, or starts the ledger afresh.
+claim never uses Ledger.paint except [painter.paint]
+claim never uses Ledger.new except [World.new]
 
 view Page() {
   <main class="dark" on.keydown={controls.press(event)}>

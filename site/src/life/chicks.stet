@@ -11,26 +11,29 @@ pub const chick_seconds = 36
 const tuft = 16
 
 pub fn grow(id: NestId, edit habitat: Habitat) {
-  edit nest = habitat.colony.nests[id]
-  nest.seconds += 1
+  habitat.colony.count_second(id)
+  nest = habitat.colony.nests[id]
   match nest.stage {
     :vacant | :claimed => {}
-    :egg => if nest.seconds >= egg_seconds { nest.enter(:chick) }
-    :chick => if nest.seconds >= chick_seconds { nest.enter(:fledgling) }
+    :egg => if nest.seconds >= egg_seconds { habitat.colony.enter(id, :chick) }
+    :chick => if nest.seconds >= chick_seconds { habitat.colony.enter(id, :fledgling) }
     :fledgling => fledge(id, edit habitat)
   }
 }
 
 // It sheds all of its pigment before it flies, so none leaves the lake with it.
 fn fledge(id: NestId, edit habitat: Habitat) {
-  edit nest = habitat.colony.nests[id]
+  proved require habitat.colony.nests[id].stage == :fledgling
+
+  site = habitat.colony.nests[id].site
   if habitat.ledger.chicks[id] > 0 {
-    habitat.feathers.shed(:chick(id), tuft, nest.site, edit habitat.ledger)
+    habitat.feathers.shed(:chick(id), tuft, site, edit habitat.ledger)
     return
   }
 
-  nest.chick.begin_turn()
-  if nest.chick.now.fly_toward(way_out(nest.site)) { habitat.colony.vacate(id) }
+  edit chick = habitat.colony.chick_of(id)
+  chick.begin_turn()
+  if chick.now.fly_toward(way_out(site)) { habitat.colony.vacate(id) }
 }
 
 // Fledglings leave by one of two passes, to the north and the south.

@@ -26,20 +26,22 @@ pub fn tend(edit bird: Bird, id: NestId, edit habitat: Habitat) {
     return
   }
 
-  edit nest = habitat.colony.nests[id]
+  nest = habitat.colony.nests[id]
 
   // Each has the nest on its right, and curls its neck that way.
   bird.track.now.turn_toward((bird.at() - nest.site).perpendicular(), 3)
   match nest.stage {
-    :claimed => nest.enter(:egg)
+    :claimed => habitat.colony.enter(id, :egg)
     :egg => {}
     :chick => feed_chick(bird, id, edit habitat)
-    :fledgling | :vacant => habitat.colony.part(bird.id)
+    :fledgling | :vacant => habitat.colony.part(id)
   }
 }
 
 // The share is rounded up or down by chance, since pigment comes in whole units.
 fn feed_chick(parent: Bird, nest: NestId, edit habitat: Habitat) {
+  proved require habitat.colony.nests[nest].has_parent(parent.id)
+
   share = F32(parent.shade(habitat)) * share_per_second + habitat.dice.roll()
   habitat.ledger.move(:bird(parent.id), :chick(nest), share.to_int_clamped(0, 100))
 }

@@ -12,6 +12,14 @@ const least_seconds = 6
 pub const breeding_shade = 25
 
 pub fn join_parade(edit bird: Bird, edit habitat: Habitat) {
+  // It chooses by its own shade, from where it stands.
+  claim bird.activity is :marching(member)
+    and (old habitat.parades).is_right_choice(
+      member.parade,
+      old bird.track.now.at,
+      old habitat.ledger.birds[bird.id],
+    )
+
   member = habitat.parades.join(bird.at(), bird.shade(habitat), habitat.shallows, edit habitat.dice)
   bird.begin(:marching(member))
 

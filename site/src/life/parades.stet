@@ -1,6 +1,6 @@
 // The marching parties, and each bird's place in one.
 import shading { Vec2, direction, sqrt, vec2 }
-import ../rules/choice { Sighting, Spot }
+import ../rules/choice { Sighting, Spot, can_see, tolerance }
 import ../rules/counts { BirdId }
 import ./lake
 import ../rules/pigment { Shade }
@@ -24,11 +24,11 @@ pub type Parade {
   seconds: F32 = 0,
   joined: Size = 0,
   pub readonly size: Size = 0,
-  total_shade: Size = 0,
+  pub readonly total_shade: Size = 0,
 }
 
 // `offset` is from the middle of the parade, and `shade` is what the bird brought to it.
-pub type Membership { pub readonly parade: Size, offset: Vec2, shade: Shade }
+pub type Membership { pub readonly parade: Size, offset: Vec2, pub readonly shade: Shade }
 
 // A parade keeps its index for as long as it has members, and then the next one may have it.
 pub type Parades { pub readonly all: List<Parade> = [] }
@@ -39,6 +39,37 @@ pub fn Parades.step(edit self) {
   for edit parade in @all { parade.seconds += 1 / F32(ticks_per_second) }
 }
 
+// The rule for a bird of this shade, at this place. It joins an open parade in sight, and no other
+// such parade is nearer to its shade. Only if none is near enough does it start its own, at an
+// index that's free.
+pub spec fn Parades.is_right_choice(self, index: Size, at: Vec2, shade: Shade) -> Bool {
+  if @all.get(index) is some(chosen) and chosen.size > 0 {
+    chosen.is_on_offer(at)
+      and chosen.shades_from(shade) <= tolerance
+      and @offers_none_within(chosen.shades_from(shade) - 1, at, shade)
+  } else {
+    @offers_none_within(tolerance, at, shade)
+  }
+}
+
+spec fn Parades.offers_none_within(self, shades: Int, at: Vec2, shade: Shade) -> Bool {
+  every parade in @all {
+    if parade.size > 0 and parade.is_on_offer(at) { parade.shades_from(shade) > shades }
+  }
+}
+
+// It hasn't begun to break up, and the place that its middle has now reached can be seen from here.
+spec fn Parade.is_on_offer(self, at: Vec2) -> Bool {
+  not (@seconds >= open_seconds) and can_see(spot_at(at), spot_at(@middle_after(0)))
+}
+
+// How far the members' mean is from a shade, once it's been rounded to the nearest whole one.
+spec fn Parade.shades_from(self, shade: Shade) -> Int {
+  require @size > 0
+
+  ((@total_shade + @size / 2) / @size - shade).abs()
+}
+
 pub fn Parades.join(
   edit self,
   at: Vec2,
@@ -46,6 +77,8 @@ pub fn Parades.join(
   shallows: Shallows,
   edit dice: Dice,
 ) -> Membership {
+  claim (old self).is_right_choice(result.parade, at, shade)
+
   index = match choice.choose(@all.map(parade => parade.sighting()), spot_at(at), shade) {
     :join(chosen) => chosen
     :start_own => @add(Parade {
@@ -142,6 +175,9 @@ fn Parade.sighting(self) -> Sighting? {
 }
 
 fn spot_at(at: Vec2) -> Spot {
+  claim if at.x.abs() < 9_999 { (F32(result.x) - at.x).abs() < 1.01 }
+  claim if at.y.abs() < 9_999 { (F32(result.y) - at.y).abs() < 1.01 }
+
   Spot { x: i16(at.x.to_int_clamped(-9_999, 9_999)), y: i16(at.y.to_int_clamped(-9_999, 9_999)) }
 }
 

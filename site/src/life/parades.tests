@@ -36,6 +36,24 @@ test "a parade that's breaking up takes nobody new, and its index is free once i
   expect parades.join(east_shallows, 90, shallows, edit dice).parade == 0
 }
 
+test "a parade is seen where it has marched to, for all of its first 36 seconds" {
+  var parades = Parades(), dice = Dice(1)
+  shallows = Shallows()
+  founder = parades.join(east_shallows, 50, shallows, edit dice)
+  start = parades.place_of(founder)
+  for _ in 0..36 * ticks_per_second - 1 { parades.step() }
+  reached = parades.place_of(founder)
+  onward = (reached - start).normalize_or_zero()
+  expect (reached - start).length() > 20
+
+  // The first of these couldn't see the start, and the second could.
+  expect parades.join(reached + onward * 167, 50, shallows, edit dice).parade == 0
+  expect parades.join(reached - onward * 173, 50, shallows, edit dice).parade == 1
+
+  for _ in 0..2 { parades.step() }
+  expect parades.join(reached, 50, shallows, edit dice).parade != 0
+}
+
 test "the birds from one bloom sort themselves into parades of like shades, in the shallows" {
   var world = World(1)
   brush.dab(east_shallows, 56, 2_000, edit world.habitat)

@@ -16,7 +16,7 @@ pub data Sighting { spot: Spot, shade: Shade }
 
 pub type Choice = join(Size) | start_own
 
-fn can_see(from: Spot, to: Spot) -> Bool {
+pub fn can_see(from: Spot, to: Spot) -> Bool {
   claim result
     == ((to.x - from.x) * (to.x - from.x) + (to.y - from.y) * (to.y - from.y) <= 170 * 170)
 

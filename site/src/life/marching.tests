@@ -1,0 +1,96 @@
+import shading { Vec2 }
+import ../rules/counts { bird_count }
+import ./brush
+import ./helpers { east_shallows, run_for }
+import ./ticks { Tick, seconds_at, ticks_per_second }
+import ./world { World }
+
+// A parade as an onlooker knows it, from watching its birds come and go. Its founder marches in its
+// middle.
+data Party { founder: Membership, began: Tick, shades: Map<Int, Int> = Map() }
+
+fn Party.shades_from(self, shade: Int) -> Int {
+  mean = F64(@shades.values().sum()) / F64(@shades.size)
+  (mean.round().to_int_clamped(0, 100) - shade).abs()
+}
+
+// An onlooker can't tell to the last few paces, or to the tick, so at the edges this is none.
+fn Party.is_on_offer(self, at: Vec2, habitat: Habitat) -> Bool? {
+  paces = (habitat.parades.place_of(@founder) - at).length()
+  seconds = seconds_at(habitat.tick - @began)
+  if paces > 172 or seconds > 36.03 { return false }
+  if paces < 168 and seconds < 35.97 { true } else { none }
+}
+
+fn check_choice(bird: Bird, chosen: Size, parties: Map<Size, Party>, habitat: Habitat) {
+  shade = habitat.ledger.birds[bird.id]
+  var to_beat = 12
+  if parties.get(chosen) is some(party) {
+    to_beat = party.shades_from(shade)
+    expect party.is_on_offer(bird.at(), habitat) != false and to_beat <= 11
+  }
+
+  for _, rival in parties {
+    expect rival.is_on_offer(bird.at(), habitat) != true or rival.shades_from(shade) >= to_beat
+  }
+}
+
+test "in the running lake, each bird joins the parade that an onlooker would pick for it" {
+  set_time_limit(5m)
+  var world = World(1), parties = Map<Size, Party>(), deepest = 0, latecomers = 0
+  var party_of: List<Size?> = List.filled(bird_count, none)
+  for tick in 0..150 * ticks_per_second {
+    if tick % (20 * ticks_per_second) == 0 {
+      brush.dab(east_shallows, 56, 2_000, edit world.habitat)
+    }
+
+    world.step()
+    habitat = world.habitat
+    (start, end) = ticks.due_at(habitat.tick, bird_count)
+    for bird in world.birds[start..end] {
+      if party_of[bird.id] is some(index) {
+        if bird.activity is :marching(member) and member.parade == index { continue }
+        party_of[bird.id] = none
+        _ = parties[index].shades.swap_remove(bird.id)
+        if parties[index].shades.is_empty() { _ = parties.swap_remove(index) }
+      } else if bird.activity is :marching(member) {
+        check_choice(bird, member.parade, parties, habitat)
+        party_of[bird.id] = member.parade
+        edit party =
+          parties.get_or_insert(member.parade, Party { founder: member, began: habitat.tick })
+        party.shades[bird.id] = habitat.ledger.birds[bird.id]
+        if party.shades[bird.id] > 95 { deepest += 1 }
+        if seconds_at(habitat.tick - party.began) > 34 { latecomers += 1 }
+      }
+    }
+  }
+
+  // The run has tried the ends of the rule.
+  expect deepest > 100 and latecomers > 100
+}
+
+// A parade goes 3.2 paces a second, and its flank goes faster round a bend.
+test "a bird flies to its parade, lands by its place, and then keeps to it on foot" {
+  set_time_limit(5m)
+  var world = World(1), long_flights = 0
+  brush.dab(east_shallows, 56, 2_000, edit world.habitat)
+  for _ in 0..80 {
+    earlier = copy world.birds
+    run_for(edit world, 1)
+    for bird in world.birds {
+      :marching(member) = bird.activity else continue
+      was = earlier[bird.id]
+      astray = (world.habitat.parades.place_of(member) - bird.at()).length()
+      if was.activity is not :marching(_) {
+        expect bird.destination is not none and (bird.at() - was.at()).length() < 2
+        if astray > 100 { long_flights += 1 }
+      } else if bird.destination is not none {
+        expect bird.track.now.altitude > 0
+      } else {
+        expect bird.track.now.altitude == 0 and astray < (if bird.seconds < 3 { 15 } else { 8 })
+      }
+    }
+  }
+
+  expect long_flights > 100
+}

@@ -188,7 +188,10 @@ pub fn Parades.place_of(self, member: Membership, after: F32 = 0) -> Vec2 {
 }
 
 pub fn Parades.has_finished(self, member: Membership) -> Bool {
+  // Nobody leaves a parade that's still taking members.
+  claim if result { @all[member.parade].seconds >= open_seconds }
+
   parade = @all[member.parade]
-  rearward = min((1 - member.offset.x / formation_radii(parade.joined).x) / 2.5, 1)
+  rearward = ((1 - member.offset.x / formation_radii(parade.joined).x) / 2.5).clamp(0, 1)
   parade.seconds > open_seconds + rearward * breakup_seconds
 }

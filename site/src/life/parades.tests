@@ -54,6 +54,19 @@ test "a parade is seen where it has marched to, for all of its first 36 seconds"
   expect parades.join(reached, 50, shallows, edit dice).parade != 0
 }
 
+test "a parade has closed by the time that its first member may leave" {
+  shallows = Shallows()
+  for seed in 1..=40 {
+    var parades = Parades(), dice = Dice(u32(seed)), members = List<Membership>()
+    for _ in 0..seed * 5 {
+      members.push(parades.join(east_shallows, 50, shallows, edit dice))
+    }
+
+    while not members.any(member => parades.has_finished(member)) { parades.step() }
+    expect parades.join(parades.place_of(members[0]), 50, shallows, edit dice).parade == 1
+  }
+}
+
 test "the birds from one bloom sort themselves into parades of like shades, in the shallows" {
   var world = World(1)
   brush.dab(east_shallows, 56, 2_000, edit world.habitat)

@@ -67,7 +67,7 @@ pub fn Visit.click_at(self, place: Vec2) {
 pub fn Visit.paint(edit self, place: Vec2) {
   for _ in 0..4 {
     @click_at(place)
-    _ = Stroke.begin(place, 56, edit @twin.habitat)
+    _ = Stroke.begin(place, 56, edit @twin)
   }
 
   wait(frame)

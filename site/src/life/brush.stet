@@ -1,8 +1,8 @@
 // Painting algae, which is the only way that pigment enters the world.
 import shading { Vec2, saturate }
 import ../rules/pigment
-import ./habitat { Habitat }
 import ./lake
+import ./world { World }
 
 // These are the units that go to the cell under the middle of the brush.
 const units_at_touch = 600
@@ -12,31 +12,29 @@ const units_per_second = 1_300
 // A stroke that's under way. `at` is where its last dab was.
 pub type Stroke { at: Vec2, radius: F32 }
 
-pub fn Stroke.begin(at: Vec2, radius: F32, edit habitat: Habitat) -> Stroke {
-  dab(at, radius, units_at_touch, edit habitat)
+pub fn Stroke.begin(at: Vec2, radius: F32, edit world: World) -> Stroke {
+  dab(at, radius, units_at_touch, edit world)
   Stroke { at, radius }
 }
 
 // Dabs are evenly spaced, so a stroke has no gaps however quickly it's made.
-pub fn Stroke.drag_to(edit self, end: Vec2, edit habitat: Habitat) {
+pub fn Stroke.drag_to(edit self, end: Vec2, edit world: World) {
   spacing = @radius / 4
   while (end - @at).length() > spacing {
     @at += (end - @at).normalize_or_zero() * spacing
-    dab(@at, @radius, units_per_dab, edit habitat)
+    dab(@at, @radius, units_per_dab, edit world)
   }
 }
 
 // The bloom thickens for as long as the brush is held on it.
-pub fn Stroke.hold(self, seconds: F32, edit habitat: Habitat) {
-  dab(@at, @radius, units_per_second * seconds, edit habitat)
+pub fn Stroke.hold(self, seconds: F32, edit world: World) {
+  dab(@at, @radius, units_per_second * seconds, edit world)
 }
 
-// Algae take hold only in the shallows.
-pub fn dab(center: Vec2, radius: F32, units: F32, edit habitat: Habitat) {
+pub fn dab(center: Vec2, radius: F32, units: F32, edit world: World) {
   for cell in lake.cells_around(center, radius) {
     at = lake.center_of(cell)
-    if not habitat.shallows.has(at) { continue }
     share = saturate(1 - (at - center).length_squared() / (radius * radius)).powi(2)
-    habitat.ledger.paint(cell, (units * share + 0.5).to_int_clamped(0, pigment.thickest_algae))
+    world.paint(cell, (units * share + 0.5).to_int_clamped(0, pigment.thickest_algae))
   }
 }

@@ -1,32 +1,32 @@
 import shading { vec2 }
 import ./helpers { deep_water, east_shallows }
 
-fn algae_at(habitat: Habitat, at: Vec2) -> Int { habitat.ledger.algae[lake.cell_at(at)] }
+fn algae_at(world: World, at: Vec2) -> Int { world.habitat.ledger.algae[lake.cell_at(at)] }
 
 test "a touch leaves a bloom under the brush, and holding it there thickens it" {
-  var habitat = Habitat(1)
-  stroke = Stroke.begin(east_shallows, 40, edit habitat)
-  expect 550 < algae_at(habitat, east_shallows) <= 600
-  expect algae_at(habitat, east_shallows + vec2(48, 0)) == 0
+  var world = World(1)
+  stroke = Stroke.begin(east_shallows, 40, edit world)
+  expect 550 < algae_at(world, east_shallows) <= 600
+  expect algae_at(world, east_shallows + vec2(48, 0)) == 0
 
-  stroke.hold(2, edit habitat)
-  expect algae_at(habitat, east_shallows) == 2_000
+  stroke.hold(2, edit world)
+  expect algae_at(world, east_shallows) == 2_000
 }
 
 test "a quick stroke has no gaps" {
-  var habitat = Habitat(1)
-  var stroke = Stroke.begin(east_shallows, 16, edit habitat)
-  stroke.drag_to(east_shallows - vec2(100, 0), edit habitat)
+  var world = World(1)
+  var stroke = Stroke.begin(east_shallows, 16, edit world)
+  stroke.drag_to(east_shallows - vec2(100, 0), edit world)
   for paces in 0..90 {
-    expect algae_at(habitat, east_shallows - vec2(F32(paces), 0)) > 300
+    expect algae_at(world, east_shallows - vec2(F32(paces), 0)) > 300
   }
 }
 
 test "nothing grows in deep water, on land or off the map" {
-  var habitat = Habitat(1)
+  var world = World(1)
   for at in [deep_water, vec2(30, 30), vec2(830, 510), vec2(-900, 5_000)] {
-    dab(at, 16, 2_000, edit habitat)
+    dab(at, 16, 2_000, edit world)
   }
 
-  expect habitat.ledger.painted == 0
+  expect world.habitat.ledger.painted == 0
 }

@@ -4,7 +4,7 @@ import ./world { World }
 
 fn world_after_meal(thickness: F32, seconds: Int = 25) -> World {
   var world = World(1)
-  brush.dab(east_shallows, 50, thickness, edit world.habitat)
+  brush.dab(east_shallows, 50, thickness, edit world)
   run_for(edit world, seconds)
   world
 }

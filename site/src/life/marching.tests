@@ -40,9 +40,7 @@ test "in the running lake, each bird joins the parade that an onlooker would pic
   var world = World(1), parties = Map<Size, Party>(), deepest = 0, latecomers = 0
   var party_of: List<Size?> = List.filled(bird_count, none)
   for tick in 0..150 * ticks_per_second {
-    if tick % (20 * ticks_per_second) == 0 {
-      brush.dab(east_shallows, 56, 2_000, edit world.habitat)
-    }
+    if tick % (20 * ticks_per_second) == 0 { brush.dab(east_shallows, 56, 2_000, edit world) }
 
     world.step()
     habitat = world.habitat
@@ -73,7 +71,7 @@ test "in the running lake, each bird joins the parade that an onlooker would pic
 test "a bird flies to its parade, lands by its place, and then keeps to it on foot" {
   set_time_limit(5m)
   var world = World(1), long_flights = 0
-  brush.dab(east_shallows, 56, 2_000, edit world.habitat)
+  brush.dab(east_shallows, 56, 2_000, edit world)
   for _ in 0..80 {
     earlier = copy world.birds
     run_for(edit world, 1)

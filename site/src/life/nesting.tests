@@ -1,12 +1,11 @@
 import ./brush
 import ./helpers { east_shallows, run_for }
 import ./lake
-import ./marching
-import ./world { World }
+import ./world { World, give_pigment, pair_off, send_to_parade }
 
 test "a bright pair fades as its chick gains color, and parts when the chick has grown" {
   var world = World(1)
-  brush.dab(east_shallows, 56, 2_000, edit world.habitat)
+  brush.dab(east_shallows, 56, 2_000, edit world)
   run_for(edit world, 66)
   found = world.birds.first_where(
     bird => bird.activity is :nesting(_) and bird.shade(world.habitat) > 80 and bird.seconds == 0
@@ -43,16 +42,11 @@ test "every nest is on an island" {
 // Has two birds of this shade parade together, after others have taken this many of the nests.
 fn would_pair(shade: Int, nests_taken: Int) -> Bool {
   var world = World(1)
-  edit habitat = world.habitat
-  for pair in 1..=nests_taken {
-    habitat.colony.pair_off(pair * 2 + 10, pair * 2 + 11, lake.middle)
-  }
+  for pair in 1..=nests_taken { pair_off(edit world, pair * 2 + 10, pair * 2 + 11) }
 
   for id in [0, 5] {
-    habitat.ledger.paint(0, shade)
-    habitat.ledger.move(:algae(0), :bird(id), shade)
-    world.birds[id].track.now.at = east_shallows
-    marching.join_parade(edit world.birds[id], edit habitat)
+    give_pigment(edit world, id, shade)
+    send_to_parade(edit world, id, east_shallows)
   }
 
   run_for(edit world, 60)

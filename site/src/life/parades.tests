@@ -69,7 +69,7 @@ test "a parade has closed by the time that its first member may leave" {
 
 test "the birds from one bloom sort themselves into parades of like shades, in the shallows" {
   var world = World(1)
-  brush.dab(east_shallows, 56, 2_000, edit world.habitat)
+  brush.dab(east_shallows, 56, 2_000, edit world)
   run_for(edit world, 45)
 
   var shades = Map<Int, List<Int>>(), marchers = 0, astray = 0

@@ -1,14 +1,12 @@
 import ./helpers { run_for }
-import ./world { World }
+import ./world { World, give_pigment }
 
 // Gives every eastern bird this shade, and waits. They're far from the lake's first bloom.
 fn eastern_birds_after(shade: Int, seconds: Int) -> (World, List<Int>) {
   var world = World(1)
   ids = world.birds.filter(bird => bird.at().x > 1_200).map(bird => Int(bird.id))
   for id in ids {
-    missing = shade - world.habitat.ledger.birds[id]
-    world.habitat.ledger.paint(0, missing)
-    world.habitat.ledger.move(:algae(0), :bird(id), missing)
+    give_pigment(edit world, id, shade - world.habitat.ledger.birds[id])
   }
 
   run_for(edit world, seconds)

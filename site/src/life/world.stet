@@ -1,8 +1,10 @@
 // The lake and its birds, a tick at a time.
 import shading { Vec2, vec2 }
-import ../rules/counts { BirdId, bird_count, nest_count }
+import ../rules/counts { BirdId, Cell, bird_count, nest_count }
+import ../rules/pigment { Algae }
 import ./bird { Bird }
 import ./feeding
+import ./lake
 import ./marching
 import ./chicks
 import ./nesting
@@ -12,7 +14,12 @@ import ./track { Track, Waypoint }
 import ./habitat { Habitat }
 import ./ticks
 
-pub data World { birds: List<Bird>, habitat: Habitat, regrowth: Regrowth = Regrowth() }
+// Other modules can change it only by `step` and `paint`.
+pub type World {
+  pub readonly birds: List<Bird>,
+  pub readonly habitat: Habitat,
+  regrowth: Regrowth = Regrowth(),
+}
 
 pub fn World.new(seed: u32) -> World {
   var habitat = Habitat(seed), birds = List<Bird>()
@@ -32,6 +39,11 @@ fn settle(id: BirdId, edit habitat: Habitat) -> Bird {
   facing =
     (habitat.shallows.drift_at(at, lane) + habitat.dice.within(0.3)).normalize() else vec2(1, 0)
   Bird { id, lane, haunt: at, track: Track(Waypoint { at, facing }) }
+}
+
+// Algae take hold only in the shallows.
+pub fn World.paint(edit self, cell: Cell, units: Algae) {
+  if @habitat.shallows.has(lake.center_of(cell)) { @habitat.ledger.paint(cell, units) }
 }
 
 pub fn World.step(edit self) {

@@ -1,6 +1,20 @@
 import ./brush
 import ./helpers { run_for }
-import ./lake
+
+// These three set a scene for other files' tests, which can't reach into a world.
+pub fn give_pigment(edit world: World, id: BirdId, units: Algae) {
+  world.habitat.ledger.paint(0, units)
+  world.habitat.ledger.move(:algae(0), :bird(id), units)
+}
+
+pub fn send_to_parade(edit world: World, id: BirdId, from: Vec2) {
+  world.birds[id].track.now.at = from
+  marching.join_parade(edit world.birds[id], edit world.habitat)
+}
+
+pub fn pair_off(edit world: World, one: BirdId, other: BirdId) {
+  world.habitat.colony.pair_off(one, other, lake.middle)
+}
 
 test "fifty thousand pale birds wade about, and stand only in the shallows" {
   var world = World(1)
@@ -40,7 +54,7 @@ fn check_books(world: World) {
 test "through a glut that fills every nest, no nest has a third parent and no pigment appears" {
   set_time_limit(5m)
   var world = World(2), was_full = false
-  brush.dab(lake.middle, 1_200, 2_000, edit world.habitat)
+  brush.dab(lake.middle, 1_200, 2_000, edit world)
   painted = world.habitat.ledger.painted
   for _ in 0..60 {
     run_for(edit world, 5)

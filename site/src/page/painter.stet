@@ -2,6 +2,7 @@
 import shading { Vec2, clamp, srgb }
 import ../life/brush { Stroke }
 import ../life/habitat { Habitat }
+import ../life/world { World }
 import ../picture/rings { Ring }
 import ./camera
 
@@ -36,7 +37,7 @@ pub fn hover(x: F64, y: F64) { @cursor = (x, y) }
 // The brush stays the same size in the window, so it's finer when the view is closer.
 fn radius() -> F32 { clamp(camera.paces_across(brush_pixels), 12, 56) }
 
-pub fn paint(edit habitat: Habitat, seconds: F32) {
+pub fn paint(edit world: World, seconds: F32) {
   if @seconds_held_back > 0 {
     @seconds_held_back -= seconds
     return
@@ -44,15 +45,15 @@ pub fn paint(edit habitat: Habitat, seconds: F32) {
 
   for touch in replace(edit @touches, []) {
     match touch {
-      :press((x, y)) => @stroke = Stroke.begin(camera.place_under(x, y), radius(), edit habitat)
+      :press((x, y)) => @stroke = Stroke.begin(camera.place_under(x, y), radius(), edit world)
       :drag((x, y)) => if edit @stroke is some(stroke) {
-        stroke.drag_to(camera.place_under(x, y), edit habitat)
+        stroke.drag_to(camera.place_under(x, y), edit world)
       }
       :lift => @stroke = none
     }
   }
 
-  if @stroke is some(stroke) { stroke.hold(seconds, edit habitat) }
+  if @stroke is some(stroke) { stroke.hold(seconds, edit world) }
 }
 
 // The brush's outline, which is green where algae would grow.

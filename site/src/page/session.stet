@@ -53,7 +53,7 @@ task play {
     if @has_gpu != true { continue }
     if replace(edit @has_new_gpu, false) { scene = Scene(world) }
 
-    painter.paint(edit world.habitat, F32(seconds))
+    painter.paint(edit world, F32(seconds))
     advance(edit world, edit ticks_owed, seconds)
     spyglass.update(world)
     if now >= next_census {

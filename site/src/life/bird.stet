@@ -30,6 +30,9 @@ pub fn Bird.begin(edit self, activity: Activity) { (@activity, @seconds) = (acti
 // Takes a step roughly the way that it wishes to go, unless the place is taken or is no place to
 // wade. The weaker the wish, the likelier it is to stand still.
 pub fn Bird.wade(edit self, wish: Vec2, edit habitat: Habitat) {
+  claim identical(self, Bird { ..old self, track: @track })
+  claim identical(habitat, Habitat { ..old habitat, dice: habitat.dice, crowd: habitat.crowd })
+
   edit now = @track.now
   now.turn_toward(wish, 0.4)
   if habitat.dice.chance(0.15 + wish.length()) {

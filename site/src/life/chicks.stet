@@ -11,6 +11,8 @@ pub const chick_seconds = 36
 const tuft = 16
 
 pub fn grow(id: NestId, edit habitat: Habitat) {
+  claim habitat.ledger.birds == old habitat.ledger.birds
+
   habitat.colony.count_second(id)
   nest = habitat.colony.nests[id]
   match nest.stage {

@@ -3,6 +3,7 @@ import shading { Vec2 }
 import ../rules/counts { Cell }
 import ../rules/pigment { deepest_shade }
 import ./bird { Bird }
+import ./books
 import ./habitat { Habitat }
 import ./lake
 import ./marching
@@ -48,6 +49,9 @@ fn has_a_portion_spare(spot: Vec2, habitat: Habitat) -> Bool {
 }
 
 pub fn feed(edit bird: Bird, cell: Cell, edit habitat: Habitat) {
+  proved require bird.activity is :feeding(_), habitat.parades.has_no_stray_shade()
+  claim books.keeps_parades(old bird, old habitat, bird, habitat)
+
   bird.wade((lake.center_of(cell) - bird.at()) * 0.05, edit habitat)
   here = lake.cell_at(bird.at())
   mouthful = min(2 + habitat.ledger.algae[here] / 160, 8)

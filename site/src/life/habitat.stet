@@ -61,6 +61,9 @@ fn first_algae(at: Vec2, shallows: Shallows) -> Algae {
 }
 
 pub fn Habitat.step(edit self) {
+  claim @ledger.birds == old @ledger.birds
+  claim every index: Size { @parades.has_same_figures(old @parades, index) }
+
   @tick += 1
   @shallows.step(@tick)
   @parades.step()

@@ -1,5 +1,6 @@
 // Joining a parade, and keeping step with it.
 import ./bird { Bird }
+import ./books
 import ./habitat { Habitat }
 import ./nesting
 import ./resting
@@ -12,6 +13,9 @@ const least_seconds = 6
 pub const breeding_shade = 25
 
 pub fn join_parade(edit bird: Bird, edit habitat: Habitat) {
+  proved require bird.activity is :resting | :feeding(_), habitat.parades.has_no_stray_shade()
+  claim books.keeps_parades(old bird, old habitat, bird, habitat)
+
   // It chooses by its own shade, from where it stands.
   claim bird.activity is :marching(member)
     and (old habitat.parades).is_right_choice(
@@ -29,6 +33,9 @@ pub fn join_parade(edit bird: Bird, edit habitat: Habitat) {
 }
 
 pub fn march(edit bird: Bird, member: Membership, edit habitat: Habitat) {
+  proved require identical(bird.activity, :marching(member)), books.has_true_shade(bird, habitat)
+  claim books.keeps_parades(old bird, old habitat, bird, habitat)
+
   edit now = bird.track.now
   place = habitat.parades.place_of(member)
   now.at = now.at.mix(place, 0.6)

@@ -2,6 +2,7 @@
 import shading { Vec2 }
 import ../rules/counts { BirdId, NestId }
 import ./bird { Bird }
+import ./books
 import ./habitat { Habitat }
 import ./resting
 
@@ -21,6 +22,9 @@ fn place_beside(id: NestId, bird: BirdId, habitat: Habitat) -> Vec2 {
 }
 
 pub fn tend(edit bird: Bird, id: NestId, edit habitat: Habitat) {
+  proved require bird.activity == :nesting(id)
+  claim books.keeps_parades(old bird, old habitat, bird, habitat)
+
   if habitat.colony.home_of(bird.id) != id {
     resting.go_home(edit bird, edit habitat)
     return

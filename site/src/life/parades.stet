@@ -1,6 +1,6 @@
 // The marching parties, and each bird's place in one.
 import shading { Vec2, direction, sqrt, vec2 }
-import ../rules/choice { Sighting, Spot, can_see, tolerance }
+import ../rules/choice { Choice, Sighting, Spot, can_see, tolerance }
 import ../rules/counts { BirdId }
 import ./lake
 import ../rules/pigment { Shade }
@@ -24,7 +24,7 @@ pub type Parade {
   seconds: F32 = 0,
   joined: Size = 0,
   pub readonly size: Size = 0,
-  pub readonly total_shade: Size = 0,
+  total_shade: Size = 0,
 }
 
 // `offset` is from the middle of the parade, and `shade` is what the bird brought to it.
@@ -35,7 +35,21 @@ pub type Parades { pub readonly all: List<Parade> = [] }
 
 pub fn Parades.new() -> Parades { Parades {} }
 
+pub spec fn Parades.size_of(self, index: Size) -> Int { @all.get(index)?.size else 0 }
+
+pub spec fn Parades.total_shade_of(self, index: Size) -> Int { @all.get(index)?.total_shade else 0 }
+
+pub spec fn Parades.has_no_stray_shade(self) -> Bool {
+  every index: Size { @size_of(index) > 0 or @total_shade_of(index) == 0 }
+}
+
+pub spec fn Parades.has_same_figures(self, other: Parades, index: Size) -> Bool {
+  @size_of(index) == other.size_of(index) and @total_shade_of(index) == other.total_shade_of(index)
+}
+
 pub fn Parades.step(edit self) {
+  claim every index: Size { @has_same_figures(old self, index) }
+
   for edit parade in @all { parade.seconds += 1 / F32(ticks_per_second) }
 }
 
@@ -70,6 +84,13 @@ spec fn Parade.shades_from(self, shade: Shade) -> Int {
   ((@total_shade + @size / 2) / @size - shade).abs()
 }
 
+fn Parades.choose(self, at: Vec2, shade: Shade) -> Choice {
+  claim if result is :join(index) { @size_of(index) > 0 and @is_right_choice(index, at, shade) }
+  claim if result is :start_own { @offers_none_within(tolerance, at, shade) }
+
+  choice.choose(@all.map(parade => parade.sighting()), spot_at(at), shade)
+}
+
 pub fn Parades.join(
   edit self,
   at: Vec2,
@@ -78,8 +99,15 @@ pub fn Parades.join(
   edit dice: Dice,
 ) -> Membership {
   claim (old self).is_right_choice(result.parade, at, shade)
+  claim result.shade == shade
+  claim @size_of(result.parade) == (old self).size_of(result.parade) + 1
+  claim if (old self).has_no_stray_shade() {
+    @total_shade_of(result.parade) == (old self).total_shade_of(result.parade) + shade
+  }
 
-  index = match choice.choose(@all.map(parade => parade.sighting()), spot_at(at), shade) {
+  claim every other: Size { other == result.parade or @has_same_figures(old self, other) }
+
+  index = match @choose(at, shade) {
     :join(chosen) => chosen
     :start_own => @add(Parade {
       route: @plan_route(at, shallows, edit dice),

@@ -17,6 +17,8 @@ pub type Regrowth { center: Vec2? = none }
 pub fn Regrowth.new() -> Regrowth { Regrowth {} }
 
 pub fn Regrowth.step(edit self, edit habitat: Habitat) {
+  claim habitat.ledger.birds == old habitat.ledger.birds
+
   age = habitat.tick % (seconds_between_blooms * ticks_per_second)
   if age == 0 { @center = richest_shallows(edit habitat) }
   if @center is some(center) and age < seconds_of_growth * ticks_per_second {

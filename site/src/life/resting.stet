@@ -1,6 +1,8 @@
 // Life in the flock, between one meal and the next.
 import shading { Vec2, sin }
+import ../rules/counts { BirdId }
 import ./bird { Bird }
+import ./books
 import ./feeding
 import ./marching
 import ./ticks { seconds_at }
@@ -11,6 +13,9 @@ const sated_shade = 70
 const seconds_per_feather = 50
 
 pub fn rest(edit bird: Bird, edit habitat: Habitat) {
+  proved require bird.activity is :resting, habitat.parades.has_no_stray_shade()
+  claim books.keeps_parades(old bird, old habitat, bird, habitat)
+
   if not habitat.crowd.is_calm(bird.at(), habitat.tick) {
     settle_near(bird.at(), 45, edit bird, edit habitat)
     return
@@ -33,6 +38,10 @@ pub fn rest(edit bird: Bird, edit habitat: Habitat) {
 // A feather takes a fifth of the bird's pigment. That's rounded up, or the last few units of every
 // bird would be stuck there for good.
 fn shed_feather(bird: Bird, edit habitat: Habitat) {
+  claim every other: BirdId {
+    other == bird.id or habitat.ledger.birds[other] == (old habitat).ledger.birds[other]
+  }
+
   units = bird.shade(habitat).ceil_div(5)
   habitat.feathers.shed(:bird(bird.id), units, bird.at(), edit habitat.ledger)
 }

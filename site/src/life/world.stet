@@ -3,6 +3,7 @@ import shading { Vec2, vec2 }
 import ../rules/counts { BirdId, Cell, bird_count, nest_count }
 import ../rules/pigment { Algae }
 import ./bird { Bird }
+import ./books
 import ./feeding
 import ./lake
 import ./marching
@@ -19,11 +20,27 @@ pub type World {
   pub readonly birds: List<Bird>,
   pub readonly habitat: Habitat,
   regrowth: Regrowth = Regrowth(),
-}
+} where birds.size == bird_count
+  claim every id: BirdId { @birds[id].id == id }
+  // A parade's size and shade are those of the birds that are in it now.
+  claim every id: BirdId { books.has_true_shade(@birds[id], @habitat) }
+  claim every index: Size {
+    @habitat.parades.size_of(index) == @birds.count(bird => books.marches_in(bird, index))
+  }
+  claim every index: Size {
+    @habitat.parades.total_shade_of(index) == @birds.sum(bird => books.shade_brought(bird, index))
+  }
 
 pub fn World.new(seed: u32) -> World {
   var habitat = Habitat(seed), birds = List<Bird>()
-  for id in 0..bird_count { birds.push(settle(id, edit habitat)) }
+  for id in 0..bird_count {
+    invariant birds.size == id
+      and every at, bird in birds { bird.id == at and bird.activity is :resting }
+    invariant habitat.parades.all.is_empty()
+
+    birds.push(settle(id, edit habitat))
+  }
+
   World { birds, habitat }
 }
 
@@ -54,12 +71,17 @@ pub fn World.step(edit self) {
   @habitat.step()
   @regrowth.step(edit @habitat)
   (start, end) = ticks.due_at(@habitat.tick, bird_count)
-  for edit bird in @birds[start..end] { take_turn(edit bird, edit @habitat) }
+  for id in start..end { @give_turn(id) }
   (first_nest, end_nest) = ticks.due_at(@habitat.tick, nest_count)
   for nest in first_nest..end_nest { chicks.grow(nest, edit @habitat) }
 }
 
+fn World.give_turn(edit self, id: BirdId) { take_turn(edit @birds[id], edit @habitat) }
+
 fn take_turn(edit bird: Bird, edit habitat: Habitat) {
+  proved require books.has_true_shade(bird, habitat), habitat.parades.has_no_stray_shade()
+  claim books.keeps_parades(old bird, old habitat, bird, habitat)
+
   bird.track.begin_turn()
   if bird.destination is some(destination) {
     if bird.track.now.fly_toward(destination) { bird.destination = none }

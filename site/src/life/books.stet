@@ -1,6 +1,6 @@
 // Words for the claims that each bird's idea of what it's doing agrees with the habitat's. None of
 // this runs.
-import ../rules/counts { BirdId }
+import ../rules/counts { BirdId, NestId }
 import ./bird { Bird }
 import ./habitat { Habitat }
 
@@ -39,4 +39,47 @@ pub spec fn keeps_parades(was: Bird, before: Habitat, bird: Bird, habitat: Habit
     and leaves_others
     and keeps_sizes
     and keeps_shades
+}
+
+// A bird that has a nest is at it or flying there, unless it has yet to leave its parade.
+pub spec fn is_faithful(bird: Bird, habitat: Habitat) -> Bool {
+  if habitat.colony.home_of(bird.id) is some(nest) {
+    bird.activity is :marching(_) or bird.activity == :nesting(nest)
+  }
+}
+
+// A turn gives a nest to no other bird but one that was waiting for a partner, and leaves none
+// waiting that isn't in the parade.
+pub spec fn keeps_pairs(was: Bird, before: Habitat, bird: Bird, habitat: Habitat) -> Bool {
+  houses_only_suitors = every other: BirdId {
+    home = habitat.colony.home_of(other)
+    other == bird.id
+      or home is none
+      or home == before.colony.home_of(other)
+      or (was.activity is :marching(member) and before.parades.suitor_of(member.parade) == other)
+  }
+
+  keeps_suitors = every index: Size {
+    if habitat.parades.suitor_of(index) is some(suitor) {
+      if suitor == bird.id {
+        marches_in(bird, index)
+      } else {
+        before.parades.suitor_of(index) == suitor
+      }
+    }
+  }
+
+  is_faithful(bird, habitat) and houses_only_suitors and keeps_suitors
+}
+
+// What a bird's turn can take for granted.
+pub spec fn agree(bird: Bird, habitat: Habitat) -> Bool {
+  waits_where_it_marches = every index: Size {
+    if habitat.parades.suitor_of(index) == bird.id { marches_in(bird, index) }
+  }
+
+  has_true_shade(bird, habitat)
+    and is_faithful(bird, habitat)
+    and waits_where_it_marches
+    and habitat.parades.has_no_stray_shade()
 }

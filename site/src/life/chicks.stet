@@ -1,6 +1,6 @@
 // A chick's life, from the egg until it leaves for another lake.
 import shading { Vec2, vec2 }
-import ../rules/counts { NestId }
+import ../rules/counts { BirdId, NestId }
 import ./habitat { Habitat }
 import ./lake
 
@@ -12,6 +12,9 @@ const tuft = 16
 
 pub fn grow(id: NestId, edit habitat: Habitat) {
   claim habitat.ledger.birds == old habitat.ledger.birds
+  claim every bird: BirdId {
+    if habitat.colony.home_of(bird) is some(home) { (old habitat).colony.home_of(bird) == home }
+  }
 
   habitat.colony.count_second(id)
   nest = habitat.colony.nests[id]

@@ -49,8 +49,9 @@ fn has_a_portion_spare(spot: Vec2, habitat: Habitat) -> Bool {
 }
 
 pub fn feed(edit bird: Bird, cell: Cell, edit habitat: Habitat) {
-  proved require bird.activity is :feeding(_), habitat.parades.has_no_stray_shade()
+  proved require bird.activity is :feeding(_), books.agree(bird, habitat)
   claim books.keeps_parades(old bird, old habitat, bird, habitat)
+  claim books.keeps_pairs(old bird, old habitat, bird, habitat)
 
   bird.wade((lake.center_of(cell) - bird.at()) * 0.05, edit habitat)
   here = lake.cell_at(bird.at())

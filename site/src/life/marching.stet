@@ -13,8 +13,9 @@ const least_seconds = 6
 pub const breeding_shade = 25
 
 pub fn join_parade(edit bird: Bird, edit habitat: Habitat) {
-  proved require bird.activity is :resting | :feeding(_), habitat.parades.has_no_stray_shade()
+  proved require bird.activity is :resting | :feeding(_), books.agree(bird, habitat)
   claim books.keeps_parades(old bird, old habitat, bird, habitat)
+  claim books.keeps_pairs(old bird, old habitat, bird, habitat)
 
   // It chooses by its own shade, from where it stands.
   claim bird.activity is :marching(member)
@@ -33,8 +34,9 @@ pub fn join_parade(edit bird: Bird, edit habitat: Habitat) {
 }
 
 pub fn march(edit bird: Bird, member: Membership, edit habitat: Habitat) {
-  proved require identical(bird.activity, :marching(member)), books.has_true_shade(bird, habitat)
+  proved require identical(bird.activity, :marching(member)), books.agree(bird, habitat)
   claim books.keeps_parades(old bird, old habitat, bird, habitat)
+  claim books.keeps_pairs(old bird, old habitat, bird, habitat)
 
   edit now = bird.track.now
   place = habitat.parades.place_of(member)

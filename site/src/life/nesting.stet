@@ -22,8 +22,9 @@ fn place_beside(id: NestId, bird: BirdId, habitat: Habitat) -> Vec2 {
 }
 
 pub fn tend(edit bird: Bird, id: NestId, edit habitat: Habitat) {
-  proved require bird.activity == :nesting(id)
+  proved require bird.activity == :nesting(id), books.agree(bird, habitat)
   claim books.keeps_parades(old bird, old habitat, bird, habitat)
+  claim books.keeps_pairs(old bird, old habitat, bird, habitat)
 
   if habitat.colony.home_of(bird.id) != id {
     resting.go_home(edit bird, edit habitat)

@@ -35,6 +35,7 @@ pub type Parades { pub readonly all: List<Parade> = [] }
 
 pub fn Parades.new() -> Parades { Parades {} }
 
+pub spec fn Parades.suitor_of(self, index: Size) -> BirdId? { @all.get(index)?.suitor }
 pub spec fn Parades.size_of(self, index: Size) -> Int { @all.get(index)?.size else 0 }
 
 pub spec fn Parades.total_shade_of(self, index: Size) -> Int { @all.get(index)?.total_shade else 0 }
@@ -44,7 +45,9 @@ pub spec fn Parades.has_no_stray_shade(self) -> Bool {
 }
 
 pub spec fn Parades.has_same_figures(self, other: Parades, index: Size) -> Bool {
-  @size_of(index) == other.size_of(index) and @total_shade_of(index) == other.total_shade_of(index)
+  @size_of(index) == other.size_of(index)
+    and @total_shade_of(index) == other.total_shade_of(index)
+    and @suitor_of(index) == other.suitor_of(index)
 }
 
 pub fn Parades.step(edit self) {
@@ -100,6 +103,10 @@ pub fn Parades.join(
 ) -> Membership {
   claim (old self).is_right_choice(result.parade, at, shade)
   claim result.shade == shade
+  claim if @suitor_of(result.parade) is some(suitor) {
+    (old self).suitor_of(result.parade) == suitor
+  }
+
   claim @size_of(result.parade) == (old self).size_of(result.parade) + 1
   claim if (old self).has_no_stray_shade() {
     @total_shade_of(result.parade) == (old self).total_shade_of(result.parade) + shade

@@ -13,8 +13,9 @@ const sated_shade = 70
 const seconds_per_feather = 50
 
 pub fn rest(edit bird: Bird, edit habitat: Habitat) {
-  proved require bird.activity is :resting, habitat.parades.has_no_stray_shade()
+  proved require bird.activity is :resting, books.agree(bird, habitat)
   claim books.keeps_parades(old bird, old habitat, bird, habitat)
+  claim books.keeps_pairs(old bird, old habitat, bird, habitat)
 
   if not habitat.crowd.is_calm(bird.at(), habitat.tick) {
     settle_near(bird.at(), 45, edit bird, edit habitat)

@@ -30,6 +30,12 @@ pub type World {
   claim every index: Size {
     @habitat.parades.total_shade_of(index) == @birds.sum(bird => books.shade_brought(bird, index))
   }
+  // A bird that has a mate does nothing but go to their nest, and one that's waiting to be chosen
+  // is still in that parade.
+  claim every id: BirdId { books.is_faithful(@birds[id], @habitat) }
+  claim every index: Size {
+    if @habitat.parades.suitor_of(index) is some(id) { books.marches_in(@birds[id], index) }
+  }
 
 pub fn World.new(seed: u32) -> World {
   var habitat = Habitat(seed), birds = List<Bird>()
@@ -79,8 +85,9 @@ pub fn World.step(edit self) {
 fn World.give_turn(edit self, id: BirdId) { take_turn(edit @birds[id], edit @habitat) }
 
 fn take_turn(edit bird: Bird, edit habitat: Habitat) {
-  proved require books.has_true_shade(bird, habitat), habitat.parades.has_no_stray_shade()
+  proved require books.agree(bird, habitat)
   claim books.keeps_parades(old bird, old habitat, bird, habitat)
+  claim books.keeps_pairs(old bird, old habitat, bird, habitat)
 
   bird.track.begin_turn()
   if bird.destination is some(destination) {

@@ -83,3 +83,37 @@ pub spec fn agree(bird: Bird, habitat: Habitat) -> Bool {
     and waits_where_it_marches
     and habitat.parades.has_no_stray_shade()
 }
+
+// Between two moments, each chick has gained just what its own two parents have lost.
+pub spec fn only_parents_feed(before: Habitat, habitat: Habitat) -> Bool {
+  every id: NestId {
+    nest = before.colony.nests[id]
+    gained = habitat.ledger.chicks[id] - before.ledger.chicks[id]
+    if nest.stage == :chick and nest.parents is some((one, other)) {
+      from_one = before.ledger.birds[one] - habitat.ledger.birds[one]
+      from_other = before.ledger.birds[other] - habitat.ledger.birds[other]
+      from_one >= 0 and from_other >= 0 and gained == from_one + from_other
+    } else {
+      gained <= 0
+    }
+  }
+}
+
+// A pair whose chick had yet to grow up is still together, at the same nest.
+pub spec fn parents_stay(before: Habitat, habitat: Habitat) -> Bool {
+  every id: NestId {
+    if before.colony.nests[id].stage is :claimed | :egg | :chick {
+      habitat.colony.nests[id].parents == before.colony.nests[id].parents
+    }
+  }
+}
+
+// A bird's turn keeps both of those rules, and no chick hatches or grows up during it.
+pub spec fn keeps_chicks(before: Habitat, habitat: Habitat) -> Bool {
+  keeps_stages = every id: NestId {
+    (was, stage) = (before.colony.nests[id].stage, habitat.colony.nests[id].stage)
+    stage == was or (was, stage) is (:vacant, :claimed | :egg) | (:claimed, :egg)
+  }
+
+  only_parents_feed(before, habitat) and parents_stay(before, habitat) and keeps_stages
+}

@@ -12,6 +12,12 @@ const tuft = 16
 
 pub fn grow(id: NestId, edit habitat: Habitat) {
   claim habitat.ledger.birds == old habitat.ledger.birds
+  claim every other: NestId {
+    other == id
+      or (identical(habitat.colony.nests[other], (old habitat).colony.nests[other])
+        and habitat.ledger.chicks[other] == (old habitat).ledger.chicks[other])
+  }
+
   claim every bird: BirdId {
     if habitat.colony.home_of(bird) is some(home) { (old habitat).colony.home_of(bird) == home }
   }

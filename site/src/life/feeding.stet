@@ -52,6 +52,7 @@ pub fn feed(edit bird: Bird, cell: Cell, edit habitat: Habitat) {
   proved require bird.activity is :feeding(_), books.agree(bird, habitat)
   claim books.keeps_parades(old bird, old habitat, bird, habitat)
   claim books.keeps_pairs(old bird, old habitat, bird, habitat)
+  claim books.keeps_chicks(old habitat, habitat)
 
   bird.wade((lake.center_of(cell) - bird.at()) * 0.05, edit habitat)
   here = lake.cell_at(bird.at())

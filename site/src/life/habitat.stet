@@ -61,7 +61,7 @@ fn first_algae(at: Vec2, shallows: Shallows) -> Algae {
 }
 
 pub fn Habitat.step(edit self) {
-  claim @ledger.birds == old @ledger.birds
+  claim @ledger.birds == old @ledger.birds and @ledger.chicks == old @ledger.chicks
   claim every index: Size { @parades.has_same_figures(old @parades, index) }
 
   @tick += 1

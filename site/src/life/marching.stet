@@ -16,6 +16,7 @@ pub fn join_parade(edit bird: Bird, edit habitat: Habitat) {
   proved require bird.activity is :resting | :feeding(_), books.agree(bird, habitat)
   claim books.keeps_parades(old bird, old habitat, bird, habitat)
   claim books.keeps_pairs(old bird, old habitat, bird, habitat)
+  claim books.keeps_chicks(old habitat, habitat)
 
   // It chooses by its own shade, from where it stands.
   claim bird.activity is :marching(member)
@@ -37,6 +38,7 @@ pub fn march(edit bird: Bird, member: Membership, edit habitat: Habitat) {
   proved require identical(bird.activity, :marching(member)), books.agree(bird, habitat)
   claim books.keeps_parades(old bird, old habitat, bird, habitat)
   claim books.keeps_pairs(old bird, old habitat, bird, habitat)
+  claim books.keeps_chicks(old habitat, habitat)
 
   edit now = bird.track.now
   place = habitat.parades.place_of(member)

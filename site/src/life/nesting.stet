@@ -25,6 +25,7 @@ pub fn tend(edit bird: Bird, id: NestId, edit habitat: Habitat) {
   proved require bird.activity == :nesting(id), books.agree(bird, habitat)
   claim books.keeps_parades(old bird, old habitat, bird, habitat)
   claim books.keeps_pairs(old bird, old habitat, bird, habitat)
+  claim books.keeps_chicks(old habitat, habitat)
 
   if habitat.colony.home_of(bird.id) != id {
     resting.go_home(edit bird, edit habitat)

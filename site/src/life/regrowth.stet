@@ -18,6 +18,7 @@ pub fn Regrowth.new() -> Regrowth { Regrowth {} }
 
 pub fn Regrowth.step(edit self, edit habitat: Habitat) {
   claim habitat.ledger.birds == old habitat.ledger.birds
+  claim habitat.ledger.chicks == old habitat.ledger.chicks
 
   age = habitat.tick % (seconds_between_blooms * ticks_per_second)
   if age == 0 { @center = richest_shallows(edit habitat) }

@@ -16,6 +16,7 @@ pub fn rest(edit bird: Bird, edit habitat: Habitat) {
   proved require bird.activity is :resting, books.agree(bird, habitat)
   claim books.keeps_parades(old bird, old habitat, bird, habitat)
   claim books.keeps_pairs(old bird, old habitat, bird, habitat)
+  claim books.keeps_chicks(old habitat, habitat)
 
   if not habitat.crowd.is_calm(bird.at(), habitat.tick) {
     settle_near(bird.at(), 45, edit bird, edit habitat)
@@ -39,6 +40,7 @@ pub fn rest(edit bird: Bird, edit habitat: Habitat) {
 // A feather takes a fifth of the bird's pigment. That's rounded up, or the last few units of every
 // bird would be stuck there for good.
 fn shed_feather(bird: Bird, edit habitat: Habitat) {
+  claim habitat.ledger.chicks == old habitat.ledger.chicks
   claim every other: BirdId {
     other == bird.id or habitat.ledger.birds[other] == (old habitat).ledger.birds[other]
   }

@@ -1,6 +1,6 @@
 // The lake and its birds, a tick at a time.
 import shading { Vec2, vec2 }
-import ../rules/counts { BirdId, Cell, bird_count, nest_count }
+import ../rules/counts { BirdId, Cell, NestId, bird_count, nest_count }
 import ../rules/pigment { Algae }
 import ./bird { Bird }
 import ./books
@@ -35,6 +35,10 @@ pub type World {
   claim every id: BirdId { books.is_faithful(@birds[id], @habitat) }
   claim every index: Size {
     if @habitat.parades.suitor_of(index) is some(id) { books.marches_in(@birds[id], index) }
+  }
+  // A chick hatches with no pigment, and leaves with none.
+  claim every id: NestId {
+    @habitat.colony.nests[id].stage is :chick | :fledgling or @habitat.ledger.chicks[id] == 0
   }
 
 pub fn World.new(seed: u32) -> World {
@@ -74,20 +78,54 @@ pub fn World.step(edit self) {
   claim @habitat.ledger.painted == old @habitat.ledger.painted
   claim @habitat.ledger.at_start == old @habitat.ledger.at_start
 
+  // Only its own two parents feed a chick, and they stay together until it has grown.
+  claim books.only_parents_feed(old @habitat, @habitat)
+  claim books.parents_stay(old @habitat, @habitat)
+
   @habitat.step()
   @regrowth.step(edit @habitat)
-  (start, end) = ticks.due_at(@habitat.tick, bird_count)
-  for id in start..end { @give_turn(id) }
-  (first_nest, end_nest) = ticks.due_at(@habitat.tick, nest_count)
-  for nest in first_nest..end_nest { chicks.grow(nest, edit @habitat) }
+  @move_birds()
+  @grow_chicks()
 }
 
-fn World.give_turn(edit self, id: BirdId) { take_turn(edit @birds[id], edit @habitat) }
+fn World.move_birds(edit self) {
+  claim books.keeps_chicks(old @habitat, @habitat)
+
+  (start, end) = ticks.due_at(@habitat.tick, bird_count)
+  for id in start..end {
+    invariant books.keeps_chicks(old @habitat, @habitat)
+
+    @give_turn(id)
+  }
+}
+
+fn World.grow_chicks(edit self) {
+  claim books.only_parents_feed(old @habitat, @habitat)
+  claim books.parents_stay(old @habitat, @habitat)
+
+  (start, end) = ticks.due_at(@habitat.tick, nest_count)
+  for id in start..end {
+    invariant books.only_parents_feed(old @habitat, @habitat)
+    invariant books.parents_stay(old @habitat, @habitat)
+    invariant every later: NestId {
+      later < id or @habitat.colony.nests[later].stage == (old @habitat).colony.nests[later].stage
+    }
+
+    chicks.grow(id, edit @habitat)
+  }
+}
+
+fn World.give_turn(edit self, id: BirdId) {
+  claim books.keeps_chicks(old @habitat, @habitat)
+
+  take_turn(edit @birds[id], edit @habitat)
+}
 
 fn take_turn(edit bird: Bird, edit habitat: Habitat) {
   proved require books.agree(bird, habitat)
   claim books.keeps_parades(old bird, old habitat, bird, habitat)
   claim books.keeps_pairs(old bird, old habitat, bird, habitat)
+  claim books.keeps_chicks(old habitat, habitat)
 
   bird.track.begin_turn()
   if bird.destination is some(destination) {

@@ -17,8 +17,20 @@ pub spec fn has_true_shade(bird: Bird, habitat: Habitat) -> Bool {
   if bird.activity is :marching(member) { member.shade == habitat.ledger.birds[bird.id] }
 }
 
+// If a bird has just joined a parade, it chose by its own shade, from where it stands, and it's
+// setting off by air for somewhere on its own line of march. `was` and `before` are the bird and
+// the habitat as its turn began.
+pub spec fn joins_rightly(was: Bird, before: Habitat, bird: Bird, habitat: Habitat) -> Bool {
+  if bird.activity is :marching(member) and not marches_in(was, member.parade) {
+    before.parades.is_right_choice(member.parade, bird.track.now.at, habitat.ledger.birds[bird.id])
+      and member.parade < habitat.parades.all.size
+      and bird.destination is some(landing)
+      and any after: F32 { identical(landing, habitat.parades.place_of(member, after)) }
+  }
+}
+
 // A turn changes no other bird's shade, and a parade's figures change only as this bird comes or
-// goes. `was` and `before` are the bird and the habitat as the turn began.
+// goes.
 pub spec fn keeps_parades(was: Bird, before: Habitat, bird: Bird, habitat: Habitat) -> Bool {
   leaves_others = every other: BirdId {
     other == bird.id or habitat.ledger.birds[other] == before.ledger.birds[other]
@@ -36,6 +48,7 @@ pub spec fn keeps_parades(was: Bird, before: Habitat, bird: Bird, habitat: Habit
 
   bird.id == was.id
     and has_true_shade(bird, habitat)
+    and joins_rightly(was, before, bird, habitat)
     and leaves_others
     and keeps_sizes
     and keeps_shades

@@ -18,14 +18,6 @@ pub fn join_parade(edit bird: Bird, edit habitat: Habitat) {
   claim books.keeps_pairs(old bird, old habitat, bird, habitat)
   claim books.keeps_chicks(old habitat, habitat)
 
-  // It chooses by its own shade, from where it stands.
-  claim bird.activity is :marching(member)
-    and (old habitat.parades).is_right_choice(
-      member.parade,
-      old bird.track.now.at,
-      old habitat.ledger.birds[bird.id],
-    )
-
   member = habitat.parades.join(bird.at(), bird.shade(habitat), habitat.shallows, edit habitat.dice)
   bird.begin(:marching(member))
 

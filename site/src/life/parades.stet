@@ -218,6 +218,8 @@ fn spot_at(at: Vec2) -> Spot {
 
 // Where the member should be, this many seconds from now.
 pub fn Parades.place_of(self, member: Membership, after: F32 = 0) -> Vec2 {
+  require member.parade < @all.size
+
   parade = @all[member.parade]
   parade.route.place(member.offset + vec2((parade.seconds + after) * paces_per_second, 0))
 }

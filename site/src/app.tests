@@ -158,6 +158,12 @@ test "a nest has an egg between two bright parents, and then a gray chick" {
   visit.draw()
   chick = visit.color_at(site)
   expect 110 < chick.g < 170 and (chick.r - chick.b).abs() < 20
+
+  // The spyglass names the bird across the nest as the parent's mate.
+  across = visit.twin.bird_nearest(site * 2 - parent.at())
+  visit.click_at(parent.at())
+  wait(200ms)
+  expect visit.numbers_in(".caption h2") == [parent.id + 1, across + 1]
 }
 
 test "a shed feather floats on the water, in its bird's color, and a fledgling flies off gray" {

@@ -30,3 +30,11 @@ test "nothing grows in deep water, on land or off the map" {
 
   expect world.habitat.ledger.painted == 0
 }
+
+test "a brush as wide as the map paints all of the shallows, and not one cell more" {
+  var world = World(1)
+  dab(lake.middle, 2_000, 2_000, edit world)
+  for cell, algae in world.habitat.ledger.algae {
+    expect (algae > 0) == (0 < lake.depth_at(lake.center_of(cell)) < 1)
+  }
+}

@@ -11,6 +11,13 @@ test "the census agrees with a count of the birds themselves" {
   expect census.by_band[10] == shades.count(shade => 50 <= shade < 55)
   expect census.feeding == world.birds.count(bird => bird.activity is :feeding(_))
 
+  var parades = Set<Size>()
+  for bird in world.birds {
+    if bird.activity is :marching(member) { _ = parades.add(member.parade) }
+  }
+
+  expect census.parades == parades.size and 0 < parades.size < world.habitat.parades.all.size
+
   housed = world.birds.count(bird => world.habitat.colony.home_of(bird.id) is not none)
   expect housed > 0 and census.pairs * 2 == housed
   expect census.fledged == 0

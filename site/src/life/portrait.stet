@@ -7,6 +7,9 @@ import ./habitat { Habitat }
 pub data Portrait { id: BirdId, shade: Shade, mate: BirdId?, doing: Text }
 
 pub fn Portrait.new(bird: Bird, habitat: Habitat) -> Portrait {
+  claim result.id == bird.id and result.shade == habitat.ledger.birds[bird.id]
+  claim result.mate == habitat.colony.mates.mate_of(bird.id)
+
   Portrait {
     id: bird.id,
     shade: bird.shade(habitat),

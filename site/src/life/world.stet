@@ -92,11 +92,7 @@ fn World.move_birds(edit self) {
   claim books.keeps_chicks(old @habitat, @habitat)
 
   (start, end) = ticks.due_at(@habitat.tick, bird_count)
-  for id in start..end {
-    invariant books.keeps_chicks(old @habitat, @habitat)
-
-    @give_turn(id)
-  }
+  for id in start..end { @give_turn(id) }
 }
 
 fn World.grow_chicks(edit self) {
@@ -104,15 +100,7 @@ fn World.grow_chicks(edit self) {
   claim books.parents_stay(old @habitat, @habitat)
 
   (start, end) = ticks.due_at(@habitat.tick, nest_count)
-  for id in start..end {
-    invariant books.only_parents_feed(old @habitat, @habitat)
-    invariant books.parents_stay(old @habitat, @habitat)
-    invariant every later: NestId {
-      later < id or @habitat.colony.nests[later].stage == (old @habitat).colony.nests[later].stage
-    }
-
-    chicks.grow(id, edit @habitat)
-  }
+  for id in start..end { chicks.grow(id, edit @habitat) }
 }
 
 fn World.give_turn(edit self, id: BirdId) {

@@ -29,8 +29,8 @@ pub spec fn joins_rightly(was: Bird, before: Habitat, bird: Bird, habitat: Habit
   }
 }
 
-// A turn changes no other bird's shade, and a parade's figures change only as this bird comes or
-// goes.
+// A turn keeps that rule, and changes no other bird's shade. A parade's figures change only as this
+// bird comes or goes.
 pub spec fn keeps_parades(was: Bird, before: Habitat, bird: Bird, habitat: Habitat) -> Bool {
   leaves_others = every other: BirdId {
     other == bird.id or habitat.ledger.birds[other] == before.ledger.birds[other]
@@ -62,7 +62,7 @@ pub spec fn is_faithful(bird: Bird, habitat: Habitat) -> Bool {
 }
 
 // A turn gives a nest to no other bird but one that was waiting for a partner, and leaves none
-// waiting that isn't in the parade.
+// waiting that isn't in the parade. Only a single bird joins a parade.
 pub spec fn keeps_pairs(was: Bird, before: Habitat, bird: Bird, habitat: Habitat) -> Bool {
   houses_only_suitors = every other: BirdId {
     home = habitat.colony.home_of(other)
@@ -82,7 +82,11 @@ pub spec fn keeps_pairs(was: Bird, before: Habitat, bird: Bird, habitat: Habitat
     }
   }
 
-  is_faithful(bird, habitat) and houses_only_suitors and keeps_suitors
+  joins_single = if bird.activity is :marching(member) and not marches_in(was, member.parade) {
+    before.colony.home_of(bird.id) is none
+  }
+
+  is_faithful(bird, habitat) and houses_only_suitors and keeps_suitors and joins_single
 }
 
 // What a bird's turn can take for granted.

@@ -70,6 +70,12 @@ fn settle(id: BirdId, edit habitat: Habitat) -> Bird {
 
 // Algae take hold only in the shallows.
 pub fn World.paint(edit self, cell: Cell, units: Algae) {
+  // The brush touches no bird, chick, nest or parade.
+  claim identical(@birds, old @birds)
+  claim identical(@habitat, Habitat { ..old @habitat, ledger: @habitat.ledger })
+  claim @habitat.ledger.birds == old @habitat.ledger.birds
+  claim @habitat.ledger.chicks == old @habitat.ledger.chicks
+
   if @habitat.shallows.has(lake.center_of(cell)) { @habitat.ledger.paint(cell, units) }
 }
 

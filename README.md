@@ -16,16 +16,32 @@ It's written in Stet, and needs a browser that has WebGPU.
 - **Leave it alone.** There's one bloom at the start, shed feathers rot and feed wild ones, and a fish eagle flushes the flocks.
 
 ## Its rules
-These are proved:
-- **Pigment is counted in whole units, and only painting adds more.** The units in algae, birds, chicks and shed feathers always add up to those that were there at the start, plus those painted since. No step of the world changes that sum.
-- **A bird joins the visible parade nearest its own shade.** Given the parades' places and shades, the one that's chosen is within 170 paces, on a map that's 1,600 wide, and no other within that distance is nearer in shade. If every one in sight is more than 11 shades off, and only then, the bird starts its own. Working out those places and shades, and going to the parade that's chosen, are only tested. A parade's shade is the mean of its members', and one that has begun to break up takes nobody new.
-- **No bird has more than one mate at a time.** In the record of mates, a bond is always mutual, no bird is its own mate, and no two birds have the same one. That the birds at a nest are the ones on record is only tested.
+The page can change the world only by stepping it or painting it, so the proofs hold whatever the viewer does. They say what can't go wrong. That birds do feed, parade, pair and raise chicks is only tested.
 
-These are only tested:
+**Pigment is counted in whole units, and only painting adds more.**
+- Proved: the units in algae, birds, chicks and shed feathers always add up to those that were there at the start, plus those painted since. No step of the world changes that sum. Each of the four figures that the panel is given counts just the units of its own kind.
+- Checked by the compiler: nothing on the page paints but the brush.
+- Only tested: when the brush paints and how much, and that the panel prints each figure beside its heading.
+
+**A bird joins the visible parade nearest its own shade.**
+- Proved: in any turn in which a bird joins a parade, that parade is open, its middle is now within 170 paces of the bird, and no other such parade is nearer to the bird's own shade. If every one of them is too far off in shade, and only then, the bird starts its own. Places are taken in whole paces, on a map that's 1,600 wide.
+- Proved: a parade's shade is the rounded mean of the birds that are in it now, including those still flying in. None of them is due to leave while it's open.
+- Proved: the place that the bird is given to fly to is somewhere on its own line of march.
+- Only tested: that "too far off" is more than 11 shades, and that a parade is open for 36 seconds. So is the geometry: that a parade's middle is where its birds are, and that a bird flies there, lands by its place and keeps to it.
+
+**No bird has more than one mate at a time.**
+- Proved: a bond is always mutual, no bird is its own mate, and no two birds have the same one.
+- Proved: every pair has a nest of its own, and a nest's two parents are each other's mates. They stay so until their chick has grown, and once they've left their parade they do nothing but go to that nest and tend it.
+- Proved: only those two feed the chick. In each step until it has grown, it gains just what they lose. A nest with no chick holds no pigment.
+- Only tested: that the two really stand beside the nest, with no third bird, that they come from one parade, and that they part and go home when the chick has grown.
+
+These are only tested too:
 - Algae grow only in the shallows.
-- Parents fade by just what their chick gains, and part when it has grown. It sheds its pigment as down and leaves for another lake, so the adults stay at fifty thousand.
+- A grown chick sheds its pigment as down and leaves for another lake, so the adults stay at fifty thousand.
 - A bird holds up to 100 units, and needs 25 to find a mate. It needs more as the 5,000 nests fill, so the last of them go to the brightest.
 - The picture matches the world. Tests look for the lake, blooms, birds that wade, fly, feed, march and nest, eggs, chicks, fledglings, feathers and the eagle, and read the panels' figures. They don't look at shadows, ripples, reflections, empty nests or washed-up feathers.
+
+The page isn't proved never to panic. Where the compiler can't prove an index, a sum or a plain `require`, it's checked at run time.
 
 It has been drawn only by a software GPU, so its frame rate on a real one hasn't been measured.
 
@@ -34,8 +50,8 @@ It's all in site/src.
 
 | Folder | What's in it |
 |-|-|
-| rules | The three proved rules, in whole numbers |
-| life | The simulation, which runs on the CPU. Start with world.stet. Each bird takes one turn a second |
+| rules | The ledger, the choice of a parade and the record of mates, in whole numbers |
+| life | The simulation, which runs on the CPU. Start with world.stet, whose claims tie the rules to the birds, in the words of books.stet. Each bird takes one turn a second |
 | picture | The shaders, starting from scene.stet. They glide each bird between its turns, and use no images |
 | page | The controls, the panels and the loop that runs each frame |
 

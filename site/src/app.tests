@@ -249,6 +249,18 @@ test "a click puts a bird in the spyglass, which names it and keeps it in the mi
   expect visit.numbers_in(".caption h2") == [visit.twin.busy_bird_after(bird.id) + 1]
 }
 
+test "a click on a bird in flight follows that bird" {
+  set_time_limit(1h)
+  var visit = Visit()
+  visit.run(8)
+  flier = visit.twin.birds.first_where(bird => bird.track.earlier.altitude > 11)
+    else panic("no bird is flying")
+  visit.tab.click("Look around")
+  visit.click_at(place_of(flier))
+  wait(200ms)
+  expect visit.numbers_in(".caption h2") == [flier.id + 1]
+}
+
 test "on a phone the panels fit side by side, one finger paints, and two only zoom" {
   set_time_limit(1h)
   tab = open_blank_tab()

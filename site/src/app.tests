@@ -2,8 +2,10 @@ import shading { Vec2, vec2 }
 import test_tabs { TestColor, css, open_blank_tab, open_tab, wait }
 import ./life/bird { Bird }
 import ./life/census { Census }
+import ./life/dice { Dice }
 import ./life/eagle
 import ./life/helpers { deep_water, east_shallows }
+import ./life/portrait { Portrait }
 import ./life/track { Track }
 import ./life/world { World }
 import ./rules/counts { bird_count, feather_count }
@@ -259,6 +261,40 @@ test "a click on a bird in flight follows that bird" {
   visit.click_at(place_of(flier))
   wait(200ms)
   expect visit.numbers_in(".caption h2") == [flier.id + 1]
+}
+
+test "a click follows the bird that's drawn there, whatever it's doing, paused or not" {
+  set_time_limit(1h)
+  var visit = Visit(), dice = Dice(1), kinds_clicked = Set<Text>()
+  visit.tab.click("Look around")
+  for _ in 0..8 {
+    visit.hurry(9)
+
+    // The panels cover some of the east shore.
+    var by_kind = Map<Text, List<Bird>>()
+    for bird in visit.twin.birds.filter(bird => place_of(bird).x < 1_200) {
+      doing = Portrait(bird, visit.twin.habitat).doing
+      by_kind.get_or_insert(doing.split(' ').list()[..3].join(" "), []).push(bird)
+    }
+
+    for kind, birds in by_kind {
+      bird = birds[(dice.roll() * F32(birds.size)).to_int_clamped(0, birds.size - 1)]
+      visit.click_at(place_of(bird))
+      wait(200ms)
+      expect visit.numbers_in(".caption h2").first() == bird.id + 1
+      kinds_clicked.add(kind)
+    }
+
+    // This time the birds have moved on by the frame after the click.
+    flier = copy (visit.twin.birds.last_where(
+      bird => bird.track.last.altitude > 11 and bird.at().x < 1_100
+    ) else panic("no bird is flying"))
+    visit.click_at(place_of(flier))
+    visit.run(1)
+    expect visit.numbers_in(".caption h2").first() == flier.id + 1
+  }
+
+  expect kinds_clicked.size >= 7
 }
 
 test "on a phone the panels fit side by side, one finger paints, and two only zoom" {

@@ -162,7 +162,8 @@ test "a nest has an egg between two bright parents, and then a gray chick" {
   expect 110 < chick.g < 170 and (chick.r - chick.b).abs() < 20
 
   // The spyglass names the bird across the nest as the parent's mate.
-  across = visit.twin.bird_nearest(site * 2 - parent.at())
+  nearest = visit.twin.birds.min_by(bird => (bird.at() - (site * 2 - parent.at())).length())
+  across = nearest?.id else panic("there are birds")
   visit.click_at(parent.at())
   wait(200ms)
   expect visit.numbers_in(".caption h2") == [parent.id + 1, across + 1]
@@ -230,7 +231,7 @@ test "a click puts a bird in the spyglass, which names it and keeps it in the mi
     edit visit,
     (bird, shade) => bird.activity is :marching(_) and bird.seconds > 5 and shade > 90,
   )
-  visit.click_at(bird.track.last.at)
+  visit.click_at(place_of(bird))
   visit.run(2)
   visit.draw()
 

@@ -3,7 +3,8 @@ import ./world { World }
 
 test "the first bird that the page follows goes through its whole story, in order" {
   var world = World(1), story = List<Text>()
-  id = world.bird_nearest(habitat.first_bloom)
+  nearest = world.birds.min_by(bird => (bird.at() - habitat.first_bloom).length())
+  id = nearest?.id else panic("there are birds")
   for _ in 0..150 * ticks_per_second {
     doing = Portrait(world.birds[id], world.habitat).doing
     words = doing.split(' ').list().filter(word => not word[0].is_digit()).join(" ")

@@ -137,12 +137,6 @@ fn take_turn(edit bird: Bird, edit habitat: Habitat) {
   }
 }
 
-pub fn World.bird_nearest(self, place: Vec2) -> BirdId {
-  // A bird is drawn near where it was at its last turn.
-  nearest = @birds.min_by(bird => (bird.track.last.at - place).length_squared())
-  nearest?.id else panic("there are birds")
-}
-
 // The next bird that's doing more than resting, or simply the next if there's none.
 pub fn World.busy_bird_after(self, id: BirdId) -> BirdId {
   for offset in 1..bird_count {

@@ -52,19 +52,19 @@ task play {
     last_frame = now
     if @has_gpu != true { continue }
     if replace(edit @has_new_gpu, false) { scene = Scene(world) }
+    edit picture = scene else panic("a scene is made for each GPU")
 
+    spyglass.choose_bird(picture, world)
     painter.paint(edit world, F32(seconds))
     advance(edit world, edit ticks_owed, seconds)
-    spyglass.update(world)
+    spyglass.describe_bird(world)
     if now >= next_census {
       @latest_census = Census(world)
       next_census = now + census_interval_ms
     }
 
-    if edit scene is some(picture) {
-      picture.refresh(world, F32(ticks_owed))
-      draw(picture, world)
-    }
+    picture.refresh(world, F32(ticks_owed))
+    draw(picture, world)
   }
 }
 

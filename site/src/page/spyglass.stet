@@ -25,15 +25,16 @@ var glass: HTMLCanvasElement? = none
 pub fn follow_nearest(place: Vec2) { @request = :nearest(place) }
 pub fn follow_another() { @request = :another }
 
-pub fn update(world: World) {
+// A click is meant for the picture that's on the screen, so this comes before the birds move on.
+pub fn choose_bird(scene: Scene, world: World) {
   match @request.take() {
-    some(:nearest(place)) => @followed = world.bird_nearest(place)
+    some(:nearest(place)) => @followed = scene.bird_nearest(world, place)
     some(:another) => @followed = world.busy_bird_after(@followed)
     none => {}
   }
-
-  @caption = Portrait(world.birds[@followed], world.habitat)
 }
+
+pub fn describe_bird(world: World) { @caption = Portrait(world.birds[@followed], world.habitat) }
 
 pub fn draw(scene: Scene, world: World) {
   canvas = @glass else return

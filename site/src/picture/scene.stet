@@ -54,6 +54,11 @@ pub fn Scene.place_of(self, world: World, id: BirdId) -> Vec2 {
   @flock.place_of(world, id, @since_tick)
 }
 
+pub fn Scene.bird_nearest(self, world: World, place: Vec2) -> BirdId {
+  nearest = world.birds.min_by(bird => (@place_of(world, bird.id) - place).length_squared())
+  nearest?.id else panic("there are birds")
+}
+
 pub fn Scene.draw(self, canvas: HTMLCanvasElement, camera: Camera2d, marks: [Ring]) {
   frame = g.Frame.new(canvas)
   pixel = camera.size.y / F32(frame.height)

@@ -1,5 +1,10 @@
+import shading { vec2 }
 import test_tabs { css, wait }
+import extra/gestures
+import extra/zoomable/zoom { Extent, Zoom, point_at }
+import ../life/dice { Dice }
 import ../life/helpers { east_shallows }
+import ../life/lake
 import ../visit { Visit }
 
 with test_tabs
@@ -46,4 +51,70 @@ test "a dab from the keyboard doesn't end the pointer's stroke" {
   visit.tab.press("a")
   at_first = units_painted(visit)
   expect units_painted(visit) > at_first
+}
+
+// What a viewer of an 800 by 500 window can see of the brush, with no thought of events or queues.
+data Onlooker { visit: Visit, zoom: Zoom = Zoom() }
+
+fn Onlooker.brush_at(self, x: F64, y: F64) -> (Vec2, F32) {
+  across = point_at(x, @zoom.x, @zoom.scale, Extent(800.0, 800.0))
+  down = point_at(y, @zoom.y, @zoom.scale, Extent(500.0, 500.0))
+  (vec2(F32(across), F32(down)) * lake.size, clamp(F32(84.0 / @zoom.scale), 12, 56))
+}
+
+fn Onlooker.expect_touch(edit self, x: F64, y: F64) {
+  (center, radius) = @brush_at(x, y)
+  brush.dab(center, radius, 600, edit @visit.twin)
+}
+
+fn Onlooker.press(edit self, key: Str) {
+  @visit.tab.press(key)
+  if key == "a" { @expect_touch(400.0, 250.0) }
+  if gestures.key(KeyEvent { key, target_is_self: true }, 800.0, 500.0) is some(motion) {
+    @zoom.follow(motion, Extent(800.0, 800.0), Extent(500.0, 500.0), 32.0)
+  }
+}
+
+fn roll_below(limit: Int, edit dice: Dice) -> Int { (dice.roll() * F32(limit)).to_int_clamped() }
+
+test "a held brush paints under itself and nowhere else, whatever is done meanwhile" {
+  set_time_limit(1h)
+  var onlooker = Onlooker { visit: Visit() }, dice = Dice(1)
+  tab = onlooker.visit.tab
+  keys = ["ArrowLeft", "ArrowRight", "ArrowUp", "ArrowDown", "+", "+", "-", "0", "a", "n"]
+  for round in 0..24 {
+    (x, y) = (F64(60 + roll_below(560, edit dice)), F64(80 + roll_below(340, edit dice)))
+    is_finger = round % 2 == 1
+    if is_finger {
+      tab.finger_down(surface, x, y)
+    } else {
+      tab.point_at(surface, x, y)
+      tab.pointer_down()
+    }
+
+    onlooker.expect_touch(x, y)
+
+    // A finger's paint is held back for its first frame.
+    if is_finger { wait(200ms) }
+    for _ in 0..3 {
+      for _ in 0..roll_below(3, edit dice) {
+        onlooker.press(keys[roll_below(keys.size, edit dice)])
+      }
+
+      // The mouse trembles if it holds the brush, and wanders off if it doesn't.
+      if dice.chance(0.5) {
+        tab.point_at(surface, if is_finger { 680.0 - x } else { x + 1.0 }, y)
+        if not is_finger { tab.point_at(surface, x, y) }
+      }
+
+      wait(200ms)
+      (center, radius) = onlooker.brush_at(x, y)
+      brush.dab(center, radius, 260, edit onlooker.visit.twin)
+    }
+
+    if is_finger { tab.finger_up() } else { tab.pointer_up() }
+    expect units_painted(onlooker.visit) == onlooker.visit.twin.habitat.ledger.painted
+  }
+
+  expect onlooker.visit.twin.habitat.ledger.painted > 100_000
 }

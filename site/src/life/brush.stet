@@ -17,6 +17,9 @@ pub fn Stroke.begin(at: Vec2, radius: F32, edit world: World) -> Stroke {
   Stroke { at, radius }
 }
 
+// Moves the brush without painting on the way.
+pub fn Stroke.jump_to(edit self, at: Vec2, radius: F32) { (@at, @radius) = (at, radius) }
+
 // Dabs are evenly spaced, so a stroke has no gaps however quickly it's made.
 pub fn Stroke.drag_to(edit self, end: Vec2, edit world: World) {
   spacing = @radius / 4

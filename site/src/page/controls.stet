@@ -28,7 +28,7 @@ var shows_guide = false
 fn perform(chosen: Action) {
   match chosen {
     :paint => surface.pick_up(:paint)
-    :dab => painter.touch(camera.width / 2.0, camera.height / 2.0)
+    :dab => painter.dab(camera.width / 2.0, camera.height / 2.0)
     :look => surface.pick_up(:look)
     :follow => spyglass.follow_another()
     :pause => session.toggle_pause()

@@ -12,32 +12,67 @@ const barren = srgb(0x7c8590)
 
 // Points are in the window's pixels.
 type Point = (F64, F64)
-type Touch = press(Point) | drag(Point) | lift
+
+// The queue holds places on the lake, since the view may move before the next frame.
+data Tip { at: Vec2, radius: F32 }
+type Touch = dab(Tip) | press(Tip) | drag(Tip) | jump(Tip) | lift
 
 var touches: List<Touch> = []
 var stroke: Stroke? = none
 var seconds_held_back: F32 = 0
 var cursor: Point? = none
 
+// Where the brush is being held, and what was under it when it was last looked at.
+var grip: (Point, Tip)? = none
+
 // A finger may be the first of two that are about to pinch, so its paint is held back a moment.
 pub fn press(x: F64, y: F64, is_finger: Bool) {
-  @touches.push(:press((x, y)))
+  @touches.push(:press(grip_at(x, y)))
   @seconds_held_back = if is_finger { 0.15 } else { 0 }
 }
 
-// Ends the stroke, and forgets whatever hasn't reached the water yet.
-pub fn cancel() { @touches = [:lift] }
+pub fn drag(x: F64, y: F64) {
+  follow_view()
+  @touches.push(:drag(grip_at(x, y)))
+}
 
-pub fn touch(x: F64, y: F64) { @touches.extend([:press((x, y)), :lift]) }
-pub fn drag(x: F64, y: F64) { @touches.push(:drag((x, y))) }
-pub fn lift() { @touches.push(:lift) }
+pub fn lift() {
+  @grip = none
+  @touches.push(:lift)
+}
+
+// Ends the stroke, and forgets it if it hasn't reached the water yet.
+pub fn cancel() {
+  if @grip is not none and @touches.find_last_where(touch => touch is :press(_)) is some(start) {
+    @touches.truncate(start)
+  }
+
+  lift()
+}
+
+pub fn dab(x: F64, y: F64) { @touches.push(:dab(tip_at(x, y))) }
 pub fn leave() { @cursor = none }
 pub fn hover(x: F64, y: F64) { @cursor = (x, y) }
 
 // The brush stays the same size in the window, so it's finer when the view is closer.
-fn radius() -> F32 { clamp(camera.paces_across(brush_pixels), 12, 56) }
+fn tip_at(x: F64, y: F64) -> Tip {
+  Tip { at: camera.place_under(x, y), radius: clamp(camera.paces_across(brush_pixels), 12, 56) }
+}
+
+fn grip_at(x: F64, y: F64) -> Tip {
+  tip = tip_at(x, y)
+  @grip = ((x, y), tip)
+  tip
+}
+
+// When the view moves under a held brush, the stroke goes on from whatever is under it now.
+fn follow_view() {
+  ((x, y), tip) = @grip else return
+  if tip_at(x, y) != tip { @touches.push(:jump(grip_at(x, y))) }
+}
 
 pub fn paint(edit world: World, seconds: F32) {
+  follow_view()
   if @seconds_held_back > 0 {
     @seconds_held_back -= seconds
     return
@@ -45,10 +80,10 @@ pub fn paint(edit world: World, seconds: F32) {
 
   for touch in replace(edit @touches, []) {
     match touch {
-      :press((x, y)) => @stroke = Stroke.begin(camera.place_under(x, y), radius(), edit world)
-      :drag((x, y)) => if edit @stroke is some(stroke) {
-        stroke.drag_to(camera.place_under(x, y), edit world)
-      }
+      :dab(tip) => _ = Stroke.begin(tip.at, tip.radius, edit world)
+      :press(tip) => @stroke = Stroke.begin(tip.at, tip.radius, edit world)
+      :drag(tip) => if edit @stroke is some(stroke) { stroke.drag_to(tip.at, edit world) }
+      :jump(tip) => if edit @stroke is some(stroke) { stroke.jump_to(tip.at, tip.radius) }
       :lift => @stroke = none
     }
   }
@@ -59,10 +94,6 @@ pub fn paint(edit world: World, seconds: F32) {
 // The brush's outline, which is green where algae would grow.
 pub fn outline(habitat: Habitat) -> Ring? {
   (x, y) = try @cursor
-  center = camera.place_under(x, y)
-  Ring {
-    center,
-    radius: radius(),
-    color: if habitat.shallows.has(center) { fertile } else { barren },
-  }
+  Tip { at, radius } = tip_at(x, y)
+  Ring { center: at, radius, color: if habitat.shallows.has(at) { fertile } else { barren } }
 }

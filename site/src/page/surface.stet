@@ -11,7 +11,9 @@ pub type Tool = paint | look
 pub var tool = Tool.paint
 
 var pointers = gestures.Pointers()
-var is_painting = false
+
+// The id of the pointer that's painting.
+var brush_holder: Int? = none
 
 pub fn pick_up(chosen: Tool) {
   @tool = chosen
@@ -21,30 +23,41 @@ pub fn pick_up(chosen: Tool) {
 // A second finger, another button or Shift moves the view, whichever tool is in hand.
 fn press(event: PointerEvent) {
   @pointers.press(event)
-  @is_painting =
-    @tool == :paint and @pointers.count() == 1 and event.button == 0 and not event.shift
-  if @is_painting { painter.press(event.x, event.y, event.touch) } else { painter.cancel() }
+  if @tool == :paint and @pointers.count() == 1 and event.button == 0 and not event.shift {
+    @brush_holder = event.id
+    painter.press(event.x, event.y, event.touch)
+  } else {
+    drop_brush()
+  }
 }
 
 fn move(event: PointerEvent) {
-  if @pointers.move(event) is some(motion) and not @is_painting { camera.follow(motion) }
-  if @is_painting { painter.drag(event.x, event.y) }
+  if @pointers.move(event) is some(motion) and @brush_holder is none { camera.follow(motion) }
+  if @brush_holder is some(holder) {
+    if event.id != holder { return }
+    painter.drag(event.x, event.y)
+  }
+
   if @tool == :paint { painter.hover(event.x, event.y) }
 }
 
 fn lift(event: PointerEvent) {
   was_click = @pointers.lift(event)
-  if was_click and not @is_painting {
+  if @brush_holder == event.id {
+    @brush_holder = none
+    painter.lift()
+  } else if was_click {
     spyglass.follow_nearest(camera.place_under(event.x, event.y))
   }
-
-  @is_painting = false
-  painter.lift()
 }
 
 fn cancel(event: PointerEvent) {
   @pointers.cancel(event)
-  @is_painting = false
+  if @brush_holder == event.id { drop_brush() }
+}
+
+fn drop_brush() {
+  @brush_holder = none
   painter.cancel()
 }
 

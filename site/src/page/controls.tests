@@ -1,13 +1,22 @@
-import test_tabs
+import test_tabs { BrowserTab, css }
 import ../visit { Visit }
 
 with test_tabs
 
-test "holding P down doesn't pause and resume by turns" {
+fn switches(tab: BrowserTab) -> List<Text?> {
+  ["Paint algae", "Look around", "Pause", "Hurry time"].map(
+    label => tab.attribute(css(".toolbar [aria-label='{label}']"), "aria-pressed")
+  )
+}
+
+test "holding any key down leaves the toolbar as its first press did" {
   set_time_limit(1h)
   tab = Visit().tab
-  tab.key_down("p")
-  expect tab.attribute("Pause", "aria-pressed") == "false"
-  tab.key_repeat("p")
-  expect tab.attribute("Pause", "aria-pressed") == "false"
+  for command in commands {
+    tab.key_down(command.keys)
+    after_press = switches(tab)
+    tab.key_repeat(command.keys)
+    expect switches(tab) == after_press
+    tab.key_up(command.keys)
+  }
 }

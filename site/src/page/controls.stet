@@ -38,7 +38,10 @@ fn perform(chosen: Action) {
 }
 
 pub fn press(event: KeyEvent) {
-  if @listener.press(event, commands) is some(chosen) { perform(chosen) }
+  if @listener.press(event, commands) is some(chosen) {
+    // A key that's held down repeats, which would throw a switch back and forth.
+    if not (event.repeat and chosen is :pause | :hurry) { perform(chosen) }
+  }
 
   // No button has a use for the arrow keys, so they move the view wherever the focus is.
   unclaimed = KeyEvent { ..event, target_is_self: true }

@@ -38,7 +38,7 @@ main > canvas { position: fixed; inset: 0; width: 100%; height: 100%; touch-acti
 .accounts { margin-top: 6px; padding-top: 6px; border-top: 1px solid #fff2; font-variant-numeric: tabular-nums; }
 .panel h2 { margin: 0; font: italic 400 14px/1.4 var(--serif); color: #ffd9e2; }
 .accounts dl { display: grid; grid-template-columns: 1fr 1.1fr; gap: 0 12px; margin: 0; }
-.accounts dl div { display: flex; justify-content: space-between; }
+.accounts dl div { display: flex; justify-content: space-between; gap: 4px; }
 .accounts :is(dt, dd, p) { margin: 0; font: inherit; }
 .accounts :is(dt, p) { color: #b4bcc8; }
 
@@ -73,4 +73,9 @@ main > canvas { position: fixed; inset: 0; width: 100%; height: 100%; touch-acti
   .toolbar { flex-direction: column; }
   .toolbar hr { width: auto; height: 1px; margin: 4px 6px; }
   .zoom { top: auto; bottom: 164px; right: 0; }
+}
+
+/* Two figures in the millions don't fit side by side on a small phone. */
+@media (max-width: 389px) {
+  .accounts dl { grid-template-columns: 1fr; }
 }

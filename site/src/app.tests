@@ -359,6 +359,15 @@ test "the keyboard can move the view, paint and open the guide" {
   expect not tab.is_visible("Flamingos have to earn their pink")
 }
 
+test "the keyboard can follow the bird in the middle of the view" {
+  set_time_limit(1h)
+  var visit = Visit()
+  bird = look_for(edit visit, (bird, _) => (bird.at() - east_shallows).length() < 100)
+  visit.tab.press("f")
+  wait(200ms)
+  expect visit.numbers_in(".caption h2") == [bird.id + 1]
+}
+
 test "a browser with no GPU is told so" {
   expect open_tab("/").is_visible("This page needs WebGPU.")
 }

@@ -11,7 +11,7 @@ It's written in Stet, and needs a browser that has WebGPU.
 ## What you can do
 - **Paint** by dragging. A quick stroke turns many birds rose, and holding still makes a thick bloom that turns them coral.
 - **Zoom** with the wheel or a pinch, until you can see each bird's neck and shadow. Move with the hand tool, the right button, two fingers or the arrow keys.
-- **Follow a bird** by clicking it with the hand. The spyglass stays on it, and says what it's doing.
+- **Follow a bird** by clicking it with the hand, or press `F` for the one in the middle of the view. The spyglass stays on it, and says what it's doing.
 - **Pause or hurry** time. Press `?` for the keys.
 - **Leave it alone.** There's one bloom at the start, shed feathers rot and feed wild ones, and a fish eagle flushes the flocks.
 

@@ -10,12 +10,13 @@ import ./session
 import ./spyglass
 import ./surface
 
-type Action = paint | dab | look | follow | pause | hurry | explain
+type Action = paint | dab | look | pick | follow | pause | hurry | explain
 
 const commands = [
   Command { id: Action.paint, label: "Paint algae", keys: "b" },
   Command { id: Action.dab, label: "Paint in the middle of the view", keys: "a" },
   Command { id: Action.look, label: "Look around", keys: "l" },
+  Command { id: Action.pick, label: "Follow the bird in the middle of the view", keys: "f" },
   Command { id: Action.follow, label: "Follow another bird", keys: "n" },
   Command { id: Action.pause, label: "Pause", keys: "p" },
   Command { id: Action.hurry, label: "Hurry time", keys: "h" },
@@ -30,6 +31,7 @@ fn perform(chosen: Action) {
     :paint => surface.pick_up(:paint)
     :dab => painter.dab(camera.width / 2.0, camera.height / 2.0)
     :look => surface.pick_up(:look)
+    :pick => spyglass.follow_nearest(camera.place_under(camera.width / 2.0, camera.height / 2.0))
     :follow => spyglass.follow_another()
     :pause => session.toggle_pause()
     :hurry => session.toggle_hurry()

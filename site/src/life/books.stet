@@ -29,8 +29,15 @@ pub spec fn joins_rightly(was: Bird, before: Habitat, bird: Bird, habitat: Habit
   }
 }
 
-// A turn keeps that rule, and changes no other bird's shade. A parade's figures change only as this
-// bird comes or goes.
+// A bird leaves its parade only once that has stopped taking members.
+pub spec fn leaves_rightly(was: Bird, before: Habitat, bird: Bird) -> Bool {
+  if was.activity is :marching(member) and not marches_in(bird, member.parade) {
+    before.parades.has_closed(member.parade)
+  }
+}
+
+// A turn keeps both rules, and changes no other bird's shade. A parade's figures change only as
+// this bird comes or goes.
 pub spec fn keeps_parades(was: Bird, before: Habitat, bird: Bird, habitat: Habitat) -> Bool {
   leaves_others = every other: BirdId {
     other == bird.id or habitat.ledger.birds[other] == before.ledger.birds[other]
@@ -49,6 +56,7 @@ pub spec fn keeps_parades(was: Bird, before: Habitat, bird: Bird, habitat: Habit
   bird.id == was.id
     and has_true_shade(bird, habitat)
     and joins_rightly(was, before, bird, habitat)
+    and leaves_rightly(was, before, bird)
     and leaves_others
     and keeps_sizes
     and keeps_shades

@@ -40,6 +40,10 @@ pub spec fn Parades.size_of(self, index: Size) -> Int { @all.get(index)?.size el
 
 pub spec fn Parades.total_shade_of(self, index: Size) -> Int { @all.get(index)?.total_shade else 0 }
 
+pub spec fn Parades.has_closed(self, index: Size) -> Bool {
+  index < @all.size and @all[index].seconds >= open_seconds
+}
+
 pub spec fn Parades.has_no_stray_shade(self) -> Bool {
   every index: Size { @size_of(index) > 0 or @total_shade_of(index) == 0 }
 }
@@ -226,7 +230,7 @@ pub fn Parades.place_of(self, member: Membership, after: F32 = 0) -> Vec2 {
 
 pub fn Parades.has_finished(self, member: Membership) -> Bool {
   // Nobody leaves a parade that's still taking members.
-  claim if result { @all[member.parade].seconds >= open_seconds }
+  claim if result { @has_closed(member.parade) }
 
   parade = @all[member.parade]
   rearward = ((1 - member.offset.x / formation_radii(parade.joined).x) / 2.5).clamp(0, 1)

@@ -111,6 +111,7 @@ fn World.grow_chicks(edit self) {
 
 fn World.give_turn(edit self, id: BirdId) {
   claim books.joins_rightly(old @birds[id], old @habitat, @birds[id], @habitat)
+  claim books.leaves_rightly(old @birds[id], old @habitat, @birds[id])
   claim books.keeps_chicks(old @habitat, @habitat)
 
   take_turn(edit @birds[id], edit @habitat)

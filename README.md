@@ -8,8 +8,13 @@ It's written in Stet, and needs a browser that has WebGPU.
     stet prove    # proves the rules
     stet test     # takes some minutes, since Chromium draws the lake in software
 
+## Questions for the owner
+1. **Should a bird always join a parade that it can see?** SPEC.md says that it joins the visible one nearest its own shade. Here it passes over any that's more than 11 shades off, or that has been marching for 36 seconds, and starts its own if that leaves none. About one bird in a hundred starts a parade with another in sight. Without the 11, pale and coral birds would march together, and without the 36, a busy parade might never end.
+2. **Should a parade be visible by its nearest bird?** It's seen by its middle, and the tail of one with thousands of birds is longer than a bird can see. So a bird beside that tail doesn't count it.
+3. **Should marchers keep to the shallows?** A parade's route tends to, but its shape is rigid, so a flank or a tail can cross land or deep water. That's about one marcher in a hundred. When the whole lake has been painted, a few walk through nests or off the edge of the map. The alternative is to squeeze a parade to fit, or to limit its size.
+
 ## What you can do
-- **Paint** by dragging. A quick stroke turns many birds rose, and holding still makes a thick bloom that turns them coral.
+- **Paint** by dragging. A quick stroke turns many birds rose, and holding still makes a thick bloom that turns them coral. If the view moves while the brush is down, it goes on from whatever is under it now.
 - **Zoom** with the wheel or a pinch, until you can see each bird's neck and shadow. Move with the hand tool, the right button, two fingers or the arrow keys.
 - **Follow a bird** by clicking it with the hand, or press `F` for the one in the middle of the view. The spyglass stays on it, and says what it's doing.
 - **Pause or hurry** time. Press `?` for the keys.
@@ -21,11 +26,11 @@ The page can change the world only by stepping it or painting it, so the proofs 
 **Pigment is counted in whole units, and only painting adds more.**
 - Proved: the units in algae, birds, chicks and shed feathers always add up to those that were there at the start, plus those painted since. No step of the world changes that sum. Each of the four figures that the panel is given counts just the units of its own kind.
 - Checked by the compiler: nothing on the page paints but the brush.
-- Only tested: when the brush paints and how much, and that the panel prints each figure beside its heading.
+- Only tested: when, where and how much the brush paints, and that the panel prints each figure beside its heading.
 
 **A bird joins the visible parade nearest its own shade.**
 - Proved: in any turn in which a bird joins a parade, that parade is open, its middle is now within 170 paces of the bird, and no other such parade is nearer to the bird's own shade. If every one of them is too far off in shade, and only then, the bird starts its own. Places are taken in whole paces, on a map that's 1,600 wide.
-- Proved: a parade's shade is the rounded mean of the birds that are in it now, including those still flying in. None of them is due to leave while it's open.
+- Proved: a parade's shade is the rounded mean of the birds that are in it now, including those still flying in. None of them leaves while it's open.
 - Proved: the place that the bird is given to fly to is somewhere on its own line of march.
 - Only tested: that "too far off" is more than 11 shades, and that a parade is open for 36 seconds. So is the geometry: that a parade's middle is where its birds are, and that a bird flies there, lands by its place and keeps to it.
 
@@ -33,12 +38,13 @@ The page can change the world only by stepping it or painting it, so the proofs 
 - Proved: a bond is always mutual, no bird is its own mate, and no two birds have the same one.
 - Proved: every pair has a nest of its own, and a nest's two parents are each other's mates. They stay so until their chick has grown, and once they've left their parade they do nothing but go to that nest and tend it.
 - Proved: only those two feed the chick. In each step until it has grown, it gains just what they lose. A nest with no chick holds no pigment.
-- Only tested: that the two really stand beside the nest, with no third bird, that they come from one parade, and that they part and go home when the chick has grown.
+- Only tested: that the two really stand beside the nest, that no third bird tends it, that they come from one parade, and that they part and go home when the chick has grown.
 
 These are only tested too:
 - Algae grow only in the shallows.
 - A grown chick sheds its pigment as down and leaves for another lake, so the adults stay at fifty thousand.
 - A bird holds up to 100 units, and needs 25 to find a mate. It needs more as the 5,000 nests fill, so the last of them go to the brightest.
+- A click follows the bird that's drawn nearest to it.
 - The picture matches the world. Tests look for the lake, blooms, birds that wade, fly, feed, march and nest, eggs, chicks, fledglings, feathers and the eagle, and read the panels' figures. They don't look at shadows, ripples, reflections, empty nests or washed-up feathers.
 
 The page isn't proved never to panic. Where the compiler can't prove an index, a sum or a plain `require`, it's checked at run time.

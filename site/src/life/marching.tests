@@ -1,7 +1,8 @@
-import shading { Vec2 }
+import shading { Vec2, vec2 }
 import ../rules/counts { bird_count }
 import ./brush
 import ./helpers { east_shallows, run_for }
+import ./lake
 import ./ticks { Tick, seconds_at, ticks_per_second }
 import ./world { World }
 
@@ -91,4 +92,67 @@ test "a bird flies to its parade, lands by its place, and then keeps to it on fo
   }
 
   expect long_flights > 100
+}
+
+// The most that an onlooker saw at once. `astray` counts the marchers outside the shallows, and
+// `heap` those of one parade in a square two paces wide. `pace` is from a bird's third second
+// afoot.
+data Extremes { astray: Int = 0, pace: F32 = 0, heap: Int = 0, parade: Int = 0, pairs: Int = 0 }
+
+// Looks at every marcher that's on its feet, once a second.
+fn watch(edit world: World, seconds: Int) -> Extremes {
+  var most = Extremes {}
+  for _ in 0..seconds {
+    earlier = world.birds.map(bird => bird.at())
+    run_for(edit world, 1)
+    var astray = 0, squares = Map<(Size, Int, Int), Int>()
+    for bird in world.birds {
+      (:marching(member), none) = (bird.activity, bird.destination) else continue
+      at = bird.at()
+      is_on_map = 0 <= at.x < lake.size.x and 0 <= at.y < lake.size.y
+      if not (is_on_map and world.habitat.shallows.has(at)) { astray += 1 }
+      if bird.seconds >= 3 { most.pace = max(most.pace, (at - earlier[bird.id]).length()) }
+      square = (member.parade, (at.x / 2).to_int_clamped(), (at.y / 2).to_int_clamped())
+      squares.get_or_insert(square, 0) += 1
+    }
+
+    most.astray = max(most.astray, astray)
+    for _, count in squares { most.heap = max(most.heap, count) }
+    for parade in world.habitat.parades.all { most.parade = max(most.parade, parade.size) }
+    most.pairs = max(most.pairs, world.habitat.colony.mates.pair_count())
+  }
+
+  most
+}
+
+fn check_marchers(most: Extremes) {
+  expect most.astray == 0
+  expect most.pace <= 10
+  expect most.heap <= 20
+}
+
+test "in a lake that's left alone, marchers keep to the shallows" {
+  set_time_limit(5m)
+  var world = World(1)
+  check_marchers(watch(edit world, 300))
+  expect world.habitat.colony.fledged >= 1_600
+}
+
+test "for a quarter of an hour after three blooms, marchers keep to the shallows" {
+  set_time_limit(10m)
+  var world = World(1)
+  for at in [east_shallows, vec2(420, 800), vec2(900, 390)] { brush.dab(at, 56, 2_600, edit world) }
+  check_marchers(watch(edit world, 900))
+  expect world.habitat.colony.fledged >= 11_000
+}
+
+test "when the whole lake has been painted, parades of thousands keep to the shallows" {
+  set_time_limit(10m)
+  seed: u32 = each(1, 2, 3)
+  var world = World(seed)
+  brush.dab(lake.middle, 1_200, 2_000, edit world)
+  most = watch(edit world, 200)
+  check_marchers(most)
+  expect most.pairs == 5_000
+  if seed == 1 { expect most.parade > 2_500 }
 }

@@ -62,6 +62,11 @@ pub spec fn keeps_parades(was: Bird, before: Habitat, bird: Bird, habitat: Habit
     and keeps_shades
 }
 
+// A marcher stands in the shallows, or will land there if it's still flying in.
+pub spec fn marches_in_shallows(bird: Bird, habitat: Habitat) -> Bool {
+  if bird.activity is :marching(_) { habitat.shallows.has(bird.destination else bird.track.now.at) }
+}
+
 // A bird that has a nest is at it or flying there, unless it has yet to leave its parade.
 pub spec fn is_faithful(bird: Bird, habitat: Habitat) -> Bool {
   if habitat.colony.home_of(bird.id) is some(nest) {

@@ -1,3 +1,4 @@
+import ../rules/counts { Cell }
 import ./brush
 import ./helpers { east_shallows, run_for }
 import ./world { World }
@@ -82,4 +83,37 @@ test "the birds from one bloom sort themselves into parades of like shades, in t
 
   expect shades.size >= 4 and marchers > 1_000 and astray < marchers / 20
   for _, party in shades { expect (party.max() else 0) - (party.min() else 0) <= 30 }
+}
+
+type Turnout = Int where 1 <= it <= 6_000
+
+// Starts a parade from a place, and has all of these birds join it.
+fn gather(
+  edit parades: Parades,
+  from: Vec2,
+  count: Int,
+  shallows: Shallows,
+  edit dice: Dice,
+) -> List<Membership> {
+  var members: List<Membership> = [parades.join(from, 50, shallows, edit dice)]
+  for _ in 1..count {
+    members.push(parades.join(parades.place_of(members[0]), 50, shallows, edit dice))
+  }
+
+  expect parades.all.map(parade => Int(parade.size)) == [count]
+  members
+}
+
+test "wherever a parade is started, and whatever its size, every place in it is in the shallows" (
+  cell: Cell,
+  turnout: Turnout,
+  seed: u32,
+) {
+  set_time_limit(5m)
+  var parades = Parades(), dice = Dice(seed)
+  shallows = Shallows()
+  members = gather(edit parades, lake.center_of(cell), turnout, shallows, edit dice)
+  for seconds in 0..=75 by 3 {
+    expect members.all(member => shallows.has(parades.place_of(member, after: F32(seconds))))
+  }
 }

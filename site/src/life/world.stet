@@ -30,6 +30,8 @@ pub type World {
   claim every index: Size {
     @habitat.parades.total_shade_of(index) == @birds.sum(bird => books.shade_brought(bird, index))
   }
+  // No marcher ever stands on land or in deep water.
+  claim every id: BirdId { books.marches_in_shallows(@birds[id], @habitat) }
   // A bird that has a mate does nothing but go to their nest, and one that's waiting to be chosen
   // is still in that parade.
   claim every id: BirdId { books.is_faithful(@birds[id], @habitat) }

@@ -7,7 +7,12 @@ import ./ticks { Tick, seconds_at }
 
 // `contours` is the depth, bent by noise that changes slowly. Flocks gather along two of its level
 // lines and file along them, so they make ribbons that wind around the lake and never run aground.
-pub type Shallows { depths: List<F32>, contours: List<F32>, ribbons: List<Ribbon> }
+pub type Shallows {
+  depths: List<F32>,
+  clearances: List<F32>,
+  contours: List<F32>,
+  ribbons: List<Ribbon>,
+}
 
 // The nearest ribbon, as seen from a cell. `offset` is how far outward of its line the cell lies.
 // `caution` turns birds back from the shore and from deep water, where they would pile up.
@@ -19,12 +24,38 @@ fn Ribbon.offset_from(self, lane: F32) -> F32 { @offset - lane * (3 + @comfort *
 const inshore_line = 0.17
 const offshore_line = 0.63
 
+// Land and deep water are looked for no farther away than this.
+const cells_in_view = 16
+
 pub fn Shallows.new() -> Shallows {
   depths = List.filled_by(cell_count, cell => lake.depth_at(center_of(cell)))
   contours = List.filled_by(cell_count, cell => contour(center_of(cell), depths[cell], 0))
-  var shallows = Shallows { depths, contours, ribbons: [] }
+  var shallows = Shallows { depths, clearances: clearances_of(depths), contours, ribbons: [] }
   shallows.ribbons = List.filled_by(cell_count, cell => shallows.find_ribbon(cell, 0))
   shallows
+}
+
+// The gap from each cell's edge to that of the nearest one that isn't shallow. The gap's square is
+// a sum, so it can be found along the rows first, and then along the columns.
+fn clearances_of(depths: [F32]) -> List<F32> {
+  widest = F32(cells_in_view * lake.cell_width)
+  own = depths.map(depth => if lake.is_shallow(depth) { widest * widest } else { 0 })
+  spread(spread(own, vec2(1, 0)), vec2(0, 1)).map(square => square.sqrt())
+}
+
+// For each cell, the least of the squares in line with it, once the gap to each has been added.
+fn spread(squares: [F32], along: Vec2) -> List<F32> {
+  List.filled_by(cell_count, cell => {
+    var least = squares[cell]
+    for between in 0..cells_in_view {
+      gap = F32(between * lake.cell_width)
+      if gap * gap >= least { break }
+      (at, way) = (center_of(cell), along * (gap + lake.cell_width))
+      least = min(least, min(squares[cell_at(at - way)], squares[cell_at(at + way)]) + gap * gap)
+    }
+
+    least
+  })
 }
 
 fn contour(at: Vec2, depth: F32, time: F32) -> F32 {
@@ -68,6 +99,9 @@ fn slope(heights: [F32], cell: Cell) -> Vec2 {
 
 pub fn Shallows.depth_at(self, at: Vec2) -> F32 { @depths[cell_at(at)] }
 pub fn Shallows.has(self, at: Vec2) -> Bool { lake.is_shallow(@depth_at(at)) }
+
+// Everywhere that's nearer than this to the place is in the shallows.
+pub fn Shallows.clearance_at(self, at: Vec2) -> F32 { @clearances[cell_at(at)] }
 
 pub fn Shallows.drift_at(self, at: Vec2, lane: F32) -> Vec2 {
   ribbon = @ribbons[cell_at(at)]

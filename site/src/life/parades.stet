@@ -165,11 +165,16 @@ fn Parades.add(edit self, take parade: Parade) -> Size {
 }
 
 // Of a few routes that start nearby, this takes the one with the most room and the best footing.
+// If none of them finds a way through the shallows, it looks a little farther off.
 fn Parades.plan_route(self, near: Vec2, shallows: Shallows, edit dice: Dice) -> Route {
-  var routes = List<Route>()
-  for _ in 0..14 {
-    start = near + dice.within(90)
-    routes.push(Route(start, direction(dice.roll() * 6.283), shallows))
+  var routes = List<Route>(), reach: F32 = 90
+  while routes.is_empty() {
+    for _ in 0..14 {
+      (start, heading) = (near + dice.within(reach), direction(dice.roll() * 6.283))
+      if Route.find(start, heading, shallows) is some(found) { routes.push(found) }
+    }
+
+    reach += 5
   }
 
   routes.max_by(route => @appeal_of(route, shallows)) else panic("there are routes to choose from")

@@ -1,4 +1,4 @@
-import ../rules/counts { Cell }
+import ../rules/counts { Cell, cell_count }
 import ./brush
 import ./helpers { east_shallows, run_for }
 import ./world { World }
@@ -115,5 +115,18 @@ test "wherever a parade is started, and whatever its size, every place in it is 
   members = gather(edit parades, lake.center_of(cell), turnout, shallows, edit dice)
   for seconds in 0..=75 by 3 {
     expect members.all(member => shallows.has(parades.place_of(member, after: F32(seconds))))
+  }
+}
+
+test "from anywhere in the shallows, a bird starts its parade within sight" {
+  set_time_limit(5m)
+  var dice = Dice(1)
+  shallows = Shallows()
+  for cell in 0..cell_count by 3 {
+    from = lake.center_of(cell)
+    if not shallows.has(from) { continue }
+    var parades = Parades()
+    founder = parades.join(from, 50, shallows, edit dice)
+    expect (parades.place_of(founder) - from).length() < 170
   }
 }

@@ -64,7 +64,9 @@ pub spec fn keeps_parades(was: Bird, before: Habitat, bird: Bird, habitat: Habit
 
 // A marcher stands in the shallows, or will land there if it's still flying in.
 pub spec fn marches_in_shallows(bird: Bird, habitat: Habitat) -> Bool {
-  if bird.activity is :marching(_) { habitat.shallows.has(bird.destination else bird.track.now.at) }
+  if bird.activity is :marching(_) {
+    habitat.shallows.has(bird.destination else bird.track.now.at)
+  }
 }
 
 // A bird that has a nest is at it or flying there, unless it has yet to leave its parade.

@@ -4,7 +4,7 @@ import ./brush
 import ./helpers { east_shallows, run_for }
 import ./lake
 import ./ticks { Tick, seconds_at, ticks_per_second }
-import ./world { World }
+import ./world { World, send_to_parade }
 
 // A parade as an onlooker knows it, from watching its birds come and go. Its founder marches in its
 // middle.
@@ -155,4 +155,46 @@ test "when the whole lake has been painted, parades of thousands keep to the sha
   check_marchers(most)
   expect most.pairs == 5_000
   if seed == 1 { expect most.parade > 2_500 }
+}
+
+test "a bloom that's kept up beside an island draws a parade of 10,000, which doesn't heap up" {
+  set_time_limit(10m)
+  var world = World(1), largest = 0
+  while largest < 10_000 {
+    brush.dab(vec2(960, 420), 120, 2_600, edit world)
+    most = watch(edit world, 3)
+    check_marchers(most)
+    largest = most.parade
+    expect seconds_at(world.habitat.tick) < 600
+  }
+
+  check_marchers(watch(edit world, 60))
+}
+
+// These are beside the middle island, in the strait west of the deep water, and in open shallows.
+test "every bird on the lake can march in one parade, and none is left behind" {
+  set_time_limit(10m)
+  from = each(vec2(760, 470), vec2(355, 560), east_shallows)
+  var world = World(1)
+  send_to_parade(edit world, 0, from)
+  middle = world.habitat.parades.all[0].middle_after(0)
+  for id in 1..bird_count { send_to_parade(edit world, id, middle) }
+
+  most = watch(edit world, 35)
+  expect most.astray == 0 and most.pace <= 10
+  parades = world.habitat.parades
+  expect parades.all[0].size == bird_count
+  for bird in world.birds {
+    :marching(member) = bird.activity else panic("the parade is still open")
+    expect bird.destination is none and (parades.place_of(member) - bird.at()).length() < 8
+  }
+
+  // It's seen by a place that's in the thick of it.
+  seen_at = parades.all[0].middle_after(0)
+  expect world.birds.count(bird => (bird.at() - seen_at).length() < 10) > 100
+
+  // It breaks up on time, though some birds have since joined new parades.
+  later = watch(edit world, 25)
+  expect later.astray == 0 and later.pace <= 10
+  expect world.birds.all(bird => not (bird.activity is :marching(_) and bird.seconds > 25))
 }

@@ -11,6 +11,9 @@ import ./ticks { ticks_per_second }
 
 const paces_per_second = 3.2
 
+// A member's place is up to this far from where the pattern would put it.
+const scatter = 0.45
+
 // A parade takes new members for this long, and then breaks up from its front to its back.
 const open_seconds = 36
 const breakup_seconds = 18
@@ -183,7 +186,7 @@ fn Parades.plan_route(self, near: Vec2, shallows: Shallows, edit dice: Dice) -> 
 fn Parades.appeal_of(self, route: Route, shallows: Shallows) -> F32 {
   var appeal: F32 = 0
   for seconds in -10..=50 by 10 {
-    at = route.place(vec2(F32(seconds) * paces_per_second, 0))
+    at = route.point_at(F32(seconds) * paces_per_second)
     var room: F32 = 70
     for other in @all {
       if other.size > 0 {
@@ -203,13 +206,13 @@ fn place_in_formation(rank: Size, edit dice: Dice) -> Vec2 {
   golden_angle: F32 = 2.399963
   bearing = direction(F32(rank) * golden_angle)
   tail = max(-bearing.x, 0).powi(4) * (0.7 + dice.roll().powi(5) * 0.9)
-  bearing * formation_radii(rank) * vec2(1 + tail, 1) + dice.within(0.45)
+  bearing * formation_radii(rank) * vec2(1 + tail, 1) + dice.within(scatter)
 }
 
 fn formation_radii(size: Size) -> Vec2 { vec2(1.6, 0.56) * sqrt(F32(size)) }
 
 pub fn Parade.middle_after(self, seconds: F32) -> Vec2 {
-  @route.place(vec2((@seconds + seconds) * paces_per_second, 0))
+  @route.point_at((@seconds + seconds) * paces_per_second)
 }
 
 // A parade's shade is the mean of its members'.
@@ -230,7 +233,8 @@ pub fn Parades.place_of(self, member: Membership, after: F32 = 0) -> Vec2 {
   require member.parade < @all.size
 
   parade = @all[member.parade]
-  parade.route.place(member.offset + vec2((parade.seconds + after) * paces_per_second, 0))
+  offset = member.offset + vec2((parade.seconds + after) * paces_per_second, 0)
+  parade.route.place(offset, formation_radii(parade.joined).y + scatter)
 }
 
 pub fn Parades.has_finished(self, member: Membership) -> Bool {

@@ -81,7 +81,7 @@ test "the birds from one bloom sort themselves into parades of like shades, in t
     if bird.destination is none and not world.habitat.shallows.has(bird.at()) { astray += 1 }
   }
 
-  expect shades.size >= 4 and marchers > 1_000 and astray < marchers / 20
+  expect shades.size >= 4 and marchers > 1_000 and astray == 0
   for _, party in shades { expect (party.max() else 0) - (party.min() else 0) <= 30 }
 }
 
@@ -129,4 +129,26 @@ test "from anywhere in the shallows, a bird starts its parade within sight" {
     founder = parades.join(from, 50, shallows, edit dice)
     expect (parades.place_of(founder) - from).length() < 170
   }
+}
+
+test "in open shallows, a parade of 1,500 keeps its shape and goes 3.2 paces a second" {
+  var parades = Parades(), dice = Dice(1)
+  shallows = Shallows()
+  members = gather(edit parades, vec2(1_330, 650), 1_500, shallows, edit dice)
+  parade = parades.all[0]
+  var open_places = 0
+  for seconds in List.filled_by(36, second => F32(second)) {
+    pace = (parade.middle_after(seconds + 1) - parade.middle_after(seconds)).length()
+    expect pace.is_near(3.2, 0.02)
+    for member in members {
+      abreast = parade.middle_after(seconds + member.offset.x / 3.2)
+      if shallows.clearance_at(abreast) < 40 { continue }
+      aside = (parades.place_of(member, after: seconds) - abreast).length()
+      expect aside.is_near(member.offset.y.abs(), 0.1)
+      open_places += 1
+    }
+  }
+
+  expect open_places > 40_000
+  expect members.count(member => member.offset.y.abs() > 21) > 0
 }

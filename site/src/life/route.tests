@@ -41,3 +41,17 @@ test "no route starts on an island, in deep water or off the map" {
     expect Route.find(start, vec2(1, 0), shallows) is none
   }
 }
+
+test "the edges of the widest parade stay in the shallows, at a walk, all along any route" {
+  set_time_limit(5m)
+  shallows = Shallows()
+  for route in some_routes(shallows) {
+    for aside in [F32(-126), 126] {
+      for second in -310..200 {
+        along = F32(second) * 3.2
+        at = route.place(vec2(along, aside), 126)
+        expect shallows.has(at) and (route.place(vec2(along + 3.2, aside), 126) - at).length() < 10
+      }
+    }
+  }
+}

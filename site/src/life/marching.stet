@@ -23,7 +23,9 @@ pub fn join_parade(edit bird: Bird, edit habitat: Habitat) {
 
   // It aims for where its place will be by the time that it lands.
   distance = (habitat.parades.place_of(member) - bird.at()).length()
-  bird.destination = habitat.parades.place_of(member, after: 3 + distance / 40)
+  landing = habitat.parades.place_of(member, after: 3 + distance / 40)
+  if not habitat.shallows.has(landing) { panic("a route has room for every place in its parade") }
+  bird.destination = landing
 }
 
 pub fn march(edit bird: Bird, member: Membership, edit habitat: Habitat) {
@@ -34,7 +36,10 @@ pub fn march(edit bird: Bird, member: Membership, edit habitat: Habitat) {
 
   edit now = bird.track.now
   place = habitat.parades.place_of(member)
-  now.at = now.at.mix(place, 0.6)
+
+  // Its place is in the shallows, but the way there from where it landed could cut a corner.
+  step = now.at.mix(place, 0.6)
+  if habitat.shallows.has(step) { now.at = step }
   now.turn_toward(habitat.parades.place_of(member, after: 1) - place, 4)
   habitat.crowd.stir(place, habitat.tick)
 

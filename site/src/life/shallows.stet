@@ -12,7 +12,7 @@ pub type Shallows {
   clearances: List<F32>,
   contours: List<F32>,
   ribbons: List<Ribbon>,
-}
+} where depths.size == cell_count
 
 // The nearest ribbon, as seen from a cell. `offset` is how far outward of its line the cell lies.
 // `caution` turns birds back from the shore and from deep water, where they would pile up.

@@ -8,11 +8,6 @@ It's written in Stet, and needs a browser that has WebGPU.
     stet prove    # proves the rules
     stet test     # takes some minutes, since Chromium draws the lake in software
 
-## Questions for the owner
-1. **Should a bird always join a parade that it can see?** SPEC.md says that it joins the visible one nearest its own shade. Here it passes over any that's more than 11 shades off, or that has been marching for 36 seconds, and starts its own if that leaves none. About one bird in a hundred starts a parade with another in sight. Without the 11, pale and coral birds would march together, and without the 36, a busy parade might never end.
-2. **Should a parade be visible by its nearest bird?** It's seen by its middle, and the tail of one with thousands of birds is longer than a bird can see. So a bird beside that tail doesn't count it.
-3. **Should marchers keep to the shallows?** A parade's route tends to, but its shape is rigid, so a flank or a tail can cross land or deep water. That's about one marcher in a hundred. When the whole lake has been painted, a few walk through nests or off the edge of the map. The alternative is to squeeze a parade to fit, or to limit its size.
-
 ## What you can do
 - **Paint** by dragging. A quick stroke turns many birds rose, and holding still makes a thick bloom that turns them coral. If the view moves while the brush is down, it goes on from whatever is under it now.
 - **Zoom** with the wheel or a pinch, until you can see each bird's neck and shadow. Move with the hand tool, the right button, two fingers or the arrow keys.
@@ -28,11 +23,16 @@ The page can change the world only by stepping it or painting it, so the proofs 
 - Checked by the compiler: nothing on the page paints but the brush.
 - Only tested: when, where and how much the brush paints, and that the panel prints each figure beside its heading.
 
-**A bird joins the visible parade nearest its own shade.**
+**A bird joins the visible parade nearest its own shade.** It passes over any that's more than 11 shades off, since birds march with others of similar brightness, and any that has marched for 36 seconds, since a parade has to end. A parade is seen by its middle, so a bird beside the tail of a long one may not count it.
 - Proved: in any turn in which a bird joins a parade, that parade is open, its middle is now within 170 paces of the bird, and no other such parade is nearer to the bird's own shade. If every one of them is too far off in shade, and only then, the bird starts its own. Places are taken in whole paces, on a map that's 1,600 wide.
 - Proved: a parade's shade is the rounded mean of the birds that are in it now, including those still flying in. None of them leaves while it's open.
 - Proved: the place that the bird is given to fly to is somewhere on its own line of march.
 - Only tested: that "too far off" is more than 11 shades, and that a parade is open for 36 seconds. So is the geometry: that a parade's middle is where its birds are, and that a bird flies there, lands by its place and keeps to it.
+
+**Marchers keep to the shallows,** by the same measure that says where algae can grow. Birds in flight may cross anything, and parades may cross each other. A parade has no limit on its size: it bends around land and deep water, and narrows where it has to. One of more than about 2,000 birds also draws in its flank on a tight bend, where it would otherwise fold over itself.
+- Proved: from the moment that a marcher lands until it leaves its parade, it's never on land or in deep water. That holds because the rule is checked at every landing place and every step. A step that would break it isn't taken, and a landing place that would is a panic.
+- Only tested: that routes leave room for every place, so that those checks stop nobody, even in a parade of all fifty thousand. Also that the map's edge is dry, which is what keeps marchers on the map.
+- Only tested: that a marcher goes no more than 10 paces a second from its third second afoot, and that none is left behind. In parades of up to 10,000, no more than 20 stand in a square two paces wide. In open shallows, a parade of 1,500 keeps its full width and goes 3.2 paces a second.
 
 **No bird has more than one mate at a time.**
 - Proved: a bond is always mutual, no bird is its own mate, and no two birds have the same one.

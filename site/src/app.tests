@@ -4,11 +4,12 @@ import ./life/bird { Bird }
 import ./life/census { Census }
 import ./life/dice { Dice }
 import ./life/eagle
-import ./life/helpers { deep_water, east_shallows }
+import ./life/helpers { deep_water, east_shallows, run_for }
+import ./life/lake
 import ./life/portrait { Portrait }
 import ./life/track { Track }
 import ./life/world { World }
-import ./rules/counts { bird_count, feather_count }
+import ./rules/counts { bird_count, cell_count, feather_count }
 import ./visit { Visit }
 
 with test_tabs
@@ -169,11 +170,45 @@ test "a nest has an egg between two bright parents, and then a gray chick" {
   expect visit.numbers_in(".caption h2") == [parent.id + 1, across + 1]
 }
 
-test "a shed feather floats on the water, in its bird's color, and a fledgling flies off gray" {
+// Spots on the stretch of land that will hold the most feathers after this long. They're away from
+// the birds and the drifting feathers, which are pink too.
+fn most_littered_land(take world: World, seconds: Int) -> List<Vec2> {
+  run_for(edit world, seconds)
+  habitat = world.habitat
+  land = List
+    .filled_by(cell_count, cell => cell)
+    .filter(cell => habitat.shallows.depth_at(lake.center_of(cell)) < 0)
+  center =
+    lake.center_of(land.max_by(cell => habitat.ledger.litter[cell]) else panic("there's land"))
+  spots = List.filled_by(25, index => center + vec2(F32(index % 5 - 2), F32(index / 5 - 2)) * 1.5)
+  spots.filter(spot => {
+    is_near_bird = world.birds.any(bird => (place_of(bird) - spot).length() < 2.5)
+    is_near_feather = List.filled_by(feather_count, id => id).any(id => {
+      drawn_at = place_on(habitat.feathers.all[id].track, id, feather_count)
+      habitat.ledger.feathers[id] > 0 and (drawn_at - spot).length() < 0.6
+    })
+
+    not is_near_bird and not is_near_feather
+  })
+}
+
+// How much more red than green there is at these spots, on average.
+fn pinkness(visit: Visit, spots: [Vec2]) -> Int {
+  spots.map(spot => visit.color_at(spot)).sum(color => color.r - color.g) / spots.size
+}
+
+test "shed feathers stain the shore and float in their birds' color, and a fledgling is gray" {
   set_time_limit(1h)
   var visit = Visit()
   visit.paint(east_shallows)
+  shore = most_littered_land(visit.twin, 132)
+  expect shore.size >= 10
+  visit.look_at(shore[0])
+  at_first = pinkness(visit, shore)
   visit.hurry(132)
+  visit.draw()
+  expect pinkness(visit, shore) > at_first + 10
+
   habitat = visit.twin.habitat
   ids = List.filled_by(feather_count, id => id)
   id = ids.last_where(

@@ -1,4 +1,4 @@
-import shading { Vec2, vec2 }
+import shading { Vec2, direction, vec2 }
 import test_tabs { TestColor, css, open_blank_tab, open_tab, wait }
 import ./life/bird { Bird }
 import ./life/census { Census }
@@ -9,6 +9,7 @@ import ./life/lake
 import ./life/portrait { Portrait }
 import ./life/track { Track }
 import ./life/world { World }
+import ./picture/lens { away_from_sun }
 import ./rules/counts { bird_count, cell_count, feather_count }
 import ./visit { Visit }
 
@@ -55,9 +56,26 @@ fn heart_of_parade(world: World, palest: Int, deepest: Int) -> Vec2 {
   heart
 }
 
-test "the first screen has deep water, shallows, an island, a shore and white flocks" {
+// Zooms in on the middle island, and compares the sunny side of each nest with the mud beside it.
+fn check_empty_nests(edit visit: Visit) {
+  center = lake.islands[2].center
+  visit.look_at(center)
+  nests = visit.twin.habitat.colony.nests.sorted_by(nest => (nest.site - center).length())[..60]
+  expect nests.all(nest => nest.parents is none)
+  mounds = nests[..12].count(nest => {
+    around = List.filled_by(12, hour => nest.site + direction(F32(hour) * 0.524) * 1.6)
+    mud = around.first_where(spot => nests.all(other => (other.site - spot).length() > 1.2))
+      else panic("there's flat mud between the nests")
+    visit.color_at(nest.site - away_from_sun * 0.75).r > visit.color_at(mud).r + 15
+  })
+
+  // Some have worn away.
+  expect mounds >= 6
+}
+
+test "the lake starts with deep water, shallows, a shore, white flocks and empty nests" {
   set_time_limit(1h)
-  visit = Visit()
+  var visit = Visit()
   expect is_deep_water(visit.color_at(deep_water))
   expect is_shallows(visit.color_at(vec2(1_380, 580)))
   expect is_mud(visit.color_at(vec2(830, 510)))
@@ -66,6 +84,8 @@ test "the first screen has deep water, shallows, an island, a shore and white fl
 
   // From here a bird is smaller than a pixel, so it only lightens the water.
   for bird in visit.twin.birds[..6] { expect visit.color_at(bird.at()).r > 90 }
+
+  check_empty_nests(edit visit)
 }
 
 test "a bloom shows where it's painted, and is still there after the GPU has been lost" {

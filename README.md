@@ -45,7 +45,7 @@ These are only tested too:
 - A grown chick sheds its pigment as down and leaves for another lake, so the adults stay at fifty thousand.
 - A bird holds up to 100 units, and needs 25 to find a mate. It needs more as the 5,000 nests fill, so the last of them go to the brightest.
 - A click follows the bird that's drawn nearest to it.
-- The picture matches the world. Tests look for the lake, blooms, birds that wade, fly, feed, march and nest, empty nests, eggs, chicks, fledglings, feathers afloat and washed up, and the eagle, and read the panels' figures. They don't look at shadows, ripples or reflections.
+- The picture matches the world. Tests look for the lake, blooms, birds that wade, fly, feed, march and nest, a wader's shadow, empty nests, eggs, chicks, fledglings, feathers afloat and washed up, and the eagle, and read the panels' figures. They don't look at ripples, reflections, or the shadows of fliers and clouds.
 
 The page isn't proved never to panic. Where the compiler can't prove an index, a sum or a plain `require`, it's checked at run time.
 

@@ -73,7 +73,21 @@ fn check_empty_nests(edit visit: Visit) {
   expect mounds >= 6
 }
 
-test "the lake starts with deep water, shallows, a shore, white flocks and empty nests" {
+// Zooms in on a lone wader that's side on to the sun, so that its own body hides neither spot.
+fn check_shadow(edit visit: Visit) {
+  birds = copy visit.twin.birds
+  loner = look_for(edit visit, (bird, _) => {
+    bird.track.now.facing.dot(away_from_sun).abs() < 0.2
+      and (bird.at() - east_shallows).length() < 150
+      and birds.all(other => other.id == bird.id or (other.at() - bird.at()).length() > 6)
+  })
+
+  shaded = visit.color_at(loner.at() + away_from_sun * 1.5)
+  sunny = visit.color_at(loner.at() - away_from_sun * 1.5)
+  expect is_shallows(sunny) and shaded.g < sunny.g - 10 and shaded.b < sunny.b - 10
+}
+
+test "the lake starts with deep water, shallows, a shore, white flocks, empty nests and shadows" {
   set_time_limit(1h)
   var visit = Visit()
   expect is_deep_water(visit.color_at(deep_water))
@@ -86,6 +100,7 @@ test "the lake starts with deep water, shallows, a shore, white flocks and empty
   for bird in visit.twin.birds[..6] { expect visit.color_at(bird.at()).r > 90 }
 
   check_empty_nests(edit visit)
+  check_shadow(edit visit)
 }
 
 test "a bloom shows where it's painted, and is still there after the GPU has been lost" {

@@ -32,7 +32,7 @@ The page can change the world only by stepping it or painting it, so the proofs 
 **Marchers keep to the shallows,** by the same measure that says where algae can grow. Birds in flight may cross anything, and parades may cross each other. A parade has no limit on its size: it bends around land and deep water, and narrows where it has to. One of more than about 2,000 birds also draws in its flank on a tight bend, where it would otherwise fold over itself.
 - Proved: from the moment that a marcher lands until it leaves its parade, it's never on land or in deep water. That holds because the rule is checked at every landing place and every step. A step that would break it isn't taken, and a landing place that would is a panic.
 - Only tested: that routes leave room for every place, so that those checks stop nobody, even in a parade of all fifty thousand. Also that the map's edge is dry, which is what keeps marchers on the map.
-- Only tested: that a marcher goes no more than 10 paces a second from its third second afoot, and that none is left behind. In parades of up to 10,000, no more than 20 stand in a square two paces wide. In open shallows, a parade of 1,500 keeps its full width and goes 3.2 paces a second.
+- Only tested: that a marcher goes no more than 10 paces a second from its third second afoot, and that none is left behind. In the runs that are tested, with parades of up to 10,000, no more than 20 of one parade stand in a square two paces wide. In open shallows, a parade of 1,500 keeps its full width and goes 3.2 paces a second.
 
 **No bird has more than one mate at a time.**
 - Proved: a bond is always mutual, no bird is its own mate, and no two birds have the same one.

@@ -1,4 +1,4 @@
-import ../rules/counts { Cell, cell_count }
+import ../rules/counts { Cell, bird_count, cell_count }
 import ./brush
 import ./helpers { east_shallows, run_for }
 import ./world { World }
@@ -151,4 +151,17 @@ test "in open shallows, a parade of 1,500 keeps its shape and goes 3.2 paces a s
 
   expect open_places > 40_000
   expect members.count(member => member.offset.y.abs() > 21) > 0
+}
+
+// The last to join at 36 seconds may have half a minute's flight, and then displays for six.
+test "even a parade of every bird has a route that's long enough, at its head and at its tail" {
+  var parades = Parades(), dice = Dice(1)
+  shallows = Shallows()
+  members = gather(edit parades, east_shallows, bird_count, shallows, edit dice)
+  for seconds in [F32(0), 72] {
+    for member in members {
+      step = parades.place_of(member, after: seconds + 1) - parades.place_of(member, after: seconds)
+      expect step.length() > 0.5
+    }
+  }
 }

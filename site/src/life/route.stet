@@ -2,8 +2,9 @@
 import shading { Vec2, direction, mix, saturate, sin, vec2 }
 import ./shallows { Shallows }
 
-// That's long enough for a parade of every bird on the lake.
 const stride = 6
+
+// These are enough for a parade of every bird on the lake.
 const strides_behind = 160
 const strides_ahead = 100
 const point_count = strides_behind + 1 + strides_ahead

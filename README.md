@@ -40,6 +40,16 @@ The page can change the world only by stepping it or painting it, so the proofs 
 - Proved: only those two feed the chick. In each step until it has grown, it gains just what they lose. A nest with no chick holds no pigment.
 - Only tested: that the two really stand beside the nest, that no third bird tends it, that they come from one parade, and that they part and go home when the chick has grown.
 
+**Every unit of pigment is of one feeding ground.** What was there at the start is Unmarked, which has no flag. Every tie goes to the older ground, and Unmarked is the oldest. Birds know nothing of grounds.
+- A stroke gets its ground when it first adds algae: that of the nearest flag within 60 paces of the brush's middle, or else a new one, with a flag there. A stroke that adds nothing changes nothing.
+- Grounds are numbered from 1, and no number is used twice. A seventh flag retires the ground that has gone longest without paint, and all its pigment and figures pass to Unmarked.
+- A unit keeps its ground through everything else. Units that move are split in proportion to what the giver holds. Each part is rounded down, and the units left over go, one each, to the largest remainders.
+- A bird or chick belongs to the ground that it holds most of now, or to Unmarked if it has no pigment. Mated counts each partner for the ground that it belonged to when they paired. Fledged counts a chick as it leaves, for the ground that it belonged to when it had just grown.
+
+The ticket that asked for grounds left two questions open, which are answered this way for now:
+- Which ground has gone longest without paint, if the lake was paused? It goes by the order of the painting, and not by the lake's clock, so a ground that you've just painted is never the one to go.
+- What does a stroke paint if its own ground is retired while the brush is still down? The rest of it is Unmarked, like all else that was that ground's.
+
 These are only tested too:
 - Algae grow only in the shallows.
 - A grown chick sheds its pigment as down and leaves for another lake, so the adults stay at fifty thousand.

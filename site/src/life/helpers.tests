@@ -1,4 +1,5 @@
 import shading { vec2 }
+import ./brush
 import ./ticks { ticks_per_second }
 import ./world { World }
 
@@ -7,4 +8,8 @@ pub const deep_water = vec2(520, 520)
 
 pub fn run_for(edit world: World, seconds: Int) {
   for _ in 0..seconds * ticks_per_second { world.step() }
+}
+
+pub fn paint_three_blooms(edit world: World) {
+  for at in [east_shallows, vec2(420, 800), vec2(900, 390)] { brush.dab(at, 56, 2_600, edit world) }
 }

@@ -1,5 +1,5 @@
 import ./brush
-import ./helpers { run_for }
+import ./helpers { paint_three_blooms, run_for }
 
 // These three set a scene for other files' tests, which can't reach into a world.
 pub fn give_pigment(edit world: World, id: BirdId, units: Algae) {
@@ -79,4 +79,28 @@ test "the flocks don't pile up against the shore or the deep as time goes by" {
 
   // Some two hundred loners like it there. With nothing to turn birds back, it's about 1,700.
   expect at_an_edge < 300
+}
+
+// A hash of where every bird is, who its mate is, and how much pigment everything holds.
+fn fingerprint(world: World) -> u32 {
+  Habitat { ledger, colony, .. } = world.habitat
+  var numbers = world.birds.map(bird => ((bird.at().x + bird.at().y) * 16).to_int_clamped())
+  for id in 0..bird_count { numbers.push(colony.mates.mate_of(id) else -1) }
+  for units in ledger.algae { numbers.push(units) }
+  for units in ledger.birds { numbers.push(units) }
+  for units in ledger.chicks { numbers.push(units) }
+  for units in ledger.feathers { numbers.push(units) }
+  for units in ledger.litter { numbers.push(units) }
+
+  var hash: u32 = 0
+  for number in numbers { hash = hash *% 31 +% u32.wrap(number) }
+  hash
+}
+
+test "three blooms give the same lake as they did before there were grounds" {
+  set_time_limit(5m)
+  var world = World(1)
+  paint_three_blooms(edit world)
+  run_for(edit world, 300)
+  expect fingerprint(world) == 1_190_217_757
 }

@@ -2,6 +2,7 @@
 import shading { Vec2, vec2 }
 import ../rules/counts { BirdId, Cell, NestId, bird_count, nest_count }
 import ../rules/pigment { Algae }
+import ../rules/tally { unmarked }
 import ./bird { Bird }
 import ./books
 import ./feeding
@@ -78,7 +79,7 @@ pub fn World.paint(edit self, cell: Cell, units: Algae) {
   claim @habitat.ledger.birds == old @habitat.ledger.birds
   claim @habitat.ledger.chicks == old @habitat.ledger.chicks
 
-  if @habitat.shallows.has(lake.center_of(cell)) { @habitat.ledger.paint(cell, units) }
+  if @habitat.shallows.has(lake.center_of(cell)) { @habitat.ledger.paint(cell, units, unmarked) }
 }
 
 pub fn World.step(edit self) {

@@ -3,7 +3,7 @@ import ./helpers { paint_three_blooms, run_for }
 
 // These three set a scene for other files' tests, which can't reach into a world.
 pub fn give_pigment(edit world: World, id: BirdId, units: Algae) {
-  world.habitat.ledger.paint(0, units)
+  world.habitat.ledger.paint(0, units, unmarked)
   world.habitat.ledger.move(:algae(0), :bird(id), units)
 }
 

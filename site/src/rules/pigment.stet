@@ -1,8 +1,10 @@
 // The ledger of all the pigment in the world, in whole units. Other modules can change it only by
-// `paint` and `move`, so its rules hold whatever the birds do.
+// `paint`, `move` and `retire`, so its rules hold whatever the birds do.
 import ./counts {
   BirdId, Cell, FeatherId, NestId, bird_count, cell_count, feather_count, nest_count,
 }
+import ./origins { Origins }
+import ./tally { Rank, unmarked }
 
 pub const deepest_shade = 100
 pub const thickest_algae = 2_000
@@ -25,6 +27,7 @@ pub type Ledger {
   pub readonly chicks: List<Shade>,
   pub readonly feathers: List<Shade>,
   pub readonly litter: List<Units>,
+  pub readonly origins: Origins,
   pub readonly at_start: Int,
   pub readonly painted: Int = 0,
 }
@@ -36,6 +39,8 @@ pub type Ledger {
   // Every unit was there at the start or has been painted since, and none is ever lost.
   claim @algae.sum() + @birds.sum() + @chicks.sum() + @feathers.sum() + @litter.sum()
     == @at_start + @painted
+  // Wherever there's pigment, the grounds' units add up to it.
+  claim every holder: Holder { @origins.held_by(holder).total() == @held_by(holder) }
 
 pub fn Ledger.new(take algae: List<Algae>, take birds: List<Shade>) -> Ledger {
   require algae.size == cell_count, birds.size == bird_count
@@ -44,6 +49,7 @@ pub fn Ledger.new(take algae: List<Algae>, take birds: List<Shade>) -> Ledger {
 
   at_start = algae.sum() + birds.sum()
   Ledger {
+    origins: Origins(algae, birds),
     algae,
     birds,
     chicks: List.filled(nest_count, 0),
@@ -77,7 +83,7 @@ table capacity(holder: Holder) -> Units {
 }
 
 // Adds as many of these units to a cell's algae as it has room for.
-pub fn Ledger.paint(edit self, cell: Cell, units: Algae) {
+pub fn Ledger.paint(edit self, cell: Cell, units: Algae, ground: Rank) {
   claim @algae[cell] == min(old @algae[cell] + units, thickest_algae)
   claim @painted - old @painted == @algae[cell] - old @algae[cell]
   claim every other: Holder {
@@ -87,6 +93,7 @@ pub fn Ledger.paint(edit self, cell: Cell, units: Algae) {
   added = min(units, thickest_algae - @algae[cell])
   @algae[cell] += added
   @painted += added
+  @origins.paint(:algae(cell), ground, added)
 }
 
 // Moves as many of the wanted units as one holder has, and the other has room for.
@@ -102,6 +109,8 @@ pub fn Ledger.move(edit self, from: Holder, to: Holder, wanted: Units) {
   claim @painted == old @painted and @at_start == old @at_start
 
   units = min(wanted, min(@held_by(from), capacity(to) - @held_by(to)))
+  if units == 0 { return }
+  @origins.move(from, to, units)
   match from {
     :algae(cell) => @algae[cell] -= units
     :bird(bird) => @birds[bird] -= units
@@ -117,6 +126,14 @@ pub fn Ledger.move(edit self, from: Holder, to: Holder, wanted: Units) {
     :feather(feather) => @feathers[feather] += units
     :litter(cell) => @litter[cell] += units
   }
+}
+
+// Passes all of a ground's units to Unmarked. They stay where they are.
+pub fn Ledger.retire(edit self, ground: Rank) {
+  proved require ground != unmarked
+  claim identical(self, Ledger { ..old self, origins: @origins })
+
+  @origins.retire(ground)
 }
 
 pub data Totals { algae: Int, birds: Int, chicks: Int, feathers: Int }

@@ -1,0 +1,89 @@
+// Which feeding ground each unit of pigment is of.
+import ./counts { bird_count, cell_count, feather_count, nest_count }
+import ./pigment { Algae, Holder, Shade, Totals, Units }
+import ./tally { Rank, Tally, unmarked }
+
+// Where each kind of holder begins in the list. The algae come first.
+const first_bird = cell_count
+const first_chick = first_bird + bird_count
+const first_feather = first_chick + nest_count
+const first_litter = first_feather + feather_count
+const holder_count = first_litter + cell_count
+
+pub type Origins { holdings: List<Tally>, pub readonly given: Tally }
+  where holdings.size == holder_count
+  // Each ground's units add up to just what it was given.
+  claim every rank: Rank { @holdings.sum(held => held.of[rank]) == @given.of[rank] }
+
+fn index_of(holder: Holder) -> Int {
+  match holder {
+    :algae(cell) => cell
+    :bird(bird) => first_bird + bird
+    :chick(nest) => first_chick + nest
+    :feather(feather) => first_feather + feather
+    :litter(cell) => first_litter + cell
+  }
+}
+
+// What's there at the start is Unmarked.
+pub fn Origins.new(algae: [Algae], birds: [Shade]) -> Origins {
+  require algae.size == cell_count, birds.size == bird_count
+  claim result.given == Tally.only(unmarked, algae.sum() + birds.sum())
+
+  holdings = algae.map(units => Tally.only(unmarked, units))
+    + birds.map(units => Tally.only(unmarked, units))
+    + List.filled(holder_count - first_chick, Tally {})
+  Origins { holdings, given: Tally.only(unmarked, algae.sum() + birds.sum()) }
+}
+
+pub fn Origins.held_by(self, holder: Holder) -> read Tally { @holdings[index_of(holder)] }
+
+// A bird or a chick belongs to the ground that it holds most of.
+pub fn Origins.ground_of(self, holder: Holder) -> Rank { @held_by(holder).leader() }
+
+pub fn Origins.paint(edit self, to: Holder, ground: Rank, units: Units) {
+  @holdings[index_of(to)].of[ground] += units
+  @given.of[ground] += units
+}
+
+pub fn Origins.move(edit self, from: Holder, to: Holder, units: Units) {
+  proved require from != to, 0 < units <= @held_by(from).total()
+
+  parts = @held_by(from).split(units)
+  @holdings[index_of(from)].subtract(parts)
+  @holdings[index_of(to)].add(parts)
+}
+
+pub fn Origins.retire(edit self, retired: Rank) {
+  proved require retired != unmarked
+
+  for edit held in @holdings { held.retire(retired) }
+  @given.retire(retired)
+}
+
+// Where each ground's units are now, by rank.
+pub fn Origins.totals(self) -> List<Totals> {
+  claim result.size == tally.rank_count
+  claim every rank, totals in result {
+    totals.algae + totals.birds + totals.chicks + totals.feathers == @given.of[rank]
+  }
+
+  algae = sum_of(@holdings[..first_bird])
+  birds = sum_of(@holdings[first_bird..first_chick])
+  chicks = sum_of(@holdings[first_chick..first_feather])
+  feathers = sum_of(@holdings[first_feather..])
+  List.filled_by(tally.rank_count, rank => Totals {
+    algae: algae.of[rank],
+    birds: birds.of[rank],
+    chicks: chicks.of[rank],
+    feathers: feathers.of[rank],
+  })
+}
+
+fn sum_of(holdings: [Tally]) -> Tally {
+  claim every rank: Rank { result.of[rank] == holdings.sum(held => held.of[rank]) }
+
+  var sum = Tally {}
+  for held in holdings { sum.add(held) }
+  sum
+}

@@ -1,0 +1,102 @@
+import random
+import ./pigment { Ledger, empty_ledger }
+import ./tally { rank_count, tally_of }
+
+fn give(edit ledger: Ledger, to: Holder, counts: [Algae]) {
+  for rank, units in counts {
+    ledger.paint(0, units, rank)
+    ledger.move(:algae(0), to, units)
+  }
+}
+
+test "a feather takes its share of each ground from its bird" {
+  var ledger = empty_ledger()
+  give(edit ledger, :bird(0), [7, 20, 13])
+  ledger.move(:bird(0), :feather(0), 8)
+  expect ledger.origins.held_by(:feather(0)) == tally_of([1, 4, 3])
+  expect ledger.origins.held_by(:bird(0)) == tally_of([6, 16, 10])
+}
+
+test "a parent that's evenly split feeds the older ground's unit, and then belongs to the other" {
+  var ledger = empty_ledger()
+  give(edit ledger, :bird(0), [0, 5, 5])
+  expect ledger.origins.ground_of(:bird(0)) == 1 and ledger.origins.ground_of(:chick(0)) == unmarked
+
+  ledger.move(:bird(0), :chick(0), 1)
+  expect ledger.origins.held_by(:chick(0)) == tally_of([0, 1])
+  expect ledger.origins.ground_of(:bird(0)) == 2 and ledger.origins.ground_of(:chick(0)) == 1
+}
+
+test "only the part of a mouthful that a bird has room for is split" {
+  var ledger = empty_ledger()
+  give(edit ledger, :bird(0), [99])
+  give(edit ledger, :algae(1), [0, 400, 600])
+  ledger.move(:algae(1), :bird(0), 8)
+  expect ledger.origins.held_by(:bird(0)) == tally_of([99, 0, 1])
+  expect ledger.origins.held_by(:algae(1)) == tally_of([0, 400, 599])
+}
+
+// The first and the last of each kind are neighbors in the list.
+const holders: List<Holder> = [
+  :algae(0), :algae(cell_count - 1), :bird(0), :bird(bird_count - 1), :chick(0),
+  :chick(nest_count - 1), :feather(0), :feather(feather_count - 1), :litter(0),
+  :litter(cell_count - 1),
+]
+
+// A slow model, in which a holder has a list of its units, and each of those is its ground's rank.
+fn take_units(edit units: List<Int>, count: Int) -> List<Int> {
+  grounds = List.filled_by(rank_count, ground => ground)
+  shares = grounds.map(ground => units.count(unit => unit == ground) * count)
+  var taken = grounds.flat_map(ground => List.filled(shares[ground] / units.size, ground))
+  by_remainder = grounds.sorted_by(ground => (-(shares[ground] % units.size), ground))
+  taken.extend(by_remainder[..count - taken.size])
+  for unit in taken {
+    _ = units.remove(units.find(unit) else panic("it has no such unit"))
+  }
+
+  taken
+}
+
+test "through any painting, moving and retiring, the origins agree with a list of every unit" {
+  var ledger = empty_ledger(), model = List.filled(holders.size, List<Int>())
+  var dice = random.new(each(1, 2, 3))
+  for step in 1..=1_500 {
+    (from, to) = (dice.below(holders.size), dice.below(holders.size))
+    (units, ground) = (dice.below(120), dice.below(rank_count))
+    before = ledger.held_by(holders[to])
+    if step % 100 == 0 and ground != unmarked {
+      ledger.retire(ground)
+      for edit held in model {
+        held =
+          held.map(unit => if unit == ground { 0 } else if unit > ground { unit - 1 } else { unit })
+      }
+    } else if holders[to] is :algae(cell) and step % 2 == 0 {
+      ledger.paint(cell, units, ground)
+      model[to].extend(List.filled(ledger.held_by(holders[to]) - before, ground))
+    } else if from != to {
+      ledger.move(holders[from], holders[to], units)
+      moved = ledger.held_by(holders[to]) - before
+      if moved > 0 {
+        taken = take_units(edit model[from], moved)
+        model[to].extend(taken)
+      }
+    }
+
+    for index, holder in holders {
+      expect model[index].size == ledger.held_by(holder)
+      expect ledger.origins.held_by(holder)
+        == tally_of(List.filled_by(rank_count, rank => model[index].count(unit => unit == rank)))
+    }
+  }
+
+  for rank, totals in ledger.origins.totals() {
+    counts = model.map(held => Int(held.count(unit => unit == rank)))
+    expect ledger.origins.given.of[rank] == counts.sum()
+    expect totals == Totals {
+      algae: counts[..2].sum(),
+      birds: counts[2..4].sum(),
+      chicks: counts[4..6].sum(),
+      feathers: counts[6..].sum(),
+    }
+  }
+}

@@ -13,6 +13,9 @@ import ./rules/pigment { Ledger }
 claim never uses Ledger.paint except [painter.paint]
 claim never uses Ledger.new except [World.new]
 
+// Nothing else retires a ground either, which is the only way that a unit changes grounds.
+claim never uses Ledger.retire except [painter.paint]
+
 view Page() {
   <main class="dark" on.keydown={controls.press(event)}>
     <Surface/>

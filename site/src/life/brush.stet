@@ -1,6 +1,7 @@
 // Painting algae, which is the only way that pigment enters the world.
 import shading { Vec2, saturate }
 import ../rules/pigment
+import ./grounds { GroundNumber }
 import ./lake
 import ./world { World }
 
@@ -9,12 +10,14 @@ const units_at_touch = 600
 const units_per_dab = 150
 const units_per_second = 1_300
 
-// A stroke that's under way. `at` is where its last dab was.
-pub type Stroke { at: Vec2, radius: F32 }
+// A stroke that's under way. `at` is where its last dab was, and it has no `ground` until it has
+// added some algae.
+pub type Stroke { at: Vec2, radius: F32, ground: GroundNumber? = none }
 
 pub fn Stroke.begin(at: Vec2, radius: F32, edit world: World) -> Stroke {
-  dab(at, radius, units_at_touch, edit world)
-  Stroke { at, radius }
+  var stroke = Stroke { at, radius }
+  stroke.dab(units_at_touch, edit world)
+  stroke
 }
 
 // Moves the brush without painting on the way.
@@ -25,19 +28,26 @@ pub fn Stroke.drag_to(edit self, end: Vec2, edit world: World) {
   spacing = @radius / 4
   while (end - @at).length() > spacing {
     @at += (end - @at).normalize_or_zero() * spacing
-    dab(@at, @radius, units_per_dab, edit world)
+    @dab(units_per_dab, edit world)
   }
 }
 
 // The bloom thickens for as long as the brush is held on it.
-pub fn Stroke.hold(self, seconds: F32, edit world: World) {
-  dab(@at, @radius, units_per_second * seconds, edit world)
+pub fn Stroke.hold(edit self, seconds: F32, edit world: World) {
+  @dab(units_per_second * seconds, edit world)
 }
 
+// A dab that's a stroke of its own.
 pub fn dab(center: Vec2, radius: F32, units: F32, edit world: World) {
-  for cell in lake.cells_around(center, radius) {
+  var stroke = Stroke { at: center, radius }
+  stroke.dab(units, edit world)
+}
+
+fn Stroke.dab(edit self, units: F32, edit world: World) {
+  for cell in lake.cells_around(@at, @radius) {
     at = lake.center_of(cell)
-    share = saturate(1 - (at - center).length_squared() / (radius * radius)).powi(2)
-    world.paint(cell, (units * share + 0.5).to_int_clamped(0, pigment.thickest_algae))
+    share = saturate(1 - (at - @at).length_squared() / (@radius * @radius)).powi(2)
+    added = (units * share + 0.5).to_int_clamped(0, pigment.thickest_algae)
+    world.paint(cell, added, @at, edit @ground)
   }
 }

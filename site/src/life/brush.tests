@@ -5,7 +5,7 @@ fn algae_at(world: World, at: Vec2) -> Int { world.habitat.ledger.algae[lake.cel
 
 test "a touch leaves a bloom under the brush, and holding it there thickens it" {
   var world = World(1)
-  stroke = Stroke.begin(east_shallows, 40, edit world)
+  var stroke = Stroke.begin(east_shallows, 40, edit world)
   expect 550 < algae_at(world, east_shallows) <= 600
   expect algae_at(world, east_shallows + vec2(48, 0)) == 0
 

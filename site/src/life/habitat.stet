@@ -8,6 +8,7 @@ import ./crowd { Crowd }
 import ./dice { Dice }
 import ./eagle
 import ./feathers { Feathers }
+import ./grounds { Grounds }
 import ./lake
 import ./parades { Parades }
 import ./shallows { Shallows }
@@ -17,6 +18,7 @@ import ./ticks { Tick }
 // where the last bird to leave each cell went for food.
 pub data Habitat {
   ledger: Ledger,
+  grounds: Grounds = Grounds(),
   diners: List<u8>,
   rumors: List<Vec2?>,
   shallows: Shallows,

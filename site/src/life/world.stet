@@ -1,11 +1,12 @@
 // The lake and its birds, a tick at a time.
 import shading { Vec2, vec2 }
 import ../rules/counts { BirdId, Cell, NestId, bird_count, nest_count }
-import ../rules/pigment { Algae }
-import ../rules/tally { unmarked }
+import ../rules/pigment { Algae, thickest_algae }
+import ../rules/tally { Rank, most_flags }
 import ./bird { Bird }
 import ./books
 import ./feeding
+import ./grounds { GroundNumber }
 import ./lake
 import ./marching
 import ./chicks
@@ -39,6 +40,10 @@ pub type World {
   claim every index: Size {
     if @habitat.parades.suitor_of(index) is some(id) { books.marches_in(@birds[id], index) }
   }
+  // There's no pigment of a ground that has no flag, but for Unmarked.
+  claim every rank: Rank {
+    rank <= @habitat.grounds.flags.size or @habitat.ledger.origins.given.of[rank] == 0
+  }
   // A chick hatches with no pigment, and leaves with none.
   claim every id: NestId {
     @habitat.colony.nests[id].stage is :chick | :fledgling or @habitat.ledger.chicks[id] == 0
@@ -71,21 +76,49 @@ fn settle(id: BirdId, edit habitat: Habitat) -> Bird {
   Bird { id, lane, haunt: at, track: Track(Waypoint { at, facing }) }
 }
 
-// Algae take hold only in the shallows.
-pub fn World.paint(edit self, cell: Cell, units: Algae) {
+// Algae take hold only in the shallows. `middle` is the middle of the brush, and `ground` is the
+// stroke's, which it gets when it first adds some.
+pub fn World.paint(edit self, cell: Cell, units: Algae, middle: Vec2, edit ground: GroundNumber?) {
   // The brush touches no bird, chick, nest or parade.
   claim identical(@birds, old @birds)
-  claim identical(@habitat, Habitat { ..old @habitat, ledger: @habitat.ledger })
+  claim identical(@habitat, Habitat { ..old @habitat, ledger: @habitat.ledger, grounds: @habitat.grounds })
   claim @habitat.ledger.birds == old @habitat.ledger.birds
   claim @habitat.ledger.chicks == old @habitat.ledger.chicks
 
-  if @habitat.shallows.has(lake.center_of(cell)) { @habitat.ledger.paint(cell, units, unmarked) }
+  // A stroke that adds nothing changes nothing, and one that has a ground keeps it.
+  claim if @habitat.ledger.painted == old @habitat.ledger.painted {
+    identical(self, old self) and ground == old ground
+  }
+
+  claim if old ground is not none { ground == old ground }
+
+  has_room = @habitat.ledger.algae[cell] < thickest_algae
+  if units == 0 or not has_room or not @habitat.shallows.has(lake.center_of(cell)) { return }
+  number = ground else @habitat.grounds.nearest(middle) else @found_ground(middle)
+  ground = number
+  rank = @habitat.grounds.rank_of(number)
+  @habitat.ledger.paint(cell, units, rank)
+  @habitat.grounds.note_paint(rank)
+}
+
+fn World.found_ground(edit self, at: Vec2) -> GroundNumber {
+  if @habitat.grounds.flags.size == most_flags {
+    stalest = @habitat.grounds.stalest()
+    @habitat.ledger.retire(stalest)
+    @habitat.grounds.retire(stalest)
+  }
+
+  @habitat.grounds.found(at)
 }
 
 pub fn World.step(edit self) {
   // Nothing that happens by itself adds pigment, or takes any away.
   claim @habitat.ledger.painted == old @habitat.ledger.painted
   claim @habitat.ledger.at_start == old @habitat.ledger.at_start
+
+  // Nor does it change what any ground was given, or touch a flag.
+  claim identical(@habitat.ledger.origins.given, old @habitat.ledger.origins.given)
+  claim identical(@habitat.grounds.flags, old @habitat.grounds.flags)
 
   // Only its own two parents feed a chick, and they stay together until it has grown.
   claim books.only_parents_feed(old @habitat, @habitat)

@@ -1,3 +1,4 @@
+import ../rules/tally { unmarked }
 import ./brush
 import ./helpers { paint_three_blooms, run_for }
 

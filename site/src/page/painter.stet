@@ -88,7 +88,7 @@ pub fn paint(edit world: World, seconds: F32) {
     }
   }
 
-  if @stroke is some(stroke) { stroke.hold(seconds, edit world) }
+  if edit @stroke is some(stroke) { stroke.hold(seconds, edit world) }
 }
 
 // The brush's outline, which is green where algae would grow.

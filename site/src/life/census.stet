@@ -1,5 +1,9 @@
 // The figures that the page shows about the whole lake.
+import ../rules/counts { bird_count }
 import ../rules/pigment { Shade, Totals }
+import ../rules/tally { Tally }
+import ./grounds { GroundNumber }
+import ./habitat { Habitat }
 import ./world { World }
 
 pub const bands = 20
@@ -10,6 +14,16 @@ pub table hue_of(shade: Shade) -> Hue {
   0..=19  => :white
   20..=64 => :rose
   else    => :coral
+}
+
+// What one feeding ground has done. `flock` counts the adults that belong to it now.
+pub data GroundReport {
+  key number: GroundNumber,
+  given: Int,
+  pigment: Totals,
+  flock: Int,
+  mated: Int,
+  fledged: Int,
 }
 
 // `by_band` counts the birds in each band of five shades, and `by_hue` those of each Hue.
@@ -23,6 +37,7 @@ pub data Census {
   parades: Int,
   pairs: Int,
   fledged: Int,
+  grounds: List<GroundReport>,
 }
 
 pub fn Census.new(world: World) -> Census {
@@ -48,5 +63,23 @@ pub fn Census.new(world: World) -> Census {
     parades: habitat.parades.all.count(parade => parade.size > 0),
     pairs: habitat.colony.mates.pair_count(),
     fledged: habitat.colony.fledged,
+    grounds: report_on_grounds(habitat),
   }
+}
+
+// Unmarked comes first, and then the others in order of age.
+fn report_on_grounds(habitat: Habitat) -> List<GroundReport> {
+  (grounds, origins) = (habitat.grounds, habitat.ledger.origins)
+  var flocks = Tally {}
+  for id in 0..bird_count { flocks.of[origins.ground_of(:bird(id))] += 1 }
+
+  totals = origins.totals()
+  List.filled_by(grounds.flags.size + 1, rank => GroundReport {
+    number: grounds.number_of(rank),
+    given: origins.given.of[rank],
+    pigment: totals[rank],
+    flock: flocks.of[rank],
+    mated: grounds.mated.of[rank],
+    fledged: grounds.fledged.of[rank],
+  })
 }

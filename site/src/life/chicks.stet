@@ -27,7 +27,10 @@ pub fn grow(id: NestId, edit habitat: Habitat) {
   match nest.stage {
     :vacant | :claimed => {}
     :egg => if nest.seconds >= egg_seconds { habitat.colony.enter(id, :chick) }
-    :chick => if nest.seconds >= chick_seconds { habitat.colony.enter(id, :fledgling) }
+    :chick => if nest.seconds >= chick_seconds {
+      habitat.colony.enter(id, :fledgling)
+      habitat.grounds.note_grown(id, habitat.ledger.origins.ground_of(:chick(id)))
+    }
     :fledgling => fledge(id, edit habitat)
   }
 }
@@ -44,7 +47,10 @@ fn fledge(id: NestId, edit habitat: Habitat) {
 
   edit chick = habitat.colony.chick_of(id)
   chick.begin_turn()
-  if chick.now.fly_toward(way_out(site)) { habitat.colony.vacate(id) }
+  if chick.now.fly_toward(way_out(site)) {
+    habitat.colony.vacate(id)
+    habitat.grounds.count_fledged(id)
+  }
 }
 
 // Fledglings leave by one of two passes, to the north and the south.

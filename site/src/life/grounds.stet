@@ -1,6 +1,7 @@
-// The feeding grounds, and their flags. Their pigment is in the ledger.
+// The feeding grounds, their flags, and what their birds have done. Their pigment is in the ledger.
 import shading { Vec2 }
-import ../rules/tally { Rank, most_flags, unmarked }
+import ../rules/counts { NestId, nest_count }
+import ../rules/tally { Rank, Tally, most_flags, unmarked }
 
 // A stroke that begins within this many paces of a flag is of that flag's ground.
 const reach = 60
@@ -12,12 +13,16 @@ pub const unmarked_number: GroundNumber = 0
 // `last_painted` is what the count of paintings was when this ground last had one.
 pub data Flag { number: GroundNumber, at: Vec2, last_painted: Size }
 
-// Unmarked has no flag, so a flag's rank is one more than its index.
+// Unmarked has no flag, so a flag's rank is one more than its index. `raised_on` has, for each
+// nest, the ground that its latest chick belonged to when it had just grown.
 pub type Grounds {
   pub readonly flags: List<Flag> = [],
   pub readonly founded: Size = 0,
+  pub readonly mated: Tally = Tally {},
+  pub readonly fledged: Tally = Tally {},
+  raised_on: List<GroundNumber>,
   paintings: Size = 0,
-}
+} where raised_on.size == nest_count
   claim @flags.size <= most_flags
   // The flags are in order of age, and no two have the same number.
   claim every flag in @flags { 1 <= flag.number <= @founded }
@@ -25,7 +30,7 @@ pub type Grounds {
     every earlier in 0..later { @flags[earlier].number < @flags[later].number }
   }
 
-pub fn Grounds.new() -> Grounds { Grounds {} }
+pub fn Grounds.new() -> Grounds { Grounds { raised_on: List.filled(nest_count, unmarked_number) } }
 
 pub fn Grounds.number_of(self, rank: Rank) -> GroundNumber {
   if rank == unmarked { unmarked_number } else { @flags[rank - 1].number }
@@ -76,4 +81,12 @@ pub fn Grounds.retire(edit self, rank: Rank) {
   proved require 1 <= rank <= @flags.size
 
   _ = @flags.remove(rank - 1)
+  @mated.retire(rank)
+  @fledged.retire(rank)
 }
+
+pub fn Grounds.count_mated(edit self, rank: Rank) { @mated.of[rank] += 1 }
+
+// A chick isn't counted until it leaves, and by then it has shed all its pigment.
+pub fn Grounds.note_grown(edit self, nest: NestId, rank: Rank) { @raised_on[nest] = @number_of(rank) }
+pub fn Grounds.count_fledged(edit self, nest: NestId) { @fledged.of[@rank_of(@raised_on[nest])] += 1 }

@@ -58,6 +58,10 @@ fn court(edit bird: Bird, member: Membership, edit habitat: Habitat) {
     resting.go_home(edit bird, edit habitat)
   } else if habitat.parades.find_partner(bird.id, member) is some(partner) {
     habitat.colony.pair_off(bird.id, partner, habitat.parades.all[member.parade].nesting_ground)
+    if habitat.colony.mates.mate_of(bird.id) == partner {
+      habitat.grounds.count_mated(habitat.ledger.origins.ground_of(:bird(bird.id)))
+      habitat.grounds.count_mated(habitat.ledger.origins.ground_of(:bird(partner)))
+    }
   }
 }
 

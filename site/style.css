@@ -1,7 +1,7 @@
 @import "stet/look";
 @palette { color: #ff7fae; gray: cool }
 
-:root { --font-size: 14px; --radius: 10px; --gap-to-edge: 14px; --serif: "Iowan Old Style", Palatino, Georgia, serif; }
+:root { --font-size: 14px; --radius: 10px; --gap-to-edge: 14px; --lit: #ffd66b; --serif: "Iowan Old Style", Palatino, Georgia, serif; }
 html, body { height: 100%; overflow: hidden; background: #0a1c33; }
 
 main > canvas { position: fixed; inset: 0; width: 100%; height: 100%; touch-action: none; }
@@ -11,7 +11,11 @@ main > canvas { position: fixed; inset: 0; width: 100%; height: 100%; touch-acti
 
 .panel { position: fixed; border-radius: 14px; background: rgb(14 18 28 / 0.88); box-shadow: 0 0 0 1px rgb(255 255 255 / 0.08); }
 
-.title { position: fixed; top: var(--gap-to-edge); left: 18px; pointer-events: none; user-select: none; color: white; text-shadow: 0 1px 3px #000, 0 0 14px #000b; }
+/* These panels share the window's height, so the scoreboard scrolls where it would reach the almanac. */
+.left-edge { position: fixed; inset: var(--gap-to-edge); display: flex; flex-direction: column; align-items: start; gap: 8px; pointer-events: none; }
+.left-edge > * { position: relative; }
+
+.title { margin-left: 4px; pointer-events: none; user-select: none; color: white; text-shadow: 0 1px 3px #000, 0 0 14px #000b; }
 .title::before { content: ""; position: absolute; z-index: -1; inset: -30px -12px -8px -40px; border-radius: 30px; background: rgb(14 18 28 / 0.7); filter: blur(16px); }
 .title h1 { margin: 0; font: italic 400 1.9rem/1.15 var(--serif); color: #ffd9e2; }
 
@@ -25,7 +29,7 @@ main > canvas { position: fixed; inset: 0; width: 100%; height: 100%; touch-acti
 .happenings { margin-top: 3px; font-size: 0.8rem; flex-wrap: wrap; }
 .happenings li, .hues li { margin: 0; white-space: nowrap; }
 
-.almanac { left: var(--gap-to-edge); bottom: var(--gap-to-edge); width: 272px; padding: 10px 12px; font-size: 11.5px; pointer-events: none; user-select: none; }
+.almanac { margin-top: auto; width: 272px; padding: 10px 12px; font-size: 11.5px; pointer-events: none; user-select: none; }
 .hues { justify-content: space-between; gap: 0; margin-top: 4px; }
 .is-white { color: #f7f3ee; }
 .is-rose { color: #ff9fc0; }
@@ -42,6 +46,33 @@ main > canvas { position: fixed; inset: 0; width: 100%; height: 100%; touch-acti
 .accounts :is(dt, dd, p) { margin: 0; font: inherit; }
 .accounts :is(dt, p) { color: #b4bcc8; }
 
+.scoreboard { --inset: 12px; max-width: 100%; min-height: 30px; margin: 0; padding: 0; border: 0; overflow: auto; font-size: 11.5px; font-variant-numeric: tabular-nums; pointer-events: auto; user-select: none; }
+.scoreboard[open] { min-width: min(300px, 100%); }
+.scoreboard summary { display: flex; align-items: center; gap: 8px; margin: 0; padding: 6px var(--inset); }
+.scoreboard .lit-name { color: var(--lit); font-weight: 400; }
+.scoreboard .figures { margin: 0; padding: 0; }
+.scoreboard table { width: 100%; font-size: inherit; }
+.scoreboard :is(th, td) { height: auto; padding: 1px 3px 3px; border-color: #fff1; font-size: inherit; }
+.scoreboard th { background: none; color: #b4bcc8; font-weight: 400; }
+.scoreboard :is(th, td):first-child { padding-left: var(--inset); text-align: left; }
+.scoreboard :is(th, td):last-child { padding-right: var(--inset); }
+.scoreboard tr { --row-background: transparent; }
+.scoreboard tbody tr:hover { --row-background: #fff1; }
+.scoreboard tbody tr:has([aria-pressed="true"]) { --row-background: #ffd66b30; color: var(--lit); }
+.scoreboard p { margin: -4px var(--inset) 8px; color: #b4bcc8; }
+
+.in-algae { --swatch: #4fae6a; }
+.in-birds { --swatch: #ff88b0; }
+.in-chicks { --swatch: #8fb4d9; }
+.in-feathers { --swatch: #f7f3ee; }
+.units-bar { display: flex; height: 4px; margin-top: -1px; border-radius: 2px; overflow: hidden; }
+.units-bar span { background: var(--swatch); }
+.units-key { display: flex; justify-content: space-between; gap: 6px; margin: 6px var(--inset) 8px; }
+.units-key :is(dt, dd) { margin: 0; font: inherit; white-space: nowrap; }
+.units-key dt { color: #b4bcc8; }
+.units-key dt::before { content: ""; display: inline-block; width: 7px; height: 7px; margin-right: 4px; border-radius: 2px; background: var(--swatch); }
+.units-key dd { color: var(--lit); }
+
 .spyglass { right: var(--gap-to-edge); bottom: var(--gap-to-edge); width: 232px; overflow: hidden; box-shadow: 0 0 0 3px #0e121c; font-size: 11.5px; }
 .spyglass canvas { display: block; width: 100%; height: 140px; }
 .spyglass .caption { padding: 6px 12px 9px; }
@@ -54,7 +85,7 @@ main > canvas { position: fixed; inset: 0; width: 100%; height: 100%; touch-acti
 
 @media (max-width: 900px), (max-height: 600px) {
   :root { --gap-to-edge: 8px; }
-  .title { left: 10px; }
+  .title { margin-left: 2px; }
   .title h1 { font-size: 1.35rem; }
   .title p { font-size: 0.85rem; }
   .almanac { width: min(250px, 100vw - 184px); padding: 8px; font-size: 10px; }
@@ -62,6 +93,7 @@ main > canvas { position: fixed; inset: 0; width: 100%; height: 100%; touch-acti
   .hues { flex-wrap: wrap; }
   .accounts dl { gap: 0 6px; }
   .panel h2 { font-size: 12px; }
+  .scoreboard { --inset: 8px; font-size: 10.5px; }
   .spyglass { width: 160px; font-size: 10px; }
   .spyglass canvas { height: 90px; }
   .spyglass .caption { padding: 4px 8px 6px; }
@@ -69,7 +101,7 @@ main > canvas { position: fixed; inset: 0; width: 100%; height: 100%; touch-acti
 
 /* On a phone there's no room beside the title, so the tools stand in a column. */
 @media (max-width: 560px) {
-  .title { right: 64px; }
+  .left-edge { right: 68px; }
   .toolbar { flex-direction: column; }
   .toolbar hr { width: auto; height: 1px; margin: 4px 6px; }
   .zoom { top: auto; bottom: 164px; right: 0; }
@@ -78,4 +110,5 @@ main > canvas { position: fixed; inset: 0; width: 100%; height: 100%; touch-acti
 /* Two figures in the millions don't fit side by side on a small phone. */
 @media (max-width: 389px) {
   .accounts dl { grid-template-columns: 1fr; }
+  .scoreboard { font-size: 9.5px; }
 }

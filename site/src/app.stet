@@ -4,6 +4,7 @@ import ./life/world { World }
 import ./page/almanac { Almanac, Happenings }
 import ./page/controls { Toolbar }
 import ./page/painter
+import ./page/scoreboard { Scoreboard }
 import ./page/session
 import ./page/spyglass { Spyglass }
 import ./page/surface { Surface }
@@ -19,20 +20,25 @@ claim never uses Ledger.retire except [painter.paint]
 view Page() {
   <main class="dark" on.keydown={controls.press(event)}>
     <Surface/>
-    <header class="title">
-      <h1>"Earning the Pink"</h1>
+    <div class="left-edge">
+      <header class="title">
+        <h1>"Earning the Pink"</h1>
+        if session.latest_census is some(census) {
+          if census.painted == 0 { <p>"Drag across the shallows to paint algae."</p> }
+          <Happenings census={census}/>
+        }
+      </header>
       if session.latest_census is some(census) {
-        if census.painted == 0 { <p>"Drag across the shallows to paint algae."</p> }
-        <Happenings census={census}/>
+        <Scoreboard rows={census.grounds}/>
+        <Almanac census={census}/>
       }
-    </header>
+    </div>
     if session.has_gpu == false {
       <p class="no-gpu">"This page needs WebGPU."</p>
     } else {
       <Toolbar/>
       <Spyglass/>
     }
-    if session.latest_census is some(census) { <Almanac census={census}/> }
     <Tooltips/>
   </main>
 }

@@ -63,13 +63,14 @@ pub fn Visit.click_at(self, place: Vec2) {
   @tab.pointer_up()
 }
 
+pub fn Visit.touch(edit self, place: Vec2) {
+  @click_at(place)
+  _ = Stroke.begin(place, 56, edit @twin)
+}
+
 // Four touches make a bloom as thick as it can be.
 pub fn Visit.paint(edit self, place: Vec2) {
-  for _ in 0..4 {
-    @click_at(place)
-    _ = Stroke.begin(place, 56, edit @twin)
-  }
-
+  for _ in 0..4 { @touch(place) }
   wait(frame)
 }
 
@@ -117,11 +118,16 @@ fn Visit.pixel_of(self, place: Vec2) -> (F64, F64) {
   (400.0 + F64(offset.x), 250.0 + F64(offset.y))
 }
 
-pub fn Visit.numbers_in(self, selector: Str) -> List<Int> {
-  @tab.texts(css(selector))
+pub fn Visit.numbers_in(self, selector: Str) -> List<Int> { numbers_in(@tab, selector) }
+
+pub fn numbers_in(tab: BrowserTab, selector: Str) -> List<Int> {
+  tab.texts(css(selector))
     .join(" ")
     .replace(",", "")
     .split(' ')
     .list()
     .filter_map(word => word.to_int())
 }
+
+// Folds the panel of feeding grounds, or opens it. When it's open, it covers the northwest.
+pub fn Visit.toggle_scoreboard(self) { @tab.click(css(".scoreboard summary")) }

@@ -1,4 +1,5 @@
 // The figures that the page shows about the whole lake.
+import fields
 import ../rules/counts { bird_count }
 import ../rules/pigment { Shade, Totals }
 import ../rules/tally { Tally }
@@ -25,6 +26,8 @@ pub data GroundReport {
   mated: Int,
   fledged: Int,
 }
+
+pub GroundReport is fields.Fields
 
 // `by_band` counts the birds in each band of five shades, and `by_hue` those of each Hue.
 pub data Census {

@@ -10,6 +10,10 @@ const reach = 60
 pub type GroundNumber = Size
 pub const unmarked_number: GroundNumber = 0
 
+pub fn name_of(number: GroundNumber) -> Text {
+  if number == unmarked_number { "Unmarked" } else { "Ground {number}" }
+}
+
 // `last_painted` is what the count of paintings was when this ground last had one.
 pub data Flag { number: GroundNumber, at: Vec2, last_painted: Size }
 
@@ -30,7 +34,9 @@ pub type Grounds {
     every earlier in 0..later { @flags[earlier].number < @flags[later].number }
   }
 
-pub fn Grounds.new() -> Grounds { Grounds { raised_on: List.filled(nest_count, unmarked_number) } }
+pub fn Grounds.new() -> Grounds {
+  Grounds { raised_on: List.filled(nest_count, unmarked_number) }
+}
 
 pub fn Grounds.number_of(self, rank: Rank) -> GroundNumber {
   if rank == unmarked { unmarked_number } else { @flags[rank - 1].number }
@@ -88,5 +94,10 @@ pub fn Grounds.retire(edit self, rank: Rank) {
 pub fn Grounds.count_mated(edit self, rank: Rank) { @mated.of[rank] += 1 }
 
 // A chick isn't counted until it leaves, and by then it has shed all its pigment.
-pub fn Grounds.note_grown(edit self, nest: NestId, rank: Rank) { @raised_on[nest] = @number_of(rank) }
-pub fn Grounds.count_fledged(edit self, nest: NestId) { @fledged.of[@rank_of(@raised_on[nest])] += 1 }
+pub fn Grounds.note_grown(edit self, nest: NestId, rank: Rank) {
+  @raised_on[nest] = @number_of(rank)
+}
+
+pub fn Grounds.count_fledged(edit self, nest: NestId) {
+  @fledged.of[@rank_of(@raised_on[nest])] += 1
+}

@@ -16,6 +16,11 @@ pub fn paint_three_blooms(edit world: World) {
 
 // Places in the shallows that are all out of reach of each other's flags.
 pub const far_apart = [
-  east_shallows, vec2(420, 800), vec2(900, 390), vec2(200, 400), vec2(1_200, 200), vec2(900, 820),
+  east_shallows,
+  vec2(420, 800),
+  vec2(900, 390),
+  vec2(200, 400),
+  vec2(1_200, 200),
+  vec2(900, 820),
   vec2(700, 130),
 ]

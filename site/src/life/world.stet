@@ -81,7 +81,12 @@ fn settle(id: BirdId, edit habitat: Habitat) -> Bird {
 pub fn World.paint(edit self, cell: Cell, units: Algae, middle: Vec2, edit ground: GroundNumber?) {
   // The brush touches no bird, chick, nest or parade.
   claim identical(@birds, old @birds)
-  claim identical(@habitat, Habitat { ..old @habitat, ledger: @habitat.ledger, grounds: @habitat.grounds })
+  claim identical(@habitat, Habitat {
+    ..old @habitat,
+    ledger: @habitat.ledger,
+    grounds: @habitat.grounds,
+  })
+
   claim @habitat.ledger.birds == old @habitat.ledger.birds
   claim @habitat.ledger.chicks == old @habitat.ledger.chicks
 

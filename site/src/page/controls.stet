@@ -5,12 +5,13 @@ import extra/zoomable/buttons
 import widgets/shortcuts { Command }
 import ./camera
 import ./guide { Guide }
+import ./light
 import ./painter
 import ./session
 import ./spyglass
 import ./surface
 
-type Action = paint | dab | look | pick | follow | pause | hurry | explain
+type Action = paint | dab | look | pick | follow | light | pause | hurry | explain
 
 const commands = [
   Command { id: Action.paint, label: "Paint algae", keys: "b" },
@@ -18,6 +19,7 @@ const commands = [
   Command { id: Action.look, label: "Look around", keys: "l" },
   Command { id: Action.pick, label: "Follow the bird in the middle of the view", keys: "f" },
   Command { id: Action.follow, label: "Follow another bird", keys: "n" },
+  Command { id: Action.light, label: "Light the next feeding ground", keys: "g" },
   Command { id: Action.pause, label: "Pause", keys: "p" },
   Command { id: Action.hurry, label: "Hurry time", keys: "h" },
   Command { id: Action.explain, label: "About the lake", keys: "?" },
@@ -33,6 +35,7 @@ fn perform(chosen: Action) {
     :look => surface.pick_up(:look)
     :pick => spyglass.follow_nearest(camera.place_under(camera.width / 2.0, camera.height / 2.0))
     :follow => spyglass.follow_another()
+    :light => if session.latest_census is some(census) { light.pass_on(census.grounds) }
     :pause => session.toggle_pause()
     :hurry => session.toggle_hurry()
     :explain => @shows_guide = true
@@ -42,7 +45,7 @@ fn perform(chosen: Action) {
 pub fn press(event: KeyEvent) {
   if @listener.press(event, commands) is some(chosen) {
     // A key that's held down repeats, which would throw a switch back and forth.
-    if not (event.repeat and chosen is :pause | :hurry) { perform(chosen) }
+    if not (event.repeat and chosen is :light | :pause | :hurry) { perform(chosen) }
   }
 
   // No button has a use for the arrow keys, so they move the view wherever the focus is.

@@ -81,6 +81,7 @@ test "a held brush paints under itself and nowhere else, whatever is done meanwh
   set_time_limit(1h)
   var onlooker = Onlooker { visit: Visit() }, dice = Dice(1)
   tab = onlooker.visit.tab
+  onlooker.visit.toggle_scoreboard()
   keys = ["ArrowLeft", "ArrowRight", "ArrowUp", "ArrowDown", "+", "+", "-", "0", "a", "n"]
   for round in 0..24 {
     (x, y) = (F64(60 + roll_below(560, edit dice)), F64(80 + roll_below(340, edit dice)))

@@ -8,6 +8,7 @@ import ../life/world { World }
 import ../picture/rings { Ring }
 import ../picture/scene { Scene }
 import ./camera
+import ./light
 import ./painter
 import ./spyglass
 
@@ -55,10 +56,14 @@ task play {
     edit picture = scene else panic("a scene is made for each GPU")
 
     spyglass.choose_bird(picture, world)
+    founded = world.habitat.grounds.founded
     painter.paint(edit world, F32(seconds))
+    light.put_out_if_retired(world.habitat.grounds)
     advance(edit world, edit ticks_owed, seconds)
     spyglass.describe_bird(world)
-    if now >= next_census {
+
+    // A new ground is shown at once.
+    if now >= next_census or world.habitat.grounds.founded > founded {
       @latest_census = Census(world)
       next_census = now + census_interval_ms
     }

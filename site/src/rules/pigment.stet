@@ -1,5 +1,6 @@
 // The ledger of all the pigment in the world, in whole units. Other modules can change it only by
 // `paint`, `move` and `retire`, so its rules hold whatever the birds do.
+import fields
 import ./counts {
   BirdId, Cell, FeatherId, NestId, bird_count, cell_count, feather_count, nest_count,
 }
@@ -137,6 +138,7 @@ pub fn Ledger.retire(edit self, ground: Rank) {
 }
 
 pub data Totals { algae: Int, birds: Int, chicks: Int, feathers: Int }
+pub Totals is fields.Fields
 
 // The figures that the page shows. Shed feathers count the same whether they float or lie still.
 pub fn Ledger.totals(self) -> Totals {

@@ -3,6 +3,7 @@ import widgets/tooltips { Tooltips }
 import ./life/world { World }
 import ./page/almanac { Almanac, Happenings }
 import ./page/controls { Toolbar }
+import ./page/flags { Flags }
 import ./page/painter
 import ./page/scoreboard { Scoreboard }
 import ./page/session
@@ -20,6 +21,7 @@ claim never uses Ledger.retire except [painter.paint]
 view Page() {
   <main class="dark" on.keydown={controls.press(event)}>
     <Surface/>
+    if session.latest_census is some(census) { <Flags flags={census.flags}/> }
     <div class="left-edge">
       <header class="title">
         <h1>"Earning the Pink"</h1>

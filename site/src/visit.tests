@@ -113,7 +113,7 @@ pub fn Visit.color_at(self, place: Vec2) -> TestColor {
   @tab.color_at(css("main > canvas"), x, y)
 }
 
-fn Visit.pixel_of(self, place: Vec2) -> (F64, F64) {
+pub fn Visit.pixel_of(self, place: Vec2) -> (F64, F64) {
   offset = (place - @middle) * @pixels_per_pace
   (400.0 + F64(offset.x), 250.0 + F64(offset.y))
 }

@@ -3,7 +3,7 @@ import fields
 import ../rules/counts { bird_count }
 import ../rules/pigment { Shade, Totals }
 import ../rules/tally { Tally }
-import ./grounds { GroundNumber }
+import ./grounds { Flag, GroundNumber }
 import ./habitat { Habitat }
 import ./world { World }
 
@@ -41,6 +41,7 @@ pub data Census {
   pairs: Int,
   fledged: Int,
   grounds: List<GroundReport>,
+  flags: List<Flag>,
 }
 
 pub fn Census.new(world: World) -> Census {
@@ -67,6 +68,7 @@ pub fn Census.new(world: World) -> Census {
     pairs: habitat.colony.mates.pair_count(),
     fledged: habitat.colony.fledged,
     grounds: report_on_grounds(habitat),
+    flags: habitat.grounds.flags,
   }
 }
 

@@ -1,7 +1,7 @@
 // Which part of the lake the window shows.
 import shading { Camera2d, Vec2, vec2 }
 import extra/gestures { Motion }
-import extra/zoomable/zoom { Extent, Zoom, point_at }
+import extra/zoomable/zoom { Extent, Zoom, drawn_at, point_at }
 import ../life/lake
 
 const closest = 32.0
@@ -38,6 +38,13 @@ pub fn place_under(x: F64, y: F64) -> Vec2 {
   share_across = point_at(x, @place.x, @place.scale, @across)
   share_down = point_at(y, @place.y, @place.scale, @down)
   vec2(F32(share_across), F32(share_down)) * lake.size
+}
+
+// The point of the window where this place is drawn.
+pub fn point_of(at: Vec2) -> (F64, F64) {
+  share = at / lake.size
+  x = drawn_at(F64(share.x), @place.x, @place.scale, @across)
+  (x, drawn_at(F64(share.y), @place.y, @place.scale, @down))
 }
 
 pub fn shown() -> Camera2d {

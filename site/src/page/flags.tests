@@ -1,0 +1,45 @@
+import shading { Vec2, vec2 }
+import test_tabs { css, wait }
+import ../life/helpers { deep_water, east_shallows, far_apart }
+import ../visit { Visit }
+
+with test_tabs
+
+fn is_planted_at(visit: Visit, index: Int, place: Vec2) -> Bool {
+  (foot, (x, y)) = (visit.tab.bounding_boxes(css(".flag"))[index], visit.pixel_of(place))
+  foot.x.is_near(x, 0.5) and foot.y.is_near(y, 0.5)
+}
+
+test "a flag stands where its ground was founded, at one size, and the brush paints through it" {
+  set_time_limit(1h)
+  var visit = Visit()
+  tab = visit.tab
+  north_shore = vec2(760, 36)
+  for at in [deep_water, east_shallows, north_shore] { visit.touch(at) }
+  wait(200ms)
+  expect tab.texts(css(".flag")) == ["1", "2"]
+  expect is_planted_at(visit, 0, east_shallows) and is_planted_at(visit, 1, north_shore)
+  [cloth, topmost] = tab.bounding_boxes(css(".flag span")) else panic("there are two flags")
+  expect cloth.height >= 14.0 and topmost.y >= 0.0
+
+  visit.touch(east_shallows + vec2(20, -36))
+  wait(600ms)
+  expect visit.numbers_in(".accounts p")[1] == visit.twin.habitat.ledger.painted
+
+  visit.look_at(east_shallows - 10)
+  expect is_planted_at(visit, 0, east_shallows)
+  expect tab.bounding_boxes(css(".flag span"))[0].height == cloth.height
+
+  tab.click("Ground 1")
+  expect tab.texts(css(".flag.is-lit")) == ["1"]
+  expect tab.bounding_box(css(".flag.is-lit span")).height > cloth.height + 4.0
+
+  visit.show_all()
+  visit.toggle_scoreboard()
+  tab.click("Paint algae")
+  for at in far_apart[1..6] { visit.touch(at) }
+  wait(200ms)
+
+  // Ground 1 was painted again after ground 2 was founded.
+  expect tab.texts(css(".flag")) == ["1", "3", "4", "5", "6", "7"]
+}

@@ -4,13 +4,15 @@ import ./life/bird { Bird }
 import ./life/census { Census }
 import ./life/dice { Dice }
 import ./life/eagle
-import ./life/helpers { deep_water, east_shallows, run_for }
+import ./life/helpers { deep_water, east_shallows, far_apart, run_for }
 import ./life/lake
 import ./life/portrait { Portrait }
 import ./life/track { Track }
 import ./life/world { World }
 import ./picture/lens { away_from_sun }
 import ./rules/counts { bird_count, cell_count, feather_count }
+import ./rules/pigment { Holder, Totals }
+import ./rules/tally { Rank }
 import ./visit { Visit }
 
 with test_tabs
@@ -33,6 +35,10 @@ fn place_on(track: Track, index: Int, count: Int) -> Vec2 {
 
 fn place_of(bird: Bird) -> Vec2 { place_on(bird.track, bird.id, bird_count) }
 
+fn ground_of(world: World, holder: Holder) -> Rank {
+  world.habitat.ledger.origins.ground_of(holder)
+}
+
 // Finds a bird of this kind, and zooms in on it.
 fn look_for(edit visit: Visit, is_wanted: fn(Bird, Int) -> Bool) -> Bird {
   found = visit.twin.birds.last_where(bird => is_wanted(bird, bird.shade(visit.twin.habitat)))
@@ -41,11 +47,13 @@ fn look_for(edit visit: Visit, is_wanted: fn(Bird, Int) -> Bool) -> Bird {
   bird
 }
 
-// The founder's place, in the largest parade whose founder's shade is in this range.
-fn heart_of_parade(world: World, palest: Int, deepest: Int) -> Vec2 {
+// The founder's place, in the largest parade whose founder's shade is in this range, and who
+// belongs to this ground if one is given.
+fn heart_of_parade(world: World, palest: Int, deepest: Int, ground: Rank? = none) -> Vec2 {
   var largest = 0, heart = Vec2.zero()
   for bird in world.birds {
     :marching(member) = bird.activity else continue
+    if ground is some(rank) and ground_of(world, :bird(bird.id)) != rank { continue }
     parade = world.habitat.parades.all[member.parade]
     is_founder = (world.habitat.parades.place_of(member) - parade.middle_after(0)).length() < 0.5
     if is_founder and palest <= bird.shade(world.habitat) <= deepest and parade.size > largest {
@@ -176,6 +184,81 @@ test "a coral parade and a rose one can be told apart from afar" {
   expect is_rose(visit.color_at(heart_of_parade(visit.twin, 45, 62)))
 }
 
+test "from afar, a lit ground's parade is as bright as ever, and another's is dim" {
+  set_time_limit(1h)
+  var visit = Visit()
+  for at in far_apart[..2] { visit.paint(at) }
+  visit.hurry(42)
+  visit.draw()
+  hearts = [1, 2].map(rank => heart_of_parade(visit.twin, 85, 100, ground: rank))
+  before = hearts.map(heart => visit.color_at(heart))
+  expect before.all(is_coral)
+
+  for lit in [0, 1] {
+    visit.tab.click("Ground {lit + 1}")
+    visit.draw()
+    expect visit.color_at(hearts[lit]) == before[lit]
+    expect visit.color_at(hearts[1 - lit]).r < before[1 - lit].r / 2
+  }
+
+  visit.tab.click("Ground 2")
+  visit.draw()
+  expect hearts.map(heart => visit.color_at(heart)) == before
+}
+
+fn is_dim(color: TestColor) -> Bool { max(color.r, max(color.g, color.b)) < 125 }
+
+test "a bird lights up as it joins the lit ground, and when its own retires into Unmarked" {
+  set_time_limit(1h)
+  var visit = Visit()
+  visit.paint(east_shallows)
+  visit.tab.click("Ground 1")
+  visit.run(14)
+  flier = look_for(edit visit, (bird, shade) => bird.track.earlier.altitude > 11 and shade < 5)
+  expect is_dim(visit.color_at(place_of(flier)))
+  diner = look_for(edit visit, (bird, shade) => {
+    bird.activity is :feeding(_) and 45 < shade < 55 and (bird.at() - east_shallows).length() < 60
+  })
+
+  expect is_rose(visit.color_at(place_of(diner)))
+
+  visit.tab.click("Unmarked")
+  visit.draw()
+  expect is_dim(visit.color_at(place_of(diner)))
+
+  visit.show_all()
+  visit.toggle_scoreboard()
+  visit.tab.click("Paint algae")
+  for at in far_apart[1..] { visit.touch(at) }
+  visit.look_at(place_of(diner))
+  expect is_rose(visit.color_at(place_of(diner)))
+}
+
+test "only the lit ground's chicks keep their color, and the light doesn't change the lake" {
+  set_time_limit(1h)
+  var visit = Visit()
+  visit.paint(east_shallows)
+  visit.tab.click("Ground 1")
+  visit.hurry(90)
+  wait(600ms)
+  Totals { algae, birds, chicks, feathers } = visit.twin.habitat.ledger.totals()
+  expect visit.numbers_in(".accounts dd") == [algae, birds, chicks, feathers]
+
+  nests = copy visit.twin.habitat.colony.nests
+  id = List
+      .filled_by(nests.size, id => id)
+      .last_where(id => nests[id].stage == :chick and ground_of(visit.twin, :chick(id)) == 1)
+    else panic("ground 1 has no chick")
+  visit.look_at(nests[id].site)
+  lit = visit.color_at(nests[id].site)
+  visit.tab.click("Unmarked")
+  visit.draw()
+  expect visit.color_at(nests[id].site).g < lit.g / 2
+  visit.tab.click("Unmarked")
+  visit.draw()
+  expect visit.color_at(nests[id].site) == lit
+}
+
 test "a nest has an egg between two bright parents, and then a gray chick" {
   set_time_limit(1h)
   var visit = Visit()
@@ -244,6 +327,12 @@ test "shed feathers stain the shore and float in their birds' color, and a fledg
   visit.draw()
   expect pinkness(visit, shore) > at_first + 10
 
+  // The stain fades while a ground is lit.
+  visit.tab.click("Ground 1")
+  visit.draw()
+  expect pinkness(visit, shore) < at_first + 10
+  visit.tab.click("Ground 1")
+
   habitat = visit.twin.habitat
   ids = List.filled_by(feather_count, id => id)
   id = ids.last_where(
@@ -253,6 +342,10 @@ test "shed feathers stain the shore and float in their birds' color, and a fledg
   visit.look_at(place)
   color = visit.color_at(place)
   expect color.r > 180 and color.r > color.g + 30
+  visit.tab.click("Ground 1")
+  visit.draw()
+  expect visit.color_at(place).r < color.r - 60
+  visit.tab.click("Ground 1")
 
   nests = visit.twin.habitat.colony.nests
   leaver = nests.find_last_where(

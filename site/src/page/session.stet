@@ -68,7 +68,7 @@ task play {
       next_census = now + census_interval_ms
     }
 
-    picture.refresh(world, F32(ticks_owed))
+    picture.refresh(world, F32(ticks_owed), light.lit)
     draw(picture, world)
   }
 }

@@ -7,10 +7,24 @@ import ../life/track { Track }
 pub type Posture = standing | feeding | marching | nesting | in_egg | begging
 
 // A figure whose size is 0 isn't drawn.
-pub data Figure { track: Track, shade: F32, posture: Posture = :standing, size: F32 = 1 }
+pub data Figure {
+  track: Track,
+  shade: F32,
+  posture: Posture = :standing,
+  size: F32 = 1,
+  is_dimmed: Bool = false,
+}
 
 // A figure at one moment. `quirk` is a random number that keeps it out of step with its neighbors.
-pub data Pose { at: Vec2, facing: Vec2, altitude: F32, shade: F32, posture: Posture, quirk: F32 }
+pub data Pose {
+  at: Vec2,
+  facing: Vec2,
+  altitude: F32,
+  shade: F32,
+  posture: Posture,
+  quirk: F32,
+  is_dimmed: Bool,
+}
 
 // `tick` is when the items were last brought up to date.
 pub type Mirror<T: Plain> { pub readonly items: gpu.Buffer<T>, tick: Tick }
@@ -26,6 +40,12 @@ pub fn Mirror.refresh<T: Plain>(edit self, tick: Tick, look: fn(Size) -> T) {
     @items.write(start, List.filled_by(end - start, offset => look(start + offset)))
   }
 
+  @tick = tick
+}
+
+// Sends every item, for a change that didn't wait for its turn.
+pub fn Mirror.refresh_all<T: Plain>(edit self, tick: Tick, look: fn(Size) -> T) {
+  @items.write(0, List.filled_by(@items.size, index => look(index)))
   @tick = tick
 }
 
@@ -51,6 +71,7 @@ pub fn Figure.pose(self, index: Size, progress: F32) -> Pose {
     shade: @shade,
     posture: @posture,
     quirk: random(index),
+    is_dimmed: @is_dimmed,
   }
 }
 

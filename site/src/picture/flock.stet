@@ -9,28 +9,34 @@ import ../life/bird { Activity }
 import ./flamingo
 import ./lens { Lens }
 import ./shadow
+import ./spotlight { Spotlight, shine_on }
 
 pub type Flock { pub readonly birds: Mirror<Figure> }
 
 pub fn Flock.new(world: World) -> Flock {
-  Flock { birds: Mirror(bird_count, world.habitat.tick, id => figure_of(world, id)) }
+  Flock { birds: Mirror(bird_count, world.habitat.tick, id => figure_of(world, id, :off)) }
 }
 
-pub fn Flock.refresh(edit self, world: World) {
-  @birds.refresh(world.habitat.tick, id => figure_of(world, id))
+pub fn Flock.refresh(edit self, world: World, spotlight: Spotlight, last_spotlight: Spotlight) {
+  if spotlight == last_spotlight {
+    @birds.refresh(world.habitat.tick, id => figure_of(world, id, spotlight))
+  } else {
+    @birds.refresh_all(world.habitat.tick, id => figure_of(world, id, spotlight))
+  }
 }
 
-fn figure_of(world: World, id: BirdId) -> Figure {
+fn figure_of(world: World, id: BirdId, spotlight: Spotlight) -> Figure {
   bird = world.birds[id]
   Figure {
     track: bird.track,
     shade: F32(bird.shade(world.habitat)),
     posture: posture_for(bird.activity),
+    is_dimmed: spotlight.dims(:bird(id), world.habitat),
   }
 }
 
 pub fn Flock.place_of(self, world: World, id: BirdId, since_tick: F32) -> Vec2 {
-  figure_of(world, id).pose(id, @birds.progress(id, since_tick)).at
+  figure_of(world, id, :off).pose(id, @birds.progress(id, since_tick)).at
 }
 
 table posture_for(activity: Activity) -> Posture {
@@ -57,6 +63,6 @@ pub fn Flock.draw(self, edit pass: g.RenderPass, lens: Lens, aloft: Bool) {
     @birds,
     lens,
     pose => if (pose.altitude > 0) == aloft { flamingo.card(pose, lens) } else { none },
-    (point, pose) => flamingo.color_at(point, pose, lens),
+    (point, pose) => shine_on(flamingo.color_at(point, pose, lens), pose, lens),
   )
 }

@@ -18,7 +18,7 @@ pub fn figure_of(habitat: Habitat, id: FeatherId) -> Figure {
   Figure { track: feather.track, shade: F32(units) * 5, size }
 }
 
-pub fn draw_afloat(edit pass: g.RenderPass, afloat: Mirror<Figure>, lens: Lens) {
+pub fn draw_afloat(edit pass: g.RenderPass, afloat: Mirror<Figure>, lens: Lens, opacity: F32) {
   cards.draw(
     edit pass,
     afloat,
@@ -29,7 +29,7 @@ pub fn draw_afloat(edit pass: g.RenderPass, afloat: Mirror<Figure>, lens: Lens) 
       from: vec2(-0.5, -0.2),
       to: vec2(0.4, 0.2),
     },
-    (point, pose) => feather_color(point, pose, lens),
+    (point, pose) => feather_color(point, pose, lens) * opacity,
   )
 }
 
@@ -50,13 +50,13 @@ fn feather_color(point: Vec2, pose: Pose, lens: Lens) -> Rgba {
 }
 
 // Litter shows only on land, since what's in the water has sunk.
-pub fn draw_litter(edit pass: g.RenderPass, map: g.Texture, relief: g.Texture) {
+pub fn draw_litter(edit pass: g.RenderPass, map: g.Texture, relief: g.Texture, opacity: F32) {
   pass.fill_with_alpha(:alpha, pixel => {
     at = pixel.position_2d()
     ashore = smoothstep(0.01, -0.01, relief.sample(at / lake.size).r)
     litter = map.sample(at / lake.size).g * ashore
     if litter < 0.002 { return transparent }
     flecks = smoothstep(0.95, 1.15, noise(at.rotate(vec2(2.4, 1.8))) + litter.sqrt() * 0.45)
-    plumage(35).with_alpha(flecks * 0.55)
+    plumage(35).with_alpha(flecks * 0.55 * opacity)
   })
 }

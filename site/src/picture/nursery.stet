@@ -11,6 +11,7 @@ import ./flamingo
 import ./lens { Lens, away_from_sun }
 import ./plumage { plumage }
 import ./shapes { Sketch, oval, stroke }
+import ./spotlight { Spotlight, shine_on }
 
 const clay = srgb(0x5a514e)
 const shell = srgb(0xf0e6c8)
@@ -29,8 +30,21 @@ pub fn Nursery.new(habitat: Habitat) -> Nursery {
   }
 }
 
-pub fn Nursery.refresh(edit self, habitat: Habitat) {
-  @young.refresh(habitat.tick, id => figure_of(habitat, id))
+// A chick is fed in its parents' turns, so its ground can change between its own.
+pub fn Nursery.refresh(
+  edit self,
+  habitat: Habitat,
+  spotlight: Spotlight,
+  last_spotlight: Spotlight,
+) {
+  if spotlight is :off and last_spotlight is :off {
+    @young.refresh(habitat.tick, id => figure_of(habitat, id))
+  } else {
+    @young.refresh_all(habitat.tick, id => Figure {
+      ..figure_of(habitat, id),
+      is_dimmed: spotlight.dims(:chick(id), habitat),
+    })
+  }
 }
 
 fn figure_of(habitat: Habitat, id: NestId) -> Figure {
@@ -69,12 +83,16 @@ pub fn Nursery.draw_young(self, edit pass: g.RenderPass, lens: Lens) {
     @young,
     lens,
     pose => flamingo.card(pose, lens),
-    (point, pose) => match pose.posture {
-      :in_egg => egg(point, lens)
-      :begging => chick(point, pose, lens)
-      else => flamingo.color_at(point, pose, lens) * juvenile_tint
-    },
+    (point, pose) => shine_on(color_at(point, pose, lens), pose, lens),
   )
+}
+
+fn color_at(point: Vec2, pose: Pose, lens: Lens) -> Rgba {
+  match pose.posture {
+    :in_egg => egg(point, lens)
+    :begging => chick(point, pose, lens)
+    else => flamingo.color_at(point, pose, lens) * juvenile_tint
+  }
 }
 
 fn egg(point: Vec2, lens: Lens) -> Rgba {

@@ -16,7 +16,8 @@ pub fn Reflection.new() -> Reflection {
   }
 }
 
-// Each bird on the ground adds its color to its cell's pixel, in proportion to its pigment.
+// Each bird on the ground adds its color to its cell's pixel, in proportion to its pigment. A
+// dimmed one casts none.
 pub fn Reflection.refresh(self, birds: Mirror<Figure>) {
   whole_map = Camera2d { top_left: Vec2.zero(), size: lake.size }
   @sharp.redraw(
@@ -28,7 +29,7 @@ pub fn Reflection.refresh(self, birds: Mirror<Figure>) {
       :sum,
       (index, _) => {
         bird = try birds.items.items().get(index)
-        if bird.track.last.altitude > 0 { return none }
+        if bird.track.last.altitude > 0 or bird.is_dimmed { return none }
         (whole_map.project(bird.track.last.at), bird.shade)
       },
       (_, shade, _) => plumage(50 + shade / 2).opaque() * (shade / 100),

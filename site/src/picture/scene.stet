@@ -2,6 +2,7 @@
 import browser
 import graphics as g
 import shading { Camera2d, Vec2, black }
+import ../life/grounds { GroundNumber }
 import ../life/ticks { seconds_at, ticks_per_second }
 import ../life/world { World }
 import ../rules/counts { BirdId, feather_count }
@@ -14,6 +15,7 @@ import ./reflection { Reflection }
 import ./rings { Ring }
 import ./flock { Flock }
 import ./lens { Lens }
+import ./spotlight { Spotlight }
 import ./terrain
 
 pub type Scene {
@@ -23,6 +25,7 @@ pub type Scene {
   reflection: Reflection,
   nursery: Nursery,
   feathers: Mirror<Figure>,
+  spotlight: Spotlight = :off,
   time: F32 = 0,
   since_tick: F32 = 0,
 }
@@ -39,12 +42,14 @@ pub fn Scene.new(world: World) -> Scene {
 }
 
 // `since_tick` is the part of a tick that has passed since the world's last step.
-pub fn Scene.refresh(edit self, world: World, since_tick: F32) {
+pub fn Scene.refresh(edit self, world: World, since_tick: F32, lit: GroundNumber?) {
+  spotlight = Spotlight(lit, world.habitat)
   algae.refresh_map(@cells, world.habitat.ledger)
-  @flock.refresh(world)
+  @flock.refresh(world, spotlight, @spotlight)
   @reflection.refresh(@flock.birds)
-  @nursery.refresh(world.habitat)
+  @nursery.refresh(world.habitat, spotlight, @spotlight)
   @feathers.refresh(world.habitat.tick, id => molt.figure_of(world.habitat, id))
+  @spotlight = spotlight
   @time = seconds_at(world.habitat.tick) + since_tick / ticks_per_second
   @since_tick = since_tick
 }
@@ -69,8 +74,8 @@ pub fn Scene.draw(self, canvas: HTMLCanvasElement, camera: Camera2d, marks: [Rin
     @reflection.draw(edit pass, @relief, lens)
     algae.draw(edit pass, @cells, lens)
     @nursery.draw_nests(edit pass, lens)
-    molt.draw_litter(edit pass, @cells, @relief)
-    molt.draw_afloat(edit pass, @feathers, lens)
+    molt.draw_litter(edit pass, @cells, @relief, @spotlight.feather_opacity())
+    molt.draw_afloat(edit pass, @feathers, lens, @spotlight.feather_opacity())
     @flock.draw_shadows(edit pass, lens)
     @flock.draw(edit pass, lens, aloft: false)
     @nursery.draw_young(edit pass, lens)

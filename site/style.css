@@ -86,6 +86,12 @@ main > canvas { position: fixed; inset: 0; width: 100%; height: 100%; touch-acti
 .spyglass canvas { display: block; width: 100%; height: 140px; }
 .spyglass .caption { padding: 6px 12px 9px; }
 .spyglass p { margin: 0; }
+/* This lies over the picture, so the panel and its button keep their places as the list grows. */
+.shares { position: absolute; top: 0; left: 0; display: block; margin: 0; padding: 3px 6px 3px 10px; border-radius: 0 0 8px 0; background: rgb(14 18 28 / 0.88); font-size: 10.5px; line-height: 1.3; font-variant-numeric: tabular-nums; }
+.shares:not(:has(div)) { display: none; }
+.shares div { display: flex; justify-content: space-between; gap: 5px; }
+.shares :is(dt, dd) { margin: 0; font: inherit; }
+.shares dt { color: #b4bcc8; }
 .spyglass button { position: absolute; top: 6px; right: 6px; }
 
 .guide { width: 38rem; }
@@ -105,6 +111,7 @@ main > canvas { position: fixed; inset: 0; width: 100%; height: 100%; touch-acti
   .scoreboard { --inset: 8px; font-size: 10.5px; }
   .spyglass { width: 160px; font-size: 10px; }
   .spyglass canvas { height: 90px; }
+  .shares { padding: 3px 4px 3px 7px; font-size: 9.5px; line-height: 12px; }
   .spyglass .caption { padding: 4px 8px 6px; }
 }
 

@@ -415,6 +415,35 @@ test "a click puts a bird in the spyglass, which names it and keeps it in the mi
   expect visit.numbers_in(".caption h2") == [visit.twin.busy_bird_after(bird.id) + 1]
 }
 
+test "the spyglass lists a bird's grounds, and when the lit one retires, no bird is left dim" {
+  set_time_limit(1h)
+  var visit = Visit()
+  tab = visit.tab
+  visit.paint(east_shallows)
+  visit.run(14)
+  found = visit.twin.birds.last_where(bird => {
+    held = visit.twin.habitat.ledger.origins.held_by(:bird(bird.id))
+    bird.activity is :feeding(_) and held.of[0] == 3 and held.of[1] == 48
+  })
+
+  diner = copy (found else panic("there's no such bird"))
+  tab.click("Look around")
+  visit.click_at(place_of(diner))
+  for _ in 0..2 { tab.press("g") }
+  wait(200ms)
+  expect tab.is_visible("Ground 1 is lit") and tab.is_visible("51 units of pigment")
+  expect tab.texts(css(".shares :is(dt, dd)")) == ["Ground 1", "48", "Unmarked", "3"]
+
+  visit.toggle_scoreboard()
+  tab.click("Paint algae")
+  for at in far_apart[1..] { visit.touch(at) }
+  visit.draw()
+  expect tab.texts(css(".shares :is(dt, dd)")) == ["Unmarked", "51"]
+  expect not tab.is_visible("Ground 1 is lit") and not tab.texts(css(".flag")).has("1")
+  expect is_rose(tab.color_at(css(".spyglass canvas"), 80.0, 45.0))
+  for bird in visit.twin.birds[..6] { expect visit.color_at(place_of(bird)).r > 90 }
+}
+
 test "a click on a bird in flight follows that bird" {
   set_time_limit(1h)
   var visit = Visit()

@@ -2,9 +2,13 @@
 import ../rules/counts { BirdId, NestId }
 import ../rules/pigment { Shade }
 import ./bird { Bird }
+import ./grounds { GroundNumber }
 import ./habitat { Habitat }
 
-pub data Portrait { id: BirdId, shade: Shade, mate: BirdId?, doing: Text }
+// A bird's units of one feeding ground.
+pub data Share { key ground: GroundNumber, units: Size }
+
+pub data Portrait { id: BirdId, shade: Shade, shares: List<Share>, mate: BirdId?, doing: Text }
 
 pub fn Portrait.new(bird: Bird, habitat: Habitat) -> Portrait {
   claim result.id == bird.id and result.shade == habitat.ledger.birds[bird.id]
@@ -13,9 +17,22 @@ pub fn Portrait.new(bird: Bird, habitat: Habitat) -> Portrait {
   Portrait {
     id: bird.id,
     shade: bird.shade(habitat),
+    shares: shares_of(bird.id, habitat),
     mate: habitat.colony.mates.mate_of(bird.id),
     doing: if bird.destination is none { on_the_ground(bird, habitat) } else { in_the_air(bird) },
   }
+}
+
+// The largest comes first, and the older ground where two are equal.
+fn shares_of(bird: BirdId, habitat: Habitat) -> List<Share> {
+  var shares = List<Share>()
+  for rank, units in habitat.ledger.origins.held_by(:bird(bird)).of {
+    if units > 0 {
+      shares.push(Share { ground: habitat.grounds.number_of(rank), units })
+    }
+  }
+
+  shares.sorted_by(share => -share.units)
 }
 
 fn in_the_air(bird: Bird) -> Text {

@@ -1,5 +1,7 @@
+import ./brush
+import ./helpers { far_apart }
 import ./ticks { ticks_per_second }
-import ./world { World }
+import ./world { World, give_pigment }
 
 test "the first bird that the page follows goes through its whole story, in order" {
   var world = World(1), story = List<Text>()
@@ -24,4 +26,21 @@ test "the first bird that the page follows goes through its whole story, in orde
     "Seeing its chick off",
     "Flying back to the flock",
   ]
+}
+
+fn shares_in(world: World, id: BirdId) -> List<(Int, Int)> {
+  Portrait(world.birds[id], world.habitat).shares
+    .map(share => (Int(share.ground), Int(share.units)))
+}
+
+test "a bird's units are listed by ground, with the largest first, and then the oldest" {
+  var world = World(1)
+  expect shares_in(world, 0) == []
+
+  for at in far_apart[..6] { brush.dab(at, 56, 600, edit world) }
+  for rank, units in [7, 9, 0, 12, 0, 9] { give_pigment(edit world, 0, units, ground: rank) }
+  expect shares_in(world, 0) == [(3, 12), (1, 9), (5, 9), (0, 7)]
+
+  brush.dab(far_apart[6], 56, 600, edit world)
+  expect shares_in(world, 0) == [(0, 16), (3, 12), (5, 9)]
 }

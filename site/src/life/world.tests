@@ -3,8 +3,8 @@ import ./brush
 import ./helpers { paint_three_blooms, run_for }
 
 // These three set a scene for other files' tests, which can't reach into a world.
-pub fn give_pigment(edit world: World, id: BirdId, units: Algae) {
-  world.habitat.ledger.paint(0, units, unmarked)
+pub fn give_pigment(edit world: World, id: BirdId, units: Algae, ground: Rank = unmarked) {
+  world.habitat.ledger.paint(0, units, ground)
   world.habitat.ledger.move(:algae(0), :bird(id), units)
 }
 

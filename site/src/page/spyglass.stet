@@ -4,6 +4,7 @@ import graphics
 import icons { Icon }
 import shading { Camera2d, Vec2, srgb, vec2 }
 import ../life/census { hue_of }
+import ../life/grounds
 import ../life/habitat { first_bloom }
 import ../life/portrait { Portrait }
 import ../life/world { World }
@@ -72,6 +73,11 @@ pub view Spyglass() {
       </p>
       <p>{bird.doing}</p>
     </div>
+    <dl class="shares" aria-label="Its units of each feeding ground">
+      for share in bird.shares {
+        <div><dt>{grounds.name_of(share.ground)}</dt><dd>{share.units}</dd></div>
+      }
+    </dl>
     <button
       class="icon small"
       aria-label="Follow another bird"

@@ -35,7 +35,7 @@ main > canvas { position: fixed; inset: 0; width: 100%; height: 100%; touch-acti
 
 .title p { margin: 3px 0 0; font-size: 1rem; }
 .happenings, .hues { display: flex; gap: 0 12px; margin: 0; padding: 0; list-style: none; font-variant-numeric: tabular-nums; }
-.happenings { margin-top: 3px; font-size: 0.8rem; flex-wrap: wrap; }
+.happenings { width: fit-content; margin: 2px 0 -2px -4px; padding: 1px 8px 2px; border-radius: 8px; background: rgb(14 18 28 / 0.94); font-size: 0.8rem; flex-wrap: wrap; }
 .happenings li, .hues li { margin: 0; white-space: nowrap; }
 
 .almanac { margin-top: auto; width: 272px; padding: 10px 12px; font-size: 11.5px; pointer-events: none; user-select: none; }

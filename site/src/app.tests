@@ -547,6 +547,8 @@ test "the keyboard can move the view, paint and open the guide" {
 
   tab.press("?")
   expect tab.is_visible("Flamingos have to earn their pink")
+  expect tab.has_text(css(".guide"), "founds a feeding ground")
+  expect tab.is_visible("Light the next feeding ground")
   tab.click("Back to the lake")
   expect not tab.is_visible("Flamingos have to earn their pink")
 }

@@ -19,6 +19,17 @@ pub view Guide(children: view(), on.close) {
       "adds more."
     </p>
     <p>
+      "A stroke founds a feeding ground and plants its flag, unless it starts within 60 paces of one "
+      "that's there. Its pigment stays that ground's wherever it goes, and a bird or chick belongs to "
+      "the ground that it holds most of. What was here before you is Unmarked. There are six flags at "
+      "most, so a seventh retires the one that has gone longest without paint into Unmarked."
+    </p>
+    <p>
+      "The Feeding grounds panel says where each ground's pigment is now, how large its flock is, how "
+      "often its birds have mated, and how many of its chicks have fledged. Choose a row, or press G, "
+      "to light that flock and dim the rest."
+    </p>
+    <p>
       "Scroll or pinch to zoom, and move with the hand, two fingers or the arrow keys. Click a bird "
       "with the hand to follow it in the spyglass."
     </p>

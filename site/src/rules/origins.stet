@@ -42,12 +42,36 @@ pub fn Origins.held_by(self, holder: Holder) -> read Tally { @holdings[index_of(
 pub fn Origins.ground_of(self, holder: Holder) -> Rank { @held_by(holder).leader() }
 
 pub fn Origins.paint(edit self, to: Holder, ground: Rank, units: Units) {
+  claim every rank: Rank {
+    added = if rank == ground { units } else { 0 }
+    @held_by(to).of[rank] == (old self).held_by(to).of[rank] + added
+      and @given.of[rank] == (old @given).of[rank] + added
+  }
+
+  claim @held_by(to).total() == (old self).held_by(to).total() + units
+  claim every other: Holder {
+    other == to or identical(@held_by(other), (old self).held_by(other))
+  }
+
   @holdings[index_of(to)].of[ground] += units
   @given.of[ground] += units
 }
 
 pub fn Origins.move(edit self, from: Holder, to: Holder, units: Units) {
   proved require from != to, 0 < units <= @held_by(from).total()
+
+  // Each unit that leaves one holder reaches the other, and is still of the same ground.
+  spec moved = (old self).held_by(from).split(units)
+  claim every rank: Rank {
+    @held_by(from).of[rank] == (old self).held_by(from).of[rank] - moved.of[rank]
+      and @held_by(to).of[rank] == (old self).held_by(to).of[rank] + moved.of[rank]
+  }
+
+  claim @held_by(from).total() == (old self).held_by(from).total() - units
+  claim @held_by(to).total() == (old self).held_by(to).total() + units
+  claim every other: Holder {
+    other == from or other == to or identical(@held_by(other), (old self).held_by(other))
+  }
 
   parts = @held_by(from).split(units)
   @holdings[index_of(from)].subtract(parts)
@@ -56,9 +80,36 @@ pub fn Origins.move(edit self, from: Holder, to: Holder, units: Units) {
 
 pub fn Origins.retire(edit self, retired: Rank) {
   proved require retired != unmarked
+  claim @given.is_after_retiring(retired, old @given)
+  claim every holder: Holder {
+    @held_by(holder).is_after_retiring(retired, (old self).held_by(holder))
+  }
 
+  spec before = @holdings
   for edit held in @holdings { held.retire(retired) }
   @given.retire(retired)
+  prove every rank: Rank { @holdings.sum(held => held.of[rank]) == @given.of[rank] } by {
+    sums_follow_retirement(before, @holdings, retired, rank)
+  }
+}
+
+proof fn sums_follow_retirement(before: [Tally], after: [Tally], retired: Rank, rank: Rank) {
+  require retired != unmarked, before.size == after.size
+  require every index, held in after { held.is_after_retiring(retired, before[index]) }
+  claim after.sum(held => held.of[rank])
+    == if rank == unmarked {
+      before.sum(held => held.of[unmarked]) + before.sum(held => held.of[retired])
+    } else if rank < retired {
+      before.sum(held => held.of[rank])
+    } else if rank < tally.most_flags {
+      before.sum(held => held.of[rank + 1])
+    } else {
+      0
+    }
+
+  if before.size > 0 {
+    sums_follow_retirement(before[..before.size - 1], after[..after.size - 1], retired, rank)
+  }
 }
 
 // Where each ground's units are now, by rank.

@@ -24,6 +24,7 @@ pub fn Tally.total(self) -> Int { @of.sum() }
 
 pub fn Tally.add(edit self, other: Tally) {
   claim every rank: Rank { @of[rank] == (old @of)[rank] + other.of[rank] }
+  claim @total() == (old self).total() + other.total()
 
   for rank in 0..rank_count { @of[rank] += other.of[rank] }
 }
@@ -31,6 +32,7 @@ pub fn Tally.add(edit self, other: Tally) {
 pub fn Tally.subtract(edit self, other: Tally) {
   proved require every rank: Rank { other.of[rank] <= @of[rank] }
   claim every rank: Rank { @of[rank] == (old @of)[rank] - other.of[rank] }
+  claim @total() == (old self).total() - other.total()
 
   for rank in 0..rank_count { @of[rank] -= other.of[rank] }
 }
@@ -56,16 +58,7 @@ pub fn Tally.split(self, units: Size) -> Tally {
 
   // Each part is the ground's share, rounded down or else up.
   claim every rank: Rank { @rounding(units, result, rank) is 0 | 1 }
-
-  // No part is rounded up while one that has a better right to it is rounded down.
-  claim every up: Rank {
-    every down: Rank {
-      if @rounding(units, result, up) > @rounding(units, result, down) {
-        @remainder(units, up) > @remainder(units, down)
-          or (@remainder(units, up) == @remainder(units, down) and up < down)
-      }
-    }
-  }
+  claim @rounds_fairly(units, result)
 
   // No ground gives more than it has.
   claim every rank: Rank { result.of[rank] <= @of[rank] }
@@ -73,17 +66,51 @@ pub fn Tally.split(self, units: Size) -> Tally {
   total = @total()
   var parts = Tally {}, remainders = Tally {}
   for rank in 0..rank_count {
+    invariant parts.of[..rank].sum() * total + remainders.of[..rank].sum()
+      == @of[..rank].sum() * units
+    invariant every done in 0..rank {
+      @rounding(units, parts, done) == 0 and remainders.of[done] == @remainder(units, done)
+    }
+
     parts.of[rank] = @of[rank] * units / total
     remainders.of[rank] = @of[rank] * units % total
   }
 
-  for _ in 0..units - parts.total() {
+  for placed in parts.total()..units {
+    // The remainders that haven't been used cover the units that are still left over.
+    invariant parts.total() == placed and remainders.total() >= (units - placed) * total
+    invariant every rank: Rank {
+      if @rounding(units, parts, rank) == 0 {
+        remainders.of[rank] == @remainder(units, rank)
+      } else {
+        @rounding(units, parts, rank) == 1
+          and remainders.of[rank] == 0
+          and @remainder(units, rank) > 0
+      }
+    }
+
+    invariant @rounds_fairly(units, parts)
+
     rank = remainders.leader()
     parts.of[rank] += 1
     remainders.of[rank] = 0
   }
 
   parts
+}
+
+// No part is rounded up while one that has a better right to it is rounded down.
+spec fn Tally.rounds_fairly(self, units: Int, parts: Tally) -> Bool {
+  require @total() > 0
+
+  every up: Rank {
+    every down: Rank {
+      if @rounding(units, parts, up) > @rounding(units, parts, down) {
+        @remainder(units, up) > @remainder(units, down)
+          or (@remainder(units, up) == @remainder(units, down) and up < down)
+      }
+    }
+  }
 }
 
 spec fn Tally.rounding(self, units: Int, parts: Tally, rank: Rank) -> Int {
@@ -98,17 +125,21 @@ spec fn Tally.remainder(self, units: Int, rank: Rank) -> Int {
   @of[rank] * units % @total()
 }
 
-// What a rank has once a ground has retired. Unmarked gains all that was that ground's, and every
-// other ground keeps just what it had.
-pub spec fn Tally.after_retiring(self, retired: Rank, rank: Rank) -> Int {
-  if rank == unmarked { return @of[unmarked] + @of[retired] }
-  if rank < retired { @of[rank] } else if rank < most_flags { @of[rank + 1] } else { 0 }
+// Unmarked has gained all that was the retired ground's, and every other has just what it had.
+pub spec fn Tally.is_after_retiring(self, retired: Rank, before: Tally) -> Bool {
+  keeps_others = every rank in 1..most_flags {
+    @of[rank] == before.of[if rank < retired { rank } else { rank + 1 }]
+  }
+
+  @of[unmarked] == before.of[unmarked] + before.of[retired]
+    and keeps_others
+    and @of[most_flags] == 0
+    and @total() == before.total()
 }
 
 pub fn Tally.retire(edit self, retired: Rank) {
   proved require retired != unmarked
-  claim every rank: Rank { @of[rank] == (old self).after_retiring(retired, rank) }
-  claim @total() == (old self).total()
+  claim @is_after_retiring(retired, old self)
 
   @of[unmarked] += @of[retired]
   for rank in retired..most_flags { @of[rank] = @of[rank + 1] }

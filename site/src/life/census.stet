@@ -2,7 +2,7 @@
 import fields
 import ../rules/counts { bird_count }
 import ../rules/pigment { Shade, Totals }
-import ../rules/tally { Tally }
+import ../rules/tally { Rank, Tally }
 import ./grounds { Flag, GroundNumber }
 import ./habitat { Habitat }
 import ./world { World }
@@ -49,6 +49,18 @@ pub fn Census.new(world: World) -> Census {
   spec ledger = world.habitat.ledger
   claim result.pigment == ledger.totals()
   claim result.at_start == ledger.at_start and result.painted == ledger.painted
+
+  // Each row's units add up to what its ground was given.
+  claim every rank, row in result.grounds {
+    row.given == ledger.origins.given.of[rank]
+      and row.pigment.algae + row.pigment.birds + row.pigment.chicks + row.pigment.feathers
+        == row.given
+  }
+
+  // A ground that has no row has no pigment.
+  claim every rank: Rank {
+    rank < result.grounds.size or ledger.origins.given.of[rank] == 0
+  }
 
   habitat = world.habitat
   var by_band: List<Size> = List.filled(bands, 0), by_hue: List<Size> = [0, 0, 0]

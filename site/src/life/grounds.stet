@@ -27,7 +27,7 @@ pub type Grounds {
   raised_on: List<GroundNumber>,
   paintings: Size = 0,
 } where raised_on.size == nest_count
-  claim @flags.size <= most_flags
+  claim @flags.size <= 6
   // The flags are in order of age, and no two have the same number.
   claim every flag in @flags { 1 <= flag.number <= @founded }
   claim every later in 0..@flags.size {

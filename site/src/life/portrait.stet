@@ -13,6 +13,7 @@ pub data Portrait { id: BirdId, shade: Shade, shares: List<Share>, mate: BirdId?
 pub fn Portrait.new(bird: Bird, habitat: Habitat) -> Portrait {
   claim result.id == bird.id and result.shade == habitat.ledger.birds[bird.id]
   claim result.mate == habitat.colony.mates.mate_of(bird.id)
+  claim result.shares.sum(share => share.units) == result.shade
 
   Portrait {
     id: bird.id,
@@ -25,8 +26,14 @@ pub fn Portrait.new(bird: Bird, habitat: Habitat) -> Portrait {
 
 // The largest comes first, and the older ground where two are equal.
 fn shares_of(bird: BirdId, habitat: Habitat) -> List<Share> {
+  claim result.sum(share => share.units) == habitat.ledger.birds[bird]
+  claim every later in 1..result.size { result[later - 1].units >= result[later].units }
+
+  held = habitat.ledger.origins.held_by(:bird(bird))
   var shares = List<Share>()
-  for rank, units in habitat.ledger.origins.held_by(:bird(bird)).of {
+  for rank, units in held.of {
+    invariant shares.sum(share => share.units) == held.of[..rank].sum()
+
     if units > 0 {
       shares.push(Share { ground: habitat.grounds.number_of(rank), units })
     }

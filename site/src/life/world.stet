@@ -1,7 +1,7 @@
 // The lake and its birds, a tick at a time.
 import shading { Vec2, vec2 }
 import ../rules/counts { BirdId, Cell, NestId, bird_count, nest_count }
-import ../rules/pigment { Algae, thickest_algae }
+import ../rules/pigment { Algae, Holder, thickest_algae }
 import ../rules/tally { Rank, most_flags }
 import ./bird { Bird }
 import ./books
@@ -97,6 +97,21 @@ pub fn World.paint(edit self, cell: Cell, units: Algae, middle: Vec2, edit groun
 
   claim if old ground is not none { ground == old ground }
 
+  // No unit that was already there changes ground, unless this founds a seventh.
+  claim if @habitat.grounds.founded == old @habitat.grounds.founded
+      or old @habitat.grounds.flags.size < 6 {
+    every holder: Holder {
+      every rank: Rank {
+        is_painted = holder == :algae(cell)
+          and ground is some(number)
+          and rank == @habitat.grounds.rank_of(number)
+        added = if is_painted { @habitat.ledger.painted - old @habitat.ledger.painted } else { 0 }
+        @habitat.ledger.origins.held_by(holder).of[rank]
+          == (old @habitat.ledger.origins).held_by(holder).of[rank] + added
+      }
+    }
+  }
+
   has_room = @habitat.ledger.algae[cell] < thickest_algae
   if units == 0 or not has_room or not @habitat.shallows.has(lake.center_of(cell)) { return }
   number = ground else @habitat.grounds.nearest(middle) else @found_ground(middle)
@@ -107,6 +122,21 @@ pub fn World.paint(edit self, cell: Cell, units: Algae, middle: Vec2, edit groun
 }
 
 fn World.found_ground(edit self, at: Vec2) -> GroundNumber {
+  // A seventh flag retires the stalest ground, whose units and figures all pass to Unmarked.
+  spec before = old @habitat
+  claim if before.grounds.flags.size == 6 {
+    retired = before.grounds.stalest()
+    passes_units = every holder: Holder {
+      @habitat.ledger.origins.held_by(holder)
+        .is_after_retiring(retired, before.ledger.origins.held_by(holder))
+    }
+
+    passes_units
+      and @habitat.grounds.mated.is_after_retiring(retired, before.grounds.mated)
+      and @habitat.grounds.fledged.is_after_retiring(retired, before.grounds.fledged)
+      and identical(@habitat.grounds.flags[..5], before.grounds.flags.without(retired - 1))
+  }
+
   if @habitat.grounds.flags.size == most_flags {
     stalest = @habitat.grounds.stalest()
     @habitat.ledger.retire(stalest)

@@ -57,21 +57,28 @@ pub fn Origins.paint(edit self, to: Holder, ground: Rank, units: Units) {
   @given.of[ground] += units
 }
 
+// Each unit that has left one holder has reached the other, and is still of the same ground.
+pub spec fn Origins.has_moved(self, before: Origins, from: Holder, to: Holder, units: Int) -> Bool {
+  require 0 <= units <= before.held_by(from).total()
+
+  parts = if units == 0 { Tally {} } else { before.held_by(from).split(units) }
+  keeps_grounds = every rank: Rank {
+    @held_by(from).of[rank] == before.held_by(from).of[rank] - parts.of[rank]
+      and @held_by(to).of[rank] == before.held_by(to).of[rank] + parts.of[rank]
+  }
+
+  leaves_others = every other: Holder {
+    other == from or other == to or identical(@held_by(other), before.held_by(other))
+  }
+
+  keeps_grounds and leaves_others
+}
+
 pub fn Origins.move(edit self, from: Holder, to: Holder, units: Units) {
   proved require from != to, 0 < units <= @held_by(from).total()
-
-  // Each unit that leaves one holder reaches the other, and is still of the same ground.
-  spec moved = (old self).held_by(from).split(units)
-  claim every rank: Rank {
-    @held_by(from).of[rank] == (old self).held_by(from).of[rank] - moved.of[rank]
-      and @held_by(to).of[rank] == (old self).held_by(to).of[rank] + moved.of[rank]
-  }
-
+  claim @has_moved(old self, from, to, units)
   claim @held_by(from).total() == (old self).held_by(from).total() - units
   claim @held_by(to).total() == (old self).held_by(to).total() + units
-  claim every other: Holder {
-    other == from or other == to or identical(@held_by(other), (old self).held_by(other))
-  }
 
   parts = @held_by(from).split(units)
   @holdings[index_of(from)].subtract(parts)

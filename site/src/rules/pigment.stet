@@ -109,6 +109,9 @@ pub fn Ledger.move(edit self, from: Holder, to: Holder, wanted: Units) {
 
   claim @painted == old @painted and @at_start == old @at_start
 
+  // The units that really move are split, and no unit changes its ground.
+  claim @origins.has_moved(old @origins, from, to, moved)
+
   units = min(wanted, min(@held_by(from), capacity(to) - @held_by(to)))
   if units == 0 { return }
   @origins.move(from, to, units)

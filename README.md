@@ -10,8 +10,10 @@ It's written in Stet, and needs a browser that has WebGPU.
 
 ## What you can do
 - **Paint** by dragging. A quick stroke turns many birds rose, and holding still makes a thick bloom that turns them coral. If the view moves while the brush is down, it goes on from whatever is under it now.
+- **See what each bloom did.** A stroke founds a feeding ground, with a numbered flag. The Feeding grounds panel gives each one's units and where they are now, its flock, how often its birds have mated, and its fledged chicks. It folds away, and starts folded on a phone.
+- **Light a ground** by choosing its row, or press `G` for each in turn. Its birds and chicks keep their colors, and all others are dimmed. Shed feathers fade too, since from afar they'd pass for the flock.
 - **Zoom** with the wheel or a pinch, until you can see each bird's neck and shadow. Move with the hand tool, the right button, two fingers or the arrow keys.
-- **Follow a bird** by clicking it with the hand, or press `F` for the one in the middle of the view. The spyglass stays on it, and says what it's doing.
+- **Follow a bird** by clicking it with the hand, or press `F` for the one in the middle of the view. The spyglass stays on it, says what it's doing, and lists its units by ground.
 - **Pause or hurry** time. Press `?` for the keys.
 - **Leave it alone.** There's one bloom at the start, shed feathers rot and feed wild ones, and a fish eagle flushes the flocks.
 
@@ -45,6 +47,11 @@ The page can change the world only by stepping it or painting it, so the proofs 
 - Grounds are numbered from 1, and no number is used twice. A seventh flag retires the ground that has gone longest without paint, and all its pigment and figures pass to Unmarked.
 - A unit keeps its ground through everything else. Units that move are split in proportion to what the giver holds. Each part is rounded down, and the units left over go, one each, to the largest remainders.
 - A bird or chick belongs to the ground that it holds most of now, or to Unmarked if it has no pigment. Mated counts each partner for the ground that it belonged to when they paired. Fledged counts a chick as it leaves, for the ground that it belonged to when it had just grown.
+- Proved: in every bird, chick, feather and patch of the lake, the grounds' units add up to the pigment that's there. Each ground's units add up to just what it was given. So do the four figures in each row that the panel is given, and no ground with pigment lacks a row. The spyglass's figures add up to its bird's pigment.
+- Proved: every move is split by the rule above, and takes no more of a ground than the giver has. Neither a move nor painting changes any unit's ground, but for a retirement, which passes just that ground's units, mated and fledged to Unmarked. The compiler checks that only the brush causes one.
+- Proved: there are six flags at most, and each new ground takes the next number. A stroke keeps the ground that it got, and one that adds nothing changes nothing.
+- Only tested: which flag a stroke goes to, and the record of when each ground was last painted. So are the counts of Flock, Mated and Fledged, that each unit is shown under the right heading, and all that the panel, the flags and the light show.
+- Only tested: that the lake unfolds just as it did before there were grounds, whichever is lit.
 
 The ticket that asked for grounds left two questions open, which are answered this way for now:
 - Which ground has gone longest without paint, if the lake was paused? It goes by the order of the painting, and not by the lake's clock, so a ground that you've just painted is never the one to go.
@@ -66,9 +73,9 @@ It's all in site/src.
 
 | Folder | What's in it |
 |-|-|
-| rules | The ledger, the choice of a parade and the record of mates, in whole numbers |
+| rules | The ledger, the ground of each unit in it, the choice of a parade and the record of mates, in whole numbers |
 | life | The simulation, which runs on the CPU. Start with world.stet, whose claims tie the rules to the birds, in the words of books.stet. Each bird takes one turn a second |
 | picture | The shaders, starting from scene.stet. They glide each bird between its turns, and use no images |
 | page | The controls, the panels and the loop that runs each frame |
 
-The page uses Stet's look, icons, dialog, tooltips, shortcuts and gestures, and extra/zoomable's rules and buttons. It leaves that package's `Zoomable` frame, which enlarges a finished picture and pans at every drag, where the lake has to be drawn again at each scale, and a drag paints.
+The page uses Stet's look, icons, dialog, tooltips, shortcuts and gestures, extra/data_table, and extra/zoomable's rules and buttons. It leaves that package's `Zoomable` frame, which enlarges a finished picture and pans at every drag, where the lake has to be drawn again at each scale, and a drag paints.

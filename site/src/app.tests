@@ -450,6 +450,7 @@ test "a click on a bird in flight follows that bird" {
   visit.run(8)
   flier = visit.twin.birds.first_where(bird => bird.track.earlier.altitude > 11)
     else panic("no bird is flying")
+  visit.toggle_scoreboard()
   visit.tab.click("Look around")
   visit.click_at(place_of(flier))
   wait(200ms)
@@ -459,6 +460,7 @@ test "a click on a bird in flight follows that bird" {
 test "a click follows the bird that's drawn there, whatever it's doing, paused or not" {
   set_time_limit(1h)
   var visit = Visit(), dice = Dice(1), kinds_clicked = Set<Text>()
+  visit.toggle_scoreboard()
   visit.tab.click("Look around")
   for _ in 0..8 {
     visit.hurry(9)

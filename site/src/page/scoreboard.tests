@@ -105,13 +105,14 @@ fn paint_six_gluts(tab: BrowserTab) {
 test "on a phone it starts folded, and opens clear of the controls, with figures in the millions" {
   set_time_limit(1h)
   tab = open_on_phone(390, 800)
-  expect tab.is_visible("Feeding grounds") and not tab.is_visible("Unmarked")
+  expect tab.is_visible("Feeding grounds") and not tab.is_visible(css(".scoreboard table"))
 
   paint_six_gluts(tab)
   tab.press("h")
   wait(8s)
   tab.press("p")
   tab.tap(css(".scoreboard summary"))
+  expect tab.is_visible(css(".scoreboard table"))
   given = numbers_in(tab, ".scoreboard tbody tr > :nth-child(2)")
   expect given[1..6].all(units => units > 1_000_000)
 
@@ -142,5 +143,5 @@ test "on a phone it starts folded, and opens clear of the controls, with figures
 test "it starts folded on a phone that's on its side too" {
   set_time_limit(1h)
   tab = open_on_phone(800, 360)
-  expect tab.is_visible("Feeding grounds") and not tab.is_visible("Unmarked")
+  expect tab.is_visible("Feeding grounds") and not tab.is_visible(css(".scoreboard table"))
 }

@@ -8,6 +8,7 @@ test "after a glut, the pigment's figures are clear of each other at any width" 
   set_time_limit(1h)
   visit = Visit()
   tab = visit.tab
+  visit.toggle_scoreboard()
   visit.point_at(vec2(100, 300))
   tab.pointer_down()
   for row in 0..60 {

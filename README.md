@@ -10,6 +10,7 @@ It's written in Stet, and needs a browser that has WebGPU.
 
 ## What you can do
 - **Paint** by dragging. A quick stroke turns many birds rose, and holding still makes a thick bloom that turns them coral. If the view moves while the brush is down, it goes on from whatever is under it now.
+- **Undo** your latest stroke, or dab from the keyboard, with the toolbar's button or `U`. It works with either tool, paused or not, however long ago you painted.
 - **See what each bloom did.** A stroke founds a feeding ground, with a numbered flag. The Feeding grounds panel gives each one's units and where they are now, its flock, how often its birds have mated, and its fledged chicks. It folds away, and starts folded on a phone.
 - **Light a ground** by choosing its row, or press `G` for each in turn. Its birds and chicks keep their colors, and all others are dimmed. Shed feathers fade too, since from afar they'd pass for the flock.
 - **Zoom** with the wheel or a pinch, until you can see each bird's neck and shadow. Move with the hand tool, the right button, two fingers or the arrow keys.
@@ -45,6 +46,8 @@ The page can change the world only by stepping it or painting it, so the proofs 
 **Every unit of pigment is of one feeding ground.** What was there at the start is Unmarked, which has no flag. Every tie goes to the older ground, and Unmarked is the oldest. Birds know nothing of grounds.
 - A stroke gets its ground when it first adds algae: that of the nearest flag within 60 paces of the brush's middle, or else a new one, with a flag there. A stroke that adds nothing changes nothing.
 - Grounds are numbered from 1, and no number is used twice. A seventh flag retires the ground that has gone longest without paint, and all its pigment and figures pass to Unmarked.
+- Longest without paint goes by the order of the painting, and not by the lake's clock, so even in a pause, a ground that you've just painted is never the one to go.
+- If a stroke's own ground retires while the brush is still down, the rest of the stroke is Unmarked, like all else that was that ground's.
 - A unit keeps its ground through everything else. Units that move are split in proportion to what the giver holds. Each part is rounded down, and the units left over go, one each, to the largest remainders.
 - A bird or chick belongs to the ground that it holds most of now, or to Unmarked if it has no pigment. Mated counts each partner for the ground that it belonged to when they paired. Fledged counts a chick as it leaves, for the ground that it belonged to when it had just grown.
 - Proved: in every bird, chick, feather and patch of the lake, the grounds' units add up to the pigment that's there. Each ground's units add up to just what it was given. So do the four figures in each row that the panel is given, and no ground with pigment lacks a row. The spyglass's figures add up to its bird's pigment.
@@ -53,9 +56,17 @@ The page can change the world only by stepping it or painting it, so the proofs 
 - Only tested: which flag a stroke goes to, and the record of when each ground was last painted. So are the counts of Flock, Mated and Fledged, that each unit is shown under the right heading, and all that the panel, the flags and the light show.
 - Only tested: that the lake unfolds just as it did before there were grounds, whichever is lit.
 
-The ticket that asked for grounds left two questions open, which are answered this way for now:
-- Which ground has gone longest without paint, if the lake was paused? It goes by the order of the painting, and not by the lake's clock, so a ground that you've just painted is never the one to go.
-- What does a stroke paint if its own ground is retired while the brush is still down? The rest of it is Unmarked, like all else that was that ground's.
+**Undo takes back the latest stroke that added any algae,** and never more from a patch of the lake than that stroke put there.
+- The stroke's algae leave the water at once, and the painted figure and its ground's row go down to match. Algae that it was painted over stay.
+- If the stroke founded a ground, that flag, row and light go with it. Its number isn't used again.
+- An undone stroke doesn't count in deciding which ground has gone longest without paint.
+- Only that one stroke can be undone, and there's no redo. Undo is disabled before the first stroke, after an undo until the next stroke adds algae, and while the brush is down.
+- Undo moves no bird, and breaks up no parade or pair. If a stroke is undone before the lake's next step, the birds go on just as if it had never been painted.
+
+The ticket that asked for Undo left three questions open, which are answered this way for now:
+- What about the algae that birds have already eaten? Those units stay in the lake, and still count as painted, even once they've rotted into a wild bloom. If the stroke founded their ground, it retires, so they pass to Unmarked with its figures. Where a stroke lies over older algae of its own ground, the birds eat the stroke's first.
+- If the stroke's flag was a seventh, does the ground that it retired come back? No. Its units have been mixed with Unmarked's, so five flags are left.
+- Which is the latest, if you dab from the keyboard while the brush is down? The brush's stroke, since it ends last, unless it adds no algae at all. The dab's algae stay.
 
 These are only tested too:
 - Algae grow only in the shallows.

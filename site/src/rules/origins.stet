@@ -1,5 +1,6 @@
 // Which feeding ground each unit of pigment is of.
-import ./counts { bird_count, cell_count, feather_count, nest_count }
+import ./coat { Coat }
+import ./counts { Cell, bird_count, cell_count, feather_count, nest_count }
 import ./pigment { Algae, Holder, Shade, Totals, Units }
 import ./tally { Rank, Tally, unmarked }
 
@@ -10,8 +11,11 @@ const first_feather = first_chick + nest_count
 const first_litter = first_feather + feather_count
 const holder_count = first_litter + cell_count
 
-pub type Origins { holdings: List<Tally>, pub readonly given: Tally }
-  where holdings.size == holder_count
+pub type Origins {
+  holdings: List<Tally>,
+  pub readonly given: Tally,
+  pub readonly coat: Coat = Coat(unmarked),
+} where holdings.size == holder_count
   // Each ground's units add up to just what it was given.
   claim every rank: Rank { @holdings.sum(held => held.of[rank]) == @given.of[rank] }
 
@@ -57,6 +61,18 @@ pub fn Origins.paint(edit self, to: Holder, ground: Rank, units: Units) {
   @given.of[ground] += units
 }
 
+pub fn Origins.begin_coat(edit self, ground: Rank) { @coat = Coat(ground) }
+
+// Counts units that have just been painted as the coat's.
+pub fn Origins.add_to_coat(edit self, cell: Cell, units: Units) { @coat.lay(cell, units) }
+
+// Takes what's left of the coat out of a cell.
+pub fn Origins.unpaint(edit self, cell: Cell) {
+  @holdings[index_of(:algae(cell))].of[@coat.ground] -= @coat.left_in(cell)
+  @given.of[@coat.ground] -= @coat.left_in(cell)
+  @coat.clear(cell)
+}
+
 // Each unit that has left one holder has reached the other, and is still of the same ground.
 pub spec fn Origins.has_moved(self, before: Origins, from: Holder, to: Holder, units: Int) -> Bool {
   require 0 <= units <= before.held_by(from).total()
@@ -83,6 +99,7 @@ pub fn Origins.move(edit self, from: Holder, to: Holder, units: Units) {
   parts = @held_by(from).split(units)
   @holdings[index_of(from)].subtract(parts)
   @holdings[index_of(to)].add(parts)
+  if from is :algae(cell) { @coat.wear(cell, parts.of[@coat.ground]) }
 }
 
 pub fn Origins.retire(edit self, retired: Rank) {
@@ -95,6 +112,7 @@ pub fn Origins.retire(edit self, retired: Rank) {
   spec before = @holdings
   for edit held in @holdings { held.retire(retired) }
   @given.retire(retired)
+  @coat.follow_retirement(retired)
   prove every rank: Rank { @holdings.sum(held => held.of[rank]) == @given.of[rank] } by {
     sums_follow_retirement(before, @holdings, retired, rank)
   }

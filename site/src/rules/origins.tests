@@ -43,22 +43,27 @@ const holders: List<Holder> = [
   :litter(cell_count - 1),
 ]
 
-// A slow model, in which a holder has a list of its units, and each of those is its ground's rank.
-fn take_units(edit units: List<Int>, count: Int) -> List<Int> {
+// A slow model, in which a holder has a list of its units.
+data Unit { ground: Int, is_of_coat: Bool = false }
+
+fn count_of(units: [Unit], ground: Int) -> Size { units.count(unit => unit.ground == ground) }
+
+fn take_units(edit units: List<Unit>, count: Int) -> List<Unit> {
   grounds = List.filled_by(rank_count, ground => ground)
-  shares = grounds.map(ground => units.count(unit => unit == ground) * count)
+  shares = grounds.map(ground => count_of(units, ground) * count)
   var taken = grounds.flat_map(ground => List.filled(shares[ground] / units.size, ground))
   by_remainder = grounds.sorted_by(ground => (-(shares[ground] % units.size), ground))
   taken.extend(by_remainder[..count - taken.size])
-  for unit in taken {
-    _ = units.remove(units.find(unit) else panic("it has no such unit"))
+  for ground in taken {
+    index = units.find(Unit { ground, is_of_coat: true }) else units.find(Unit { ground })
+    _ = units.remove(index else panic("it has no such unit"))
   }
 
-  taken
+  taken.map(ground => Unit { ground })
 }
 
-test "through any painting, moving and retiring, the origins agree with a list of every unit" {
-  var ledger = empty_ledger(), model = List.filled(holders.size, List<Int>())
+test "through painting, unpainting, moving and retiring, the origins agree with a list of units" {
+  var ledger = empty_ledger(), model = List.filled(holders.size, List<Unit>())
   var dice = random.new(each(1, 2, 3))
   for step in 1..=1_500 {
     (from, to) = (dice.below(holders.size), dice.below(holders.size))
@@ -67,12 +72,26 @@ test "through any painting, moving and retiring, the origins agree with a list o
     if step % 100 == 0 and ground != unmarked {
       ledger.retire(ground)
       for edit held in model {
-        held =
-          held.map(unit => if unit == ground { 0 } else if unit > ground { unit - 1 } else { unit })
+        for edit unit in held {
+          if unit.ground == ground {
+            unit.ground = 0
+          } else if unit.ground > ground {
+            unit.ground -= 1
+          }
+        }
       }
+    } else if step % 70 == 1 {
+      ledger.begin_coat(ground)
+      for edit held in model { held = held.map(unit => Unit { ground: unit.ground }) }
+    } else if step % 110 == 9 {
+      ledger.unpaint()
+      for edit held in model { held.retain(unit => not unit.is_of_coat) }
     } else if holders[to] is :algae(cell) and step % 2 == 0 {
-      ledger.paint(cell, units, ground)
-      model[to].extend(List.filled(ledger.held_by(holders[to]) - before, ground))
+      is_of_coat = step % 4 == 0
+      rank = if is_of_coat { ledger.origins.coat.ground } else { ground }
+      ledger.paint(cell, units, rank, is_of_coat)
+      added = ledger.held_by(holders[to]) - before
+      model[to].extend(List.filled(added, Unit { ground: rank, is_of_coat }))
     } else if from != to {
       ledger.move(holders[from], holders[to], units)
       moved = ledger.held_by(holders[to]) - before
@@ -85,12 +104,14 @@ test "through any painting, moving and retiring, the origins agree with a list o
     for index, holder in holders {
       expect model[index].size == ledger.held_by(holder)
       expect ledger.origins.held_by(holder)
-        == tally_of(List.filled_by(rank_count, rank => model[index].count(unit => unit == rank)))
+        == tally_of(List.filled_by(rank_count, rank => count_of(model[index], rank)))
     }
+
+    expect ledger.painted == model.sum(held => held.size)
   }
 
   for rank, totals in ledger.origins.totals() {
-    counts = model.map(held => Int(held.count(unit => unit == rank)))
+    counts = model.map(held => Int(count_of(held, rank)))
     expect ledger.origins.given.of[rank] == counts.sum()
     expect totals == Totals {
       algae: counts[..2].sum(),

@@ -1,5 +1,5 @@
 // The ledger of all the pigment in the world, in whole units. Other modules can change it only by
-// `paint`, `move` and `retire`, so its rules hold whatever the birds do.
+// `paint`, `unpaint`, `move` and `retire`, so its rules hold whatever the birds do.
 import fields
 import ./counts {
   BirdId, Cell, FeatherId, NestId, bird_count, cell_count, feather_count, nest_count,
@@ -37,7 +37,8 @@ pub type Ledger {
     and birds.size == bird_count
     and chicks.size == nest_count
     and feathers.size == feather_count
-  // Every unit was there at the start or has been painted since, and none is ever lost.
+  // Every unit was there at the start or has been painted since, and none is ever lost. What has
+  // been unpainted no longer counts as painted.
   claim @algae.sum() + @birds.sum() + @chicks.sum() + @feathers.sum() + @litter.sum()
     == @at_start + @painted
   // Wherever there's pigment, the grounds' units add up to it.
@@ -83,8 +84,12 @@ table capacity(holder: Holder) -> Units {
   else       => deepest_shade
 }
 
+// Begins the coat that `unpaint` would take back. The last one is there for good.
+pub fn Ledger.begin_coat(edit self, ground: Rank) { @origins.begin_coat(ground) }
+
 // Adds as many of these units to a cell's algae as it has room for.
-pub fn Ledger.paint(edit self, cell: Cell, units: Algae, ground: Rank) {
+pub fn Ledger.paint(edit self, cell: Cell, units: Algae, ground: Rank, is_of_coat: Bool = false) {
+  proved require if is_of_coat { ground == @origins.coat.ground }
   claim @algae[cell] == min(old @algae[cell] + units, thickest_algae)
   claim @painted - old @painted == @algae[cell] - old @algae[cell]
   claim every other: Holder {
@@ -95,6 +100,17 @@ pub fn Ledger.paint(edit self, cell: Cell, units: Algae, ground: Rank) {
   @algae[cell] += added
   @painted += added
   @origins.paint(:algae(cell), ground, added)
+  if is_of_coat { @origins.add_to_coat(cell, added) }
+}
+
+// Takes what's left of the coat out of the water.
+pub fn Ledger.unpaint(edit self) {
+  for cell in 0..cell_count {
+    units = @origins.coat.left_in(cell)
+    @algae[cell] -= units
+    @painted -= units
+    @origins.unpaint(cell)
+  }
 }
 
 // Moves as many of the wanted units as one holder has, and the other has room for.

@@ -1,7 +1,7 @@
 // Painting algae, which is the only way that pigment enters the world.
 import shading { Vec2, saturate }
 import ../rules/pigment
-import ./grounds { GroundNumber }
+import ./grounds { Mark }
 import ./lake
 import ./world { World }
 
@@ -10,9 +10,9 @@ const units_at_touch = 600
 const units_per_dab = 150
 const units_per_second = 1_300
 
-// A stroke that's under way. `at` is where its last dab was, and it has no `ground` until it has
+// A stroke that's under way. `at` is where its last dab was, and it has no `mark` until it has
 // added some algae.
-pub type Stroke { at: Vec2, radius: F32, ground: GroundNumber? = none }
+pub type Stroke { at: Vec2, radius: F32, mark: Mark? = none }
 
 pub fn Stroke.begin(at: Vec2, radius: F32, edit world: World) -> Stroke {
   var stroke = Stroke { at, radius }
@@ -48,6 +48,6 @@ fn Stroke.dab(edit self, units: F32, edit world: World) {
     at = lake.center_of(cell)
     share = saturate(1 - (at - @at).length_squared() / (@radius * @radius)).powi(2)
     added = (units * share + 0.5).to_int_clamped(0, pigment.thickest_algae)
-    world.paint(cell, added, @at, edit @ground)
+    world.paint(cell, added, @at, edit @mark)
   }
 }

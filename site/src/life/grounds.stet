@@ -17,6 +17,13 @@ pub fn name_of(number: GroundNumber) -> Text {
 // `last_painted` is what the count of paintings was when this ground last had one.
 pub data Flag { number: GroundNumber, at: Vec2, last_painted: Size }
 
+// What a stroke is known by, once it has added algae. `began` is what the count of paintings was
+// then, so no two strokes have the same mark.
+pub data Mark { ground: GroundNumber, began: Size }
+
+// The stroke that can be undone. `last_painted` is what its ground's flag would have without it.
+pub data Undoable { mark: Mark, is_founder: Bool, last_painted: Size }
+
 // Unmarked has no flag, so a flag's rank is one more than its index. `raised_on` has, for each
 // nest, the ground that its latest chick belonged to when it had just grown.
 pub type Grounds {
@@ -24,8 +31,9 @@ pub type Grounds {
   pub readonly founded: Size = 0,
   pub readonly mated: Tally = Tally {},
   pub readonly fledged: Tally = Tally {},
+  pub readonly undoable: Undoable? = none,
+  pub readonly paintings: Size = 0,
   raised_on: List<GroundNumber>,
-  paintings: Size = 0,
 } where raised_on.size == nest_count
   claim @flags.size <= 6
   // The flags are in order of age, and no two have the same number.
@@ -78,9 +86,29 @@ pub fn Grounds.found(edit self, at: Vec2) -> GroundNumber {
   @founded
 }
 
-pub fn Grounds.note_paint(edit self, rank: Rank) {
+pub fn Grounds.make_undoable(edit self, mark: Mark, is_founder: Bool) {
+  last_painted = @flags[@rank_of(mark.ground) - 1].last_painted
+  @undoable = Undoable { mark, is_founder, last_painted }
+}
+
+pub fn Grounds.note_paint(edit self, mark: Mark) {
   @paintings += 1
-  if rank != unmarked { @flags[rank - 1].last_painted = @paintings }
+  @set_last_painted(mark.ground, @paintings)
+  if edit @undoable is some(other) and other.mark != mark and other.mark.ground == mark.ground {
+    other.last_painted = @paintings
+  }
+}
+
+// Takes the undoable stroke out of the record of paintings, and returns it.
+pub fn Grounds.forget_stroke(edit self) -> Undoable? {
+  stroke = try @undoable.take()
+  @set_last_painted(stroke.mark.ground, stroke.last_painted)
+  stroke
+}
+
+fn Grounds.set_last_painted(edit self, number: GroundNumber, painting: Size) {
+  rank = @rank_of(number)
+  if rank != unmarked { @flags[rank - 1].last_painted = painting }
 }
 
 pub fn Grounds.retire(edit self, rank: Rank) {

@@ -2,11 +2,11 @@
 import shading { Vec2, vec2 }
 import ../rules/counts { BirdId, Cell, NestId, bird_count, nest_count }
 import ../rules/pigment { Algae, Holder, thickest_algae }
-import ../rules/tally { Rank, most_flags }
+import ../rules/tally { Rank, most_flags, unmarked }
 import ./bird { Bird }
 import ./books
 import ./feeding
-import ./grounds { GroundNumber }
+import ./grounds { GroundNumber, Mark }
 import ./lake
 import ./marching
 import ./chicks
@@ -17,7 +17,7 @@ import ./track { Track, Waypoint }
 import ./habitat { Habitat }
 import ./ticks
 
-// Other modules can change it only by `step` and `paint`.
+// Other modules can change it only by `step`, `paint` and `undo`.
 pub type World {
   pub readonly birds: List<Bird>,
   pub readonly habitat: Habitat,
@@ -76,9 +76,9 @@ fn settle(id: BirdId, edit habitat: Habitat) -> Bird {
   Bird { id, lane, haunt: at, track: Track(Waypoint { at, facing }) }
 }
 
-// Algae take hold only in the shallows. `middle` is the middle of the brush, and `ground` is the
+// Algae take hold only in the shallows. `middle` is the middle of the brush, and `mark` is the
 // stroke's, which it gets when it first adds some.
-pub fn World.paint(edit self, cell: Cell, units: Algae, middle: Vec2, edit ground: GroundNumber?) {
+pub fn World.paint(edit self, cell: Cell, units: Algae, middle: Vec2, edit mark: Mark?) {
   // The brush touches no bird, chick, nest or parade.
   claim identical(@birds, old @birds)
   claim identical(@habitat, Habitat {
@@ -92,10 +92,10 @@ pub fn World.paint(edit self, cell: Cell, units: Algae, middle: Vec2, edit groun
 
   // A stroke that adds nothing changes nothing, and one that has a ground keeps it.
   claim if @habitat.ledger.painted == old @habitat.ledger.painted {
-    identical(self, old self) and ground == old ground
+    identical(self, old self) and mark == old mark
   }
 
-  claim if old ground is not none { ground == old ground }
+  claim if old mark is not none { mark == old mark }
 
   // No unit that was already there changes ground, unless this founds a seventh.
   claim if @habitat.grounds.founded == old @habitat.grounds.founded
@@ -103,8 +103,8 @@ pub fn World.paint(edit self, cell: Cell, units: Algae, middle: Vec2, edit groun
     every holder: Holder {
       every rank: Rank {
         is_painted = holder == :algae(cell)
-          and ground is some(number)
-          and rank == @habitat.grounds.rank_of(number)
+          and mark is some(own)
+          and rank == @habitat.grounds.rank_of(own.ground)
         added = if is_painted { @habitat.ledger.painted - old @habitat.ledger.painted } else { 0 }
         @habitat.ledger.origins.held_by(holder).of[rank]
           == (old @habitat.ledger.origins).held_by(holder).of[rank] + added
@@ -114,11 +114,20 @@ pub fn World.paint(edit self, cell: Cell, units: Algae, middle: Vec2, edit groun
 
   has_room = @habitat.ledger.algae[cell] < thickest_algae
   if units == 0 or not has_room or not @habitat.shallows.has(lake.center_of(cell)) { return }
-  number = ground else @habitat.grounds.nearest(middle) else @found_ground(middle)
-  ground = number
-  rank = @habitat.grounds.rank_of(number)
-  @habitat.ledger.paint(cell, units, rank)
-  @habitat.grounds.note_paint(rank)
+  own = mark else @begin_stroke(middle)
+  mark = own
+  rank = @habitat.grounds.rank_of(own.ground)
+  @habitat.ledger.paint(cell, units, rank, is_of_coat: @habitat.grounds.undoable?.mark == own)
+  @habitat.grounds.note_paint(own)
+}
+
+fn World.begin_stroke(edit self, middle: Vec2) -> Mark {
+  nearest = @habitat.grounds.nearest(middle)
+  ground = nearest else @found_ground(middle)
+  mark = Mark { ground, began: @habitat.grounds.paintings }
+  @habitat.grounds.make_undoable(mark, is_founder: nearest is none)
+  @habitat.ledger.begin_coat(@habitat.grounds.rank_of(ground))
+  mark
 }
 
 fn World.found_ground(edit self, at: Vec2) -> GroundNumber {
@@ -137,13 +146,26 @@ fn World.found_ground(edit self, at: Vec2) -> GroundNumber {
       and identical(@habitat.grounds.flags[..5], before.grounds.flags.without(retired - 1))
   }
 
-  if @habitat.grounds.flags.size == most_flags {
-    stalest = @habitat.grounds.stalest()
-    @habitat.ledger.retire(stalest)
-    @habitat.grounds.retire(stalest)
-  }
-
+  if @habitat.grounds.flags.size == most_flags { @retire(@habitat.grounds.stalest()) }
   @habitat.grounds.found(at)
+}
+
+fn World.retire(edit self, ground: Rank) {
+  proved require 1 <= ground <= @habitat.grounds.flags.size
+
+  @habitat.ledger.retire(ground)
+  @habitat.grounds.retire(ground)
+}
+
+pub fn World.can_undo(self) -> Bool { @habitat.grounds.undoable is not none }
+
+// Takes back the latest stroke that added algae. What birds have eaten of it stays in the lake, so
+// a ground that it founded has to retire.
+pub fn World.undo(edit self) {
+  stroke = @habitat.grounds.forget_stroke() else return
+  @habitat.ledger.unpaint()
+  rank = @habitat.grounds.rank_of(stroke.mark.ground)
+  if stroke.is_founder and rank != unmarked { @retire(rank) }
 }
 
 pub fn World.step(edit self) {

@@ -1,4 +1,3 @@
-import ../rules/tally { unmarked }
 import ./brush
 import ./helpers { paint_three_blooms, run_for }
 

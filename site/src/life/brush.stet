@@ -12,12 +12,19 @@ const units_per_second = 1_300
 
 // A stroke that's under way. `at` is where its last dab was, and it has no `mark` until it has
 // added some algae.
-pub type Stroke { at: Vec2, radius: F32, mark: Mark? = none }
+pub type Stroke { at: Vec2, radius: F32, mark: Mark? = none, is_undoable: Bool = true }
 
 pub fn Stroke.begin(at: Vec2, radius: F32, edit world: World) -> Stroke {
   var stroke = Stroke { at, radius }
   stroke.dab(units_at_touch, edit world)
   stroke
+}
+
+// Touches another place while this stroke is under way. That's a stroke of its own, but this one
+// ends later, so if it has added any algae, it's still the one to undo.
+pub fn Stroke.touch_aside(self, at: Vec2, radius: F32, edit world: World) {
+  var aside = Stroke { at, radius, is_undoable: @mark is none }
+  aside.dab(units_at_touch, edit world)
 }
 
 // Moves the brush without painting on the way.
@@ -48,6 +55,6 @@ fn Stroke.dab(edit self, units: F32, edit world: World) {
     at = lake.center_of(cell)
     share = saturate(1 - (at - @at).length_squared() / (@radius * @radius)).powi(2)
     added = (units * share + 0.5).to_int_clamped(0, pigment.thickest_algae)
-    world.paint(cell, added, @at, edit @mark)
+    world.paint(cell, added, @at, edit @mark, @is_undoable)
   }
 }

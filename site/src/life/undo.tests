@@ -1,3 +1,4 @@
+import random
 import shading { Vec2, vec2 }
 import ../rules/counts { cell_count }
 import ../rules/pigment { Totals }
@@ -161,4 +162,79 @@ test "a stroke that's held while birds feed is undone down to the older algae of
   }
 
   expect numbers(world) == [0, 1] and Census(world).grounds[1].pigment.birds > 10_000
+}
+
+test "a stroke is undone whole, and a dab that was made during it stays, and counts as paint" {
+  var world = World(1)
+  for at in far_apart[..6] { dab(edit world, at) }
+  var twin = copy world, stroke = Stroke.begin(far_apart[0], 56, edit world)
+  stroke.touch_aside(far_apart[0], 56, edit world)
+  stroke.hold(each(0, 1), edit world)
+  world.undo()
+  dab(edit twin, far_apart[0])
+  expect has_same_algae(world, twin) and not world.can_undo()
+
+  dab(edit world, far_apart[6])
+  expect numbers(world) == [0, 1, 3, 4, 5, 6, 7]
+}
+
+test "a dab that's made during a stroke is the one to undo if the stroke adds nothing" {
+  var world = World(1), stroke = Stroke.begin(deep_water, 16, edit world)
+  stroke.touch_aside(east_shallows, 56, edit world)
+  stroke.hold(1, edit world)
+  var carried_on = copy world
+  world.undo()
+  expect rows(world) == [(0, 244_066)]
+
+  stroke.drag_to(far_apart[1], edit carried_on)
+  carried_on.undo()
+  expect rows(carried_on) == [(0, 244_066), (1, 30_792)]
+}
+
+test "a stroke whose ground retired under it is undone from Unmarked, and takes no other's flag" {
+  var world = World(1), stroke = Stroke.begin(first_bloom, 56, edit world)
+  for at in far_apart[..6] { stroke.touch_aside(at, 56, edit world) }
+  stroke.hold(1, edit world)
+  world.undo()
+
+  var twin = World(1)
+  for at in far_apart[..6] { dab(edit twin, at) }
+  expect numbers(world) == [0, 2, 3, 4, 5, 6, 7] and has_same_algae(world, twin)
+}
+
+// What the brush is seen to add to each cell.
+fn watch(edit put: List<Int>, edit world: World, paint: fn(edit World)) {
+  before = copy world.habitat.ledger.algae
+  paint(edit world)
+  for cell, units in world.habitat.ledger.algae { put[cell] += units - before[cell] }
+}
+
+test "among any strokes, dabs and steps, Undo takes no more than was put, and touches no bird" {
+  set_time_limit(5m)
+  var world = World(1), dice = random.new(each(1, 2, 3))
+  places = far_apart.map(at => at) + [first_bloom, east_shallows + 30]
+  for _ in 0..40 {
+    (at, other) = (places[dice.below(places.size)], places[dice.below(places.size)])
+    seconds = [0, 0, 2, 9][dice.below(4)]
+    var put = List.filled(cell_count, 0), stroke = Stroke.begin(deep_water, 40, edit world)
+    stroke.jump_to(at, 40)
+    watch(edit put, edit world, (edit it) => stroke.hold(0.3, edit it))
+    if put.sum() == 0 { continue }
+    if dice.below(2) == 0 { stroke.touch_aside(other, 56, edit world) }
+    run_for(edit world, seconds)
+    watch(edit put, edit world, (edit it) => stroke.drag_to(at + 50, edit it))
+    run_for(edit world, seconds)
+    if dice.below(3) == 0 { continue }
+
+    before = copy world
+    world.undo()
+    taken = List.filled_by(
+      cell_count,
+      cell => before.habitat.ledger.algae[cell] - world.habitat.ledger.algae[cell],
+    )
+    for cell, units in taken { expect 0 <= units <= put[cell] }
+    expect seconds > 0 or taken == put
+    expect painted(world) == painted(before) - taken.sum() and has_same_life(world, before)
+    expect rows(world).sum(row => row.1) == 244_066 + painted(world)
+  }
 }

@@ -77,8 +77,16 @@ fn settle(id: BirdId, edit habitat: Habitat) -> Bird {
 }
 
 // Algae take hold only in the shallows. `middle` is the middle of the brush, and `mark` is the
-// stroke's, which it gets when it first adds some.
-pub fn World.paint(edit self, cell: Cell, units: Algae, middle: Vec2, edit mark: Mark?) {
+// stroke's, which it gets when it first adds some. If it's undoable, it then takes the place of
+// the last stroke that was.
+pub fn World.paint(
+  edit self,
+  cell: Cell,
+  units: Algae,
+  middle: Vec2,
+  edit mark: Mark?,
+  is_undoable: Bool,
+) {
   // The brush touches no bird, chick, nest or parade.
   claim identical(@birds, old @birds)
   claim identical(@habitat, Habitat {
@@ -114,19 +122,22 @@ pub fn World.paint(edit self, cell: Cell, units: Algae, middle: Vec2, edit mark:
 
   has_room = @habitat.ledger.algae[cell] < thickest_algae
   if units == 0 or not has_room or not @habitat.shallows.has(lake.center_of(cell)) { return }
-  own = mark else @begin_stroke(middle)
+  own = mark else @begin_stroke(middle, is_undoable)
   mark = own
   rank = @habitat.grounds.rank_of(own.ground)
   @habitat.ledger.paint(cell, units, rank, is_of_coat: @habitat.grounds.undoable?.mark == own)
   @habitat.grounds.note_paint(own)
 }
 
-fn World.begin_stroke(edit self, middle: Vec2) -> Mark {
+fn World.begin_stroke(edit self, middle: Vec2, is_undoable: Bool) -> Mark {
   nearest = @habitat.grounds.nearest(middle)
   ground = nearest else @found_ground(middle)
   mark = Mark { ground, began: @habitat.grounds.paintings }
-  @habitat.grounds.make_undoable(mark, is_founder: nearest is none)
-  @habitat.ledger.begin_coat(@habitat.grounds.rank_of(ground))
+  if is_undoable {
+    @habitat.grounds.make_undoable(mark, is_founder: nearest is none)
+    @habitat.ledger.begin_coat(@habitat.grounds.rank_of(ground))
+  }
+
   mark
 }
 

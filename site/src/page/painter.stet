@@ -80,7 +80,11 @@ pub fn paint(edit world: World, seconds: F32) {
 
   for touch in replace(edit @touches, []) {
     match touch {
-      :dab(tip) => _ = Stroke.begin(tip.at, tip.radius, edit world)
+      :dab(tip) => if @stroke is some(stroke) {
+        stroke.touch_aside(tip.at, tip.radius, edit world)
+      } else {
+        _ = Stroke.begin(tip.at, tip.radius, edit world)
+      }
       :press(tip) => @stroke = Stroke.begin(tip.at, tip.radius, edit world)
       :drag(tip) => if edit @stroke is some(stroke) { stroke.drag_to(tip.at, edit world) }
       :jump(tip) => if edit @stroke is some(stroke) { stroke.jump_to(tip.at, tip.radius) }

@@ -18,6 +18,9 @@ claim never uses Ledger.new except [World.new]
 // Nothing else retires a ground either, which is the only way that a unit changes grounds.
 claim never uses Ledger.retire except [painter.paint]
 
+// Nor does anything else take pigment away.
+claim never uses Ledger.unpaint except [painter.paint]
+
 view Page() {
   <main class="dark" on.keydown={controls.press(event)}>
     <Surface/>

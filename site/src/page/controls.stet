@@ -11,11 +11,12 @@ import ./session
 import ./spyglass
 import ./surface
 
-type Action = paint | dab | look | pick | follow | light | pause | hurry | explain
+type Action = paint | dab | undo | look | pick | follow | light | pause | hurry | explain
 
 const commands = [
   Command { id: Action.paint, label: "Paint algae", keys: "b" },
   Command { id: Action.dab, label: "Paint in the middle of the view", keys: "a" },
+  Command { id: Action.undo, label: "Undo the last stroke", keys: "u" },
   Command { id: Action.look, label: "Look around", keys: "l" },
   Command { id: Action.pick, label: "Follow the bird in the middle of the view", keys: "f" },
   Command { id: Action.follow, label: "Follow another bird", keys: "n" },
@@ -32,6 +33,7 @@ fn perform(chosen: Action) {
   match chosen {
     :paint => surface.pick_up(:paint)
     :dab => painter.dab(camera.width / 2.0, camera.height / 2.0)
+    :undo => painter.undo()
     :look => surface.pick_up(:look)
     :pick => spyglass.follow_nearest(camera.place_under(camera.width / 2.0, camera.height / 2.0))
     :follow => spyglass.follow_another()
@@ -44,8 +46,9 @@ fn perform(chosen: Action) {
 
 pub fn press(event: KeyEvent) {
   if @listener.press(event, commands) is some(chosen) {
-    // A key that's held down repeats, which would throw a switch back and forth.
-    if not (event.repeat and chosen is :light | :pause | :hurry) { perform(chosen) }
+    // A key that's held down repeats, which would throw a switch back and forth, or undo a stroke as
+    // soon as the brush is lifted.
+    if not (event.repeat and chosen is :undo | :light | :pause | :hurry) { perform(chosen) }
   }
 
   // No button has a use for the arrow keys, so they move the view wherever the focus is.
@@ -67,6 +70,15 @@ pub view Toolbar() {
       is_on={surface.tool == :look}
       on.click={perform(:look)}
     />
+    <button
+      class="ghost icon"
+      aria-label="Undo"
+      data-tip="Undo"
+      disabled={not painter.can_undo}
+      on.click={perform(:undo)}
+    >
+      <Icon name={icons.undo_2}/>
+    </button>
     <hr/>
     <Toggle label="Pause" icon={icons.pause} is_on={session.is_paused} on.click={perform(:pause)}/>
     <Toggle

@@ -15,7 +15,7 @@ type Point = (F64, F64)
 
 // The queue holds places on the lake, since the view may move before the next frame.
 data Tip { at: Vec2, radius: F32 }
-type Touch = dab(Tip) | press(Tip) | drag(Tip) | jump(Tip) | lift
+type Touch = dab(Tip) | press(Tip) | drag(Tip) | jump(Tip) | lift | undo
 
 var touches: List<Touch> = []
 var stroke: Stroke? = none
@@ -24,6 +24,9 @@ var cursor: Point? = none
 
 // Where the brush is being held, and what was under it when it was last looked at.
 var grip: (Point, Tip)? = none
+
+var has_stroke_to_undo = false
+pub live can_undo = @has_stroke_to_undo and @grip is none
 
 // A finger may be the first of two that are about to pinch, so its paint is held back a moment.
 pub fn press(x: F64, y: F64, is_finger: Bool) {
@@ -50,6 +53,11 @@ pub fn cancel() {
   lift()
 }
 
+// This doesn't go by `can_undo`, since the latest stroke may still be in the queue.
+pub fn undo() {
+  if @grip is none { @touches.push(:undo) }
+}
+
 pub fn dab(x: F64, y: F64) { @touches.push(:dab(tip_at(x, y))) }
 pub fn leave() { @cursor = none }
 pub fn hover(x: F64, y: F64) { @cursor = (x, y) }
@@ -71,13 +79,15 @@ fn follow_view() {
   if tip_at(x, y) != tip { @touches.push(:jump(grip_at(x, y))) }
 }
 
-pub fn paint(edit world: World, seconds: F32) {
+// Returns true if it undid a stroke.
+pub fn paint(edit world: World, seconds: F32) -> Bool {
   follow_view()
   if @seconds_held_back > 0 {
     @seconds_held_back -= seconds
-    return
+    return false
   }
 
+  var has_undone = false
   for touch in replace(edit @touches, []) {
     match touch {
       :dab(tip) => if @stroke is some(stroke) {
@@ -89,10 +99,16 @@ pub fn paint(edit world: World, seconds: F32) {
       :drag(tip) => if edit @stroke is some(stroke) { stroke.drag_to(tip.at, edit world) }
       :jump(tip) => if edit @stroke is some(stroke) { stroke.jump_to(tip.at, tip.radius) }
       :lift => @stroke = none
+      :undo => if world.can_undo() {
+        world.undo()
+        has_undone = true
+      }
     }
   }
 
   if edit @stroke is some(stroke) { stroke.hold(seconds, edit world) }
+  @has_stroke_to_undo = world.can_undo()
+  has_undone
 }
 
 // The brush's outline, which is green where algae would grow.

@@ -1,0 +1,97 @@
+import shading { Vec2, vec2 }
+import test_tabs { TestColor, css, wait }
+import ../life/helpers { deep_water, east_shallows, far_apart }
+import ../visit { Visit }
+
+with test_tabs
+
+fn painted(visit: Visit) -> Int { visit.numbers_in(".accounts p")[1] }
+fn flags(visit: Visit) -> List<Text> { visit.tab.texts(css(".flag")) }
+fn given(visit: Visit) -> List<Int> { visit.numbers_in(".scoreboard tbody tr > :nth-child(2)") }
+
+test "U takes back the latest stroke or dab, once, and the panels show it at the next frame" {
+  set_time_limit(1h)
+  var visit = Visit()
+  tab = visit.tab
+  tab.press("u")
+  visit.touch(deep_water)
+  wait(600ms)
+  expect tab.is_disabled("Undo") and painted(visit) == 0 and given(visit) == [244_066]
+
+  for y in [620, 680] { visit.touch(vec2(1_340, F32(y))) }
+  wait(600ms)
+  expect tab.is_enabled("Undo") and given(visit) == [244_066, 61_582]
+  for _ in 0..2 {
+    tab.press("u")
+    wait(200ms)
+    expect tab.is_disabled("Undo") and flags(visit) == ["1"]
+    expect painted(visit) == 30_792 and given(visit) == [244_066, 30_792]
+  }
+
+  // This dab is undone before the button has had time to be enabled.
+  tab.press("a")
+  tab.press("u")
+  wait(200ms)
+  expect tab.is_disabled("Undo") and painted(visit) == 30_792
+
+  // The brush holds still in the east, and the keyboard dabs in the middle.
+  visit.point_at(east_shallows)
+  tab.pointer_down()
+  tab.press("a")
+  wait(400ms)
+  tab.pointer_up()
+  tab.press("u")
+  wait(200ms)
+  expect flags(visit) == ["1", "3"] and given(visit)[..2] == [244_066, 30_792]
+  expect painted(visit) == 30_792 + given(visit)[2]
+
+  // The lake is running now.
+  tab.press("p")
+  visit.touch(far_apart[1])
+  wait(400ms)
+  expect flags(visit) == ["1", "3", "4"]
+  tab.click("Undo")
+  wait(200ms)
+  expect flags(visit) == ["1", "3"] and tab.is_disabled("Undo")
+}
+
+fn colors_at(visit: Visit, places: [Vec2]) -> List<TestColor> {
+  visit.draw()
+  places.map(place => visit.color_at(place))
+}
+
+test "a long stroke can't be undone until it's lifted, and then goes with its flag, row and light" {
+  set_time_limit(1h)
+  visit = Visit()
+  tab = visit.tab
+  streak = [vec2(520, 790), vec2(740, 740), vec2(900, 820), vec2(1_040, 810)]
+  birds = visit.twin.birds[..6].map(bird => bird.at())
+  places = streak.map(place => place) + birds
+  before = colors_at(visit, places)
+
+  visit.point_at(far_apart[1])
+  tab.pointer_down()
+  for place in streak { visit.point_at(place) }
+  wait(200ms)
+  tab.key_down("u")
+  wait(200ms)
+  expect tab.is_disabled("Undo") and flags(visit) == ["1"]
+  tab.pointer_up()
+  tab.key_repeat("u")
+  tab.key_up("u")
+  wait(200ms)
+
+  tab.click("Ground 1")
+  tab.click("Look around")
+  lit = colors_at(visit, places)
+  for index, color in lit { expect color != before[index] }
+
+  tab.click("Undo")
+  expect colors_at(visit, places) == before
+  expect flags(visit) == [] and given(visit) == [244_066] and painted(visit) == 0
+  expect tab.is_disabled("Undo") and tab.is_visible("Choose a row to light its flock.")
+
+  // The keys still work, though the button that had the focus is disabled.
+  tab.press("g")
+  expect tab.is_visible("Unmarked is lit")
+}

@@ -234,6 +234,26 @@ test "a bird lights up as it joins the lit ground, and when its own retires into
   expect is_rose(visit.color_at(place_of(diner)))
 }
 
+test "a bird lights up as Unmarked when its ground's only stroke is undone in a pause" {
+  set_time_limit(1h)
+  var visit = Visit()
+  visit.touch(east_shallows)
+  visit.tab.click("Unmarked")
+  visit.run(14)
+  diner = look_for(edit visit, (bird, shade) => {
+    bird.activity is :feeding(_) and shade > 20 and (bird.at() - east_shallows).length() < 60
+  })
+
+  expect is_dim(visit.color_at(place_of(diner)))
+  visit.tab.press("u")
+  visit.draw()
+  expect visit.color_at(place_of(diner)).r > 170 and visit.tab.is_visible("Unmarked is lit")
+
+  // What the birds have eaten still counts as painted.
+  visit.twin.undo()
+  expect visit.numbers_in(".accounts p")[1] == visit.twin.habitat.ledger.painted > 0
+}
+
 test "only the lit ground's chicks keep their color, and the light doesn't change the lake" {
   set_time_limit(1h)
   var visit = Visit()

@@ -11,13 +11,14 @@ import ./lens { Lens }
 const far_dusk = rgba(0.06, 0.07, 0.09, 0.4)
 const near_dusk = rgba(0.13, 0.15, 0.19, 1)
 
-// A new ground may retire an old one, and so change any bird's ground between its turns. With
-// `founded` in it, a spotlight that hasn't changed still dims the same birds.
-pub type Spotlight = off | on(rank: Rank, founded: Size)
+// A new ground or an undo may retire one, and so change any bird's ground between its turns. With
+// the count of `retirements` in it, a spotlight that hasn't changed still dims the same birds.
+pub type Spotlight = off | on(rank: Rank, retirements: Int)
 
 pub fn Spotlight.new(lit: GroundNumber?, habitat: Habitat) -> Spotlight {
   number = lit else return :off
-  :on(habitat.grounds.rank_of(number), habitat.grounds.founded)
+  grounds = habitat.grounds
+  :on(grounds.rank_of(number), grounds.founded - grounds.flags.size)
 }
 
 pub fn Spotlight.dims(self, holder: Holder, habitat: Habitat) -> Bool {

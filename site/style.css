@@ -123,6 +123,11 @@ main > canvas { position: fixed; inset: 0; width: 100%; height: 100%; touch-acti
   .zoom { top: auto; bottom: 164px; right: 0; }
 }
 
+/* On a small phone, six buttons of a touch screen's size would reach the zoom buttons or the title. */
+@media (pointer: coarse) and (max-width: 620px) and (max-height: 520px) {
+  .toolbar button { width: 36px; height: 36px; min-width: 0; min-height: 0; }
+}
+
 /* Two figures in the millions don't fit side by side on a small phone. */
 @media (max-width: 389px) {
   .accounts dl { grid-template-columns: 1fr; }

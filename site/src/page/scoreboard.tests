@@ -75,7 +75,7 @@ test "G lights each row in turn and then none, and only a ground's own retiremen
   expect chosen(tab) == []
 }
 
-fn open_on_phone(width: Int, height: Int) -> BrowserTab {
+pub fn open_on_phone(width: Int, height: Int) -> BrowserTab {
   tab = open_blank_tab()
   tab.add_gpu()
   tab.add_touch_screen()

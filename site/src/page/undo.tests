@@ -1,6 +1,7 @@
 import shading { Vec2, vec2 }
 import test_tabs { TestColor, css, wait }
 import ../life/helpers { deep_water, east_shallows, far_apart }
+import ./scoreboard { open_on_phone }
 import ../visit { Visit }
 
 with test_tabs
@@ -94,4 +95,45 @@ test "a long stroke can't be undone until it's lifted, and then goes with its fl
   // The keys still work, though the button that had the focus is disabled.
   tab.press("g")
   expect tab.is_visible("Unmarked is lit")
+}
+
+test "on a phone, Undo and every other control can be pressed while the grounds' panel is open" {
+  set_time_limit(1h)
+  tab = open_on_phone(390, 800)
+  tab.press("p")
+  tab.tap(css(".scoreboard summary"))
+  for (width, height) in [(390, 800), (800, 390), (320, 480), (568, 320)] {
+    tab.resize(width, height)
+    tab.press("0")
+    tab.press("a")
+    wait(600ms)
+    toolbar = tab.bounding_box(css(".toolbar"))
+    for other in tab.bounding_boxes(css(".title, .scoreboard, .zoom button, .spyglass")) {
+      expect not toolbar.overlaps(other)
+    }
+
+    expect tab.count(css(".scoreboard tbody tr")) == 2
+    tab.tap("Undo")
+    wait(200ms)
+    expect tab.count(css(".scoreboard tbody tr")) == 1 and tab.is_disabled("Undo")
+
+    // A tap fails if something else covers its target.
+    for label in [
+      "Look around",
+      "Paint algae",
+      "Pause",
+      "Hurry time",
+      "Pause",
+      "Zoom in",
+      "Zoom out",
+      "Zoom in",
+      "Show all",
+      "Follow another bird",
+      "Unmarked",
+      "About the lake",
+      "Back to the lake",
+    ] {
+      tab.tap(label)
+    }
+  }
 }

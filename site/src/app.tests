@@ -571,6 +571,8 @@ test "the keyboard can move the view, paint and open the guide" {
   expect tab.is_visible("Flamingos have to earn their pink")
   expect tab.has_text(css(".guide"), "founds a feeding ground")
   expect tab.is_visible("Light the next feeding ground")
+  expect tab.has_text(css(".guide"), "Undo, or U, takes back your latest stroke")
+  expect tab.is_visible("Undo the last stroke")
   tab.click("Back to the lake")
   expect not tab.is_visible("Flamingos have to earn their pink")
 }

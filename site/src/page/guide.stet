@@ -16,13 +16,18 @@ pub view Guide(children: view(), on.close) {
     </p>
     <p>
       "Pigment is never lost. It's shed in feathers, which rot and feed wild blooms. Only your brush "
-      "adds more."
+      "adds more, and only Undo takes any back."
     </p>
     <p>
       "A stroke founds a feeding ground and plants its flag, unless it starts within 60 paces of one "
       "that's there. Its pigment stays that ground's wherever it goes, and a bird or chick belongs to "
       "the ground that it holds most of. What was here before you is Unmarked. There are six flags at "
       "most, so a seventh retires the one that has gone longest without paint into Unmarked."
+    </p>
+    <p>
+      "Undo, or U, takes back your latest stroke, and its flag if it planted one. What birds have "
+      "already eaten stays in the lake, and a ground that the stroke retired stays retired. Only that "
+      "one stroke can be undone."
     </p>
     <p>
       "The Feeding grounds panel says where each ground's pigment is now, how large its flock is, how "

@@ -41,6 +41,7 @@ pub type Grounds {
   claim every later in 0..@flags.size {
     every earlier in 0..later { @flags[earlier].number < @flags[later].number }
   }
+  claim if @undoable is some(stroke) { stroke.mark.ground <= @founded }
 
 pub fn Grounds.new() -> Grounds {
   Grounds { raised_on: List.filled(nest_count, unmarked_number) }
@@ -87,6 +88,8 @@ pub fn Grounds.found(edit self, at: Vec2) -> GroundNumber {
 }
 
 pub fn Grounds.make_undoable(edit self, mark: Mark, is_founder: Bool) {
+  proved require @rank_of(mark.ground) != unmarked
+
   last_painted = @flags[@rank_of(mark.ground) - 1].last_painted
   @undoable = Undoable { mark, is_founder, last_painted }
 }
@@ -113,6 +116,12 @@ fn Grounds.set_last_painted(edit self, number: GroundNumber, painting: Size) {
 
 pub fn Grounds.retire(edit self, rank: Rank) {
   proved require 1 <= rank <= @flags.size
+
+  // Each younger ground moves up.
+  claim every number: GroundNumber {
+    was = (old self).rank_of(number)
+    @rank_of(number) == if was == rank { unmarked } else if was > rank { was - 1 } else { was }
+  }
 
   _ = @flags.remove(rank - 1)
   @mated.retire(rank)

@@ -1,6 +1,6 @@
 // The lake and its birds, a tick at a time.
 import shading { Vec2, vec2 }
-import ../rules/counts { BirdId, Cell, NestId, bird_count, nest_count }
+import ../rules/counts { BirdId, Cell, NestId, bird_count, cell_count, nest_count }
 import ../rules/pigment { Algae, Holder, thickest_algae }
 import ../rules/tally { Rank, most_flags, unmarked }
 import ./bird { Bird }
@@ -43,6 +43,10 @@ pub type World {
   // There's no pigment of a ground that has no flag, but for Unmarked.
   claim every rank: Rank {
     rank <= @habitat.grounds.flags.size or @habitat.ledger.origins.given.of[rank] == 0
+  }
+  // The ledger's coat is of the same ground as the stroke that can be undone.
+  claim if @habitat.grounds.undoable is some(stroke) {
+    @habitat.ledger.origins.coat.ground == @habitat.grounds.rank_of(stroke.mark.ground)
   }
   // A chick hatches with no pigment, and leaves with none.
   claim every id: NestId {
@@ -113,12 +117,15 @@ pub fn World.paint(
         is_painted = holder == :algae(cell)
           and mark is some(own)
           and rank == @habitat.grounds.rank_of(own.ground)
-        added = if is_painted { @habitat.ledger.painted - old @habitat.ledger.painted } else { 0 }
+        gain = if is_painted { @habitat.ledger.painted - old @habitat.ledger.painted } else { 0 }
         @habitat.ledger.origins.held_by(holder).of[rank]
-          == (old @habitat.ledger.origins).held_by(holder).of[rank] + added
+          == (old @habitat.ledger.origins).held_by(holder).of[rank] + gain
       }
     }
   }
+
+  // The coat holds just what the undoable stroke has put in each cell.
+  claim books.keeps_coat(old @habitat, @habitat, cell, mark, is_undoable and old mark is none)
 
   has_room = @habitat.ledger.algae[cell] < thickest_algae
   if units == 0 or not has_room or not @habitat.shallows.has(lake.center_of(cell)) { return }
@@ -173,6 +180,56 @@ pub fn World.can_undo(self) -> Bool { @habitat.grounds.undoable is not none }
 // Takes back the latest stroke that added algae. What birds have eaten of it stays in the lake, so
 // a ground that it founded has to retire.
 pub fn World.undo(edit self) {
+  spec before = old @habitat
+  spec coat = before.ledger.origins.coat
+
+  // It touches no bird, chick, feather, nest or parade.
+  claim identical(@birds, old @birds) and identical(@regrowth, old @regrowth)
+  claim identical(@habitat, Habitat {
+    ..before,
+    ledger: @habitat.ledger,
+    grounds: @habitat.grounds,
+  })
+
+  claim @habitat.ledger.birds == before.ledger.birds
+  claim @habitat.ledger.chicks == before.ledger.chicks
+  claim @habitat.ledger.feathers == before.ledger.feathers
+  claim @habitat.ledger.litter == before.ledger.litter
+  claim @habitat.ledger.at_start == before.ledger.at_start
+
+  // Only one stroke can be undone, and its ground's number isn't used again.
+  claim not @can_undo() and @habitat.grounds.founded == before.grounds.founded
+  claim if not old @can_undo() { identical(self, old self) }
+
+  // A cell loses what the stroke put there and birds haven't eaten, and never more than it put.
+  claim every cell: Cell {
+    taken = before.ledger.algae[cell] - @habitat.ledger.algae[cell]
+    0 <= taken <= coat.laid[cell]
+      and if old @can_undo() { taken == coat.laid[cell] - coat.eaten[cell] }
+  }
+
+  // A ground that the stroke founded retires. Otherwise every flag stands, and no unit changes
+  // ground.
+  spec retires = before.grounds.undoable?.is_founder == true and coat.ground != unmarked
+  claim if retires {
+    keeps_others = every holder: Holder {
+      every rank in 1..most_flags {
+        @habitat.ledger.origins.held_by(holder).of[rank]
+          == before.ledger.origins.held_by(holder).of[
+            if rank < coat.ground { rank } else { rank + 1 }
+          ]
+      }
+    }
+
+    keeps_others
+      and identical(@habitat.grounds.flags, before.grounds.flags.without(coat.ground - 1))
+      and @habitat.grounds.mated.is_after_retiring(coat.ground, before.grounds.mated)
+      and @habitat.grounds.fledged.is_after_retiring(coat.ground, before.grounds.fledged)
+  } else {
+    @habitat.grounds.flags.size == before.grounds.flags.size
+      and if old @can_undo() { @habitat.ledger.has_unpainted(before.ledger, cell_count) }
+  }
+
   stroke = @habitat.grounds.forget_stroke() else return
   @habitat.ledger.unpaint()
   rank = @habitat.grounds.rank_of(stroke.mark.ground)
@@ -187,6 +244,10 @@ pub fn World.step(edit self) {
   // Nor does it change what any ground was given, or touch a flag.
   claim identical(@habitat.ledger.origins.given, old @habitat.ledger.origins.given)
   claim identical(@habitat.grounds.flags, old @habitat.grounds.flags)
+
+  // Nor does it change which stroke can be undone, or the record of what that put in each cell.
+  claim identical(@habitat.grounds.undoable, old @habitat.grounds.undoable)
+  claim identical(@habitat.ledger.origins.coat.laid, old @habitat.ledger.origins.coat.laid)
 
   // Only its own two parents feed a chick, and they stay together until it has grown.
   claim books.only_parents_feed(old @habitat, @habitat)

@@ -46,8 +46,8 @@ fn perform(chosen: Action) {
 
 pub fn press(event: KeyEvent) {
   if @listener.press(event, commands) is some(chosen) {
-    // A key that's held down repeats, which would throw a switch back and forth, or undo a stroke as
-    // soon as the brush is lifted.
+    // A key that's held down repeats, which would throw a switch back and forth, or undo a stroke
+    // as soon as the brush is lifted.
     if not (event.repeat and chosen is :undo | :light | :pause | :hurry) { perform(chosen) }
   }
 

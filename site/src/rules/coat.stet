@@ -4,8 +4,12 @@ import ./tally { Rank, unmarked }
 
 // For each cell, `laid` is what the stroke put there, and `eaten` is how much of that has gone
 // since. It's all of one ground.
-pub type Coat { pub readonly ground: Rank, pub readonly laid: List<Size>, eaten: List<Size> }
-  where laid.size == cell_count and eaten.size == cell_count
+pub type Coat {
+  pub readonly ground: Rank,
+  pub readonly laid: List<Size>,
+  pub readonly eaten: List<Size>,
+} where laid.size == cell_count and eaten.size == cell_count
+  claim every cell: Cell { @eaten[cell] <= @laid[cell] }
 
 pub fn Coat.new(ground: Rank) -> Coat {
   Coat { ground, laid: List.filled(cell_count, 0), eaten: List.filled(cell_count, 0) }

@@ -18,6 +18,8 @@ pub type Origins {
 } where holdings.size == holder_count
   // Each ground's units add up to just what it was given.
   claim every rank: Rank { @holdings.sum(held => held.of[rank]) == @given.of[rank] }
+  // What's left of the coat is really there.
+  claim every cell: Cell { @coat.left_in(cell) <= @holdings[cell].of[@coat.ground] }
 
 fn index_of(holder: Holder) -> Int {
   match holder {
@@ -64,7 +66,11 @@ pub fn Origins.paint(edit self, to: Holder, ground: Rank, units: Units) {
 pub fn Origins.begin_coat(edit self, ground: Rank) { @coat = Coat(ground) }
 
 // Counts units that have just been painted as the coat's.
-pub fn Origins.add_to_coat(edit self, cell: Cell, units: Units) { @coat.lay(cell, units) }
+pub fn Origins.add_to_coat(edit self, cell: Cell, units: Units) {
+  proved require @coat.left_in(cell) + units <= @held_by(:algae(cell)).of[@coat.ground]
+
+  @coat.lay(cell, units)
+}
 
 // Takes what's left of the coat out of a cell.
 pub fn Origins.unpaint(edit self, cell: Cell) {

@@ -43,6 +43,8 @@ pub type Ledger {
     == @at_start + @painted
   // Wherever there's pigment, the grounds' units add up to it.
   claim every holder: Holder { @origins.held_by(holder).total() == @held_by(holder) }
+  // Only what was painted can be unpainted.
+  claim @origins.coat.laid.sum() <= @painted
 
 pub fn Ledger.new(take algae: List<Algae>, take birds: List<Shade>) -> Ledger {
   require algae.size == cell_count, birds.size == bird_count
@@ -105,12 +107,45 @@ pub fn Ledger.paint(edit self, cell: Cell, units: Algae, ground: Rank, is_of_coa
 
 // Takes what's left of the coat out of the water.
 pub fn Ledger.unpaint(edit self) {
+  claim @has_unpainted(old self, cell_count)
+
   for cell in 0..cell_count {
+    invariant @has_unpainted(old self, cell)
+
     units = @origins.coat.left_in(cell)
     @algae[cell] -= units
     @painted -= units
     @origins.unpaint(cell)
   }
+}
+
+// The first few cells have lost just what was left of the coat, and all else is as it was.
+pub spec fn Ledger.has_unpainted(self, before: Ledger, cells: Int) -> Bool {
+  coat = before.origins.coat
+  takes_coat = every cell: Cell {
+    taken = if cell < cells { coat.left_in(cell) } else { 0 }
+    @algae[cell] == before.algae[cell] - taken
+      and @origins.coat.left_in(cell) == coat.left_in(cell) - taken
+  }
+
+  keeps_grounds = every holder: Holder {
+    every rank: Rank {
+      taken = if holder is :algae(cell) and cell < cells and rank == coat.ground {
+        coat.left_in(cell)
+      } else {
+        0
+      }
+
+      @origins.held_by(holder).of[rank] == before.origins.held_by(holder).of[rank] - taken
+    }
+  }
+
+  lowers_given = every rank: Rank {
+    taken = if rank == coat.ground { before.painted - @painted } else { 0 }
+    @origins.given.of[rank] == before.origins.given.of[rank] - taken
+  }
+
+  takes_coat and keeps_grounds and lowers_given and @origins.coat.ground == coat.ground
 }
 
 // Moves as many of the wanted units as one holder has, and the other has room for.

@@ -19,11 +19,11 @@ It's written in Stet, and needs a browser that has WebGPU.
 - **Leave it alone.** There's one bloom at the start, shed feathers rot and feed wild ones, and a fish eagle flushes the flocks.
 
 ## Its rules
-The page can change the world only by stepping it or painting it, so the proofs hold whatever the viewer does. They say what can't go wrong. That birds do feed, parade, pair and raise chicks is only tested.
+The page can change the world only by stepping it, painting it or undoing a stroke, so the proofs hold whatever the viewer does. They say what can't go wrong. That birds do feed, parade, pair and raise chicks is only tested.
 
 **Pigment is counted in whole units, and only painting adds more.**
-- Proved: the units in algae, birds, chicks and shed feathers always add up to those that were there at the start, plus those painted since. No step of the world changes that sum. Each of the four figures that the panel is given counts just the units of its own kind.
-- Checked by the compiler: nothing on the page paints but the brush.
+- Proved: the units in algae, birds, chicks and shed feathers always add up to those that were there at the start, plus those painted since and not taken back by Undo. No step of the world changes that sum. Each of the four figures that the panel is given counts just the units of its own kind.
+- Checked by the compiler: nothing on the page paints, or takes paint back, but the code that carries out the brush's strokes and Undo.
 - Only tested: when, where and how much the brush paints, and that the panel prints each figure beside its heading.
 
 **A bird joins the visible parade nearest its own shade.** It passes over any that's more than 11 shades off, since birds march with others of similar brightness, and any that has marched for 36 seconds, since a parade has to end. A parade is seen by its middle, so a bird beside the tail of a long one may not count it.
@@ -48,10 +48,10 @@ The page can change the world only by stepping it or painting it, so the proofs 
 - Grounds are numbered from 1, and no number is used twice. A seventh flag retires the ground that has gone longest without paint, and all its pigment and figures pass to Unmarked.
 - Longest without paint goes by the order of the painting, and not by the lake's clock, so even in a pause, a ground that you've just painted is never the one to go.
 - If a stroke's own ground retires while the brush is still down, the rest of the stroke is Unmarked, like all else that was that ground's.
-- A unit keeps its ground through everything else. Units that move are split in proportion to what the giver holds. Each part is rounded down, and the units left over go, one each, to the largest remainders.
+- Undoing the stroke that founded a ground retires it too. A unit keeps its ground through everything else. Units that move are split in proportion to what the giver holds. Each part is rounded down, and the units left over go, one each, to the largest remainders.
 - A bird or chick belongs to the ground that it holds most of now, or to Unmarked if it has no pigment. Mated counts each partner for the ground that it belonged to when they paired. Fledged counts a chick as it leaves, for the ground that it belonged to when it had just grown.
 - Proved: in every bird, chick, feather and patch of the lake, the grounds' units add up to the pigment that's there. Each ground's units add up to just what it was given. So do the four figures in each row that the panel is given, and no ground with pigment lacks a row. The spyglass's figures add up to its bird's pigment.
-- Proved: every move is split by the rule above, and takes no more of a ground than the giver has. Neither a move nor painting changes any unit's ground, but for a retirement, which passes just that ground's units, mated and fledged to Unmarked. The compiler checks that only the brush causes one.
+- Proved: every move is split by the rule above, and takes no more of a ground than the giver has. No move, painting or undo changes any unit's ground, but for a retirement, which passes just that ground's units, mated and fledged to Unmarked. The compiler checks that only the code for the brush and Undo causes one.
 - Proved: there are six flags at most, and each new ground takes the next number. A stroke keeps the ground that it got, and one that adds nothing changes nothing.
 - Only tested: which flag a stroke goes to, and the record of when each ground was last painted. So are the counts of Flock, Mated and Fledged, that each unit is shown under the right heading, and all that the panel, the flags and the light show.
 - Only tested: that the lake unfolds just as it did before there were grounds, whichever is lit.
@@ -62,6 +62,9 @@ The page can change the world only by stepping it or painting it, so the proofs 
 - An undone stroke doesn't count in deciding which ground has gone longest without paint.
 - Only that one stroke can be undone, and there's no redo. Undo is disabled before the first stroke, after an undo until the next stroke adds algae, and while the brush is down.
 - Undo moves no bird, and breaks up no parade or pair. If a stroke is undone before the lake's next step, the birds go on just as if it had never been painted.
+- Proved: the record of the stroke that can be undone has just what it put in each patch, and no step changes that. Undo takes that from each patch, less what's recorded as eaten, so never more. The painted figure and what the ground was given fall by as much, and painted is never below 0.
+- Proved: Undo changes no bird, chick, feather, nest, parade or pair, but for the ground of a retired unit, and rolls no dice. With nothing to undo it changes nothing, and after it there's nothing to undo.
+- Only tested: the record of what has been eaten, which stroke is the latest, whether it founded its ground, and which ground is then longest without paint. So are the button, the key and the light, and that the birds go on as if a stroke had never been painted.
 
 The ticket that asked for Undo left three questions open, which are answered this way for now:
 - What about the algae that birds have already eaten? Those units stay in the lake, and still count as painted, even once they've rotted into a wild bloom. If the stroke founded their ground, it retires, so they pass to Unmarked with its figures. Where a stroke lies over older algae of its own ground, the birds eat the stroke's first.
@@ -84,9 +87,9 @@ It's all in site/src.
 
 | Folder | What's in it |
 |-|-|
-| rules | The ledger, the ground of each unit in it, the choice of a parade and the record of mates, in whole numbers |
+| rules | The ledger, the ground of each unit in it, the coat of algae that Undo would take back, the choice of a parade and the record of mates, in whole numbers |
 | life | The simulation, which runs on the CPU. Start with world.stet, whose claims tie the rules to the birds, in the words of books.stet. Each bird takes one turn a second |
 | picture | The shaders, starting from scene.stet. They glide each bird between its turns, and use no images |
 | page | The controls, the panels and the loop that runs each frame |
 
-The page uses Stet's look, icons, dialog, tooltips, shortcuts and gestures, extra/data_table, and extra/zoomable's rules and buttons. It leaves that package's `Zoomable` frame, which enlarges a finished picture and pans at every drag, where the lake has to be drawn again at each scale, and a drag paints.
+The page uses Stet's look, icons, dialog, tooltips, shortcuts and gestures, extra/data_table, and extra/zoomable's rules and buttons. It leaves that package's `Zoomable` frame, which enlarges a finished picture and pans at every drag, where the lake has to be drawn again at each scale, and a drag paints. It also leaves extra/undo, which brings back a whole earlier copy and so would turn the birds back too.

@@ -19,7 +19,7 @@ It's written in Stet, and needs a browser that has WebGPU.
 - **Leave it alone.** There's one bloom at the start, shed feathers rot and feed wild ones, and a fish eagle flushes the flocks.
 
 ## Its rules
-The page can change the world only by stepping it, painting it or undoing a stroke, so the proofs hold whatever the viewer does. They say what can't go wrong. That birds do feed, parade, pair and raise chicks is only tested.
+The page can change the world only by stepping it, painting it or undoing a stroke, so the proofs hold whatever the viewer does. They say what can't go wrong. That birds do feed, parade, pair and raise chicks is only tested. So is where one stroke ends and the next begins, which the proofs about strokes take on trust.
 
 **Pigment is counted in whole units, and only painting adds more.**
 - Proved: the units in algae, birds, chicks and shed feathers always add up to those that were there at the start, plus those painted since and not taken back by Undo. No step of the world changes that sum. Each of the four figures that the panel is given counts just the units of its own kind.
@@ -27,9 +27,9 @@ The page can change the world only by stepping it, painting it or undoing a stro
 - Only tested: when, where and how much the brush paints, and that the panel prints each figure beside its heading.
 
 **A bird joins the visible parade nearest its own shade.** It passes over any that's more than 11 shades off, since birds march with others of similar brightness, and any that has marched for 36 seconds, since a parade has to end. A parade is seen by its middle, so a bird beside the tail of a long one may not count it.
-- Proved: in any turn in which a bird joins a parade, that parade is open, its middle is now within 170 paces of the bird, and no other such parade is nearer to the bird's own shade. If every one of them is too far off in shade, and only then, the bird starts its own. Places are taken in whole paces, on a map that's 1,600 wide.
+- Proved: whenever a bird joins a parade, that parade is open, its middle is now within 170 paces of the bird, and no other such parade is nearer to the bird's own shade. If every one of them is too far off in shade, and only then, the bird starts its own. Places are taken in whole paces, on a map that's 1,600 wide.
 - Proved: a parade's shade is the rounded mean of the birds that are in it now, including those still flying in. None of them leaves while it's open.
-- Proved: the place that the bird is given to fly to is somewhere on its own line of march.
+- Proved: a bird that joins a parade sets off for somewhere on its own line of march.
 - Only tested: that "too far off" is more than 11 shades, and that a parade is open for 36 seconds. So is the geometry: that a parade's middle is where its birds are, and that a bird flies there, lands by its place and keeps to it.
 
 **Marchers keep to the shallows,** by the same measure that says where algae can grow. Birds in flight may cross anything, and parades may cross each other. A parade has no limit on its size: it bends around land and deep water, and narrows where it has to. One of more than about 2,000 birds also draws in its flank on a tight bend, where it would otherwise fold over itself.
@@ -52,9 +52,9 @@ The page can change the world only by stepping it, painting it or undoing a stro
 - A bird or chick belongs to the ground that it holds most of now, or to Unmarked if it has no pigment. Mated counts each partner for the ground that it belonged to when they paired. Fledged counts a chick as it leaves, for the ground that it belonged to when it had just grown.
 - Proved: in every bird, chick, feather and patch of the lake, the grounds' units add up to the pigment that's there. Each ground's units add up to just what it was given. So do the four figures in each row that the panel is given, and no ground with pigment lacks a row. The spyglass's figures add up to its bird's pigment.
 - Proved: every move is split by the rule above, and takes no more of a ground than the giver has. No move, painting or undo changes any unit's ground, but for a retirement, which passes just that ground's units, mated and fledged to Unmarked. The compiler checks that only the code for the brush and Undo causes one.
-- Proved: there are six flags at most, and each new ground takes the next number. A stroke keeps the ground that it got, and one that adds nothing changes nothing.
-- Only tested: which flag a stroke goes to, and the record of when each ground was last painted. So are the counts of Flock, Mated and Fledged, that each unit is shown under the right heading, and all that the panel, the flags and the light show.
-- Only tested: that the lake unfolds just as it did before there were grounds, whichever is lit.
+- Proved: there are six flags at most, and each new ground takes the next number. A stroke keeps the ground that it got, unless that retires, and one that adds nothing changes nothing.
+- Only tested: which flag a stroke goes to, and which ground has gone longest without paint. So are the counts of Flock, Mated and Fledged, that each unit is shown under the right heading, and all that the panel, the flags and the light show.
+- Only tested: that grounds, lit or not, make no difference to what the birds do.
 
 **Undo takes back the latest stroke that added any algae,** and never more from a patch of the lake than that stroke put there.
 - The stroke's algae leave the water at once, and the painted figure and its ground's row go down to match. Algae that it was painted over stay.
@@ -62,9 +62,10 @@ The page can change the world only by stepping it, painting it or undoing a stro
 - An undone stroke doesn't count in deciding which ground has gone longest without paint.
 - Only that one stroke can be undone, and there's no redo. Undo is disabled before the first stroke, after an undo until the next stroke adds algae, and while the brush is down.
 - Undo moves no bird, and breaks up no parade or pair. If a stroke is undone before the lake's next step, the birds go on just as if it had never been painted.
-- Proved: the record of the stroke that can be undone has just what it put in each patch, and no step changes that. Undo takes that from each patch, less what's recorded as eaten, so never more. The painted figure and what the ground was given fall by as much, and painted is never below 0.
-- Proved: Undo changes no bird, chick, feather, nest, parade or pair, but for the ground of a retired unit, and rolls no dice. With nothing to undo it changes nothing, and after it there's nothing to undo.
-- Only tested: the record of what has been eaten, which stroke is the latest, whether it founded its ground, and which ground is then longest without paint. So are the button, the key and the light, and that the birds go on as if a stroke had never been painted.
+- Proved: however long ago the stroke was painted, Undo never takes more from a patch than it put there. The painted figure and the ground's row go down by just what's taken, and painted is never below 0.
+- Proved: Undo changes no bird, chick, feather, nest, parade or pair, except that a retired ground's units in them become Unmarked. With nothing to undo it changes nothing, and after it there's nothing to undo.
+- Only tested: how much of the stroke the birds have eaten. So once the lake has run, it's only tested that Undo takes all that's left of the stroke, and none of its ground's older algae.
+- Only tested: which stroke is the latest, whether its flag goes with it, and which ground is then longest without paint. So are the button, the key and the light, and that the birds go on as if a stroke had never been painted.
 
 The ticket that asked for Undo left three questions open, which are answered this way for now:
 - What about the algae that birds have already eaten? Those units stay in the lake, and still count as painted, even once they've rotted into a wild bloom. If the stroke founded their ground, it retires, so they pass to Unmarked with its figures. Where a stroke lies over older algae of its own ground, the birds eat the stroke's first.

@@ -31,6 +31,20 @@ pub fn Visit.new() -> Visit {
   visit
 }
 
+// A paused page of any size, for tests that don't look at the picture.
+pub fn open_paused(width: Int, height: Int, has_touch: Bool = false) -> BrowserTab {
+  tab = open_blank_tab(browser: if has_touch { "phone" } else { "desktop" })
+  tab.add_gpu()
+  if has_touch { tab.add_touch_screen() }
+  tab.resize(width, height)
+  tab.set_frame_rate(5)
+  tab.visit("/")
+  tab.set_gpu_drawing(false)
+  tab.press("p")
+  wait(frame * 2)
+  tab
+}
+
 pub fn Visit.draw(self) {
   @tab.set_gpu_drawing(true)
   wait(frame)

@@ -38,6 +38,7 @@ await withTab(async ({ send, evaluate, load, frames }) => {
     await type("p");
     try {
       await steps();
+      assert(!(await text("body")).includes("Something went wrong"), "the page panicked");
       console.log(`ok: ${title}`);
     } catch (error) {
       console.log(`FAILED: ${title}\n${error.stack}`);
@@ -99,5 +100,77 @@ await withTab(async ({ send, evaluate, load, frames }) => {
     releaseUnheard("left");
     await moveTo(600, 450);
     assert.deepEqual(await flags(), [flag - 40]);
+  });
+
+  await test("whatever the buttons do, only a held brush paints, and only a drag moves the view", async () => {
+    let seed = 1;
+    const oneOf = choices => choices[(seed = seed * 48271 % 2147483647) % choices.length];
+    const lake = [[1072, 496], [720, 656], [400, 640], [720, 312], [900, 200]];
+    const panels = [[1150, 650], [170, 142]];
+    const isOnLake = () => lake.some(point => point[0] === x && point[1] === y);
+
+    // What the viewer means by it all. A stroke is one press of the left button, alone, on the lake.
+    let tool = "b", isPainting = false, beganAsStroke = false, hasDragged = false;
+    const wander = () => {
+      hasDragged = buttons !== 0;
+      return moveTo(...oneOf([...lake, ...panels]));
+    };
+
+    const push = button => {
+      if (buttons === 0) beganAsStroke = isPainting = button === "left" && tool === "b" && isOnLake();
+      return press(button);
+    };
+
+    const toggle = button => {
+      if (!(buttons & bits[button])) return push(button);
+      if (button === "left") isPainting = false;
+      return release(button);
+    };
+
+    const steps = [
+      wander,
+      () => toggle("left"),
+      () => toggle("left"),
+      () => toggle("right"),
+      () => type(tool = oneOf(["b", "b", "l"])),
+      async () => {
+        for (const button in bits) releaseUnheard(button);
+        isPainting = false;
+        await oneOf([wander, wander, () => push("left"), () => push("right")])();
+      },
+      async () => {
+        await type("?");
+        await wander();
+        for (const button in bits) if (buttons & bits[button]) await toggle(button);
+        await all(".guide > button", button => button.click());
+      },
+    ];
+
+    const look = async () => {
+      await frames(2);
+      return { units: await painted(), feet: await flags(), bird: await text(".caption h2") };
+    };
+
+    await click(1072, 496);
+    await zoomIn();
+    let before = await look(), strokes = 0, drags = 0;
+    for (let count = 1; count <= 400; count++) {
+      const wasPainting = isPainting;
+      hasDragged = false;
+      await oneOf(steps)();
+      const after = await look(), where = `after step ${count}`;
+      assert.equal(await canUndo(), !isPainting, `Undo is wrong ${where}`);
+      if (beganAsStroke) assert.equal(after.bird, before.bird, `a stroke picked a bird ${where}`);
+      if (!wasPainting && !isPainting) {
+        assert.equal(after.units, before.units, `there's stray paint ${where}`);
+        if (!hasDragged) assert.deepEqual(after.feet, before.feet, `the view moved ${where}`);
+        drags += after.feet[0] !== before.feet[0];
+      }
+
+      strokes += isPainting && after.units > before.units;
+      before = after;
+    }
+
+    assert(strokes >= 10 && drags >= 10, `only ${strokes} steps painted, and ${drags} dragged`);
   });
 });

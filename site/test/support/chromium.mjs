@@ -19,7 +19,7 @@ function takeOverFrames() {
     }
   };
 
-  GPUQueue.prototype.submit = () => {};
+  GPURenderPassEncoder.prototype.draw = GPURenderPassEncoder.prototype.drawIndexed = () => {};
 }
 
 async function serve(site) {
@@ -76,8 +76,10 @@ export async function withTab(use) {
     const send = (method, params) => command(method, params, sessionId);
     await send("Page.enable");
     await send("Page.addScriptToEvaluateOnNewDocument", { source: `(${takeOverFrames})()` });
+
+    // A coarse screen makes a small canvas, which is quicker to clear.
     await send("Emulation.setDeviceMetricsOverride",
-      { width: 1280, height: 800, deviceScaleFactor: 1, mobile: false });
+      { width: 1280, height: 800, deviceScaleFactor: 0.25, mobile: false });
 
     const evaluate = async expression => {
       const { result, exceptionDetails } =

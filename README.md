@@ -26,6 +26,11 @@ The page can change the world only by stepping it, painting it or undoing a stro
 - Checked by the compiler: nothing on the page paints, or takes paint back, but the code that carries out the brush's strokes and Undo.
 - Only tested: when, where and how much the brush paints, and that the panel prints each figure beside its heading.
 
+**The brush paints only while you hold it down.**
+- A stroke ends when the left button is let go, even if another is still down, or when the tab is hidden. If the page misses the release, it ends as soon as the mouse moves, and that move paints nothing. However it ends, Undo can take it back.
+- The view never follows a mouse that has no button down.
+- All of this is only tested.
+
 **A bird joins the visible parade nearest its own shade.** It passes over any that's more than 11 shades off, since birds march with others of similar brightness, and any that has marched for 36 seconds, since a parade has to end. A parade is seen by its middle, so a bird beside the tail of a long one may not count it.
 - Proved: whenever a bird joins a parade, that parade is open, its middle is now within 170 paces of the bird, and no other such parade is nearer to the bird's own shade. If every one of them is too far off in shade, and only then, the bird starts its own. Places are taken in whole paces, on a map that's 1,600 wide.
 - Proved: a parade's shade is the rounded mean of the birds that are in it now, including those still flying in. None of them leaves while it's open.

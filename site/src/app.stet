@@ -22,7 +22,11 @@ claim never uses Ledger.retire except [painter.paint]
 claim never uses Ledger.unpaint except [painter.paint]
 
 view Page() {
-  <main class="dark" on.keydown={controls.press(event)}>
+  <main
+    class="dark"
+    on.keydown={controls.press(event)}
+    on.pointermove={surface.check_buttons(event)}
+  >
     <Surface/>
     if session.latest_census is some(census) { <Flags flags={census.flags}/> }
     <div class="left-edge">

@@ -79,7 +79,7 @@ fn follow_view() {
   if tip_at(x, y) != tip { @touches.push(:jump(grip_at(x, y))) }
 }
 
-// Returns true if it undid a stroke.
+// Returns true if it ended a stroke or undid one.
 pub fn paint(edit world: World, seconds: F32) -> Bool {
   follow_view()
   if @seconds_held_back > 0 {
@@ -87,7 +87,7 @@ pub fn paint(edit world: World, seconds: F32) -> Bool {
     return false
   }
 
-  var has_undone = false
+  var has_settled = false
   for touch in replace(edit @touches, []) {
     match touch {
       :dab(tip) => if @stroke is some(stroke) {
@@ -98,17 +98,17 @@ pub fn paint(edit world: World, seconds: F32) -> Bool {
       :press(tip) => @stroke = Stroke.begin(tip.at, tip.radius, edit world)
       :drag(tip) => if edit @stroke is some(stroke) { stroke.drag_to(tip.at, edit world) }
       :jump(tip) => if edit @stroke is some(stroke) { stroke.jump_to(tip.at, tip.radius) }
-      :lift => @stroke = none
+      :lift => if @stroke.take() is not none { has_settled = true }
       :undo => if world.can_undo() {
         world.undo()
-        has_undone = true
+        has_settled = true
       }
     }
   }
 
   if edit @stroke is some(stroke) { stroke.hold(seconds, edit world) }
   @has_stroke_to_undo = world.can_undo()
-  has_undone
+  has_settled
 }
 
 // The brush's outline, which is green where algae would grow.

@@ -57,13 +57,13 @@ task play {
 
     spyglass.choose_bird(picture, world)
     founded = world.habitat.grounds.founded
-    has_undone = painter.paint(edit world, F32(seconds))
+    has_settled = painter.paint(edit world, F32(seconds))
     light.put_out_if_retired(world.habitat.grounds)
     advance(edit world, edit ticks_owed, seconds)
     spyglass.describe_bird(world)
 
-    // A new ground is shown at once, and so is an undo.
-    if now >= next_census or world.habitat.grounds.founded > founded or has_undone {
+    // A new ground is shown at once, and so are a stroke's last units and an undo.
+    if now >= next_census or world.habitat.grounds.founded > founded or has_settled {
       @latest_census = Census(world)
       next_census = now + census_interval_ms
     }

@@ -8,12 +8,29 @@ import ./spyglass
 
 pub type Tool = paint | look
 
+// The left button's bit, among those that are down. A finger or a pen's tip counts as that one.
+const left_button = 1
+
 pub var tool = Tool.paint
 
 var pointers = gestures.Pointers()
 
 // The id of the pointer that's painting.
 var brush_holder: Int? = none
+
+// A press that has painted doesn't pick a bird too, though its stroke may end before it does.
+var was_stroke = false
+
+// What's let go while the tab is hidden is never reported.
+task let_go_when_hidden {
+  loop {
+    await Window.wait_for(["visibilitychange"])
+    if not Window.is_visible() {
+      @pointers = gestures.Pointers()
+      lift_brush()
+    }
+  }
+}
 
 pub fn pick_up(chosen: Tool) {
   @tool = chosen
@@ -22,8 +39,11 @@ pub fn pick_up(chosen: Tool) {
 
 // A second finger, another button or Shift moves the view, whichever tool is in hand.
 fn press(event: PointerEvent) {
+  // If this pointer seems to be down already, its release was missed.
+  note_buttons(event, 0)
   @pointers.press(event)
-  if @tool == :paint and @pointers.count() == 1 and event.button == 0 and not event.shift {
+  @was_stroke = @tool == :paint and @pointers.count() == 1 and event.button == 0 and not event.shift
+  if @was_stroke {
     @brush_holder = event.id
     painter.press(event.x, event.y, event.touch)
   } else {
@@ -31,7 +51,20 @@ fn press(event: PointerEvent) {
   }
 }
 
+// A release isn't reported while another button is down, and may be missed altogether. So each
+// move, wherever it is on the page, is checked for the buttons that are really down.
+pub fn check_buttons(event: PointerEvent) {
+  pointer = browser.event_of(event.handle)?.as<MouseEvent>() else panic("it's a pointer's event")
+  note_buttons(event, pointer.buttons)
+}
+
+fn note_buttons(event: PointerEvent, buttons: Int) {
+  if buttons == 0 { @pointers.cancel(event) }
+  if @brush_holder == event.id and (buttons & left_button) == 0 { lift_brush() }
+}
+
 fn move(event: PointerEvent) {
+  check_buttons(event)
   if @pointers.move(event) is some(motion) and @brush_holder is none { camera.follow(motion) }
   if @brush_holder is some(holder) {
     if event.id != holder { return }
@@ -44,9 +77,8 @@ fn move(event: PointerEvent) {
 fn lift(event: PointerEvent) {
   was_click = @pointers.lift(event)
   if @brush_holder == event.id {
-    @brush_holder = none
-    painter.lift()
-  } else if was_click {
+    lift_brush()
+  } else if was_click and not @was_stroke {
     spyglass.follow_nearest(camera.place_under(event.x, event.y))
   }
 }
@@ -54,6 +86,11 @@ fn lift(event: PointerEvent) {
 fn cancel(event: PointerEvent) {
   @pointers.cancel(event)
   if @brush_holder == event.id { drop_brush() }
+}
+
+fn lift_brush() {
+  @brush_holder = none
+  painter.lift()
 }
 
 fn drop_brush() {

@@ -68,6 +68,16 @@ await withTab(async ({ send, evaluate, load, frames }) => {
     assert.deepEqual([await painted(), await flags()], [0, []]);
   });
 
+  await test("it ends even if that move is over a panel, where the lake doesn't hear it", async () => {
+    await pressAt(1072, 496);
+    await moveTo(1150, 640);
+    await frames(1);
+    releaseUnheard("left");
+    await moveTo(1150, 650);
+    await frames(1);
+    assert(await canUndo());
+  });
+
   await test("a stroke ends with the left button, and then the right one moves the view", async () => {
     for (const isZoomedIn of [false, true]) {
       if (isZoomedIn) await zoomIn();

@@ -1,10 +1,22 @@
 // site/test/mouse.mjs has what needs two buttons, or a release that the page doesn't hear.
+import shading { vec2 }
 import test_tabs { BrowserTab, css, wait }
+import ../life/brush { Stroke }
+import ../life/world { World }
 import ../visit { numbers_in, open_paused }
 
 with test_tabs
 
 const canvas = css("main > canvas")
+
+// A point of this is a point of the window, whatever lies there.
+const anything = css("body")
+
+fn click_at(tab: BrowserTab, x: F64, y: F64) {
+  tab.point_at(anything, x, y)
+  tab.pointer_down()
+  tab.pointer_up()
+}
 
 fn painted(tab: BrowserTab) -> Int { numbers_in(tab, ".accounts p")[1] }
 fn flags(tab: BrowserTab) -> List<Text> { tab.texts(css(".flag")) }
@@ -35,4 +47,31 @@ test "hiding the tab ends a mouse's stroke or a finger's, and Undo can take it b
     wait(200ms)
     expect painted(tab) == 0 and flags(tab) == []
   }
+}
+
+test "a click on the panel of pigment does nothing, but a stroke may pass under it" {
+  set_time_limit(1h)
+  tab = open_paused(1_280, 800)
+  click_at(tab, 240.0, 660.0)
+  wait(600ms)
+  expect painted(tab) == 0 and flags(tab) == [] and tab.is_disabled("Undo")
+
+  bird = tab.texts(css(".caption h2"))
+  tab.click("Look around")
+  click_at(tab, 240.0, 660.0)
+  wait(200ms)
+  expect tab.texts(css(".caption h2")) == bird
+
+  tab.click("Paint algae")
+  tab.point_at(canvas, 336.0, 640.0)
+  tab.pointer_down()
+  tab.point_at(canvas, 240.0, 660.0)
+  tab.pointer_up()
+  wait(200ms)
+  var twin = World(1)
+  var stroke = Stroke.begin(vec2(420, 800), 52.5, edit twin)
+  stroke.drag_to(vec2(300, 825), edit twin)
+  foot = tab.bounding_boxes(css(".flag"))[0]
+  expect painted(tab) == twin.habitat.ledger.painted and flags(tab) == ["1"]
+  expect foot.x.is_near(336.0, 0.5) and foot.y.is_near(640.0, 0.5)
 }

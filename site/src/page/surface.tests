@@ -75,3 +75,35 @@ test "a click on the panel of pigment does nothing, but a stroke may pass under 
   expect painted(tab) == twin.habitat.ledger.painted and flags(tab) == ["1"]
   expect foot.x.is_near(336.0, 0.5) and foot.y.is_near(640.0, 0.5)
 }
+
+// Undo is disabled for as long as a stroke lasts, even one over dry land. The pointer leaves before
+// it's let go, so that no button is clicked.
+fn press_starts_stroke(tab: BrowserTab, x: F64, y: F64) -> Bool {
+  tab.point_at(anything, x, y)
+  tab.pointer_down()
+  has_started = tab.is_disabled("Undo")
+  tab.point_at(anything, 1.0, 1.0)
+  tab.pointer_up()
+  has_started
+}
+
+test "no press on any part of any panel starts a stroke, though one on the title does" {
+  set_time_limit(1h)
+  tab = open_paused(1_280, 800)
+  click_at(tab, 1_072.0, 496.0)
+  wait(200ms)
+  for (width, height) in [(1_280, 800), (390, 800)] {
+    tab.resize(width, height)
+    wait(200ms)
+    for box in tab.bounding_boxes(css(".panel, .zoom button")) {
+      // The corners are rounded.
+      for x in [box.x + 6.0, box.x + box.width / 2.0, box.x + box.width - 6.0] {
+        for y in [box.y + 6.0, box.y + box.height / 2.0, box.y + box.height - 6.0] {
+          expect not press_starts_stroke(tab, x, y)
+        }
+      }
+    }
+
+    expect press_starts_stroke(tab, 60.0, 24.0)
+  }
+}

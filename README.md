@@ -26,8 +26,9 @@ The page can change the world only by stepping it, painting it or undoing a stro
 - Checked by the compiler: nothing on the page paints, or takes paint back, but the code that carries out the brush's strokes and Undo.
 - Only tested: when, where and how much the brush paints, and that the panel prints each figure beside its heading.
 
-**The brush paints only while you hold it down.**
+**The brush paints only while you hold it down, in a stroke that you began on lake that you could see.**
 - A stroke ends when the left button is let go, even if another is still down, or when the tab is hidden. If the page misses the release, it ends as soon as the mouse moves, and that move paints nothing. However it ends, Undo can take it back.
+- A press on a panel never starts a stroke or picks a bird, though a stroke may pass under one. The title, with the line of counts beneath it, isn't a panel.
 - The view never follows a mouse that has no button down.
 - All of this is only tested.
 

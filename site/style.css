@@ -18,7 +18,8 @@ main > canvas { position: fixed; inset: 0; width: 100%; height: 100%; touch-acti
 .flag.hangs::before { top: 0; }
 .flag.hangs span { top: auto; bottom: calc(-1 * var(--pole)); }
 
-.panel { position: fixed; border-radius: 14px; background: rgb(14 18 28 / 0.88); box-shadow: 0 0 0 1px rgb(255 255 255 / 0.08); }
+/* A panel takes the presses on it, so nothing is painted or picked where it can't be seen. */
+.panel { position: fixed; pointer-events: auto; border-radius: 14px; background: rgb(14 18 28 / 0.88); box-shadow: 0 0 0 1px rgb(255 255 255 / 0.08); }
 
 /* These panels share the window's height, so the scoreboard scrolls where it would reach the almanac. */
 .left-edge { position: fixed; inset: var(--gap-to-edge); display: flex; flex-direction: column; align-items: start; gap: 8px; pointer-events: none; }
@@ -38,7 +39,7 @@ main > canvas { position: fixed; inset: 0; width: 100%; height: 100%; touch-acti
 .happenings { width: fit-content; margin: 2px 0 -2px -4px; padding: 1px 8px 2px; border-radius: 8px; background: rgb(14 18 28 / 0.94); font-size: 0.8rem; flex-wrap: wrap; }
 .happenings li, .hues li { margin: 0; white-space: nowrap; }
 
-.almanac { margin-top: auto; width: 272px; padding: 10px 12px; font-size: 11.5px; pointer-events: none; user-select: none; }
+.almanac { margin-top: auto; width: 272px; padding: 10px 12px; font-size: 11.5px; touch-action: none; user-select: none; }
 .hues { justify-content: space-between; gap: 0; margin-top: 4px; }
 .is-white { color: #f7f3ee; }
 .is-rose { color: #ff9fc0; }
@@ -55,7 +56,7 @@ main > canvas { position: fixed; inset: 0; width: 100%; height: 100%; touch-acti
 .accounts :is(dt, dd, p) { margin: 0; font: inherit; }
 .accounts :is(dt, p) { color: #b4bcc8; }
 
-.scoreboard { --inset: 12px; max-width: 100%; min-height: 30px; margin: 0; padding: 0; border: 0; overflow: auto; font-size: 11.5px; font-variant-numeric: tabular-nums; pointer-events: auto; user-select: none; }
+.scoreboard { --inset: 12px; max-width: 100%; min-height: 30px; margin: 0; padding: 0; border: 0; overflow: auto; font-size: 11.5px; font-variant-numeric: tabular-nums; user-select: none; }
 .scoreboard[open] { min-width: min(300px, 100%); }
 .scoreboard summary { display: flex; align-items: center; gap: 8px; margin: 0; padding: 6px var(--inset); }
 .scoreboard .lit-name { color: var(--lit); font-weight: 400; }
@@ -82,7 +83,7 @@ main > canvas { position: fixed; inset: 0; width: 100%; height: 100%; touch-acti
 .units-key dt::before { content: ""; display: inline-block; width: 7px; height: 7px; margin-right: 4px; border-radius: 2px; background: var(--swatch); }
 .units-key dd { color: var(--lit); }
 
-.spyglass { right: var(--gap-to-edge); bottom: var(--gap-to-edge); width: 232px; overflow: hidden; box-shadow: 0 0 0 3px #0e121c; font-size: 11.5px; }
+.spyglass { right: var(--gap-to-edge); bottom: var(--gap-to-edge); box-sizing: content-box; width: 232px; margin: -3px; overflow: hidden; border: 3px solid #0e121c; border-radius: 17px; box-shadow: none; font-size: 11.5px; }
 .spyglass canvas { display: block; width: 100%; height: 140px; }
 .spyglass .caption { padding: 6px 12px 9px; }
 .spyglass p { margin: 0; }

@@ -1,7 +1,7 @@
 // A visit to the page, for tests that look at the picture. The lake always unfolds in the same way,
 // so a twin that's stepped alongside the page's says where each thing ought to be drawn.
 import shading { Vec2 }
-import test_tabs { BrowserTab, TestColor, css, open_blank_tab, wait }
+import test_tabs { BoundingBox, BrowserTab, TestColor, css, open_blank_tab, wait }
 import ./life/brush { Stroke }
 import ./life/helpers { run_for }
 import ./life/lake
@@ -71,10 +71,26 @@ pub fn Visit.point_at(self, place: Vec2) {
   @tab.point_at(css("main > canvas"), x, y)
 }
 
+// The panel of pigment covers the southwest. To reach that, the window is made taller for a moment,
+// which moves the panel below the lake and leaves the scale as it is.
 pub fn Visit.click_at(self, place: Vec2) {
-  @point_at(place)
+  (x, y) = @pixel_of(place)
+  is_covered = @is_under_almanac(x, y)
+  if is_covered { @resize_to(780) }
+  @tab.point_at(css("main > canvas"), x, if is_covered { y + 140.0 } else { y })
   @tab.pointer_down()
   @tab.pointer_up()
+  if is_covered { @resize_to(500) }
+}
+
+fn Visit.resize_to(self, height: Int) {
+  @tab.resize(800, height)
+  wait(frame)
+}
+
+pub fn Visit.is_under_almanac(self, x: F64, y: F64) -> Bool {
+  around = BoundingBox { x: x - 1.0, y: y - 1.0, width: 2.0, height: 2.0 }
+  @tab.bounding_box(css(".almanac")).overlaps(around)
 }
 
 pub fn Visit.touch(edit self, place: Vec2) {

@@ -10,8 +10,8 @@ pub view Happenings(census: Census) {
   </ul>
 }
 
-pub view Almanac(census: Census) {
-  <aside class="almanac panel" aria-label="Who has the pigment">
+pub view Almanac(census: Census, ...aside) {
+  <aside class="almanac panel" aria-label="Who has the pigment" ...>
     <Spectrum by_band={census.by_band}/>
     <ul class="hues">
       for hue in Hue.all {

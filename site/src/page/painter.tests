@@ -77,6 +77,13 @@ fn Onlooker.press(edit self, key: Str) {
 
 fn roll_below(limit: Int, edit dice: Dice) -> Int { (dice.roll() * F32(limit)).to_int_clamped() }
 
+fn point_on_lake(visit: Visit, edit dice: Dice) -> (F64, F64) {
+  loop {
+    (x, y) = (F64(60 + roll_below(560, edit dice)), F64(80 + roll_below(340, edit dice)))
+    if not visit.is_under_almanac(x, y) { return (x, y) }
+  }
+}
+
 test "a held brush paints under itself and nowhere else, whatever is done meanwhile" {
   set_time_limit(1h)
   var onlooker = Onlooker { visit: Visit() }, dice = Dice(1)
@@ -84,7 +91,7 @@ test "a held brush paints under itself and nowhere else, whatever is done meanwh
   onlooker.visit.toggle_scoreboard()
   keys = ["ArrowLeft", "ArrowRight", "ArrowUp", "ArrowDown", "+", "+", "-", "0", "a", "n"]
   for round in 0..24 {
-    (x, y) = (F64(60 + roll_below(560, edit dice)), F64(80 + roll_below(340, edit dice)))
+    (x, y) = point_on_lake(onlooker.visit, edit dice)
     is_finger = round % 2 == 1
     if is_finger {
       tab.finger_down(surface, x, y)
@@ -104,7 +111,7 @@ test "a held brush paints under itself and nowhere else, whatever is done meanwh
 
       // The mouse trembles if it holds the brush, and wanders off if it doesn't.
       if dice.chance(0.5) {
-        tab.point_at(surface, if is_finger { 680.0 - x } else { x + 1.0 }, y)
+        tab.point_at(css("body"), if is_finger { 680.0 - x } else { x + 1.0 }, y)
         if not is_finger { tab.point_at(surface, x, y) }
       }
 

@@ -98,6 +98,12 @@ fn drop_brush() {
   painter.cancel()
 }
 
+// The wheel may be over a panel, so this goes by the window's pixels.
+pub fn turn_wheel(event: PointerEvent) {
+  in_window = PointerEvent { ..event, x: event.client_x, y: event.client_y }
+  camera.follow(gestures.wheel(in_window, always_zooms: true))
+}
+
 pub view Surface() {
   <canvas
     role="img"
@@ -110,6 +116,6 @@ pub view Surface() {
     on.pointercancel={cancel(event)}
     on.pointerleave={painter.leave()}
     on.contextmenu={event.prevent_default()}
-    on.wheel.prevent={camera.follow(gestures.wheel(event, always_zooms: true))}
+    on.wheel.prevent={turn_wheel(event)}
   ></canvas>
 }

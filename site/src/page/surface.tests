@@ -74,6 +74,11 @@ test "a click on the panel of pigment does nothing, but a stroke may pass under 
   foot = tab.bounding_boxes(css(".flag"))[0]
   expect painted(tab) == twin.habitat.ledger.painted and flags(tab) == ["1"]
   expect foot.x.is_near(336.0, 0.5) and foot.y.is_near(640.0, 0.5)
+
+  // The wheel still zooms about the panel's middle, which is below the flag and to its left.
+  tab.scroll_by(css(".almanac"), 0.0, -100.0)
+  moved = tab.bounding_boxes(css(".flag"))[0]
+  expect moved.x > foot.x + 5.0 and moved.y < foot.y - 5.0
 }
 
 // Undo is disabled for as long as a stroke lasts, even one over dry land. The pointer leaves before

@@ -70,7 +70,7 @@ test "a long stroke can't be undone until it's lifted, and then goes with its fl
   places = streak.map(place => place) + birds
   before = colors_at(visit, places)
 
-  visit.point_at(far_apart[1])
+  visit.point_at(streak[0])
   tab.pointer_down()
   for place in streak { visit.point_at(place) }
   wait(200ms)

@@ -1,6 +1,6 @@
 // site/test/mouse.mjs has what needs two buttons, or a release that the page doesn't hear.
 import shading { vec2 }
-import test_tabs { BrowserTab, css, wait }
+import test_tabs { BrowserTab, becomes_true, css, wait }
 import ../life/brush { Stroke }
 import ../life/world { World }
 import ../visit { numbers_in, open_paused }
@@ -111,4 +111,29 @@ test "no press on any part of any panel starts a stroke, though one on the title
 
     expect press_starts_stroke(tab, 60.0, 24.0)
   }
+}
+
+const no_gpu = "This page needs WebGPU."
+
+test "clicks and keys on the blank page aren't carried out when the lake comes back" {
+  set_time_limit(1h)
+  tab = open_paused(1_280, 800)
+  click_at(tab, 1_072.0, 496.0)
+  wait(200ms)
+  units = painted(tab)
+  tab.lose_gpu()
+  expect becomes_true(3s, () => tab.is_visible(no_gpu))
+  for (x, y) in [
+    (720, 656), (336, 640), (720, 312), (560, 104), (560, 620), (900, 640), (1_072, 300),
+  ] {
+    click_at(tab, F64(x), F64(y))
+  }
+
+  tab.press("a")
+  tab.press("u")
+  wait(6s)
+  expect not tab.is_visible(no_gpu) and painted(tab) == units and flags(tab) == ["1"]
+  tab.press("u")
+  wait(200ms)
+  expect painted(tab) == 0
 }

@@ -1,6 +1,6 @@
 // site/test/mouse.mjs has what needs two buttons, or a release that the page doesn't hear.
 import shading { vec2 }
-import test_tabs { BrowserTab, becomes_true, css, wait }
+import test_tabs { BrowserTab, becomes_true, css, open_blank_tab, wait }
 import ../life/brush { Stroke }
 import ../life/world { World }
 import ../visit { numbers_in, open_paused }
@@ -134,6 +134,68 @@ test "clicks and keys on the blank page aren't carried out when the lake comes b
   wait(6s)
   expect not tab.is_visible(no_gpu) and painted(tab) == units and flags(tab) == ["1"]
   tab.press("u")
+  wait(200ms)
+  expect painted(tab) == 0
+}
+
+fn try_every_way_to_paint(tab: BrowserTab) {
+  click_at(tab, 720.0, 656.0)
+  tab.finger_down(anything, 336.0, 640.0)
+  tab.finger_move(anything, 720.0, 656.0)
+  tab.finger_up()
+  tab.press("a")
+}
+
+test "whenever the lake isn't shown, nothing paints or undoes, and no stroke carries over" {
+  set_time_limit(1h)
+  tab = open_blank_tab()
+  tab.add_gpu()
+  tab.set_frame_rate(5)
+  tab.lose_gpu(missing_for: 1s)
+  tab.visit("/")
+  tab.set_gpu_drawing(false)
+  tab.press("p")
+
+  // The lake hasn't been drawn yet.
+  try_every_way_to_paint(tab)
+  wait(3s)
+  expect painted(tab) == 0
+
+  // This stroke is under way when the lake goes, and the button is still down when it's back.
+  tab.point_at(canvas, 1_072.0, 496.0)
+  tab.pointer_down()
+  wait(400ms)
+  tab.point_at(canvas, 1_072.0, 520.0)
+  tab.lose_gpu()
+  wait(200ms)
+  units = painted(tab)
+  tab.point_at(canvas, 720.0, 656.0)
+  wait(7s)
+  tab.point_at(canvas, 336.0, 640.0)
+  wait(600ms)
+  expect units > 0 and painted(tab) == units and tab.is_enabled("Undo")
+  tab.pointer_up()
+
+  // The toolbar stays for a while, before the page says what's wrong.
+  tab.lose_gpu()
+  expect tab.is_disabled("Undo")
+  for is_explained in [false, true] {
+    expect tab.is_visible(no_gpu) == is_explained
+    tab.press("u")
+    try_every_way_to_paint(tab)
+    wait(2.2s)
+  }
+
+  // This press is made on the blank page, and held until the lake is back.
+  expect tab.is_visible(no_gpu)
+  tab.pointer_down()
+  wait(3s)
+  tab.point_at(canvas, 720.0, 312.0)
+  wait(600ms)
+  tab.pointer_up()
+  expect not tab.is_visible(no_gpu) and painted(tab) == units and flags(tab) == ["1"]
+
+  tab.click("Undo")
   wait(200ms)
   expect painted(tab) == 0
 }

@@ -29,6 +29,7 @@ The page can change the world only by stepping it, painting it or undoing a stro
 **The brush paints only while you hold it down, in a stroke that you began on lake that you could see.**
 - A stroke ends when the left button is let go, even if another is still down, or when the tab is hidden. If the page misses the release, it ends as soon as the mouse moves, and that move paints nothing. However it ends, Undo can take it back.
 - A press on a panel never starts a stroke or picks a bird, though a stroke may pass under one. The title, with the line of counts beneath it, isn't a panel.
+- Whatever you paint or undo while the lake isn't shown is ignored, as it is before the first frame or while the browser has taken its GPU away. A stroke ends when the lake goes.
 - The view never follows a mouse that has no button down.
 - All of this is only tested.
 
@@ -66,7 +67,7 @@ The page can change the world only by stepping it, painting it or undoing a stro
 - The stroke's algae leave the water at once, and the painted figure and its ground's row go down to match. Algae that it was painted over stay.
 - If the stroke founded a ground, that flag, row and light go with it. Its number isn't used again.
 - An undone stroke doesn't count in deciding which ground has gone longest without paint.
-- Only that one stroke can be undone, and there's no redo. Undo is disabled before the first stroke, after an undo until the next stroke adds algae, and while the brush is down.
+- Only that one stroke can be undone, and there's no redo. Undo is disabled before the first stroke, after an undo until the next stroke adds algae, while the brush is down, and while the lake isn't shown.
 - Undo moves no bird, and breaks up no parade or pair. If a stroke is undone before the lake's next step, the birds go on just as if it had never been painted.
 - Proved: however long ago the stroke was painted, Undo never takes more from a patch than it put there. The painted figure and the ground's row go down by just what's taken, and painted is never below 0.
 - Proved: Undo changes no bird, chick, feather, nest, parade or pair, except that a retired ground's units in them become Unmarked. With nothing to undo it changes nothing, and after it there's nothing to undo.

@@ -25,16 +25,28 @@ var cursor: Point? = none
 // Where the brush is being held, and what was under it when it was last looked at.
 var grip: (Point, Tip)? = none
 
+// Nothing is painted or undone unless the viewer can see the lake.
+var is_lake_shown = false
+
 var has_stroke_to_undo = false
-pub live can_undo = @has_stroke_to_undo and @grip is none
+pub live can_undo = @has_stroke_to_undo and @is_lake_shown and @grip is none
+
+pub fn note_lake_shown() { @is_lake_shown = true }
+
+pub fn note_lake_gone() {
+  @is_lake_shown = false
+  lift()
+}
 
 // A finger may be the first of two that are about to pinch, so its paint is held back a moment.
 pub fn press(x: F64, y: F64, is_finger: Bool) {
+  if not @is_lake_shown { return }
   @touches.push(:press(grip_at(x, y)))
   @seconds_held_back = if is_finger { 0.15 } else { 0 }
 }
 
 pub fn drag(x: F64, y: F64) {
+  if @grip is none { return }
   follow_view()
   @touches.push(:drag(grip_at(x, y)))
 }
@@ -55,10 +67,13 @@ pub fn cancel() {
 
 // This doesn't go by `can_undo`, since the latest stroke may still be in the queue.
 pub fn undo() {
-  if @grip is none { @touches.push(:undo) }
+  if @is_lake_shown and @grip is none { @touches.push(:undo) }
 }
 
-pub fn dab(x: F64, y: F64) { @touches.push(:dab(tip_at(x, y))) }
+pub fn dab(x: F64, y: F64) {
+  if @is_lake_shown { @touches.push(:dab(tip_at(x, y))) }
+}
+
 pub fn leave() { @cursor = none }
 pub fn hover(x: F64, y: F64) { @cursor = (x, y) }
 

@@ -37,6 +37,7 @@ task find_gpu {
       @has_new_gpu = true
       await gpu.lost()
       @has_gpu = none
+      painter.note_lake_gone()
     }
 
     await sleep(2s)
@@ -51,19 +52,26 @@ task play {
     now = await Window.next_frame()
     seconds = min((now - last_frame) / 1000.0, longest_frame_seconds)
     last_frame = now
-    if @has_gpu != true { continue }
+
+    founded = world.habitat.grounds.founded
+    has_settled = painter.paint(edit world, F32(seconds))
+    light.put_out_if_retired(world.habitat.grounds)
+
+    // A new ground is shown at once, and so are a stroke's last units and an undo, even if the GPU
+    // has just gone.
+    has_news = has_settled or world.habitat.grounds.founded > founded
+    if @has_gpu != true {
+      if has_news { @latest_census = Census(world) }
+      continue
+    }
+
     if replace(edit @has_new_gpu, false) { scene = Scene(world) }
     edit picture = scene else panic("a scene is made for each GPU")
 
     spyglass.choose_bird(picture, world)
-    founded = world.habitat.grounds.founded
-    has_settled = painter.paint(edit world, F32(seconds))
-    light.put_out_if_retired(world.habitat.grounds)
     advance(edit world, edit ticks_owed, seconds)
     spyglass.describe_bird(world)
-
-    // A new ground is shown at once, and so are a stroke's last units and an undo.
-    if now >= next_census or world.habitat.grounds.founded > founded or has_settled {
+    if has_news or now >= next_census {
       @latest_census = Census(world)
       next_census = now + census_interval_ms
     }
@@ -90,4 +98,5 @@ fn draw(scene: Scene, world: World) {
   if painter.outline(world.habitat) is some(outline) { marks.push(outline) }
   scene.draw(canvas, camera.shown(), marks)
   spyglass.draw(scene, world)
+  painter.note_lake_shown()
 }

@@ -1,0 +1,53 @@
+// site/test/windows.mjs tries many more sizes, with the panels at their fullest.
+import test_tabs { BoundingBox, BrowserTab, css, wait }
+import ../visit { open_paused }
+
+with test_tabs
+
+const windows = [
+  (320, 400),
+  (360, 400),
+  (500, 400),
+  (560, 400),
+  (540, 360),
+  (480, 320),
+  (568, 232),
+  (390, 800),
+  (800, 390),
+]
+
+fn is_within(box: BoundingBox, width: Int, height: Int) -> Bool {
+  box.x >= 0.0
+    and box.y >= 0.0
+    and box.x + box.width <= F64(width)
+    and box.y + box.height <= F64(height)
+}
+
+fn expect_clear_buttons(tab: BrowserTab, width: Int, height: Int) {
+  buttons = tab.bounding_boxes(css(".toolbar button, .zoom button"))
+  panels = tab.bounding_boxes(css(".title, .panel:not(.toolbar)"))
+  expect buttons.size == 9
+  for button in buttons {
+    expect is_within(button, width, height)
+    expect buttons.count(other => other.overlaps(button)) == 1
+    expect not panels.any(panel => panel.overlaps(button))
+  }
+}
+
+test "in small windows every button is whole and clear, with the grounds open or folded" {
+  set_time_limit(1h)
+  for has_touch in [false, true] {
+    tab = open_paused(800, 390, has_touch)
+    for (width, height) in windows {
+      tab.resize(width, height)
+      for is_open in [true, false] {
+        // A click fails if something else covers its target.
+        wait(600ms)
+        tab.click(css(".scoreboard summary"))
+        expect tab.is_visible(css(".scoreboard table")) == is_open
+        expect_clear_buttons(tab, width, height)
+        if tab.is_visible(css(".spyglass")) { tab.click("Follow another bird") }
+      }
+    }
+  }
+}

@@ -5,7 +5,7 @@ import { withTab } from "./support/chromium.mjs";
 
 const bits = { left: 1, right: 2 };
 
-await withTab(async ({ send, evaluate, load, frames }) => {
+await withTab(async ({ send, evaluate, load, frames, type }) => {
   let x = 0, y = 0, buttons = 0;
   const report = (type, button) =>
     send("Input.dispatchMouseEvent", { type, x, y, button, buttons, clickCount: 1 });
@@ -19,9 +19,6 @@ await withTab(async ({ send, evaluate, load, frames }) => {
   const releaseUnheard = button => { buttons &= ~bits[button]; };
   const pressAt = async (...point) => { await moveTo(...point); await press("left"); };
   const click = async (...point) => { await pressAt(...point); await release("left"); };
-  const type = async key => {
-    for (const type of ["keyDown", "keyUp"]) await send("Input.dispatchKeyEvent", { type, key });
-  };
 
   const all = (selector, read) =>
     evaluate(`[...document.querySelectorAll("${selector}")].map(${read})`);

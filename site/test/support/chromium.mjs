@@ -78,8 +78,9 @@ export async function withTab(use) {
     await send("Page.addScriptToEvaluateOnNewDocument", { source: `(${takeOverFrames})()` });
 
     // A coarse screen makes a small canvas, which is quicker to clear.
-    await send("Emulation.setDeviceMetricsOverride",
-      { width: 1280, height: 800, deviceScaleFactor: 0.25, mobile: false });
+    const resize = (width, height) => send("Emulation.setDeviceMetricsOverride",
+      { width, height, deviceScaleFactor: 0.25, mobile: false });
+    await resize(1280, 800);
 
     const evaluate = async expression => {
       const { result, exceptionDetails } =
@@ -95,7 +96,12 @@ export async function withTab(use) {
       }
     };
 
-    await use({ send, evaluate, load, frames: count => evaluate(`runFrames(${count})`) });
+    const type = async key => {
+      for (const type of ["keyDown", "keyUp"]) await send("Input.dispatchKeyEvent", { type, key });
+    };
+
+    const frames = count => evaluate(`runFrames(${count})`);
+    await use({ send, evaluate, load, frames, resize, type });
   } finally {
     command("Browser.close");
     await closed;

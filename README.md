@@ -79,6 +79,11 @@ The ticket that asked for Undo left three questions open, which are answered thi
 - If the stroke's flag was a seventh, does the ground that it retired come back? No. Its units have been mixed with Unmarked's, so five flags are left.
 - Which is the latest, if you dab from the keyboard while the brush is down? The brush's stroke, since it ends last, unless it adds no algae at all. The dab's algae stay.
 
+**No button is covered,** in any window at least as large as 320 by 400, 480 by 320 or 568 by 232.
+- The panel of grounds scrolls where it has no room. The spyglass is left out of a window that's under 480 by 470 both ways, and both it and the panel of pigment are left out of one that's under 320 high. The counts under the title go when it's up to 560 wide and under 360 high.
+- A tooltip may show over the next button for a moment, but that can be pressed through it.
+- This is only tested, in Chromium.
+
 These are only tested too:
 - Algae grow only in the shallows.
 - A grown chick sheds its pigment as down and leaves for another lake, so the adults stay at fifty thousand.

@@ -1,7 +1,7 @@
 @import "stet/look";
 @palette { color: #ff7fae; gray: cool }
 
-:root { --font-size: 14px; --radius: 10px; --gap-to-edge: 14px; --lit: #ffd66b; --serif: "Iowan Old Style", Palatino, Georgia, serif; }
+:root { --font-size: 14px; --radius: 10px; --gap-to-edge: 14px; --tool-size: var(--control-height); --lit: #ffd66b; --serif: "Iowan Old Style", Palatino, Georgia, serif; }
 html, body { height: 100%; overflow: hidden; background: #0a1c33; }
 
 main > canvas { position: fixed; inset: 0; width: 100%; height: 100%; touch-action: none; }
@@ -30,9 +30,13 @@ main > canvas { position: fixed; inset: 0; width: 100%; height: 100%; touch-acti
 .title h1 { margin: 0; font: italic 400 1.9rem/1.15 var(--serif); color: #ffd9e2; }
 
 .toolbar { top: var(--gap-to-edge); right: var(--gap-to-edge); display: flex; gap: 2px; padding: 5px; }
+.toolbar button { width: var(--tool-size); height: var(--tool-size); min-width: 0; min-height: 0; }
 .toolbar [aria-pressed="true"] { background: #ff9fc0; color: #26101a; }
 .toolbar hr { width: 1px; height: auto; margin: 6px 4px; border: 0; background: #fff2; }
 .zoom { position: fixed; top: 116px; right: 6px; }
+
+/* A tooltip may lie over the next button, so the pointer goes through it. */
+.floating-panel:has([role="tooltip"]) { pointer-events: none; }
 
 .title p { margin: 3px 0 0; font-size: 1rem; }
 .happenings, .hues { display: flex; gap: 0 12px; margin: 0; padding: 0; list-style: none; font-variant-numeric: tabular-nums; }
@@ -56,8 +60,8 @@ main > canvas { position: fixed; inset: 0; width: 100%; height: 100%; touch-acti
 .accounts :is(dt, dd, p) { margin: 0; font: inherit; }
 .accounts :is(dt, p) { color: #b4bcc8; }
 
-.scoreboard { --inset: 12px; max-width: 100%; min-height: 30px; margin: 0; padding: 0; border: 0; overflow: auto; font-size: 11.5px; font-variant-numeric: tabular-nums; user-select: none; }
-.scoreboard[open] { min-width: min(300px, 100%); }
+.scoreboard { --inset: 12px; --room: 100%; max-width: var(--room); min-height: 30px; margin: 0; padding: 0; border: 0; overflow: auto; font-size: 11.5px; font-variant-numeric: tabular-nums; user-select: none; }
+.scoreboard[open] { min-width: min(300px, var(--room)); }
 .scoreboard summary { display: flex; align-items: center; gap: 8px; margin: 0; padding: 6px var(--inset); }
 .scoreboard .lit-name { color: var(--lit); font-weight: 400; }
 .scoreboard .figures { margin: 0; padding: 0; }
@@ -83,8 +87,9 @@ main > canvas { position: fixed; inset: 0; width: 100%; height: 100%; touch-acti
 .units-key dt::before { content: ""; display: inline-block; width: 7px; height: 7px; margin-right: 4px; border-radius: 2px; background: var(--swatch); }
 .units-key dd { color: var(--lit); }
 
-.spyglass { right: var(--gap-to-edge); bottom: var(--gap-to-edge); box-sizing: content-box; width: 232px; margin: -3px; overflow: hidden; border: 3px solid #0e121c; border-radius: 17px; box-shadow: none; font-size: 11.5px; }
-.spyglass canvas { display: block; width: 100%; height: 140px; }
+/* Where its height is limited, the picture makes way for a long caption. */
+.spyglass { right: var(--gap-to-edge); bottom: var(--gap-to-edge); display: flex; flex-direction: column; box-sizing: content-box; width: 232px; margin: -3px; overflow: hidden; border: 3px solid #0e121c; border-radius: 17px; box-shadow: none; font-size: 11.5px; }
+.spyglass canvas { display: block; width: 100%; height: 140px; min-height: 0; }
 .spyglass .caption { padding: 6px 12px 9px; }
 .spyglass p { margin: 0; }
 /* This lies over the picture, so the panel and its button keep their places as the list grows. */
@@ -101,7 +106,7 @@ main > canvas { position: fixed; inset: 0; width: 100%; height: 100%; touch-acti
 
 @media (max-width: 900px), (max-height: 600px) {
   :root { --gap-to-edge: 8px; }
-  .title { margin-left: 2px; }
+  .title { flex: none; max-width: calc(100% - 6 * var(--tool-size) - 40px); min-height: calc(var(--tool-size) + 6px); margin-left: 2px; }
   .title h1 { font-size: 1.35rem; }
   .title p { font-size: 0.85rem; }
   .almanac { width: min(250px, 100vw - 184px); padding: 8px; font-size: 10px; }
@@ -109,24 +114,43 @@ main > canvas { position: fixed; inset: 0; width: 100%; height: 100%; touch-acti
   .hues { flex-wrap: wrap; }
   .accounts dl { gap: 0 6px; }
   .panel h2 { font-size: 12px; }
-  .scoreboard { --inset: 8px; font-size: 10.5px; }
-  .spyglass { width: 160px; font-size: 10px; }
+  .scoreboard { --inset: 8px; --room: calc(100% - 168px); font-size: 10.5px; }
+  .spyglass { width: 160px; max-height: calc(100% - 126px); font-size: 10px; }
   .spyglass canvas { height: 90px; }
   .shares { padding: 3px 4px 3px 7px; font-size: 9.5px; line-height: 12px; }
   .spyglass .caption { padding: 4px 8px 6px; }
 }
 
-/* On a phone there's no room beside the title, so the tools stand in a column. */
-@media (max-width: 560px) {
-  .left-edge { right: 68px; }
+/* On an upright phone there's no room beside the title, so the tools stand in a column. Below it
+   come the zoom buttons and the spyglass, and the scoreboard stops above them both. */
+@media (max-width: 479px), (max-width: 560px) and (min-height: 470px) {
+  .left-edge { right: 68px; display: grid; grid-template: auto minmax(0, 1fr) minmax(var(--foot, 192px), auto) / 100%; justify-items: start; }
+  .title { max-width: none; min-height: auto; }
+  .scoreboard { --room: 100%; max-height: 100%; }
   .toolbar { flex-direction: column; }
   .toolbar hr { width: auto; height: 1px; margin: 4px 6px; }
   .zoom { top: auto; bottom: 164px; right: 0; }
+  .spyglass { max-height: 158px; }
+}
+
+/* These windows have room for the buttons, but not for all of the panels too. */
+@media (max-width: 479px) and (max-height: 469px) {
+  .left-edge { --foot: 32px; }
+  .zoom { bottom: 0; }
+  .spyglass { display: none; }
+}
+
+@media (max-width: 560px) and (max-height: 359px) {
+  .happenings { display: none; }
+}
+
+@media (max-height: 319px) {
+  .almanac, .spyglass { display: none; }
 }
 
 /* On a small phone, six buttons of a touch screen's size would reach the zoom buttons or the title. */
 @media (pointer: coarse) and (max-width: 620px) and (max-height: 520px) {
-  .toolbar button { width: 36px; height: 36px; min-width: 0; min-height: 0; }
+  :root { --tool-size: 36px; }
 }
 
 /* Two figures in the millions don't fit side by side on a small phone. */

@@ -51,3 +51,16 @@ test "in small windows every button is whole and clear, with the grounds open or
     }
   }
 }
+
+test "a button's tooltip doesn't keep the pointer from the next one" {
+  set_time_limit(1h)
+  tab = open_paused(390, 800)
+  tab.hover("Paint algae")
+  wait(600ms)
+  expect tab.is_visible(css("[role=tooltip]"))
+  hand = tab.bounding_box("Look around")
+  tab.point_at(css("body"), hand.x + hand.width / 2.0, hand.y + hand.height / 2.0)
+  tab.pointer_down()
+  tab.pointer_up()
+  expect tab.attribute(css(".toolbar [aria-label='Look around']"), "aria-pressed") == "true"
+}

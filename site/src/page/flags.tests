@@ -1,7 +1,7 @@
 import shading { Vec2, vec2 }
-import test_tabs { css, wait }
+import test_tabs { BrowserTab, css, wait }
 import ../life/helpers { deep_water, east_shallows, far_apart }
-import ../visit { Visit }
+import ../visit { Visit, open_paused }
 
 with test_tabs
 
@@ -42,4 +42,39 @@ test "a flag stands where its ground was founded, at one size, and the brush pai
 
   // Ground 1 was painted again after ground 2 was founded.
   expect tab.texts(css(".flag")) == ["1", "3", "4", "5", "6", "7"]
+}
+
+fn click_at(tab: BrowserTab, x: F64, y: F64) {
+  tab.point_at(css("main > canvas"), x, y)
+  tab.pointer_down()
+  tab.pointer_up()
+}
+
+fn are_cloths_apart(tab: BrowserTab) -> Bool {
+  cloths = tab.bounding_boxes(css(".flag span"))
+  cloths.all(cloth => cloths.count(other => other.overlaps(cloth)) == 1)
+}
+
+test "on a phone, flags 12 and 13 read in full from 16 pixels apart, with either one lit" {
+  set_time_limit(1h)
+  tab = open_paused(390, 800)
+  tab.click("Show all")
+  for _ in 0..11 {
+    click_at(tab, 327.0, 429.0)
+    tab.press("u")
+  }
+
+  for x in [73.0, 89.0] { click_at(tab, x, 461.0) }
+  wait(200ms)
+  tab.press("g")
+  lit_in_turn: List<List<Text>> = [[], ["12"], ["13"]]
+  for lit in lit_in_turn {
+    expect tab.texts(css(".flag")) == ["12", "13"] and tab.texts(css(".flag.is-lit")) == lit
+    expect are_cloths_apart(tab)
+    for index, foot in tab.bounding_boxes(css(".flag")) {
+      expect foot.x.is_near([73.0, 89.0][index], 0.5) and foot.y.is_near(461.0, 0.5)
+    }
+
+    tab.press("g")
+  }
 }

@@ -84,6 +84,10 @@ The ticket that asked for Undo left three questions open, which are answered thi
 - A tooltip may show over the next button for a moment, but that can be pressed through it.
 - This is only tested, in Chromium.
 
+**No flag covers any of another's number,** at any zoom, lit or not. Each pole's foot stays at its ground's place. A crowded flag has a longer pole, and hangs down if it would rise out of the window.
+- Proved: wherever the feet are, every flag is flown from its own, and no flag's cloth or pole is placed on another's number.
+- Only tested: that the page draws each foot, pole and cloth where it was placed, and that a number fits its cloth. So is that six flags in a row stay within the window's height. A flag may still be under a panel, or cut off by the window's edge.
+
 These are only tested too:
 - Algae grow only in the shallows.
 - A grown chick sheds its pigment as down and leaves for another lake, so the adults stay at fifty thousand.

@@ -12,10 +12,11 @@ main > canvas { position: fixed; inset: 0; width: 100%; height: 100%; touch-acti
 /* A flag's own box is the point where it's planted. Its pole and its cloth stand on that, and
    page/poles.stet gives their sizes. */
 .flags { position: fixed; inset: 0; overflow: hidden; pointer-events: none; user-select: none; }
-.flag { --cloth: #0e121c; --ink: white; position: absolute; font: 700 12px var(--font-sans); }
+.flag { --cloth: #0e121c; --ink: white; position: absolute; z-index: 1; font: 700 12px var(--font-sans); }
 .flag::before { content: ""; position: absolute; left: -1px; bottom: 0; width: 2px; height: var(--pole); background: white; box-shadow: 0 0 0 1px #0e121c; }
 .flag span { position: absolute; left: 1px; top: calc(-1 * var(--pole)); text-align: center; border-radius: 0 5px 5px 0; background: var(--cloth); color: var(--ink); box-shadow: 0 0 0 1px var(--ink); }
-.flag.is-lit { --cloth: var(--lit); --ink: #26101a; z-index: 1; font-size: 17px; filter: drop-shadow(0 0 6px var(--lit)); }
+/* The lit flag is at the back, so that its glow falls on no other's number. */
+.flag.is-lit { --cloth: var(--lit); --ink: #26101a; z-index: 0; font-size: 17px; filter: drop-shadow(0 0 6px var(--lit)); }
 .flag.hangs::before { top: 0; }
 .flag.hangs span { top: auto; bottom: calc(-1 * var(--pole)); }
 

@@ -1,6 +1,7 @@
 import shading { Vec2, vec2 }
-import test_tabs { BrowserTab, css, wait }
+import test_tabs { BoundingBox, BrowserTab, css, wait }
 import ../life/helpers { deep_water, east_shallows, far_apart }
+import ../life/world { World }
 import ../visit { Visit, open_paused }
 
 with test_tabs
@@ -50,9 +51,20 @@ fn click_at(tab: BrowserTab, x: F64, y: F64) {
   tab.pointer_up()
 }
 
-fn are_cloths_apart(tab: BrowserTab) -> Bool {
+// No cloth lies on another, and no pole crosses another's number.
+fn are_flags_readable(tab: BrowserTab) -> Bool {
   cloths = tab.bounding_boxes(css(".flag span"))
-  cloths.all(cloth => cloths.count(other => other.overlaps(cloth)) == 1)
+  for index, foot in tab.bounding_boxes(css(".flag")) {
+    own = cloths[index]
+    (top, bottom) = (min(own.y, foot.y), max(own.y + own.height, foot.y))
+    pole = BoundingBox { x: foot.x - 2.0, y: top, width: 4.0, height: bottom - top }
+    for other, cloth in cloths {
+      number = BoundingBox { ..cloth, x: cloth.x + 5.0, width: cloth.width - 10.0 }
+      if other != index and (own.overlaps(cloth) or pole.overlaps(number)) { return false }
+    }
+  }
+
+  not tab.overflows_horizontally(css(".flag span"))
 }
 
 test "on a phone, flags 12 and 13 read in full from 16 pixels apart, with either one lit" {
@@ -70,11 +82,42 @@ test "on a phone, flags 12 and 13 read in full from 16 pixels apart, with either
   lit_in_turn: List<List<Text>> = [[], ["12"], ["13"]]
   for lit in lit_in_turn {
     expect tab.texts(css(".flag")) == ["12", "13"] and tab.texts(css(".flag.is-lit")) == lit
-    expect are_cloths_apart(tab)
+    expect are_flags_readable(tab)
     for index, foot in tab.bounding_boxes(css(".flag")) {
       expect foot.x.is_near([73.0, 89.0][index], 0.5) and foot.y.is_near(461.0, 0.5)
     }
 
     tab.press("g")
+  }
+}
+
+// Six points of a phone's full view, in the shallows and as close together as flags can be.
+fn crowd_around(middle: Vec2) -> List<Vec2> {
+  shallows = World(1).habitat.shallows
+  around = List.filled_by(61 * 61, index => middle + vec2(F32(index % 61), F32(index / 61)) - 30)
+  var crowd = List<Vec2>()
+  for point in around.sorted_by(point => (point - middle).length()) {
+    is_shallow = shallows.has((point - vec2(0, 278.125)) * 1_600 / 390)
+    if is_shallow and crowd.all(other => (other - point).length() > 15) { crowd.push(point) }
+  }
+
+  crowd.truncate(6)
+  crowd
+}
+
+test "six flags in a huddle all read in full, at each zoom and whichever is lit" {
+  set_time_limit(1h)
+  tab = open_paused(390, 800)
+  tab.click("Show all")
+  for point in crowd_around(vec2(220, 385)) { click_at(tab, F64(point.x), F64(point.y)) }
+  wait(200ms)
+  expect tab.count(css(".flag")) == 6
+  for _ in 0..4 {
+    for _ in 0..8 {
+      expect are_flags_readable(tab)
+      tab.press("g")
+    }
+
+    tab.press("+")
   }
 }

@@ -49,20 +49,59 @@ fn Flying.cloth_area(self) -> Area {
   Area { left, right: left + @foot.cloth_width(), top, bottom: top + height }
 }
 
+fn Flying.is_clear_of(self, area: Area) -> Bool {
+  @cloth_area().is_clear_of(area) and @pole_area().is_clear_of(area)
+}
+
 spec fn leaves_readable(one: Flying, other: Flying) -> Bool {
   cloth = other.cloth_area()
   number = Area { ..cloth, left: cloth.left + hem, right: cloth.right - hem }
   one.cloth_area().is_clear_of(number) and one.pole_area().is_clear_of(number)
 }
 
+spec fn are_all_readable(flags: [Flying]) -> Bool {
+  every i, one in flags {
+    every j, other in flags { i == j or leaves_readable(one, other) }
+  }
+}
+
+// Flags go up from right to left, so a new pole can't cross a number that's already flying.
 pub fn hoist(flags: [Planted], window_top: Int) -> List<Flying> {
   // Every flag is flown, from its own foot.
   claim is_permutation(result.map(flying => flying.foot), flags)
 
   // No flag's cloth or pole covers any of another's number.
-  claim every i, one in result {
-    every j, other in result { i == j or leaves_readable(one, other) }
+  claim are_all_readable(result)
+
+  in_order = flags.sorted_by(foot => -foot.x)
+  var hoisted = List<Flying>()
+  for done, foot in in_order {
+    invariant identical(hoisted.map(flying => flying.foot), in_order[..done])
+    invariant are_all_readable(hoisted)
+
+    standing = fly_clear_of(hoisted, foot, hangs: false)
+    has_room = foot.y >= window_top + headroom and standing.cloth_area().top > window_top
+    next = if has_room { standing } else { fly_clear_of(hoisted, foot, hangs: true) }
+    prove every other in hoisted { foot.x <= other.foot.x }
+    prove every other in hoisted {
+      leaves_readable(next, other) and leaves_readable(other, next)
+    }
+
+    hoisted.push(next)
   }
 
-  flags.map(foot => Flying { foot, pole: foot.usual_pole(), hangs: foot.y < window_top + headroom })
+  hoisted
+}
+
+// Lengthens the pole until its cloth is past all that's in its way.
+fn fly_clear_of(others: [Flying], foot: Planted, hangs: Bool) -> Flying {
+  claim identical(result.foot, foot)
+  claim every other in others { other.is_clear_of(result.cloth_area()) }
+
+  var pole = foot.usual_pole()
+  loop {
+    flying = Flying { foot, pole, hangs }
+    if others.all(other => other.is_clear_of(flying.cloth_area())) { return flying }
+    pole += 1
+  }
 }

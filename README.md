@@ -28,7 +28,7 @@ The page can change the world only by stepping it, painting it or undoing a stro
 
 **The brush paints only while you hold it down, in a stroke that you began on lake that you could see.**
 - A stroke ends when the left button is let go, even if another is still down, or when the tab is hidden. If the page misses the release, it ends as soon as the mouse moves, and that move paints nothing. However it ends, Undo can take it back.
-- A press on a panel never starts a stroke or picks a bird, though a stroke may pass under one. The title, with the line of counts beneath it, isn't a panel.
+- A press on a panel never starts a stroke or picks a bird, though a stroke may pass under one. The title, with the line of counts beneath it, isn't a panel. The view can be moved and zoomed from the panel of pigment, as it can from the lake.
 - Whatever you paint or undo while the lake isn't shown is ignored, as it is before the first frame or while the browser has taken its GPU away. A stroke ends when the lake goes.
 - The view never follows a mouse that has no button down.
 - All of this is only tested.

@@ -39,7 +39,7 @@ view Page() {
       </header>
       if session.latest_census is some(census) {
         <Scoreboard rows={census.grounds}/>
-        <Almanac census={census} on.wheel.prevent={surface.turn_wheel(event)}/>
+        <Almanac census={census}/>
       }
     </div>
     if session.has_gpu == false {

@@ -1,5 +1,6 @@
 // The panels that say who has what color, and where all the pigment is.
 import ../life/census { Census, Hue, bands }
+import ./surface { QuietPanel }
 
 pub view Happenings(census: Census) {
   <ul class="happenings">
@@ -10,8 +11,8 @@ pub view Happenings(census: Census) {
   </ul>
 }
 
-pub view Almanac(census: Census, ...aside) {
-  <aside class="almanac panel" aria-label="Who has the pigment" ...>
+pub view Almanac(census: Census) {
+  <QuietPanel class="almanac panel" aria-label="Who has the pigment">
     <Spectrum by_band={census.by_band}/>
     <ul class="hues">
       for hue in Hue.all {
@@ -19,7 +20,7 @@ pub view Almanac(census: Census, ...aside) {
       }
     </ul>
     <Accounts census={census}/>
-  </aside>
+  </QuietPanel>
 }
 
 // The palest band is cut off at the top, or it would flatten all the others.

@@ -15,11 +15,11 @@ pub var tool = Tool.paint
 
 var pointers = gestures.Pointers()
 
-// The id of the pointer that's painting.
+// The id of the pointer that has the brush. It doesn't move the view, even if it can't paint.
 var brush_holder: Int? = none
 
-// A press that has painted doesn't pick a bird too, though its stroke may end before it does.
-var was_stroke = false
+// A press picks no bird if it's on a panel, or if it was a stroke, which may end before it does.
+var may_pick = false
 
 // What's let go while the tab is hidden is never reported.
 task let_go_when_hidden {
@@ -38,14 +38,15 @@ pub fn pick_up(chosen: Tool) {
 }
 
 // A second finger, another button or Shift moves the view, whichever tool is in hand.
-fn press(event: PointerEvent) {
+fn press(event: PointerEvent, is_on_lake: Bool) {
   // If this pointer seems to be down already, its release was missed.
   note_buttons(event, 0)
   @pointers.press(event)
-  @was_stroke = @tool == :paint and @pointers.count() == 1 and event.button == 0 and not event.shift
-  if @was_stroke {
+  takes_brush = @tool == :paint and @pointers.count() == 1 and event.button == 0 and not event.shift
+  @may_pick = is_on_lake and not takes_brush
+  if takes_brush {
     @brush_holder = event.id
-    painter.press(event.x, event.y, event.touch)
+    if is_on_lake { painter.press(event.x, event.y, event.touch) }
   } else {
     drop_brush()
   }
@@ -63,7 +64,7 @@ fn note_buttons(event: PointerEvent, buttons: Int) {
   if @brush_holder == event.id and (buttons & left_button) == 0 { lift_brush() }
 }
 
-fn move(event: PointerEvent) {
+fn move(event: PointerEvent, is_on_lake: Bool) {
   check_buttons(event)
   if @pointers.move(event) is some(motion) and @brush_holder is none { camera.follow(motion) }
   if @brush_holder is some(holder) {
@@ -71,14 +72,14 @@ fn move(event: PointerEvent) {
     painter.drag(event.x, event.y)
   }
 
-  if @tool == :paint { painter.hover(event.x, event.y) }
+  if @tool == :paint and is_on_lake { painter.hover(event.x, event.y) }
 }
 
 fn lift(event: PointerEvent) {
   was_click = @pointers.lift(event)
   if @brush_holder == event.id {
     lift_brush()
-  } else if was_click and not @was_stroke {
+  } else if was_click and @may_pick {
     spyglass.follow_nearest(camera.place_under(event.x, event.y))
   }
 }
@@ -98,11 +99,7 @@ fn drop_brush() {
   painter.cancel()
 }
 
-// The wheel may be over a panel, so this goes by the window's pixels.
-pub fn turn_wheel(event: PointerEvent) {
-  in_window = PointerEvent { ..event, x: event.client_x, y: event.client_y }
-  camera.follow(gestures.wheel(in_window, always_zooms: true))
-}
+fn turn_wheel(event: PointerEvent) { camera.follow(gestures.wheel(event, always_zooms: true)) }
 
 pub view Surface() {
   <canvas
@@ -110,12 +107,32 @@ pub view Surface() {
     aria-label="A soda lake seen from above, with fifty thousand flamingos"
     class="tool-{@tool.name}"
     on.mount={session.show_on(element)}
-    on.pointerdown={press(event)}
-    on.pointermove={move(event)}
+    on.pointerdown={press(event, is_on_lake: true)}
+    on.pointermove={move(event, is_on_lake: true)}
     on.pointerup={lift(event)}
     on.pointercancel={cancel(event)}
     on.pointerleave={painter.leave()}
     on.contextmenu={event.prevent_default()}
     on.wheel.prevent={turn_wheel(event)}
   ></canvas>
+}
+
+fn in_window(event: PointerEvent) -> PointerEvent {
+  PointerEvent { ..event, x: event.client_x, y: event.client_y }
+}
+
+// A panel that has no buttons. Nothing is painted or picked from it, but the view moves as it does
+// from the lake, so a pinch that has one finger here doesn't paint with the other.
+pub view QuietPanel(children: view(), ...aside) {
+  <aside
+    on.pointerdown={press(in_window(event), is_on_lake: false)}
+    on.pointermove={move(in_window(event), is_on_lake: false)}
+    on.pointerup={lift(in_window(event))}
+    on.pointercancel={cancel(event)}
+    on.contextmenu={event.prevent_default()}
+    on.wheel.prevent={turn_wheel(in_window(event))}
+    ...
+  >
+    children()
+  </aside>
 }

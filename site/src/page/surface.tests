@@ -199,3 +199,27 @@ test "whenever the lake isn't shown, nothing paints or undoes, and no stroke car
   wait(200ms)
   expect painted(tab) == 0
 }
+
+// Puts two fingers down, this far apart in time, and then spreads and lifts them.
+fn pinch(tab: BrowserTab, first: (F64, F64), gap: Duration, second: (F64, F64)) {
+  tab.finger_down(anything, first.0, first.1)
+  wait(gap)
+  tab.finger_down(anything, second.0, second.1, finger: 2)
+  tab.finger_move(anything, second.0 * 2.0 - first.0, second.1 * 2.0 - first.1, finger: 2)
+  tab.finger_up()
+  tab.finger_up(finger: 2)
+  wait(80ms)
+}
+
+test "a pinch with either finger on the panel of pigment zooms, and paints nothing" {
+  set_time_limit(1h)
+  tab = open_paused(1_280, 800, has_touch: true)
+  on_lake = (336.0, 640.0)
+  on_panel = (240.0, 660.0)
+  for (first, second) in [(on_lake, on_panel), (on_panel, on_lake)] {
+    pinch(tab, first, 80ms, second)
+    wait(600ms)
+    expect painted(tab) == 0 and tab.is_enabled("Zoom out")
+    tab.press("0")
+  }
+}

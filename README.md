@@ -8,12 +8,14 @@ It's written in Stet, and needs a browser that has WebGPU.
     stet prove    # proves the rules
     stet test     # takes some minutes, since Chromium draws the lake in software
 
+With `--scripts`, the tests include those in site/test, which need node. They try the built page with Chromium's own mouse, and in many sizes of window.
+
 ## What you can do
 - **Paint** by dragging. A quick stroke turns many birds rose, and holding still makes a thick bloom that turns them coral. If the view moves while the brush is down, it goes on from whatever is under it now.
 - **Undo** your latest stroke, or dab from the keyboard, with the toolbar's button or `U`. It works with either tool, paused or not, however long ago you painted.
 - **See what each bloom did.** A stroke founds a feeding ground, with a numbered flag. The Feeding grounds panel gives each one's units and where they are now, its flock, how often its birds have mated, and its fledged chicks. It folds away, and starts folded on a phone.
 - **Light a ground** by choosing its row, or press `G` for each in turn. Its birds and chicks keep their colors, and all others are dimmed. Shed feathers fade too, since from afar they'd pass for the flock.
-- **Zoom** with the wheel or a pinch, until you can see each bird's neck and shadow. Move with the hand tool, the right button, two fingers or the arrow keys.
+- **Zoom** with the wheel or a pinch, until you can see each bird's neck and shadow. Move with the hand tool, the right button, two fingers or the arrow keys. Turning the window upright sets the view afresh.
 - **Follow a bird** by clicking it with the hand, or press `F` for the one in the middle of the view. The spyglass stays on it, says what it's doing, and lists its units by ground.
 - **Pause or hurry** time. Press `?` for the keys.
 - **Leave it alone.** There's one bloom at the start, shed feathers rot and feed wild ones, and a fish eagle flushes the flocks.
@@ -30,6 +32,7 @@ The page can change the world only by stepping it, painting it or undoing a stro
 - A stroke ends when the left button is let go, even if another is still down, or when the tab is hidden. If the page misses the release, it ends as soon as the mouse moves, and that move paints nothing. However it ends, Undo can take it back.
 - A press on a panel never starts a stroke or picks a bird, though a stroke may pass under one. The title, with the line of counts beneath it, isn't a panel. The view can be moved and zoomed from the panel of pigment, as it can from the lake.
 - Whatever you paint or undo while the lake isn't shown is ignored, as it is before the first frame or while the browser has taken its GPU away. A stroke ends when the lake goes.
+- A second finger within 0.15 seconds makes a pinch that paints nothing. A later one ends the stroke, which Undo can take back. That time is counted in frames, so it may run up to two frames over.
 - The view never follows a mouse that has no button down.
 - All of this is only tested.
 
@@ -65,7 +68,10 @@ The page can change the world only by stepping it, painting it or undoing a stro
 
 **Undo takes back the latest stroke that added any algae,** and never more from a patch of the lake than that stroke put there.
 - The stroke's algae leave the water at once, and the painted figure and its ground's row go down to match. Algae that it was painted over stay.
-- If the stroke founded a ground, that flag, row and light go with it. Its number isn't used again.
+- What birds have eaten of the stroke stays, and counts as painted, even once it has rotted into a wild bloom. Where a stroke lies over older algae of its own ground, the birds eat the stroke's first.
+- However late it comes, undoing the stroke that founded a ground retires that ground. Its flag, row and light go, its units and figures pass to Unmarked, and its number isn't used again.
+- A ground that the stroke retired stays retired, so five flags are left.
+- The brush's stroke is later than a keyboard dab made during it, unless it adds no algae at all. The dab's algae stay, and are Unmarked if their ground goes with the stroke.
 - An undone stroke doesn't count in deciding which ground has gone longest without paint.
 - Only that one stroke can be undone, and there's no redo. Undo is disabled before the first stroke, after an undo until the next stroke adds algae, while the brush is down, and while the lake isn't shown.
 - Undo moves no bird, and breaks up no parade or pair. If a stroke is undone before the lake's next step, the birds go on just as if it had never been painted.
@@ -73,11 +79,6 @@ The page can change the world only by stepping it, painting it or undoing a stro
 - Proved: Undo changes no bird, chick, feather, nest, parade or pair, except that a retired ground's units in them become Unmarked. With nothing to undo it changes nothing, and after it there's nothing to undo.
 - Only tested: how much of the stroke the birds have eaten. So once the lake has run, it's only tested that Undo takes all that's left of the stroke, and none of its ground's older algae.
 - Only tested: which stroke is the latest, whether its flag goes with it, and which ground is then longest without paint. So are the button, the key and the light, and that the birds go on as if a stroke had never been painted.
-
-The ticket that asked for Undo left three questions open, which are answered this way for now:
-- What about the algae that birds have already eaten? Those units stay in the lake, and still count as painted, even once they've rotted into a wild bloom. If the stroke founded their ground, it retires, so they pass to Unmarked with its figures. Where a stroke lies over older algae of its own ground, the birds eat the stroke's first.
-- If the stroke's flag was a seventh, does the ground that it retired come back? No. Its units have been mixed with Unmarked's, so five flags are left.
-- Which is the latest, if you dab from the keyboard while the brush is down? The brush's stroke, since it ends last, unless it adds no algae at all. The dab's algae stay.
 
 **No button is covered,** in any window at least as large as 320 by 400, 480 by 320 or 568 by 232.
 - The panel of grounds scrolls where it has no room. The spyglass is left out of a window that's under 480 by 470 both ways, and both it and the panel of pigment are left out of one that's under 320 high. The counts under the title go when it's up to 560 wide and under 360 high.
@@ -107,6 +108,6 @@ It's all in site/src.
 | rules | The ledger, the ground of each unit in it, the coat of algae that Undo would take back, the choice of a parade and the record of mates, in whole numbers |
 | life | The simulation, which runs on the CPU. Start with world.stet, whose claims tie the rules to the birds, in the words of books.stet. Each bird takes one turn a second |
 | picture | The shaders, starting from scene.stet. They glide each bird between its turns, and use no images |
-| page | The controls, the panels and the loop that runs each frame |
+| page | The controls, the panels, the flags and the loop that runs each frame |
 
 The page uses Stet's look, icons, dialog, tooltips, shortcuts and gestures, extra/data_table, and extra/zoomable's rules and buttons. It leaves that package's `Zoomable` frame, which enlarges a finished picture and pans at every drag, where the lake has to be drawn again at each scale, and a drag paints. It also leaves extra/undo, which brings back a whole earlier copy and so would turn the birds back too.

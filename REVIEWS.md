@@ -1,5 +1,7 @@
 # Reviews
 
+The bugs below have since been fixed, and the questions settled. README.md has the rules.
+
 ## 2027-01-08, after Undo (d8a3d4c)
 
 I found two bugs, both small and both in the controls. I found none in pigment, grounds, parades, pairs or what Undo takes.

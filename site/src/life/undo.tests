@@ -178,6 +178,13 @@ test "a stroke is undone whole, and a dab that was made during it stays, and cou
   expect numbers(world) == [0, 1, 3, 4, 5, 6, 7]
 }
 
+test "a dab that's made during a stroke is Unmarked if its ground goes with that stroke" {
+  var world = World(1), stroke = Stroke.begin(east_shallows, 56, edit world)
+  stroke.touch_aside(east_shallows + 20, 56, edit world)
+  world.undo()
+  expect painted(world) == 30_784 and rows(world) == [(0, 244_066 + 30_784)]
+}
+
 test "a dab that's made during a stroke is the one to undo if the stroke adds nothing" {
   var world = World(1), stroke = Stroke.begin(deep_water, 16, edit world)
   stroke.touch_aside(east_shallows, 56, edit world)

@@ -223,3 +223,34 @@ test "a pinch with either finger on the panel of pigment zooms, and paints nothi
     tab.press("0")
   }
 }
+
+test "a quick second finger makes a pinch that paints nothing, and a late one ends the stroke" {
+  set_time_limit(1h)
+  tab = open_paused(1_280, 800, has_touch: true)
+  tab.set_frame_rate(25)
+  wait(200ms)
+  pinch(tab, (1_072.0, 496.0), 80ms, (1_000.0, 560.0))
+  wait(400ms)
+  expect painted(tab) == 0 and tab.is_enabled("Zoom out")
+
+  tab.press("0")
+  pinch(tab, (1_072.0, 496.0), 320ms, (1_000.0, 560.0))
+  expect painted(tab) > 0 and flags(tab) == ["1"]
+  tab.tap("Undo")
+  wait(80ms)
+  expect painted(tab) == 0 and flags(tab) == []
+}
+
+test "turning the window upright sets the view afresh, wherever it was" {
+  set_time_limit(1h)
+  tab = open_paused(390, 800)
+  click_at(tab, 250.0, 330.0)
+  wait(200ms)
+  at_first = tab.bounding_boxes(css(".flag"))
+  tab.resize(800, 390)
+  wait(200ms)
+  for key in ["+", "+", "left", "up"] { tab.press(key) }
+  tab.resize(390, 800)
+  wait(200ms)
+  expect tab.bounding_boxes(css(".flag")) == at_first
+}

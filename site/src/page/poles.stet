@@ -53,10 +53,16 @@ fn Flying.is_clear_of(self, area: Area) -> Bool {
   @cloth_area().is_clear_of(area) and @pole_area().is_clear_of(area)
 }
 
+// Whether they'd overlap if each grew by a pixel, as its outline makes it.
+spec fn meet(one: Area, other: Area) -> Bool {
+  max(one.left, other.left) - 1 < min(one.right, other.right) + 1
+    and max(one.top, other.top) - 1 < min(one.bottom, other.bottom) + 1
+}
+
 spec fn leaves_readable(one: Flying, other: Flying) -> Bool {
   cloth = other.cloth_area()
   number = Area { ..cloth, left: cloth.left + hem, right: cloth.right - hem }
-  one.cloth_area().is_clear_of(number) and one.pole_area().is_clear_of(number)
+  not meet(one.cloth_area(), number) and not meet(one.pole_area(), number)
 }
 
 spec fn are_all_readable(flags: [Flying]) -> Bool {

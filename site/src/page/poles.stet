@@ -88,11 +88,9 @@ pub fn hoist(flags: [Planted], window_top: Int) -> List<Flying> {
     standing = fly_clear_of(hoisted, foot, hangs: false)
     has_room = foot.y >= window_top + headroom and standing.cloth_area().top > window_top
     next = if has_room { standing } else { fly_clear_of(hoisted, foot, hangs: true) }
-    prove every other in hoisted { foot.x <= other.foot.x }
-    prove every other in hoisted {
-      leaves_readable(next, other) and leaves_readable(other, next)
-    }
-
+    prove every i in 0..hoisted.size { identical(hoisted[i].foot, in_order[i]) }
+    prove every other in hoisted { next.foot.x <= other.foot.x }
+    prove every other in hoisted { other.is_clear_of(next.cloth_area()) }
     hoisted.push(next)
   }
 

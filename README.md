@@ -29,7 +29,7 @@ The page can change the world only by stepping it, painting it or undoing a stro
 - Only tested: when, where and how much the brush paints, and that the panel prints each figure beside its heading.
 
 **The brush paints only while you hold it down, in a stroke that you began on lake that you could see.**
-- A stroke ends when the left button is let go, even if another is still down, or when the tab is hidden. If the page misses the release, it ends as soon as the mouse moves, and that move paints nothing. However it ends, Undo can take it back.
+- A stroke ends when the left button is let go, even if another is still down, or when the tab is hidden. If the page misses the release, it ends as soon as the mouse moves, and that move paints nothing. Undo can then take it back.
 - A press on a panel never starts a stroke or picks a bird, though a stroke may pass under one. The title, with the line of counts beneath it, isn't a panel. The view can be moved and zoomed from the panel of pigment, as it can from the lake.
 - Whatever you paint or undo while the lake isn't shown is ignored, as it is before the first frame or while the browser has taken its GPU away. A stroke ends when the lake goes.
 - A second finger within 0.15 seconds makes a pinch that paints nothing. A later one ends the stroke, which Undo can take back. That time is counted in frames, so it may run up to two frames over.
@@ -81,7 +81,7 @@ The page can change the world only by stepping it, painting it or undoing a stro
 - Only tested: which stroke is the latest, whether its flag goes with it, and which ground is then longest without paint. So are the button, the key and the light, and that the birds go on as if a stroke had never been painted.
 
 **No button is covered,** in any window at least as large as 320 by 400, 480 by 320 or 568 by 232.
-- The panel of grounds scrolls where it has no room. The spyglass is left out of a window that's under 480 by 470 both ways, and both it and the panel of pigment are left out of one that's under 320 high. The counts under the title go when it's up to 560 wide and under 360 high.
+- The panel of grounds scrolls where it has no room. The spyglass is left out of a window that's under 480 wide and under 470 high, and both it and the panel of pigment are left out of one that's under 320 high. The counts under the title go when it's up to 560 wide and under 360 high.
 - A tooltip may show over the next button for a moment, but that can be pressed through it.
 - This is only tested, in Chromium.
 

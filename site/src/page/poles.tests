@@ -21,9 +21,9 @@ test "a crowded flag rises just past its neighbor, or hangs if it would leave th
 }
 
 // On the lowest window's full view, flags may be as little as 14 pixels apart.
-test "six flags in a row all stay in the lowest window" (y: u8, lit: u8) {
-  foot_y = Int(y) % 233
-  flags = List.filled_by(6, index => planted(100 + index, index * 14, foot_y, index == lit % 7))
+test "six flags in a row all stay in the lowest window" {
+  (y, lit) = (each(0..=232), each(0..=6))
+  flags = List.filled_by(6, index => planted(100 + index, index * 14, y, is_lit: index == lit))
   for flying in hoist(flags, window_top: 0) {
     expect 0 <= flying.cloth_area().top and flying.cloth_area().bottom <= 232
   }

@@ -1,5 +1,5 @@
 import ./brush
-import ./helpers { far_apart, paint_three_blooms, run_for }
+import ./helpers { dab, far_apart, paint_three_blooms, run_for, starting_units }
 
 test "the census agrees with a count of the birds themselves" {
   var world = World(1)
@@ -38,12 +38,12 @@ fn rows_of(world: World) -> List<List<Int>> {
 test "with nothing painted, everything is Unmarked" {
   set_time_limit(5m)
   var world = World(1)
-  expect rows_of(world) == [[0, 244_066, 144_066, 100_000, 0, 0, 50_000, 0, 0]]
+  expect rows_of(world) == [[0, starting_units, 144_066, 100_000, 0, 0, 50_000, 0, 0]]
 
   run_for(edit world, 300)
   census = Census(world)
   [row] = census.grounds else panic("there's one row")
-  expect row.given == 244_066 and row.pigment == census.pigment and row.flock == 50_000
+  expect row.given == starting_units and row.pigment == census.pigment and row.flock == 50_000
   expect row.fledged == 2_088 and census.fledged == 2_088
 }
 
@@ -53,7 +53,7 @@ test "after five minutes, the census says what each of three blooms did" {
   paint_three_blooms(edit world)
   run_for(edit world, 300)
   expect rows_of(world) == [
-    [0, 244_066, 22_071, 124_313, 3_208, 94_474, 40_855, 3_860, 1_422],
+    [0, starting_units, 22_071, 124_313, 3_208, 94_474, 40_855, 3_860, 1_422],
     [1, 127_764, 2_773, 80_208, 5_729, 39_054, 3_148, 2_386, 871],
     [2, 127_902, 826, 49_983, 8_957, 68_136, 2_819, 2_830, 1_094],
     [3, 126_614, 3_426, 63_515, 634, 59_039, 3_178, 3_298, 1_516],
@@ -72,7 +72,7 @@ test "a retired ground's figures pass to Unmarked, and so do its chicks that hav
   for (second, place) in [(60, 0), (100, 3), (110, 4), (120, 5), (130, 6)] {
     run_for(edit world, second - now)
     now = second
-    brush.dab(far_apart[place], 56, 600, edit world)
+    dab(edit world, far_apart[place])
   }
 
   run_for(edit world, 240 - now)
@@ -82,7 +82,7 @@ test "a retired ground's figures pass to Unmarked, and so do its chicks that hav
   expect figures[0] == (371_968, 40_264, 5_071, 1_900)
   expect figures[1] == (158_556, 3_006, 1_724, 848)
   expect figures[6] == (30_798, 872, 617, 0)
-  expect census.at_start == 244_066
+  expect census.at_start == starting_units
 }
 
 // The lake's figures come from other lists than the grounds' do.

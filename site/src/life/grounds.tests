@@ -1,28 +1,22 @@
 import shading { vec2 }
 import ../rules/tally { tally_of }
 import ./brush { Stroke }
-import ./helpers { deep_water, east_shallows, far_apart }
+import ./helpers {
+  dab, deep_water, east_shallows, far_apart, flag_numbers, starting_units, world_with_six_grounds,
+}
 import ./world { World }
 
-fn dab(edit world: World, at: Vec2) { brush.dab(at, 56, 600, edit world) }
-fn numbers(world: World) -> List<Int> { world.habitat.grounds.flags.map(flag => Int(flag.number)) }
 fn given(world: World, rank: Rank) -> Int { world.habitat.ledger.origins.given.of[rank] }
-
-fn world_with_six_grounds() -> World {
-  var world = World(1)
-  for at in far_apart[..6] { dab(edit world, at) }
-  world
-}
 
 test "a dab within 60 paces of a flag adds to the nearest one's ground, and any other founds one" {
   var world = World(1)
   dab(edit world, deep_water)
-  expect numbers(world) == []
+  expect flag_numbers(world) == []
 
   for y in [620, 680, 681, 660] { dab(edit world, vec2(1_340, F32(y))) }
-  expect numbers(world) == [1, 2]
+  expect flag_numbers(world) == [1, 2]
   expect world.habitat.grounds.flags.map(flag => flag.at) == [east_shallows, vec2(1_340, 681)]
-  expect world.habitat.ledger.origins.given == tally_of([244_066, 61_582, 61_575])
+  expect world.habitat.ledger.origins.given == tally_of([starting_units, 61_582, 61_575])
 }
 
 test "a dab midway between two flags is of the older ground" {
@@ -38,11 +32,11 @@ test "a stroke gets its ground where it first adds algae, and keeps it past anot
   dab(edit world, vec2(420, 800))
   before = given(world, 1)
   var stroke = Stroke.begin(deep_water, 16, edit world)
-  expect numbers(world) == [1]
+  expect flag_numbers(world) == [1]
 
   stroke.drag_to(vec2(420, 800), edit world)
   stroke.hold(1, edit world)
-  expect numbers(world) == [1, 2] and given(world, 1) == before
+  expect flag_numbers(world) == [1, 2] and given(world, 1) == before
   expect given(world, 2) == world.habitat.ledger.painted - before
 
   // The flag is at the edge of the deep water.
@@ -67,13 +61,13 @@ test "a seventh flag retires the ground that has gone longest without paint, eve
   dab(edit world, far_apart[0])
   before = copy world
   dab(edit world, far_apart[6])
-  expect numbers(world) == [1, 3, 4, 5, 6, 7]
-  expect given(world, unmarked) == 244_066 + given(before, 2)
+  expect flag_numbers(world) == [1, 3, 4, 5, 6, 7]
+  expect given(world, unmarked) == starting_units + given(before, 2)
   expect given(world, 1) == given(before, 1) and given(world, 2) == given(before, 3)
 
   // Its flag has gone, and its number isn't used again.
   dab(edit world, far_apart[1])
-  expect numbers(world) == [1, 4, 5, 6, 7, 8]
+  expect flag_numbers(world) == [1, 4, 5, 6, 7, 8]
 }
 
 test "a stroke that's under way keeps its ground when an older one retires" {

@@ -1,7 +1,7 @@
 import shading { Vec2, vec2 }
 import ../rules/counts { bird_count }
 import ./brush
-import ./helpers { east_shallows, run_for }
+import ./helpers { east_shallows, paint_three_blooms, run_for }
 import ./lake
 import ./ticks { Tick, seconds_at, ticks_per_second }
 import ./world { World, send_to_parade }
@@ -141,7 +141,7 @@ test "in a lake that's left alone, marchers keep to the shallows" {
 test "for a quarter of an hour after three blooms, marchers keep to the shallows" {
   set_time_limit(10m)
   var world = World(1)
-  for at in [east_shallows, vec2(420, 800), vec2(900, 390)] { brush.dab(at, 56, 2_600, edit world) }
+  paint_three_blooms(edit world)
   check_marchers(watch(edit world, 900))
   expect world.habitat.colony.fledged >= 11_000
 }

@@ -1,5 +1,4 @@
-import ./brush
-import ./helpers { far_apart }
+import ./helpers { dab, far_apart }
 import ./ticks { ticks_per_second }
 import ./world { World, give_pigment }
 
@@ -37,10 +36,10 @@ test "a bird's units are listed by ground, with the largest first, and then the 
   var world = World(1)
   expect shares_in(world, 0) == []
 
-  for at in far_apart[..6] { brush.dab(at, 56, 600, edit world) }
+  for at in far_apart[..6] { dab(edit world, at) }
   for rank, units in [7, 9, 0, 12, 0, 9] { give_pigment(edit world, 0, units, ground: rank) }
   expect shares_in(world, 0) == [(3, 12), (1, 9), (5, 9), (0, 7)]
 
-  brush.dab(far_apart[6], 56, 600, edit world)
+  dab(edit world, far_apart[6])
   expect shares_in(world, 0) == [(0, 16), (3, 12), (5, 9)]
 }

@@ -5,19 +5,19 @@ import ../rules/pigment { Totals }
 import ./brush { Stroke }
 import ./census { Census }
 import ./habitat { Habitat, first_bloom }
-import ./helpers { deep_water, east_shallows, far_apart, paint_three_blooms, run_for }
+import ./helpers {
+  dab, deep_water, east_shallows, far_apart, flag_numbers, paint_three_blooms, run_for,
+  starting_units, world_with_six_grounds,
+}
 import ./world { World }
 import ./lake
 
-fn dab(edit world: World, at: Vec2) { brush.dab(at, 56, 600, edit world) }
 fn painted(world: World) -> Int { world.habitat.ledger.painted }
 
 // Each row's number, and what its ground has been given.
 fn rows(world: World) -> List<(Int, Int)> {
   Census(world).grounds.map(row => (Int(row.number), row.given))
 }
-
-fn numbers(world: World) -> List<Int> { rows(world).map(row => row.0) }
 
 fn has_same_algae(world: World, other: World) -> Bool {
   (one, two) = (world.habitat.ledger, other.habitat.ledger)
@@ -42,11 +42,11 @@ test "an undone dab takes its flag with it, and the lake goes on as if nothing w
   expect not world.can_undo() and world == untouched
 
   dab(edit world, east_shallows)
-  expect world.can_undo() and painted(world) == 30_792 and numbers(world) == [0, 1]
+  expect world.can_undo() and painted(world) == 30_792 and flag_numbers(world) == [1]
   world.undo()
   census = Census(world)
   expect census.painted == 0 and census.pigment.algae == 144_066
-  expect census.flags == [] and rows(world) == [(0, 244_066)] and not world.can_undo()
+  expect census.flags == [] and rows(world) == [(0, starting_units)] and not world.can_undo()
 
   run_for(edit world, 300)
   run_for(edit untouched, 300)
@@ -59,7 +59,7 @@ test "only the second of two dabs on a ground can be undone, and its flag stands
   expect rows(world)[1] == (1, 61_582)
 
   world.undo()
-  expect rows(world) == [(0, 244_066), (1, 30_792)]
+  expect rows(world) == [(0, starting_units), (1, 30_792)]
   expect Census(world).grounds[1].pigment
     == Totals { algae: 30_792, birds: 0, chicks: 0, feathers: 0 }
   expect Census(world).flags.map(flag => flag.at) == [east_shallows]
@@ -86,21 +86,20 @@ test "a dab that adds nothing isn't the one that's undone, and doesn't allow ano
 }
 
 test "an undone dab doesn't save its ground from being the next to retire" {
-  var world = World(1)
-  for at in far_apart[..6] { dab(edit world, at) }
+  var world = world_with_six_grounds()
   dab(edit world, far_apart[0])
   world.undo()
   dab(edit world, far_apart[6])
-  expect numbers(world) == [0, 2, 3, 4, 5, 6, 7] and rows(world)[0] == (0, 274_858)
+  expect flag_numbers(world) == [2, 3, 4, 5, 6, 7]
+    and rows(world)[0] == (0, starting_units + 30_792)
 }
 
 test "a ground's earlier strokes still count after its latest is undone" {
-  var world = World(1)
-  for at in far_apart[..6] { dab(edit world, at) }
+  var world = world_with_six_grounds()
   for _ in 0..2 { dab(edit world, far_apart[0]) }
   world.undo()
   dab(edit world, far_apart[6])
-  expect numbers(world) == [0, 1, 3, 4, 5, 6, 7]
+  expect flag_numbers(world) == [1, 3, 4, 5, 6, 7]
 }
 
 test "a dab that's undone after a minute leaves three blooms to do just what they would have" {
@@ -111,7 +110,7 @@ test "a dab that's undone after a minute leaves three blooms to do just what the
   dab(edit world, far_apart[3])
   world.undo()
   run_for(edit world, 240)
-  expect numbers(world) == [0, 1, 2, 3] and painted(world) == 382_280
+  expect flag_numbers(world) == [1, 2, 3] and painted(world) == 382_280
   expect Census(world).grounds.map(row => row.fledged) == [1_422, 871, 1_094, 1_516]
 }
 
@@ -119,9 +118,9 @@ test "an undone ground's number isn't used again, and a ground that it retired s
   var world = World(1)
   for at in far_apart { dab(edit world, at) }
   world.undo()
-  expect numbers(world) == [0, 2, 3, 4, 5, 6] and rows(world)[0] == (0, 274_858)
+  expect flag_numbers(world) == [2, 3, 4, 5, 6] and rows(world)[0] == (0, starting_units + 30_792)
   dab(edit world, far_apart[6])
-  expect numbers(world) == [0, 2, 3, 4, 5, 6, 8]
+  expect flag_numbers(world) == [2, 3, 4, 5, 6, 8]
 }
 
 test "when a ground's only stroke is undone late, what was eaten and its figures become Unmarked" {
@@ -161,12 +160,11 @@ test "a stroke that's held while birds feed is undone down to the older algae of
     expect world.habitat.ledger.algae[cell] == before[cell]
   }
 
-  expect numbers(world) == [0, 1] and Census(world).grounds[1].pigment.birds > 10_000
+  expect flag_numbers(world) == [1] and Census(world).grounds[1].pigment.birds > 10_000
 }
 
 test "a stroke is undone whole, and a dab that was made during it stays, and counts as paint" {
-  var world = World(1)
-  for at in far_apart[..6] { dab(edit world, at) }
+  var world = world_with_six_grounds()
   var twin = copy world, stroke = Stroke.begin(far_apart[0], 56, edit world)
   stroke.touch_aside(far_apart[0], 56, edit world)
   stroke.hold(each(0, 1), edit world)
@@ -175,14 +173,14 @@ test "a stroke is undone whole, and a dab that was made during it stays, and cou
   expect has_same_algae(world, twin) and not world.can_undo()
 
   dab(edit world, far_apart[6])
-  expect numbers(world) == [0, 1, 3, 4, 5, 6, 7]
+  expect flag_numbers(world) == [1, 3, 4, 5, 6, 7]
 }
 
 test "a dab that's made during a stroke is Unmarked if its ground goes with that stroke" {
   var world = World(1), stroke = Stroke.begin(east_shallows, 56, edit world)
   stroke.touch_aside(east_shallows + 20, 56, edit world)
   world.undo()
-  expect painted(world) == 30_784 and rows(world) == [(0, 244_066 + 30_784)]
+  expect painted(world) == 30_784 and rows(world) == [(0, starting_units + 30_784)]
 }
 
 test "a dab that's made during a stroke is the one to undo if the stroke adds nothing" {
@@ -191,11 +189,11 @@ test "a dab that's made during a stroke is the one to undo if the stroke adds no
   stroke.hold(1, edit world)
   var carried_on = copy world
   world.undo()
-  expect rows(world) == [(0, 244_066)]
+  expect rows(world) == [(0, starting_units)]
 
   stroke.drag_to(far_apart[1], edit carried_on)
   carried_on.undo()
-  expect rows(carried_on) == [(0, 244_066), (1, 30_792)]
+  expect rows(carried_on) == [(0, starting_units), (1, 30_792)]
 }
 
 test "a stroke whose ground retired under it is undone from Unmarked, and takes no other's flag" {
@@ -204,9 +202,8 @@ test "a stroke whose ground retired under it is undone from Unmarked, and takes 
   stroke.hold(1, edit world)
   world.undo()
 
-  var twin = World(1)
-  for at in far_apart[..6] { dab(edit twin, at) }
-  expect numbers(world) == [0, 2, 3, 4, 5, 6, 7] and has_same_algae(world, twin)
+  twin = world_with_six_grounds()
+  expect flag_numbers(world) == [2, 3, 4, 5, 6, 7] and has_same_algae(world, twin)
 }
 
 // What the brush is seen to add to each cell.
@@ -242,6 +239,6 @@ test "among any strokes, dabs and steps, Undo takes no more than was put, and to
     for cell, units in taken { expect 0 <= units <= put[cell] }
     expect seconds > 0 or taken == put
     expect painted(world) == painted(before) - taken.sum() and has_same_life(world, before)
-    expect rows(world).sum(row => row.1) == 244_066 + painted(world)
+    expect rows(world).sum(row => row.1) == starting_units + painted(world)
   }
 }

@@ -1,6 +1,6 @@
 import shading { Vec2, vec2 }
 import test_tabs { TestColor, css, wait }
-import ../life/helpers { deep_water, east_shallows, far_apart }
+import ../life/helpers { deep_water, east_shallows, far_apart, starting_units }
 import ./scoreboard { open_on_phone }
 import ../visit { Visit }
 
@@ -17,16 +17,16 @@ test "U takes back the latest stroke or dab, once, and the panels show it at the
   tab.press("u")
   visit.touch(deep_water)
   wait(600ms)
-  expect tab.is_disabled("Undo") and painted(visit) == 0 and given(visit) == [244_066]
+  expect tab.is_disabled("Undo") and painted(visit) == 0 and given(visit) == [starting_units]
 
   for y in [620, 680] { visit.touch(vec2(1_340, F32(y))) }
   wait(600ms)
-  expect tab.is_enabled("Undo") and given(visit) == [244_066, 61_582]
+  expect tab.is_enabled("Undo") and given(visit) == [starting_units, 61_582]
   for _ in 0..2 {
     tab.press("u")
     wait(200ms)
     expect tab.is_disabled("Undo") and flags(visit) == ["1"]
-    expect painted(visit) == 30_792 and given(visit) == [244_066, 30_792]
+    expect painted(visit) == 30_792 and given(visit) == [starting_units, 30_792]
   }
 
   // This dab is undone before the button has had time to be enabled.
@@ -43,7 +43,7 @@ test "U takes back the latest stroke or dab, once, and the panels show it at the
   tab.pointer_up()
   tab.press("u")
   wait(200ms)
-  expect flags(visit) == ["1", "3"] and given(visit)[..2] == [244_066, 30_792]
+  expect flags(visit) == ["1", "3"] and given(visit)[..2] == [starting_units, 30_792]
   expect painted(visit) == 30_792 + given(visit)[2]
 
   // The lake is running now.
@@ -89,7 +89,7 @@ test "a long stroke can't be undone until it's lifted, and then goes with its fl
 
   tab.click("Undo")
   expect colors_at(visit, places) == before
-  expect flags(visit) == [] and given(visit) == [244_066] and painted(visit) == 0
+  expect flags(visit) == [] and given(visit) == [starting_units] and painted(visit) == 0
   expect tab.is_disabled("Undo") and tab.is_visible("Choose a row to light its flock.")
 
   // The keys still work, though the button that had the focus is disabled.

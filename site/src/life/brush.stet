@@ -6,51 +6,47 @@ import ./lake
 import ./world { World }
 
 // These are the units that go to the cell under the middle of the brush.
-const units_at_touch = 600
-const units_per_dab = 150
+const units_at_press = 600
+const units_per_drag_stamp = 150
 const units_per_second = 1_300
 
-// A stroke that's under way. `at` is where its last dab was, and it has no `mark` until it has
+// A stroke that's under way. `at` is where its last stamp was, and it has no `mark` until it has
 // added some algae.
 pub type Stroke { at: Vec2, radius: F32, mark: Mark? = none, is_undoable: Bool = true }
 
+// A dab, as from the keyboard, is a stroke that goes no further than this.
 pub fn Stroke.begin(at: Vec2, radius: F32, edit world: World) -> Stroke {
   var stroke = Stroke { at, radius }
-  stroke.dab(units_at_touch, edit world)
+  stroke.stamp(units_at_press, edit world)
   stroke
 }
 
-// Touches another place while this stroke is under way. That's a stroke of its own, but this one
+// Dabs another place while this stroke is under way. That's a stroke of its own, but this one
 // ends later, so if it has added any algae, it's still the one to undo.
-pub fn Stroke.touch_aside(self, at: Vec2, radius: F32, edit world: World) {
+pub fn Stroke.dab_aside(self, at: Vec2, radius: F32, edit world: World) {
   var aside = Stroke { at, radius, is_undoable: @mark is none }
-  aside.dab(units_at_touch, edit world)
+  aside.stamp(units_at_press, edit world)
 }
 
 // Moves the brush without painting on the way.
 pub fn Stroke.jump_to(edit self, at: Vec2, radius: F32) { (@at, @radius) = (at, radius) }
 
-// Dabs are evenly spaced, so a stroke has no gaps however quickly it's made.
+// Stamps are evenly spaced, so a stroke has no gaps however quickly it's made.
 pub fn Stroke.drag_to(edit self, end: Vec2, edit world: World) {
   spacing = @radius / 4
   while (end - @at).length() > spacing {
     @at += (end - @at).normalize_or_zero() * spacing
-    @dab(units_per_dab, edit world)
+    @stamp(units_per_drag_stamp, edit world)
   }
 }
 
 // The bloom thickens for as long as the brush is held on it.
 pub fn Stroke.hold(edit self, seconds: F32, edit world: World) {
-  @dab(units_per_second * seconds, edit world)
+  @stamp(units_per_second * seconds, edit world)
 }
 
-// A dab that's a stroke of its own.
-pub fn dab(center: Vec2, radius: F32, units: F32, edit world: World) {
-  var stroke = Stroke { at: center, radius }
-  stroke.dab(units, edit world)
-}
-
-fn Stroke.dab(edit self, units: F32, edit world: World) {
+// Adds one disc of algae, which is thickest in the middle.
+fn Stroke.stamp(edit self, units: F32, edit world: World) {
   for cell in lake.cells_around(@at, @radius) {
     at = lake.center_of(cell)
     share = saturate(1 - (at - @at).length_squared() / (@radius * @radius)).powi(2)

@@ -1,6 +1,12 @@
 import shading { vec2 }
 import ./helpers { deep_water, east_shallows }
 
+// Sets a scene for a test, in one stroke that may be wider or thicker than a viewer could make it.
+pub fn paint_bloom(edit world: World, at: Vec2, radius: F32, units: F32) {
+  var stroke = Stroke { at, radius }
+  stroke.stamp(units, edit world)
+}
+
 fn algae_at(world: World, at: Vec2) -> Int { world.habitat.ledger.algae[lake.cell_at(at)] }
 
 test "a touch leaves a bloom under the brush, and holding it there thickens it" {
@@ -25,7 +31,7 @@ test "a quick stroke has no gaps" {
 test "nothing grows in deep water, on land or off the map" {
   var world = World(1)
   for at in [deep_water, vec2(30, 30), vec2(830, 510), vec2(-900, 5_000)] {
-    dab(at, 16, 2_000, edit world)
+    paint_bloom(edit world, at, 16, 2_000)
   }
 
   expect world.habitat.ledger.painted == 0
@@ -33,7 +39,7 @@ test "nothing grows in deep water, on land or off the map" {
 
 test "a brush as wide as the map paints all of the shallows, and not one cell more" {
   var world = World(1)
-  dab(lake.middle, 2_000, 2_000, edit world)
+  paint_bloom(edit world, lake.middle, 2_000, 2_000)
   for cell, algae in world.habitat.ledger.algae {
     expect (algae > 0) == (0 < lake.depth_at(lake.center_of(cell)) < 1)
   }

@@ -1,4 +1,4 @@
-import ./brush
+import ./brush { paint_bloom }
 import ./helpers { dab, far_apart, paint_three_blooms, run_for, starting_units }
 
 test "the census agrees with a count of the birds themselves" {
@@ -103,7 +103,7 @@ test "while ground after ground is founded and retired, the columns add up to th
   set_time_limit(5m)
   var world = World(2)
   for round in 0..40 {
-    brush.dab(far_apart[round % 7], 200, 600, edit world)
+    paint_bloom(edit world, far_apart[round % 7], 200, 600)
     check_columns(Census(world))
     run_for(edit world, 5)
     check_columns(Census(world))

@@ -1,10 +1,10 @@
-import ./brush
+import ./brush { paint_bloom }
 import ./helpers { east_shallows, run_for }
 import ./world { World }
 
 fn world_after_meal(thickness: F32, seconds: Int = 25) -> World {
   var world = World(1)
-  brush.dab(east_shallows, 50, thickness, edit world)
+  paint_bloom(edit world, east_shallows, 50, thickness)
   run_for(edit world, seconds)
   world
 }

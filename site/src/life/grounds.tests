@@ -1,6 +1,6 @@
 import shading { vec2 }
 import ../rules/tally { tally_of }
-import ./brush { Stroke }
+import ./brush { Stroke, paint_bloom }
 import ./helpers {
   dab, deep_water, east_shallows, far_apart, flag_numbers, starting_units, world_with_six_grounds,
 }
@@ -52,7 +52,7 @@ test "a stroke on algae that are as thick as can be changes nothing" {
   for at in far_apart[1..6] { dab(edit world, at) }
 
   before = copy world.habitat.grounds
-  for at in [east_shallows, east_shallows + vec2(0, 70)] { brush.dab(at, 12, 600, edit world) }
+  for at in [east_shallows, east_shallows + vec2(0, 70)] { paint_bloom(edit world, at, 12, 600) }
   expect world.habitat.grounds == before
 }
 

@@ -1,6 +1,6 @@
 // Places, figures and steps that the simulation's tests share.
 import shading { Vec2, vec2 }
-import ./brush { Stroke }
+import ./brush { Stroke, paint_bloom }
 import ./census { Census }
 import ./ticks { ticks_per_second }
 import ./world { World }
@@ -30,7 +30,7 @@ pub fn run_for(edit world: World, seconds: Int) {
 pub fn dab(edit world: World, at: Vec2) { _ = Stroke.begin(at, 56, edit world) }
 
 pub fn paint_three_blooms(edit world: World) {
-  for at in far_apart[..3] { brush.dab(at, 56, 2_600, edit world) }
+  for at in far_apart[..3] { paint_bloom(edit world, at, 56, 2_600) }
 }
 
 pub fn world_with_six_grounds() -> World {

@@ -1,6 +1,6 @@
 import shading { Vec2, vec2 }
 import ../rules/counts { bird_count }
-import ./brush
+import ./brush { paint_bloom }
 import ./helpers { east_shallows, paint_three_blooms, run_for }
 import ./lake
 import ./ticks { Tick, seconds_at, ticks_per_second }
@@ -41,7 +41,7 @@ test "in the running lake, each bird joins the parade that an onlooker would pic
   var world = World(1), parties = Map<Size, Party>(), deepest = 0, latecomers = 0
   var party_of: List<Size?> = List.filled(bird_count, none)
   for tick in 0..150 * ticks_per_second {
-    if tick % (20 * ticks_per_second) == 0 { brush.dab(east_shallows, 56, 2_000, edit world) }
+    if tick % (20 * ticks_per_second) == 0 { paint_bloom(edit world, east_shallows, 56, 2_000) }
 
     world.step()
     habitat = world.habitat
@@ -72,7 +72,7 @@ test "in the running lake, each bird joins the parade that an onlooker would pic
 test "a bird flies to its parade, lands by its place, and then keeps to it on foot" {
   set_time_limit(5m)
   var world = World(1), long_flights = 0
-  brush.dab(east_shallows, 56, 2_000, edit world)
+  paint_bloom(edit world, east_shallows, 56, 2_000)
   for _ in 0..80 {
     earlier = copy world.birds
     run_for(edit world, 1)
@@ -150,7 +150,7 @@ test "when the whole lake has been painted, parades of thousands keep to the sha
   set_time_limit(10m)
   seed: u32 = each(1, 2, 3)
   var world = World(seed)
-  brush.dab(lake.middle, 1_200, 2_000, edit world)
+  paint_bloom(edit world, lake.middle, 1_200, 2_000)
   most = watch(edit world, 200)
   check_marchers(most)
   expect most.pairs == 5_000
@@ -161,7 +161,7 @@ test "a bloom that's kept up beside an island draws a parade of 10,000, which do
   set_time_limit(10m)
   var world = World(1), largest = 0
   while largest < 10_000 {
-    brush.dab(vec2(960, 420), 120, 2_600, edit world)
+    paint_bloom(edit world, vec2(960, 420), 120, 2_600)
     most = watch(edit world, 3)
     check_marchers(most)
     largest = most.parade

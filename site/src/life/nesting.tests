@@ -1,12 +1,12 @@
 import ../rules/counts { nest_count }
-import ./brush
+import ./brush { paint_bloom }
 import ./helpers { east_shallows, run_for }
 import ./lake
 import ./world { World, give_pigment, pair_off, send_to_parade }
 
 test "a bright pair fades as its chick gains color, and parts when the chick has grown" {
   var world = World(1)
-  brush.dab(east_shallows, 56, 2_000, edit world)
+  paint_bloom(edit world, east_shallows, 56, 2_000)
   run_for(edit world, 66)
   found = world.birds.first_where(
     bird => bird.activity is :nesting(_) and bird.shade(world.habitat) > 80 and bird.seconds == 0
@@ -58,7 +58,7 @@ test "over several seasons, every chick has its two parents beside it, and nobod
   set_time_limit(5m)
   var world = World(3), broods = List.filled(nest_count, 0)
   for second in 0..300 {
-    if second % 50 == 0 { brush.dab(east_shallows, 56, 2_000, edit world) }
+    if second % 50 == 0 { paint_bloom(edit world, east_shallows, 56, 2_000) }
     (earlier, mates) = (copy world.birds, copy world.habitat.colony.mates)
     run_for(edit world, 1)
     colony = world.habitat.colony

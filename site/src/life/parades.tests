@@ -1,5 +1,5 @@
 import ../rules/counts { Cell, bird_count, cell_count }
-import ./brush
+import ./brush { paint_bloom }
 import ./helpers { east_shallows, run_for }
 import ./world { World }
 
@@ -70,7 +70,7 @@ test "a parade has closed by the time that its first member may leave" {
 
 test "the birds from one bloom sort themselves into parades of like shades, in the shallows" {
   var world = World(1)
-  brush.dab(east_shallows, 56, 2_000, edit world)
+  paint_bloom(edit world, east_shallows, 56, 2_000)
   run_for(edit world, 45)
 
   var shades = Map<Int, List<Int>>(), marchers = 0, astray = 0

@@ -1,4 +1,4 @@
-import ./helpers { dab, far_apart }
+import ./helpers { dab, far_apart, world_with_six_grounds }
 import ./ticks { ticks_per_second }
 import ./world { World, give_pigment }
 
@@ -33,10 +33,9 @@ fn shares_in(world: World, id: BirdId) -> List<(Int, Int)> {
 }
 
 test "a bird's units are listed by ground, with the largest first, and then the oldest" {
-  var world = World(1)
-  expect shares_in(world, 0) == []
+  expect shares_in(World(1), 0) == []
 
-  for at in far_apart[..6] { dab(edit world, at) }
+  var world = world_with_six_grounds()
   for rank, units in [7, 9, 0, 12, 0, 9] { give_pigment(edit world, 0, units, ground: rank) }
   expect shares_in(world, 0) == [(3, 12), (1, 9), (5, 9), (0, 7)]
 

@@ -2,7 +2,7 @@ import random
 import shading { Vec2, vec2 }
 import ../rules/counts { cell_count }
 import ../rules/pigment { Totals }
-import ./brush { Stroke }
+import ./brush { Stroke, paint_bloom }
 import ./census { Census }
 import ./habitat { Habitat, first_bloom }
 import ./helpers {
@@ -126,7 +126,7 @@ test "an undone ground's number isn't used again, and a ground that it retired s
 test "when a ground's only stroke is undone late, what was eaten and its figures become Unmarked" {
   set_time_limit(5m)
   var world = World(1)
-  brush.dab(east_shallows, 56, 2_600, edit world)
+  paint_bloom(edit world, east_shallows, 56, 2_600)
   run_for(edit world, each(12, 150))
   before = copy world
   [wild, founded] = Census(before).grounds else panic("there are two rows")
@@ -166,7 +166,7 @@ test "a stroke that's held while birds feed is undone down to the older algae of
 test "a stroke is undone whole, and a dab that was made during it stays, and counts as paint" {
   var world = world_with_six_grounds()
   var twin = copy world, stroke = Stroke.begin(far_apart[0], 56, edit world)
-  stroke.touch_aside(far_apart[0], 56, edit world)
+  stroke.dab_aside(far_apart[0], 56, edit world)
   stroke.hold(each(0, 1), edit world)
   world.undo()
   dab(edit twin, far_apart[0])
@@ -178,14 +178,14 @@ test "a stroke is undone whole, and a dab that was made during it stays, and cou
 
 test "a dab that's made during a stroke is Unmarked if its ground goes with that stroke" {
   var world = World(1), stroke = Stroke.begin(east_shallows, 56, edit world)
-  stroke.touch_aside(east_shallows + 20, 56, edit world)
+  stroke.dab_aside(east_shallows + 20, 56, edit world)
   world.undo()
   expect painted(world) == 30_784 and rows(world) == [(0, starting_units + 30_784)]
 }
 
 test "a dab that's made during a stroke is the one to undo if the stroke adds nothing" {
   var world = World(1), stroke = Stroke.begin(deep_water, 16, edit world)
-  stroke.touch_aside(east_shallows, 56, edit world)
+  stroke.dab_aside(east_shallows, 56, edit world)
   stroke.hold(1, edit world)
   var carried_on = copy world
   world.undo()
@@ -198,7 +198,7 @@ test "a dab that's made during a stroke is the one to undo if the stroke adds no
 
 test "a stroke whose ground retired under it is undone from Unmarked, and takes no other's flag" {
   var world = World(1), stroke = Stroke.begin(first_bloom, 56, edit world)
-  for at in far_apart[..6] { stroke.touch_aside(at, 56, edit world) }
+  for at in far_apart[..6] { stroke.dab_aside(at, 56, edit world) }
   stroke.hold(1, edit world)
   world.undo()
 
@@ -224,7 +224,7 @@ test "among any strokes, dabs and steps, Undo takes no more than was put, and to
     stroke.jump_to(at, 40)
     watch(edit put, edit world, (edit it) => stroke.hold(0.3, edit it))
     if put.sum() == 0 { continue }
-    if dice.below(2) == 0 { stroke.touch_aside(other, 56, edit world) }
+    if dice.below(2) == 0 { stroke.dab_aside(other, 56, edit world) }
     run_for(edit world, seconds)
     watch(edit put, edit world, (edit it) => stroke.drag_to(at + 50, edit it))
     run_for(edit world, seconds)

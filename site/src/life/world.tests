@@ -1,4 +1,4 @@
-import ./brush
+import ./brush { paint_bloom }
 import ./helpers { paint_three_blooms, run_for }
 
 // These three set a scene for other files' tests, which can't reach into a world.
@@ -54,7 +54,7 @@ fn check_books(world: World) {
 test "through a glut that fills every nest, no nest has a third parent and no pigment appears" {
   set_time_limit(5m)
   var world = World(2), was_full = false
-  brush.dab(lake.middle, 1_200, 2_000, edit world)
+  paint_bloom(edit world, lake.middle, 1_200, 2_000)
   painted = world.habitat.ledger.painted
   for _ in 0..60 {
     run_for(edit world, 5)

@@ -106,7 +106,7 @@ pub fn paint(edit world: World, seconds: F32) -> Bool {
   for touch in replace(edit @touches, []) {
     match touch {
       :dab(tip) => if @stroke is some(stroke) {
-        stroke.touch_aside(tip.at, tip.radius, edit world)
+        stroke.dab_aside(tip.at, tip.radius, edit world)
       } else {
         _ = Stroke.begin(tip.at, tip.radius, edit world)
       }

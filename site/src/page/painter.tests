@@ -2,6 +2,7 @@ import shading { vec2 }
 import test_tabs { css, wait }
 import extra/gestures
 import extra/zoomable/zoom { Extent, Zoom, point_at }
+import ../life/brush { paint_bloom }
 import ../life/dice { Dice }
 import ../life/helpers { east_shallows }
 import ../life/lake
@@ -64,7 +65,7 @@ fn Onlooker.brush_at(self, x: F64, y: F64) -> (Vec2, F32) {
 
 fn Onlooker.expect_touch(edit self, x: F64, y: F64) {
   (center, radius) = @brush_at(x, y)
-  brush.dab(center, radius, 600, edit @visit.twin)
+  paint_bloom(edit @visit.twin, center, radius, 600)
 }
 
 fn Onlooker.press(edit self, key: Str) {
@@ -117,7 +118,7 @@ test "a held brush paints under itself and nowhere else, whatever is done meanwh
 
       wait(200ms)
       (center, radius) = onlooker.brush_at(x, y)
-      brush.dab(center, radius, 260, edit onlooker.visit.twin)
+      paint_bloom(edit onlooker.visit.twin, center, radius, 260)
     }
 
     if is_finger { tab.finger_up() } else { tab.pointer_up() }

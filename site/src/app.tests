@@ -1,5 +1,5 @@
 import shading { Vec2, direction, vec2 }
-import test_tabs { TestColor, css, open_blank_tab, open_tab, wait }
+import test_tabs { TestColor, css, open_tab, wait }
 import ./life/bird { Bird }
 import ./life/census { Census }
 import ./life/dice { Dice }
@@ -13,7 +13,10 @@ import ./picture/lens { away_from_sun }
 import ./rules/counts { bird_count, cell_count, feather_count }
 import ./rules/pigment { Holder, Totals }
 import ./rules/tally { Rank }
-import ./visit { Visit }
+import ./browsing {
+  canvas, draw_frame, flags_shown, numbers_in, open_page, painted, toggle_scoreboard,
+}
+import ./visit { Visit, clear_of_almanac }
 
 with test_tabs
 
@@ -98,6 +101,7 @@ fn check_shadow(edit visit: Visit) {
 test "the lake starts with deep water, shallows, a shore, white flocks, empty nests and shadows" {
   set_time_limit(1h)
   var visit = Visit()
+  draw_frame(visit.tab)
   expect is_deep_water(visit.color_at(deep_water))
   expect is_shallows(visit.color_at(vec2(1_380, 580)))
   expect is_mud(visit.color_at(vec2(830, 510)))
@@ -115,7 +119,7 @@ test "a bloom shows where it's painted, and is still there after the GPU has bee
   set_time_limit(1h)
   var visit = Visit()
   visit.paint(east_shallows)
-  visit.draw()
+  draw_frame(visit.tab)
   expect is_green(visit.color_at(east_shallows))
   expect is_shallows(visit.color_at(east_shallows - vec2(76, 0)))
 
@@ -137,12 +141,12 @@ test "a drag paints a stripe that ends when the button is let go, and the wheel 
   visit.point_at(east_shallows - vec2(160, 0))
   visit.tab.pointer_up()
   visit.point_at(east_shallows + vec2(-160, 240))
-  visit.draw()
+  draw_frame(visit.tab)
   expect is_green(visit.color_at(east_shallows - vec2(80, 0)))
   expect not is_green(visit.color_at(east_shallows + vec2(-160, 180)))
 
   expect visit.tab.is_disabled("Zoom out")
-  visit.tab.scroll_by(css("main > canvas"), 0.0, -200.0)
+  visit.tab.scroll_by(canvas, 0.0, -200.0)
   expect visit.tab.is_enabled("Zoom out")
 }
 
@@ -152,9 +156,9 @@ test "holding the brush still goes on adding algae" {
   visit.point_at(east_shallows)
   visit.tab.pointer_down()
   wait(600ms)
-  at_first = visit.numbers_in(".accounts p")[1]
+  at_first = painted(visit.tab)
   wait(600ms)
-  expect visit.numbers_in(".accounts p")[1] > at_first > 0
+  expect painted(visit.tab) > at_first > 0
 }
 
 test "white birds fly to a bloom on outspread wings, and turn rose as they feed" {
@@ -179,30 +183,30 @@ test "a coral parade and a rose one can be told apart from afar" {
   var visit = Visit()
   visit.paint(east_shallows)
   visit.hurry(42)
-  visit.draw()
+  draw_frame(visit.tab)
   expect is_coral(visit.color_at(heart_of_parade(visit.twin, 85, 100)))
   expect is_rose(visit.color_at(heart_of_parade(visit.twin, 45, 62)))
 }
 
 test "from afar, a lit ground's parade is as bright as ever, and another's is dim" {
   set_time_limit(1h)
-  var visit = Visit()
+  var visit = Visit(height: clear_of_almanac)
   for at in far_apart[..2] { visit.paint(at) }
   visit.hurry(42)
-  visit.draw()
+  draw_frame(visit.tab)
   hearts = [1, 2].map(rank => heart_of_parade(visit.twin, 85, 100, ground: rank))
   before = hearts.map(heart => visit.color_at(heart))
   expect before.all(is_coral)
 
   for lit in [0, 1] {
     visit.tab.click("Ground {lit + 1}")
-    visit.draw()
+    draw_frame(visit.tab)
     expect visit.color_at(hearts[lit]) == before[lit]
     expect visit.color_at(hearts[1 - lit]).r < before[1 - lit].r / 2
   }
 
   visit.tab.click("Ground 2")
-  visit.draw()
+  draw_frame(visit.tab)
   expect hearts.map(heart => visit.color_at(heart)) == before
 }
 
@@ -210,7 +214,7 @@ fn is_dim(color: TestColor) -> Bool { max(color.r, max(color.g, color.b)) < 125 
 
 test "a bird lights up as it joins the lit ground, and when its own retires into Unmarked" {
   set_time_limit(1h)
-  var visit = Visit()
+  var visit = Visit(height: clear_of_almanac)
   visit.paint(east_shallows)
   visit.tab.click("Ground 1")
   visit.run(14)
@@ -223,13 +227,13 @@ test "a bird lights up as it joins the lit ground, and when its own retires into
   expect is_rose(visit.color_at(place_of(diner)))
 
   visit.tab.click("Unmarked")
-  visit.draw()
+  draw_frame(visit.tab)
   expect is_dim(visit.color_at(place_of(diner)))
 
   visit.show_all()
-  visit.toggle_scoreboard()
+  toggle_scoreboard(visit.tab)
   visit.tab.click("Paint algae")
-  for at in far_apart[1..] { visit.touch(at) }
+  for at in far_apart[1..] { visit.dab(at) }
   visit.look_at(place_of(diner))
   expect is_rose(visit.color_at(place_of(diner)))
 }
@@ -237,7 +241,7 @@ test "a bird lights up as it joins the lit ground, and when its own retires into
 test "a bird lights up as Unmarked when its ground's only stroke is undone in a pause" {
   set_time_limit(1h)
   var visit = Visit()
-  visit.touch(east_shallows)
+  visit.dab(east_shallows)
   visit.tab.click("Unmarked")
   visit.run(14)
   diner = look_for(edit visit, (bird, shade) => {
@@ -246,12 +250,12 @@ test "a bird lights up as Unmarked when its ground's only stroke is undone in a 
 
   expect is_dim(visit.color_at(place_of(diner)))
   visit.tab.press("u")
-  visit.draw()
+  draw_frame(visit.tab)
   expect visit.color_at(place_of(diner)).r > 170 and visit.tab.is_visible("Unmarked is lit")
 
   // What the birds have eaten still counts as painted.
   visit.twin.undo()
-  expect visit.numbers_in(".accounts p")[1] == visit.twin.habitat.ledger.painted > 0
+  expect painted(visit.tab) == visit.twin.habitat.ledger.painted > 0
 }
 
 test "only the lit ground's chicks keep their color, and the light doesn't change the lake" {
@@ -262,7 +266,7 @@ test "only the lit ground's chicks keep their color, and the light doesn't chang
   visit.hurry(90)
   wait(600ms)
   Totals { algae, birds, chicks, feathers } = visit.twin.habitat.ledger.totals()
-  expect visit.numbers_in(".accounts dd") == [algae, birds, chicks, feathers]
+  expect numbers_in(visit.tab, ".accounts dd") == [algae, birds, chicks, feathers]
 
   nests = copy visit.twin.habitat.colony.nests
   id = List
@@ -272,10 +276,10 @@ test "only the lit ground's chicks keep their color, and the light doesn't chang
   visit.look_at(nests[id].site)
   lit = visit.color_at(nests[id].site)
   visit.tab.click("Unmarked")
-  visit.draw()
+  draw_frame(visit.tab)
   expect visit.color_at(nests[id].site).g < lit.g / 2
   visit.tab.click("Unmarked")
-  visit.draw()
+  draw_frame(visit.tab)
   expect visit.color_at(nests[id].site) == lit
 }
 
@@ -296,16 +300,16 @@ test "a nest has an egg between two bright parents, and then a gray chick" {
   expect egg.g > 180 and egg.r > egg.b + 15
 
   visit.run(5)
-  visit.draw()
+  draw_frame(visit.tab)
   chick = visit.color_at(site)
   expect 110 < chick.g < 170 and (chick.r - chick.b).abs() < 20
 
   // The spyglass names the bird across the nest as the parent's mate.
   nearest = visit.twin.birds.min_by(bird => (bird.at() - (site * 2 - parent.at())).length())
   across = nearest?.id else panic("there are birds")
-  visit.click_at(parent.at())
+  visit.click_on(parent.at())
   wait(200ms)
-  expect visit.numbers_in(".caption h2") == [parent.id + 1, across + 1]
+  expect numbers_in(visit.tab, ".caption h2") == [parent.id + 1, across + 1]
 }
 
 // Spots on the stretch of land that will hold the most feathers after this long. They're away from
@@ -344,12 +348,12 @@ test "shed feathers stain the shore and float in their birds' color, and a fledg
   visit.look_at(shore[0])
   at_first = pinkness(visit, shore)
   visit.hurry(132)
-  visit.draw()
+  draw_frame(visit.tab)
   expect pinkness(visit, shore) > at_first + 10
 
   // The stain fades while a ground is lit.
   visit.tab.click("Ground 1")
-  visit.draw()
+  draw_frame(visit.tab)
   expect pinkness(visit, shore) < at_first + 10
   visit.tab.click("Ground 1")
 
@@ -363,7 +367,7 @@ test "shed feathers stain the shore and float in their birds' color, and a fledg
   color = visit.color_at(place)
   expect color.r > 180 and color.r > color.g + 30
   visit.tab.click("Ground 1")
-  visit.draw()
+  draw_frame(visit.tab)
   expect visit.color_at(place).r < color.r - 60
   visit.tab.click("Ground 1")
 
@@ -392,11 +396,11 @@ test "the panels give the census, and the hint goes once something has been pain
     Census(visit.twin)
   expect not tab.is_visible(hint)
   expect tab.texts(css(".accounts dt")) == ["Algae", "Birds", "Chicks", "Feathers"]
-  expect visit.numbers_in(".accounts dd")
+  expect numbers_in(tab, ".accounts dd")
     == [pigment.algae, pigment.birds, pigment.chicks, pigment.feathers]
-  expect visit.numbers_in(".accounts p") == [at_start, painted]
-  expect visit.numbers_in(".hues li") == by_hue.map(count => Int(count))
-  expect visit.numbers_in(".happenings li") == [feeding, parades, pairs, fledged]
+  expect numbers_in(tab, ".accounts p") == [at_start, painted]
+  expect numbers_in(tab, ".hues li") == by_hue.map(count => Int(count))
+  expect numbers_in(tab, ".happenings li") == [feeding, parades, pairs, fledged]
 
   heights = tab.bounding_boxes(css(".spectrum span")).map(bar => bar.height)
   for band in 2..20 {
@@ -414,9 +418,9 @@ test "a click puts a bird in the spyglass, which names it and keeps it in the mi
     edit visit,
     (bird, shade) => bird.activity is :marching(_) and bird.seconds > 5 and shade > 90,
   )
-  visit.click_at(place_of(bird))
+  visit.click_on(place_of(bird))
   visit.run(2)
-  visit.draw()
+  draw_frame(visit.tab)
 
   :marching(member) = bird.activity else panic("it was marching")
   tab = visit.tab
@@ -432,12 +436,12 @@ test "a click puts a bird in the spyglass, which names it and keeps it in the mi
 
   tab.click("Follow another bird")
   wait(200ms)
-  expect visit.numbers_in(".caption h2") == [visit.twin.busy_bird_after(bird.id) + 1]
+  expect numbers_in(tab, ".caption h2") == [visit.twin.busy_bird_after(bird.id) + 1]
 }
 
 test "the spyglass lists a bird's grounds, and when the lit one retires, no bird is left dim" {
   set_time_limit(1h)
-  var visit = Visit()
+  var visit = Visit(height: clear_of_almanac)
   tab = visit.tab
   visit.paint(east_shallows)
   visit.run(14)
@@ -448,39 +452,39 @@ test "the spyglass lists a bird's grounds, and when the lit one retires, no bird
 
   diner = copy (found else panic("there's no such bird"))
   tab.click("Look around")
-  visit.click_at(place_of(diner))
+  visit.click_on(place_of(diner))
   for _ in 0..2 { tab.press("g") }
   wait(200ms)
   expect tab.is_visible("Ground 1 is lit") and tab.is_visible("51 units of pigment")
   expect tab.texts(css(".shares :is(dt, dd)")) == ["Ground 1", "48", "Unmarked", "3"]
 
-  visit.toggle_scoreboard()
+  toggle_scoreboard(tab)
   tab.click("Paint algae")
-  for at in far_apart[1..] { visit.touch(at) }
-  visit.draw()
+  for at in far_apart[1..] { visit.dab(at) }
+  draw_frame(tab)
   expect tab.texts(css(".shares :is(dt, dd)")) == ["Unmarked", "51"]
-  expect not tab.is_visible("Ground 1 is lit") and not tab.texts(css(".flag")).has("1")
+  expect not tab.is_visible("Ground 1 is lit") and not flags_shown(tab).has("1")
   expect is_rose(tab.color_at(css(".spyglass canvas"), 80.0, 45.0))
   for bird in visit.twin.birds[..6] { expect visit.color_at(place_of(bird)).r > 90 }
 }
 
 test "a click on a bird in flight follows that bird" {
   set_time_limit(1h)
-  var visit = Visit()
+  var visit = Visit(height: clear_of_almanac)
   visit.run(8)
   flier = visit.twin.birds.first_where(bird => bird.track.earlier.altitude > 11)
     else panic("no bird is flying")
-  visit.toggle_scoreboard()
+  toggle_scoreboard(visit.tab)
   visit.tab.click("Look around")
-  visit.click_at(place_of(flier))
+  visit.click_on(place_of(flier))
   wait(200ms)
-  expect visit.numbers_in(".caption h2") == [flier.id + 1]
+  expect numbers_in(visit.tab, ".caption h2") == [flier.id + 1]
 }
 
 test "a click follows the bird that's drawn there, whatever it's doing, paused or not" {
   set_time_limit(1h)
-  var visit = Visit(), dice = Dice(1), kinds_clicked = Set<Text>()
-  visit.toggle_scoreboard()
+  var visit = Visit(height: clear_of_almanac), dice = Dice(1), kinds_clicked = Set<Text>()
+  toggle_scoreboard(visit.tab)
   visit.tab.click("Look around")
   for _ in 0..8 {
     visit.hurry(9)
@@ -494,9 +498,9 @@ test "a click follows the bird that's drawn there, whatever it's doing, paused o
 
     for kind, birds in by_kind {
       bird = birds[(dice.roll() * F32(birds.size)).to_int_clamped(0, birds.size - 1)]
-      visit.click_at(place_of(bird))
+      visit.click_on(place_of(bird))
       wait(200ms)
-      expect visit.numbers_in(".caption h2").first() == bird.id + 1
+      expect numbers_in(visit.tab, ".caption h2").first() == bird.id + 1
       kinds_clicked.add(kind)
     }
 
@@ -504,9 +508,9 @@ test "a click follows the bird that's drawn there, whatever it's doing, paused o
     flier = copy (visit.twin.birds.last_where(
       bird => bird.track.last.altitude > 11 and bird.at().x < 1_100
     ) else panic("no bird is flying"))
-    visit.click_at(place_of(flier))
+    visit.click_on(place_of(flier))
     visit.run(1)
-    expect visit.numbers_in(".caption h2").first() == flier.id + 1
+    expect numbers_in(visit.tab, ".caption h2").first() == flier.id + 1
   }
 
   expect kinds_clicked.size >= 7
@@ -514,29 +518,25 @@ test "a click follows the bird that's drawn there, whatever it's doing, paused o
 
 test "on a phone the panels fit side by side, one finger paints, and two only zoom" {
   set_time_limit(1h)
-  tab = open_blank_tab()
-  tab.add_gpu()
-  tab.add_touch_screen()
-  tab.resize(390, 800)
+  tab = open_page(390, 800, has_touch: true)
   tab.set_frame_rate(20)
-  tab.visit("/")
-  tab.set_gpu_drawing(false)
+  tab.press("p")
   wait(200ms)
   (almanac, spyglass) = (tab.bounding_box(css(".almanac")), tab.bounding_box(css(".spyglass")))
   expect not almanac.overlaps(spyglass) and almanac.x >= 0.0
   expect not tab.bounding_box(css(".title")).overlaps(tab.bounding_box(css(".toolbar")))
 
-  (surface, hint) = (css("main > canvas"), "Drag across the shallows to paint algae.")
-  tab.finger_down(surface, 100.0, 430.0)
+  hint = "Drag across the shallows to paint algae."
+  tab.finger_down(canvas, 100.0, 430.0)
   wait(50ms)
-  tab.finger_down(surface, 300.0, 430.0, finger: 2)
-  tab.finger_move(surface, 120.0, 430.0, finger: 2)
+  tab.finger_down(canvas, 300.0, 430.0, finger: 2)
+  tab.finger_move(canvas, 120.0, 430.0, finger: 2)
   tab.finger_up()
   tab.finger_up(finger: 2)
   wait(600ms)
   expect tab.is_disabled("Zoom out") and tab.is_visible(hint)
 
-  tab.finger_down(surface, 326.0, 429.0)
+  tab.finger_down(canvas, 326.0, 429.0)
   tab.finger_up()
   wait(600ms)
   expect not tab.is_visible(hint)
@@ -562,7 +562,7 @@ test "the keyboard can move the view, paint and open the guide" {
   for _ in 0..4 { tab.press("a") }
   wait(200ms)
   tab.press("0")
-  visit.draw()
+  draw_frame(tab)
 
   // A flock stands there, so some of these pixels show a bird.
   expect [490, 496, 502, 508].any(y => is_green(visit.color_at(vec2(716, F32(y)))))
@@ -583,7 +583,7 @@ test "the keyboard can follow the bird in the middle of the view" {
   bird = look_for(edit visit, (bird, _) => (bird.at() - east_shallows).length() < 100)
   visit.tab.press("f")
   wait(200ms)
-  expect visit.numbers_in(".caption h2") == [bird.id + 1]
+  expect numbers_in(visit.tab, ".caption h2") == [bird.id + 1]
 }
 
 test "a browser with no GPU is told so" {

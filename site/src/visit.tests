@@ -1,54 +1,33 @@
-// A visit to the page, for tests that look at the picture. The lake always unfolds in the same way,
-// so a twin that's stepped alongside the page's says where each thing ought to be drawn.
+// A visit to the page, for tests that compare it with the lake. The lake always unfolds in the same
+// way, so a twin that's painted and stepped alongside the page's says what each figure ought to be,
+// and where each thing ought to be drawn. A visit takes places on the lake, in paces, and finds
+// their pixels as the view moves.
 import shading { Vec2 }
-import test_tabs { BoundingBox, BrowserTab, TestColor, css, open_blank_tab, wait }
-import ./life/brush { Stroke }
-import ./life/helpers { run_for }
+import test_tabs { BrowserTab, TestColor, wait }
+import ./life/helpers { dab, run_for }
 import ./life/lake
 import ./life/world { World }
+import ./browsing { canvas, click_at, draw_frame, frame, open_page }
+
+// The whole lake just fits a window of this size, where the panel of pigment covers its southwest.
+const window_width = 800
+const usual_height = 500
+const widest_scale: F32 = window_width / lake.size.x
+
+// A window this high shows the lake at the same scale, with room for that panel below it.
+pub const clear_of_almanac = 780
 
 // `middle` is the place in the middle of the window. The page is paused, except during `run`.
 pub data Visit {
   tab: BrowserTab,
   twin: World,
+  height: Int,
   middle: Vec2 = lake.middle,
-  pixels_per_pace: F32 = 0.5,
+  pixels_per_pace: F32 = widest_scale,
 }
 
-const frame = 200ms
-
-// Frames are few, and only those that are looked at are drawn, since that's done in software.
-pub fn Visit.new() -> Visit {
-  tab = open_blank_tab()
-  tab.add_gpu()
-  tab.resize(800, 500)
-  tab.set_frame_rate(5)
-  tab.visit("/")
-  tab.press("p")
-  visit = Visit { tab, twin: World(1) }
-  wait(frame)
-  visit.draw()
-  visit
-}
-
-// A paused page of any size, for tests that don't look at the picture.
-pub fn open_paused(width: Int, height: Int, has_touch: Bool = false) -> BrowserTab {
-  tab = open_blank_tab(browser: if has_touch { "phone" } else { "desktop" })
-  tab.add_gpu()
-  if has_touch { tab.add_touch_screen() }
-  tab.resize(width, height)
-  tab.set_frame_rate(5)
-  tab.visit("/")
-  tab.set_gpu_drawing(false)
-  tab.press("p")
-  wait(frame * 2)
-  tab
-}
-
-pub fn Visit.draw(self) {
-  @tab.set_gpu_drawing(true)
-  wait(frame)
-  @tab.set_gpu_drawing(false)
+pub fn Visit.new(height: Int = usual_height) -> Visit {
+  Visit { tab: open_page(window_width, height), twin: World(1), height }
 }
 
 pub fn Visit.run(edit self, seconds: Int) {
@@ -68,39 +47,23 @@ pub fn Visit.hurry(edit self, seconds: Int) {
 
 pub fn Visit.point_at(self, place: Vec2) {
   (x, y) = @pixel_of(place)
-  @tab.point_at(css("main > canvas"), x, y)
+  @tab.point_at(canvas, x, y)
 }
 
-// The panel of pigment covers the southwest. To reach that, the window is made taller for a moment,
-// which moves the panel below the lake and leaves the scale as it is.
-pub fn Visit.click_at(self, place: Vec2) {
+pub fn Visit.click_on(self, place: Vec2) {
   (x, y) = @pixel_of(place)
-  is_covered = @is_under_almanac(x, y)
-  if is_covered { @resize_to(780) }
-  @tab.point_at(css("main > canvas"), x, if is_covered { y + 140.0 } else { y })
-  @tab.pointer_down()
-  @tab.pointer_up()
-  if is_covered { @resize_to(500) }
+  click_at(@tab, x, y)
 }
 
-fn Visit.resize_to(self, height: Int) {
-  @tab.resize(800, height)
-  wait(frame)
+// Clicks with the brush, and paints the twin to match.
+pub fn Visit.dab(edit self, place: Vec2) {
+  @click_on(place)
+  dab(edit @twin, place)
 }
 
-pub fn Visit.is_under_almanac(self, x: F64, y: F64) -> Bool {
-  around = BoundingBox { x: x - 1.0, y: y - 1.0, width: 2.0, height: 2.0 }
-  @tab.bounding_box(css(".almanac")).overlaps(around)
-}
-
-pub fn Visit.touch(edit self, place: Vec2) {
-  @click_at(place)
-  _ = Stroke.begin(place, 56, edit @twin)
-}
-
-// Four touches make a bloom as thick as it can be.
+// Four dabs make a bloom as thick as it can be.
 pub fn Visit.paint(edit self, place: Vec2) {
-  for _ in 0..4 { @touch(place) }
+  for _ in 0..4 { @dab(place) }
   wait(frame)
 }
 
@@ -112,7 +75,7 @@ pub fn Visit.look_at(edit self, place: Vec2) {
   drags = (way.length() / 60).ceil()
   for _ in 0..drags.to_int_clamped() { @move_view(way / drags) }
   @zoom_to(16)
-  @draw()
+  draw_frame(@tab)
 }
 
 fn Visit.zoom_to(edit self, wanted: F32) {
@@ -124,8 +87,8 @@ fn Visit.zoom_to(edit self, wanted: F32) {
 
 pub fn Visit.show_all(edit self) {
   @tab.click("Show all")
-  (@middle, @pixels_per_pace) = (lake.middle, 0.5)
-  @draw()
+  (@middle, @pixels_per_pace) = (lake.middle, widest_scale)
+  draw_frame(@tab)
 }
 
 // The pointer goes by way of a corner, since a very short drag would count as a click.
@@ -140,24 +103,10 @@ fn Visit.move_view(edit self, way: Vec2) {
 
 pub fn Visit.color_at(self, place: Vec2) -> TestColor {
   (x, y) = @pixel_of(place)
-  @tab.color_at(css("main > canvas"), x, y)
+  @tab.color_at(canvas, x, y)
 }
 
 pub fn Visit.pixel_of(self, place: Vec2) -> (F64, F64) {
   offset = (place - @middle) * @pixels_per_pace
-  (400.0 + F64(offset.x), 250.0 + F64(offset.y))
+  (window_width / 2.0 + F64(offset.x), F64(@height) / 2.0 + F64(offset.y))
 }
-
-pub fn Visit.numbers_in(self, selector: Str) -> List<Int> { numbers_in(@tab, selector) }
-
-pub fn numbers_in(tab: BrowserTab, selector: Str) -> List<Int> {
-  tab.texts(css(selector))
-    .join(" ")
-    .replace(",", "")
-    .split(' ')
-    .list()
-    .filter_map(word => word.to_int())
-}
-
-// Folds the panel of feeding grounds, or opens it. When it's open, it covers the northwest.
-pub fn Visit.toggle_scoreboard(self) { @tab.click(css(".scoreboard summary")) }

@@ -1,5 +1,5 @@
 import random
-import shading { Vec2, vec2 }
+import shading { vec2 }
 import ../rules/counts { cell_count }
 import ../rules/pigment { Totals }
 import ./brush { Stroke, paint_bloom }

@@ -1,5 +1,6 @@
 import shading { vec2 }
 import test_tabs { css, wait }
+import ../browsing { numbers_in, toggle_scoreboard }
 import ../visit { Visit }
 
 with test_tabs
@@ -8,7 +9,7 @@ test "after a glut, the pigment's figures are clear of each other at any width" 
   set_time_limit(1h)
   visit = Visit()
   tab = visit.tab
-  visit.toggle_scoreboard()
+  toggle_scoreboard(tab)
   visit.point_at(vec2(100, 300))
   tab.pointer_down()
   for row in 0..60 {
@@ -20,8 +21,7 @@ test "after a glut, the pigment's figures are clear of each other at any width" 
   tab.press("p")
   wait(48s)
   tab.press("p")
-  [algae, birds, _, feathers] =
-    visit.numbers_in(".accounts dd") else panic("there are four figures")
+  [algae, birds, _, feathers] = numbers_in(tab, ".accounts dd") else panic("there are four figures")
   expect algae > 10_000_000 and birds > 1_000_000 and feathers > 1_000_000
 
   for width in [320, 344, 360, 375, 390, 412, 430, 560, 900, 901, 1_280] {

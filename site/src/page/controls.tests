@@ -1,5 +1,5 @@
 import test_tabs { BrowserTab, css }
-import ../visit { Visit }
+import ../browsing { open_page }
 
 with test_tabs
 
@@ -11,7 +11,7 @@ fn switches(tab: BrowserTab) -> List<Text?> {
 
 test "holding any key down leaves the toolbar as its first press did" {
   set_time_limit(1h)
-  tab = Visit().tab
+  tab = open_page()
   for command in commands {
     tab.key_down(command.keys)
     after_press = switches(tab)

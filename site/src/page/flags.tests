@@ -2,7 +2,8 @@ import shading { Vec2, vec2 }
 import test_tabs { BoundingBox, BrowserTab, css, wait }
 import ../life/helpers { deep_water, east_shallows, far_apart }
 import ../life/world { World }
-import ../visit { Visit, open_paused }
+import ../browsing { click_at, flags_shown, open_page, painted, toggle_scoreboard }
+import ../visit { Visit, clear_of_almanac }
 
 with test_tabs
 
@@ -13,19 +14,19 @@ fn is_planted_at(visit: Visit, index: Int, place: Vec2) -> Bool {
 
 test "a flag stands where its ground was founded, at one size, and the brush paints through it" {
   set_time_limit(1h)
-  var visit = Visit()
+  var visit = Visit(height: clear_of_almanac)
   tab = visit.tab
   north_shore = vec2(760, 36)
-  for at in [deep_water, east_shallows, north_shore] { visit.touch(at) }
+  for at in [deep_water, east_shallows, north_shore] { visit.dab(at) }
   wait(200ms)
-  expect tab.texts(css(".flag")) == ["1", "2"]
+  expect flags_shown(tab) == ["1", "2"]
   expect is_planted_at(visit, 0, east_shallows) and is_planted_at(visit, 1, north_shore)
   [cloth, topmost] = tab.bounding_boxes(css(".flag span")) else panic("there are two flags")
   expect cloth.height >= 14.0 and topmost.y >= 0.0
 
-  visit.touch(east_shallows + vec2(20, -36))
+  visit.dab(east_shallows + vec2(20, -36))
   wait(600ms)
-  expect visit.numbers_in(".accounts p")[1] == visit.twin.habitat.ledger.painted
+  expect painted(tab) == visit.twin.habitat.ledger.painted
 
   visit.look_at(east_shallows - 10)
   expect is_planted_at(visit, 0, east_shallows)
@@ -36,19 +37,13 @@ test "a flag stands where its ground was founded, at one size, and the brush pai
   expect tab.bounding_box(css(".flag.is-lit span")).height > cloth.height + 4.0
 
   visit.show_all()
-  visit.toggle_scoreboard()
+  toggle_scoreboard(tab)
   tab.click("Paint algae")
-  for at in far_apart[1..6] { visit.touch(at) }
+  for at in far_apart[1..6] { visit.dab(at) }
   wait(200ms)
 
   // Ground 1 was painted again after ground 2 was founded.
-  expect tab.texts(css(".flag")) == ["1", "3", "4", "5", "6", "7"]
-}
-
-fn click_at(tab: BrowserTab, x: F64, y: F64) {
-  tab.point_at(css("main > canvas"), x, y)
-  tab.pointer_down()
-  tab.pointer_up()
+  expect flags_shown(tab) == ["1", "3", "4", "5", "6", "7"]
 }
 
 // No cloth lies on another, and no pole crosses another's number.
@@ -69,7 +64,7 @@ fn are_flags_readable(tab: BrowserTab) -> Bool {
 
 test "on a phone, flags 12 and 13 read in full from 16 pixels apart, with either one lit" {
   set_time_limit(1h)
-  tab = open_paused(390, 800)
+  tab = open_page(390, 800)
   tab.click("Show all")
   for _ in 0..11 {
     click_at(tab, 327.0, 429.0)
@@ -81,7 +76,7 @@ test "on a phone, flags 12 and 13 read in full from 16 pixels apart, with either
   tab.press("g")
   lit_in_turn: List<List<Text>> = [[], ["12"], ["13"]]
   for lit in lit_in_turn {
-    expect tab.texts(css(".flag")) == ["12", "13"] and tab.texts(css(".flag.is-lit")) == lit
+    expect flags_shown(tab) == ["12", "13"] and tab.texts(css(".flag.is-lit")) == lit
     expect are_flags_readable(tab)
     for index, foot in tab.bounding_boxes(css(".flag")) {
       expect foot.x.is_near([73.0, 89.0][index], 0.5) and foot.y.is_near(461.0, 0.5)
@@ -107,7 +102,7 @@ fn crowd_around(middle: Vec2) -> List<Vec2> {
 
 test "six flags in a huddle all read in full, at each zoom and whichever is lit" {
   set_time_limit(1h)
-  tab = open_paused(390, 800)
+  tab = open_page(390, 800)
   tab.click("Show all")
   for point in crowd_around(vec2(220, 385)) { click_at(tab, F64(point.x), F64(point.y)) }
   wait(200ms)

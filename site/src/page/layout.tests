@@ -1,6 +1,6 @@
 // site/test/windows.mjs tries many more sizes, with the panels at their fullest.
 import test_tabs { BoundingBox, BrowserTab, css, wait }
-import ../visit { open_paused }
+import ../browsing { anything, click_at, open_page, toggle_scoreboard }
 
 with test_tabs
 
@@ -37,13 +37,13 @@ fn expect_clear_buttons(tab: BrowserTab, width: Int, height: Int) {
 test "in small windows every button is whole and clear, with the grounds open or folded" {
   set_time_limit(1h)
   for has_touch in [false, true] {
-    tab = open_paused(800, 390, has_touch)
+    tab = open_page(800, 390, has_touch)
     for (width, height) in windows {
       tab.resize(width, height)
       for is_open in [true, false] {
         // A click fails if something else covers its target.
         wait(600ms)
-        tab.click(css(".scoreboard summary"))
+        toggle_scoreboard(tab)
         expect tab.is_visible(css(".scoreboard table")) == is_open
         expect_clear_buttons(tab, width, height)
         if tab.is_visible(css(".spyglass")) { tab.click("Follow another bird") }
@@ -54,13 +54,11 @@ test "in small windows every button is whole and clear, with the grounds open or
 
 test "a button's tooltip doesn't keep the pointer from the next one" {
   set_time_limit(1h)
-  tab = open_paused(390, 800)
+  tab = open_page(390, 800)
   tab.hover("Paint algae")
   wait(600ms)
   expect tab.is_visible(css("[role=tooltip]"))
   hand = tab.bounding_box("Look around")
-  tab.point_at(css("body"), hand.x + hand.width / 2.0, hand.y + hand.height / 2.0)
-  tab.pointer_down()
-  tab.pointer_up()
+  click_at(tab, hand.x + hand.width / 2.0, hand.y + hand.height / 2.0, anything)
   expect tab.attribute(css(".toolbar [aria-label='Look around']"), "aria-pressed") == "true"
 }

@@ -1,32 +1,26 @@
 import shading { vec2 }
-import test_tabs { css, wait }
+import test_tabs { BoundingBox, css, wait }
 import extra/gestures
 import extra/zoomable/zoom { Extent, Zoom, point_at }
 import ../life/brush { paint_bloom }
 import ../life/dice { Dice }
 import ../life/helpers { east_shallows }
 import ../life/lake
+import ../browsing { anything, canvas, painted, toggle_scoreboard }
 import ../visit { Visit }
 
 with test_tabs
 
-const surface = css("main > canvas")
-
-// The panel's figure, once it has caught up.
-fn units_painted(visit: Visit) -> Int {
-  wait(600ms)
-  visit.numbers_in(".accounts p")[1]
-}
-
 test "nothing is painted between a finger and a mouse that's moved at the same time" {
   set_time_limit(1h)
   visit = Visit()
-  visit.tab.finger_down(surface, 260.0, 260.0)
+  visit.tab.finger_down(canvas, 260.0, 260.0)
   wait(400ms)
   visit.point_at(east_shallows)
   wait(200ms)
   visit.tab.finger_up()
-  expect units_painted(visit) == 0
+  wait(600ms)
+  expect painted(visit.tab) == 0
 }
 
 test "nothing is painted between the two places when the view jumps under a held brush" {
@@ -35,13 +29,14 @@ test "nothing is painted between the two places when the view jumps under a held
   for _ in 0..5 { visit.tab.click("Zoom in") }
 
   // This is on the middle island, and then on the far shore.
-  visit.tab.point_at(surface, 560.0, 490.0)
+  visit.tab.point_at(canvas, 560.0, 490.0)
   visit.tab.pointer_down()
   wait(200ms)
   visit.tab.press("0")
-  visit.tab.point_at(surface, 561.0, 490.0)
+  visit.tab.point_at(canvas, 561.0, 490.0)
   visit.tab.pointer_up()
-  expect units_painted(visit) == 0
+  wait(600ms)
+  expect painted(visit.tab) == 0
 }
 
 test "a dab from the keyboard doesn't end the pointer's stroke" {
@@ -50,8 +45,10 @@ test "a dab from the keyboard doesn't end the pointer's stroke" {
   visit.point_at(east_shallows)
   visit.tab.pointer_down()
   visit.tab.press("a")
-  at_first = units_painted(visit)
-  expect units_painted(visit) > at_first
+  wait(600ms)
+  at_first = painted(visit.tab)
+  wait(600ms)
+  expect painted(visit.tab) > at_first
 }
 
 // What a viewer of an 800 by 500 window can see of the brush, with no thought of events or queues.
@@ -63,14 +60,14 @@ fn Onlooker.brush_at(self, x: F64, y: F64) -> (Vec2, F32) {
   (vec2(F32(across), F32(down)) * lake.size, clamp(F32(84.0 / @zoom.scale), 12, 56))
 }
 
-fn Onlooker.expect_touch(edit self, x: F64, y: F64) {
+fn Onlooker.expect_dab(edit self, x: F64, y: F64) {
   (center, radius) = @brush_at(x, y)
   paint_bloom(edit @visit.twin, center, radius, 600)
 }
 
 fn Onlooker.press(edit self, key: Str) {
   @visit.tab.press(key)
-  if key == "a" { @expect_touch(400.0, 250.0) }
+  if key == "a" { @expect_dab(400.0, 250.0) }
   if gestures.key(KeyEvent { key, target_is_self: true }, 800.0, 500.0) is some(motion) {
     @zoom.follow(motion, Extent(800.0, 800.0), Extent(500.0, 500.0), 32.0)
   }
@@ -81,7 +78,8 @@ fn roll_below(limit: Int, edit dice: Dice) -> Int { (dice.roll() * F32(limit)).t
 fn point_on_lake(visit: Visit, edit dice: Dice) -> (F64, F64) {
   loop {
     (x, y) = (F64(60 + roll_below(560, edit dice)), F64(80 + roll_below(340, edit dice)))
-    if not visit.is_under_almanac(x, y) { return (x, y) }
+    around = BoundingBox { x: x - 1.0, y: y - 1.0, width: 2.0, height: 2.0 }
+    if not visit.tab.bounding_box(css(".almanac")).overlaps(around) { return (x, y) }
   }
 }
 
@@ -89,19 +87,19 @@ test "a held brush paints under itself and nowhere else, whatever is done meanwh
   set_time_limit(1h)
   var onlooker = Onlooker { visit: Visit() }, dice = Dice(1)
   tab = onlooker.visit.tab
-  onlooker.visit.toggle_scoreboard()
+  toggle_scoreboard(tab)
   keys = ["ArrowLeft", "ArrowRight", "ArrowUp", "ArrowDown", "+", "+", "-", "0", "a", "n"]
   for round in 0..24 {
     (x, y) = point_on_lake(onlooker.visit, edit dice)
     is_finger = round % 2 == 1
     if is_finger {
-      tab.finger_down(surface, x, y)
+      tab.finger_down(canvas, x, y)
     } else {
-      tab.point_at(surface, x, y)
+      tab.point_at(canvas, x, y)
       tab.pointer_down()
     }
 
-    onlooker.expect_touch(x, y)
+    onlooker.expect_dab(x, y)
 
     // A finger's paint is held back for its first frame.
     if is_finger { wait(200ms) }
@@ -112,8 +110,8 @@ test "a held brush paints under itself and nowhere else, whatever is done meanwh
 
       // The mouse trembles if it holds the brush, and wanders off if it doesn't.
       if dice.chance(0.5) {
-        tab.point_at(css("body"), if is_finger { 680.0 - x } else { x + 1.0 }, y)
-        if not is_finger { tab.point_at(surface, x, y) }
+        tab.point_at(anything, if is_finger { 680.0 - x } else { x + 1.0 }, y)
+        if not is_finger { tab.point_at(canvas, x, y) }
       }
 
       wait(200ms)
@@ -122,7 +120,8 @@ test "a held brush paints under itself and nowhere else, whatever is done meanwh
     }
 
     if is_finger { tab.finger_up() } else { tab.pointer_up() }
-    expect units_painted(onlooker.visit) == onlooker.visit.twin.habitat.ledger.painted
+    wait(600ms)
+    expect painted(tab) == onlooker.visit.twin.habitat.ledger.painted
   }
 
   expect onlooker.visit.twin.habitat.ledger.painted > 100_000

@@ -1,7 +1,8 @@
-import test_tabs { BrowserTab, css, open_blank_tab, wait }
+import test_tabs { BrowserTab, css, wait }
 import ../life/census { Census }
 import ../life/helpers { far_apart }
-import ../visit { Visit, numbers_in }
+import ../browsing { canvas, click_at, given, numbers_in, open_page, toggle_scoreboard }
+import ../visit { Visit, clear_of_almanac }
 
 with test_tabs
 
@@ -10,11 +11,11 @@ fn chosen(tab: BrowserTab) -> List<Text> { tab.texts(css(".scoreboard [aria-pres
 
 test "each row gives its ground's figures, and the chosen one says exactly where its units are" {
   set_time_limit(1h)
-  var visit = Visit()
+  var visit = Visit(height: clear_of_almanac)
   tab = visit.tab
   expect names(tab) == ["Unmarked"]
   for at in far_apart[..2] { visit.paint(at) }
-  visit.touch(far_apart[0] + 20)
+  visit.dab(far_apart[0] + 20)
   visit.hurry(135)
   wait(600ms)
 
@@ -28,11 +29,9 @@ test "each row gives its ground's figures, and the chosen one says exactly where
       == [row.given, row.flock, row.mated, row.fledged].map(figure => figure.with_commas())
 
     // Any part of a row chooses it.
-    tab.point_at(css(selector), 200.0, 10.0)
-    tab.pointer_down()
-    tab.pointer_up()
+    click_at(tab, 200.0, 10.0, css(selector))
     units = [row.pigment.algae, row.pigment.birds, row.pigment.chicks, row.pigment.feathers]
-    expect visit.numbers_in(".units-key dd") == units
+    expect numbers_in(tab, ".units-key dd") == units
 
     whole = tab.bounding_box(css("{selector} .units-bar")).width
     for place, part in tab.bounding_boxes(css("{selector} .units-bar span")) {
@@ -42,25 +41,25 @@ test "each row gives its ground's figures, and the chosen one says exactly where
 
   expect chosen(tab) == ["Ground 2"]
   tab.click("Ground 2")
-  expect chosen(tab) == [] and visit.numbers_in(".units-key dd") == []
+  expect chosen(tab) == [] and numbers_in(tab, ".units-key dd") == []
 }
 
 test "G lights each row in turn and then none, and only a ground's own retirement puts it out" {
   set_time_limit(1h)
-  var visit = Visit()
+  var visit = Visit(height: clear_of_almanac)
   tab = visit.tab
-  visit.toggle_scoreboard()
-  for at in far_apart[..6] { visit.touch(at) }
+  toggle_scoreboard(tab)
+  for at in far_apart[..6] { visit.dab(at) }
   wait(200ms)
   for _ in 0..3 { tab.press("g") }
   expect tab.is_visible("Ground 2 is lit")
 
-  visit.touch(far_apart[6])
+  visit.dab(far_apart[6])
   wait(200ms)
   expect tab.is_visible("Ground 2 is lit")
-  visit.touch(far_apart[0])
+  visit.dab(far_apart[0])
   wait(200ms)
-  visit.toggle_scoreboard()
+  toggle_scoreboard(tab)
   expect chosen(tab) == []
   expect names(tab) == ["Unmarked"] + [3, 4, 5, 6, 7, 8].map(number => "Ground {number}")
 
@@ -75,27 +74,14 @@ test "G lights each row in turn and then none, and only a ground's own retiremen
   expect chosen(tab) == []
 }
 
-pub fn open_on_phone(width: Int, height: Int) -> BrowserTab {
-  tab = open_blank_tab()
-  tab.add_gpu()
-  tab.add_touch_screen()
-  tab.resize(width, height)
-  tab.set_frame_rate(5)
-  tab.visit("/")
-  tab.set_gpu_drawing(false)
-  wait(400ms)
-  tab
-}
-
 // Six strokes sweep the whole lake, and each begins far from the others.
 fn paint_six_gluts(tab: BrowserTab) {
-  surface = css("main > canvas")
   tab.click("Show all")
   for at in far_apart[..6] {
-    tab.point_at(surface, F64(at.x) * 390.0 / 1_600.0, 278.0 + F64(at.y) * 390.0 / 1_600.0)
+    tab.point_at(canvas, F64(at.x) * 390.0 / 1_600.0, 278.0 + F64(at.y) * 390.0 / 1_600.0)
     tab.pointer_down()
     for row in 0..10 {
-      tab.point_at(surface, F64(5 + row % 2 * 380), F64(285 + row * 26))
+      tab.point_at(canvas, F64(5 + row % 2 * 380), F64(285 + row * 26))
     }
 
     tab.pointer_up()
@@ -104,17 +90,17 @@ fn paint_six_gluts(tab: BrowserTab) {
 
 test "on a phone it starts folded, and opens clear of the controls, with figures in the millions" {
   set_time_limit(1h)
-  tab = open_on_phone(390, 800)
+  tab = open_page(390, 800, has_touch: true)
   expect tab.is_visible("Feeding grounds") and not tab.is_visible(css(".scoreboard table"))
 
   paint_six_gluts(tab)
   tab.press("h")
+  tab.press("p")
   wait(8s)
   tab.press("p")
   tab.tap(css(".scoreboard summary"))
   expect tab.is_visible(css(".scoreboard table"))
-  given = numbers_in(tab, ".scoreboard tbody tr > :nth-child(2)")
-  expect given[1..6].all(units => units > 1_000_000)
+  expect given(tab)[1..6].all(units => units > 1_000_000)
 
   for (width, height) in [(390, 800), (360, 640), (320, 568), (800, 360)] {
     tab.resize(width, height)
@@ -142,6 +128,6 @@ test "on a phone it starts folded, and opens clear of the controls, with figures
 
 test "it starts folded on a phone that's on its side too" {
   set_time_limit(1h)
-  tab = open_on_phone(800, 360)
+  tab = open_page(800, 360, has_touch: true)
   expect tab.is_visible("Feeding grounds") and not tab.is_visible(css(".scoreboard table"))
 }

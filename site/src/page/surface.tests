@@ -1,29 +1,15 @@
 // site/test/mouse.mjs has what needs two buttons, or a release that the page doesn't hear.
 import shading { vec2 }
-import test_tabs { BrowserTab, becomes_true, css, open_blank_tab, wait }
+import test_tabs { BrowserTab, becomes_true, css, wait }
 import ../life/brush { Stroke }
 import ../life/world { World }
-import ../visit { numbers_in, open_paused }
+import ../browsing { anything, canvas, click_at, flags_shown, open_page, painted }
 
 with test_tabs
 
-const canvas = css("main > canvas")
-
-// A point of this is a point of the window, whatever lies there.
-const anything = css("body")
-
-fn click_at(tab: BrowserTab, x: F64, y: F64) {
-  tab.point_at(anything, x, y)
-  tab.pointer_down()
-  tab.pointer_up()
-}
-
-fn painted(tab: BrowserTab) -> Int { numbers_in(tab, ".accounts p")[1] }
-fn flags(tab: BrowserTab) -> List<Text> { tab.texts(css(".flag")) }
-
 test "hiding the tab ends a mouse's stroke or a finger's, and Undo can take it back" {
   set_time_limit(1h)
-  tab = open_paused(1_280, 800)
+  tab = open_page()
   for is_finger in [false, true] {
     tab.point_at(canvas, 1_072.0, 496.0)
     if is_finger { tab.finger_down(canvas, 1_072.0, 496.0) } else { tab.pointer_down() }
@@ -45,20 +31,20 @@ test "hiding the tab ends a mouse's stroke or a finger's, and Undo can take it b
     if is_finger { tab.finger_up() } else { tab.pointer_up() }
     tab.press("u")
     wait(200ms)
-    expect painted(tab) == 0 and flags(tab) == []
+    expect painted(tab) == 0 and flags_shown(tab) == []
   }
 }
 
 test "a click on the panel of pigment does nothing, but a stroke may pass under it" {
   set_time_limit(1h)
-  tab = open_paused(1_280, 800)
-  click_at(tab, 240.0, 660.0)
+  tab = open_page()
+  click_at(tab, 240.0, 660.0, anything)
   wait(600ms)
-  expect painted(tab) == 0 and flags(tab) == [] and tab.is_disabled("Undo")
+  expect painted(tab) == 0 and flags_shown(tab) == [] and tab.is_disabled("Undo")
 
   bird = tab.texts(css(".caption h2"))
   tab.click("Look around")
-  click_at(tab, 240.0, 660.0)
+  click_at(tab, 240.0, 660.0, anything)
   wait(200ms)
   expect tab.texts(css(".caption h2")) == bird
 
@@ -72,7 +58,7 @@ test "a click on the panel of pigment does nothing, but a stroke may pass under 
   var stroke = Stroke.begin(vec2(420, 800), 52.5, edit twin)
   stroke.drag_to(vec2(300, 825), edit twin)
   foot = tab.bounding_boxes(css(".flag"))[0]
-  expect painted(tab) == twin.habitat.ledger.painted and flags(tab) == ["1"]
+  expect painted(tab) == twin.habitat.ledger.painted and flags_shown(tab) == ["1"]
   expect foot.x.is_near(336.0, 0.5) and foot.y.is_near(640.0, 0.5)
 
   // The wheel still zooms about the panel's middle, which is below the flag and to its left.
@@ -94,7 +80,7 @@ fn press_starts_stroke(tab: BrowserTab, x: F64, y: F64) -> Bool {
 
 test "no press on any part of any panel starts a stroke, though one on the title does" {
   set_time_limit(1h)
-  tab = open_paused(1_280, 800)
+  tab = open_page()
   click_at(tab, 1_072.0, 496.0)
   wait(200ms)
   for (width, height) in [(1_280, 800), (390, 800)] {
@@ -117,7 +103,7 @@ const no_gpu = "This page needs WebGPU."
 
 test "clicks and keys on the blank page aren't carried out when the lake comes back" {
   set_time_limit(1h)
-  tab = open_paused(1_280, 800)
+  tab = open_page()
   click_at(tab, 1_072.0, 496.0)
   wait(200ms)
   units = painted(tab)
@@ -126,20 +112,20 @@ test "clicks and keys on the blank page aren't carried out when the lake comes b
   for (x, y) in [
     (720, 656), (336, 640), (720, 312), (560, 104), (560, 620), (900, 640), (1_072, 300),
   ] {
-    click_at(tab, F64(x), F64(y))
+    click_at(tab, F64(x), F64(y), anything)
   }
 
   tab.press("a")
   tab.press("u")
   wait(6s)
-  expect not tab.is_visible(no_gpu) and painted(tab) == units and flags(tab) == ["1"]
+  expect not tab.is_visible(no_gpu) and painted(tab) == units and flags_shown(tab) == ["1"]
   tab.press("u")
   wait(200ms)
   expect painted(tab) == 0
 }
 
 fn try_every_way_to_paint(tab: BrowserTab) {
-  click_at(tab, 720.0, 656.0)
+  click_at(tab, 720.0, 656.0, anything)
   tab.finger_down(anything, 336.0, 640.0)
   tab.finger_move(anything, 720.0, 656.0)
   tab.finger_up()
@@ -148,13 +134,7 @@ fn try_every_way_to_paint(tab: BrowserTab) {
 
 test "whenever the lake isn't shown, nothing paints or undoes, and no stroke carries over" {
   set_time_limit(1h)
-  tab = open_blank_tab()
-  tab.add_gpu()
-  tab.set_frame_rate(5)
-  tab.lose_gpu(missing_for: 1s)
-  tab.visit("/")
-  tab.set_gpu_drawing(false)
-  tab.press("p")
+  tab = open_page(gpu_missing_for: 1s)
 
   // The lake hasn't been drawn yet.
   try_every_way_to_paint(tab)
@@ -193,7 +173,7 @@ test "whenever the lake isn't shown, nothing paints or undoes, and no stroke car
   tab.point_at(canvas, 720.0, 312.0)
   wait(600ms)
   tab.pointer_up()
-  expect not tab.is_visible(no_gpu) and painted(tab) == units and flags(tab) == ["1"]
+  expect not tab.is_visible(no_gpu) and painted(tab) == units and flags_shown(tab) == ["1"]
 
   tab.click("Undo")
   wait(200ms)
@@ -213,7 +193,7 @@ fn pinch(tab: BrowserTab, first: (F64, F64), gap: Duration, second: (F64, F64)) 
 
 test "a pinch with either finger on the panel of pigment zooms, and paints nothing" {
   set_time_limit(1h)
-  tab = open_paused(1_280, 800, has_touch: true)
+  tab = open_page(has_touch: true)
   on_lake = (336.0, 640.0)
   on_panel = (240.0, 660.0)
   for (first, second) in [(on_lake, on_panel), (on_panel, on_lake)] {
@@ -226,7 +206,7 @@ test "a pinch with either finger on the panel of pigment zooms, and paints nothi
 
 test "a quick second finger makes a pinch that paints nothing, and a late one ends the stroke" {
   set_time_limit(1h)
-  tab = open_paused(1_280, 800, has_touch: true)
+  tab = open_page(has_touch: true)
   tab.set_frame_rate(25)
   wait(200ms)
   pinch(tab, (1_072.0, 496.0), 80ms, (1_000.0, 560.0))
@@ -235,15 +215,15 @@ test "a quick second finger makes a pinch that paints nothing, and a late one en
 
   tab.press("0")
   pinch(tab, (1_072.0, 496.0), 320ms, (1_000.0, 560.0))
-  expect painted(tab) > 0 and flags(tab) == ["1"]
+  expect painted(tab) > 0 and flags_shown(tab) == ["1"]
   tab.tap("Undo")
   wait(80ms)
-  expect painted(tab) == 0 and flags(tab) == []
+  expect painted(tab) == 0 and flags_shown(tab) == []
 }
 
 test "turning the window upright sets the view afresh, wherever it was" {
   set_time_limit(1h)
-  tab = open_paused(390, 800)
+  tab = open_page(390, 800)
   click_at(tab, 250.0, 330.0)
   wait(200ms)
   at_first = tab.bounding_boxes(css(".flag"))

@@ -1,39 +1,35 @@
 import shading { Vec2, vec2 }
 import test_tabs { TestColor, css, wait }
 import ../life/helpers { deep_water, east_shallows, far_apart, starting_units }
-import ./scoreboard { open_on_phone }
-import ../visit { Visit }
+import ../browsing { draw_frame, flags_shown, given, open_page, painted }
+import ../visit { Visit, clear_of_almanac }
 
 with test_tabs
 
-fn painted(visit: Visit) -> Int { visit.numbers_in(".accounts p")[1] }
-fn flags(visit: Visit) -> List<Text> { visit.tab.texts(css(".flag")) }
-fn given(visit: Visit) -> List<Int> { visit.numbers_in(".scoreboard tbody tr > :nth-child(2)") }
-
 test "U takes back the latest stroke or dab, once, and the panels show it at the next frame" {
   set_time_limit(1h)
-  var visit = Visit()
+  var visit = Visit(height: clear_of_almanac)
   tab = visit.tab
   tab.press("u")
-  visit.touch(deep_water)
+  visit.dab(deep_water)
   wait(600ms)
-  expect tab.is_disabled("Undo") and painted(visit) == 0 and given(visit) == [starting_units]
+  expect tab.is_disabled("Undo") and painted(tab) == 0 and given(tab) == [starting_units]
 
-  for y in [620, 680] { visit.touch(vec2(1_340, F32(y))) }
+  for y in [620, 680] { visit.dab(vec2(1_340, F32(y))) }
   wait(600ms)
-  expect tab.is_enabled("Undo") and given(visit) == [starting_units, 61_582]
+  expect tab.is_enabled("Undo") and given(tab) == [starting_units, 61_582]
   for _ in 0..2 {
     tab.press("u")
     wait(200ms)
-    expect tab.is_disabled("Undo") and flags(visit) == ["1"]
-    expect painted(visit) == 30_792 and given(visit) == [starting_units, 30_792]
+    expect tab.is_disabled("Undo") and flags_shown(tab) == ["1"]
+    expect painted(tab) == 30_792 and given(tab) == [starting_units, 30_792]
   }
 
   // This dab is undone before the button has had time to be enabled.
   tab.press("a")
   tab.press("u")
   wait(200ms)
-  expect tab.is_disabled("Undo") and painted(visit) == 30_792
+  expect tab.is_disabled("Undo") and painted(tab) == 30_792
 
   // The brush holds still in the east, and the keyboard dabs in the middle.
   visit.point_at(east_shallows)
@@ -43,21 +39,21 @@ test "U takes back the latest stroke or dab, once, and the panels show it at the
   tab.pointer_up()
   tab.press("u")
   wait(200ms)
-  expect flags(visit) == ["1", "3"] and given(visit)[..2] == [starting_units, 30_792]
-  expect painted(visit) == 30_792 + given(visit)[2]
+  expect flags_shown(tab) == ["1", "3"] and given(tab)[..2] == [starting_units, 30_792]
+  expect painted(tab) == 30_792 + given(tab)[2]
 
   // The lake is running now.
   tab.press("p")
-  visit.touch(far_apart[1])
+  visit.dab(far_apart[1])
   wait(400ms)
-  expect flags(visit) == ["1", "3", "4"]
+  expect flags_shown(tab) == ["1", "3", "4"]
   tab.click("Undo")
   wait(200ms)
-  expect flags(visit) == ["1", "3"] and tab.is_disabled("Undo")
+  expect flags_shown(tab) == ["1", "3"] and tab.is_disabled("Undo")
 }
 
 fn colors_at(visit: Visit, places: [Vec2]) -> List<TestColor> {
-  visit.draw()
+  draw_frame(visit.tab)
   places.map(place => visit.color_at(place))
 }
 
@@ -76,7 +72,7 @@ test "a long stroke can't be undone until it's lifted, and then goes with its fl
   wait(200ms)
   tab.key_down("u")
   wait(200ms)
-  expect tab.is_disabled("Undo") and flags(visit) == ["1"]
+  expect tab.is_disabled("Undo") and flags_shown(tab) == ["1"]
   tab.pointer_up()
   tab.key_repeat("u")
   tab.key_up("u")
@@ -89,7 +85,7 @@ test "a long stroke can't be undone until it's lifted, and then goes with its fl
 
   tab.click("Undo")
   expect colors_at(visit, places) == before
-  expect flags(visit) == [] and given(visit) == [starting_units] and painted(visit) == 0
+  expect flags_shown(tab) == [] and given(tab) == [starting_units] and painted(tab) == 0
   expect tab.is_disabled("Undo") and tab.is_visible("Choose a row to light its flock.")
 
   // The keys still work, though the button that had the focus is disabled.
@@ -99,8 +95,7 @@ test "a long stroke can't be undone until it's lifted, and then goes with its fl
 
 test "on a phone, Undo and every other control can be pressed while the grounds' panel is open" {
   set_time_limit(1h)
-  tab = open_on_phone(390, 800)
-  tab.press("p")
+  tab = open_page(390, 800, has_touch: true)
   tab.tap(css(".scoreboard summary"))
   for (width, height) in [(390, 800), (800, 390), (320, 480), (568, 320)] {
     tab.resize(width, height)

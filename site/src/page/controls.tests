@@ -1,5 +1,8 @@
-import test_tabs { BrowserTab, css }
-import ../browsing { open_page }
+import shading { vec2 }
+import test_tabs { BrowserTab, css, wait }
+import ../browsing { draw_frame, open_page }
+import ../spotting { is_green }
+import ../visit { Visit }
 
 with test_tabs
 
@@ -19,4 +22,28 @@ test "holding any key down leaves the toolbar as its first press did" {
     expect switches(tab) == after_press
     tab.key_up(command.keys)
   }
+}
+
+test "the keyboard can move the view, paint and open the guide" {
+  set_time_limit(1h)
+  visit = Visit()
+  tab = visit.tab
+  tab.click("Zoom in")
+  tab.press("left")
+  for _ in 0..4 { tab.press("a") }
+  wait(200ms)
+  tab.press("0")
+  draw_frame(tab)
+
+  // A flock stands there, so some of these pixels show a bird.
+  expect [490, 496, 502, 508].any(y => is_green(visit.color_at(vec2(716, F32(y)))))
+
+  tab.press("?")
+  expect tab.is_visible("Flamingos have to earn their pink")
+  expect tab.has_text(css(".guide"), "founds a feeding ground")
+  expect tab.is_visible("Light the next feeding ground")
+  expect tab.has_text(css(".guide"), "Undo, or U, takes back your latest stroke")
+  expect tab.is_visible("Undo the last stroke")
+  tab.click("Back to the lake")
+  expect not tab.is_visible("Flamingos have to earn their pink")
 }

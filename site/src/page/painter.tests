@@ -6,10 +6,39 @@ import ../life/brush { paint_bloom }
 import ../life/dice { Dice }
 import ../life/helpers { east_shallows }
 import ../life/lake
-import ../browsing { anything, canvas, painted, toggle_scoreboard }
+import ../browsing { anything, canvas, draw_frame, painted, toggle_scoreboard }
+import ../spotting { is_green }
 import ../visit { Visit }
 
 with test_tabs
+
+test "a drag paints a stripe that ends when the button is let go, and the wheel zooms" {
+  set_time_limit(1h)
+  visit = Visit()
+  visit.point_at(east_shallows)
+  visit.tab.pointer_down()
+  visit.point_at(east_shallows - vec2(160, 0))
+  visit.tab.pointer_up()
+  visit.point_at(east_shallows + vec2(-160, 240))
+  draw_frame(visit.tab)
+  expect is_green(visit.color_at(east_shallows - vec2(80, 0)))
+  expect not is_green(visit.color_at(east_shallows + vec2(-160, 180)))
+
+  expect visit.tab.is_disabled("Zoom out")
+  visit.tab.scroll_by(canvas, 0.0, -200.0)
+  expect visit.tab.is_enabled("Zoom out")
+}
+
+test "holding the brush still goes on adding algae" {
+  set_time_limit(1h)
+  visit = Visit()
+  visit.point_at(east_shallows)
+  visit.tab.pointer_down()
+  wait(600ms)
+  at_first = painted(visit.tab)
+  wait(600ms)
+  expect painted(visit.tab) > at_first > 0
+}
 
 test "nothing is painted between a finger and a mouse that's moved at the same time" {
   set_time_limit(1h)

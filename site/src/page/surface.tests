@@ -234,3 +234,29 @@ test "turning the window upright sets the view afresh, wherever it was" {
   wait(200ms)
   expect tab.bounding_boxes(css(".flag")) == at_first
 }
+
+test "on a phone the panels fit side by side, one finger paints, and two only zoom" {
+  set_time_limit(1h)
+  tab = open_page(390, 800, has_touch: true)
+  tab.set_frame_rate(20)
+  tab.press("p")
+  wait(200ms)
+  (almanac, spyglass) = (tab.bounding_box(css(".almanac")), tab.bounding_box(css(".spyglass")))
+  expect not almanac.overlaps(spyglass) and almanac.x >= 0.0
+  expect not tab.bounding_box(css(".title")).overlaps(tab.bounding_box(css(".toolbar")))
+
+  hint = "Drag across the shallows to paint algae."
+  tab.finger_down(canvas, 100.0, 430.0)
+  wait(50ms)
+  tab.finger_down(canvas, 300.0, 430.0, finger: 2)
+  tab.finger_move(canvas, 120.0, 430.0, finger: 2)
+  tab.finger_up()
+  tab.finger_up(finger: 2)
+  wait(600ms)
+  expect tab.is_disabled("Zoom out") and tab.is_visible(hint)
+
+  tab.finger_down(canvas, 326.0, 429.0)
+  tab.finger_up()
+  wait(600ms)
+  expect not tab.is_visible(hint)
+}

@@ -70,3 +70,9 @@ pub fn given(tab: BrowserTab) -> List<Int> {
 }
 
 pub fn flags_shown(tab: BrowserTab) -> List<Text> { tab.texts(css(".flag")) }
+
+// Whether the oldest flag's foot is at this point, to half a pixel.
+pub fn is_first_flag_at(tab: BrowserTab, x: F64, y: F64) -> Bool {
+  foot = tab.bounding_boxes(css(".flag"))[0]
+  foot.x.is_near(x, 0.5) and foot.y.is_near(y, 0.5)
+}

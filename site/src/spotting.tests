@@ -16,6 +16,7 @@ pub fn is_green(color: TestColor) -> Bool { color.g > color.b + 20 and color.g >
 pub fn is_white(color: TestColor) -> Bool { color.r > 170 and color.g > 170 and color.b > 170 }
 pub fn is_coral(color: TestColor) -> Bool { color.r > color.g + 90 and color.b < color.g }
 pub fn is_rose(color: TestColor) -> Bool { color.r > color.g + 60 and color.b > color.g + 25 }
+pub fn is_gray(color: TestColor) -> Bool { 90 < color.r <= color.g <= color.b < color.r + 30 }
 pub fn is_dim(color: TestColor) -> Bool { max(color.r, max(color.g, color.b)) < 125 }
 
 // Where a creature should be drawn at a whole second. The later its turn comes in each second, the

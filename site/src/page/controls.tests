@@ -1,6 +1,6 @@
 import shading { vec2 }
 import test_tabs { BrowserTab, css, wait }
-import ../browsing { draw_frame, open_page }
+import ../browsing { draw_frame, flags_shown, is_first_flag_at, open_page, painted }
 import ../spotting { is_green }
 import ../visit { Visit }
 
@@ -46,4 +46,19 @@ test "the keyboard can move the view, paint and open the guide" {
   expect tab.is_visible("Undo the last stroke")
   tab.click("Back to the lake")
   expect not tab.is_visible("Flamingos have to earn their pink")
+}
+
+test "A dabs in the middle of the view, even on an island, and the view zooms in five times" {
+  set_time_limit(1h)
+  tab = open_page()
+  tab.press("a")
+  wait(200ms)
+  expect painted(tab) == 4_889 and flags_shown(tab) == ["1"] and is_first_flag_at(tab, 640.0, 400.0)
+
+  for _ in 0..5 {
+    expect tab.is_enabled("Zoom in")
+    tab.click("Zoom in")
+  }
+
+  expect tab.is_disabled("Zoom in")
 }

@@ -62,3 +62,23 @@ test "a button's tooltip doesn't keep the pointer from the next one" {
   click_at(tab, hand.x + hand.width / 2.0, hand.y + hand.height / 2.0, anything)
   expect tab.attribute(css(".toolbar [aria-label='Look around']"), "aria-pressed") == "true"
 }
+
+test "each part is left out of just the windows that are too small for it" {
+  set_time_limit(1h)
+  tab = open_page()
+  for (part, width, height, is_shown) in [
+    (".spyglass", 479, 469, false),
+    (".spyglass", 480, 469, true),
+    (".spyglass", 479, 470, true),
+    (".spyglass", 568, 319, false),
+    (".spyglass", 568, 320, true),
+    (".almanac", 568, 319, false),
+    (".almanac", 568, 320, true),
+    (".happenings", 560, 359, false),
+    (".happenings", 561, 359, true),
+    (".happenings", 560, 360, true),
+  ] {
+    tab.resize(width, height)
+    expect tab.is_visible(css(part)) == is_shown
+  }
+}

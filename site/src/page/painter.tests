@@ -1,13 +1,13 @@
 import shading { vec2 }
-import test_tabs { BoundingBox, css, wait }
+import test_tabs { BoundingBox, BrowserTab, TestColor, css, wait }
 import extra/gestures
 import extra/zoomable/zoom { Extent, Zoom, point_at }
 import ../life/brush { paint_bloom }
 import ../life/dice { Dice }
 import ../life/helpers { east_shallows }
 import ../life/lake
-import ../browsing { anything, canvas, draw_frame, painted, toggle_scoreboard }
-import ../spotting { is_green }
+import ../browsing { anything, canvas, draw_frame, open_page, painted, toggle_scoreboard }
+import ../spotting { is_gray, is_green }
 import ../visit { Visit }
 
 with test_tabs
@@ -154,4 +154,23 @@ test "a held brush paints under itself and nowhere else, whatever is done meanwh
   }
 
   expect onlooker.visit.twin.habitat.ledger.painted > 100_000
+}
+
+// The colors where the outline would be, to the left and right of a point.
+fn colors_beside(tab: BrowserTab, x: F64, y: F64) -> List<TestColor> {
+  tab.point_at(canvas, x, y)
+  draw_frame(tab)
+  [x - 42.0, x + 42.0].map(side => tab.color_at(canvas, side, y))
+}
+
+test "the brush's outline is gray over deep water and green over shallows, and the hand has none" {
+  set_time_limit(1h)
+  tab = open_page()
+  over_deep = colors_beside(tab, 416.0, 416.0)
+  bare = [1_030.0, 1_114.0].map(x => tab.color_at(canvas, x, 496.0))
+  over_shallows = colors_beside(tab, 1_072.0, 496.0)
+  expect over_deep.all(is_gray) and over_shallows.all(is_green)
+
+  tab.click("Look around")
+  expect colors_beside(tab, 1_072.0, 496.0) == bare
 }

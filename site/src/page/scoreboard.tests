@@ -131,3 +131,11 @@ test "it starts folded on a phone that's on its side too" {
   tab = open_page(800, 360, has_touch: true)
   expect tab.is_visible("Feeding grounds") and not tab.is_visible(css(".scoreboard table"))
 }
+
+test "it starts folded in a window that's up to 560 wide or up to 480 high, and open in any other" {
+  set_time_limit(1h)
+  (width, height, is_open) =
+    each((560, 800, false), (800, 480, false), (561, 800, true), (800, 481, true))
+  tab = open_page(width, height)
+  expect tab.is_visible("Feeding grounds") and tab.is_visible(css(".scoreboard table")) == is_open
+}

@@ -1,9 +1,12 @@
 // site/test/mouse.mjs has what needs two buttons, or a release that the page doesn't hear.
-import shading { vec2 }
+import shading { Vec2, vec2 }
 import test_tabs { BrowserTab, becomes_true, css, wait }
 import ../life/brush { Stroke }
 import ../life/world { World }
-import ../browsing { anything, canvas, click_at, flags_shown, open_page, painted }
+import ../browsing {
+  anything, canvas, click_at, flags_shown, is_first_flag_at, numbers_in, open_page, painted,
+}
+import ../spotting { place_of }
 
 with test_tabs
 
@@ -57,11 +60,11 @@ test "a click on the panel of pigment does nothing, but a stroke may pass under 
   var twin = World(1)
   var stroke = Stroke.begin(vec2(420, 800), 52.5, edit twin)
   stroke.drag_to(vec2(300, 825), edit twin)
-  foot = tab.bounding_boxes(css(".flag"))[0]
   expect painted(tab) == twin.habitat.ledger.painted and flags_shown(tab) == ["1"]
-  expect foot.x.is_near(336.0, 0.5) and foot.y.is_near(640.0, 0.5)
+  expect is_first_flag_at(tab, 336.0, 640.0)
 
   // The wheel still zooms about the panel's middle, which is below the flag and to its left.
+  foot = tab.bounding_boxes(css(".flag"))[0]
   tab.scroll_by(css(".almanac"), 0.0, -100.0)
   moved = tab.bounding_boxes(css(".flag"))[0]
   expect moved.x > foot.x + 5.0 and moved.y < foot.y - 5.0
@@ -259,4 +262,66 @@ test "on a phone the panels fit side by side, one finger paints, and two only zo
   tab.finger_up()
   wait(600ms)
   expect not tab.is_visible(hint)
+}
+
+test "with Shift held, a drag moves the view and paints nothing" {
+  set_time_limit(1h)
+  tab = open_page()
+  click_at(tab, 720.0, 312.0)
+  tab.click("Zoom in")
+  wait(600ms)
+  units = painted(tab)
+  expect units > 0 and is_first_flag_at(tab, 800.0, 224.0)
+
+  tab.key_down("shift")
+  tab.point_at(canvas, 800.0, 500.0)
+  tab.pointer_down()
+  tab.point_at(canvas, 760.0, 500.0)
+  tab.pointer_up()
+  tab.key_up("shift")
+  wait(600ms)
+  expect painted(tab) == units and is_first_flag_at(tab, 760.0, 224.0)
+}
+
+// The spyglass's number for the bird that's drawn nearest to a place, on a new lake.
+fn number_of_bird_nearest(place: Vec2) -> Int {
+  birds = World(1).birds
+  nearest = birds.min_by(bird => (place_of(bird) - place).length()) else panic("there are birds")
+  nearest.id + 1
+}
+
+test "a click with the right button or with Shift picks a bird, though the brush is in hand" {
+  set_time_limit(1h)
+  tab = open_page()
+  tab.point_at(canvas, 1_072.0, 496.0)
+  tab.right_click(canvas)
+  wait(200ms)
+  expect numbers_in(tab, ".caption h2") == [number_of_bird_nearest(vec2(1_340, 620))]
+
+  tab.key_down("shift")
+  click_at(tab, 720.0, 656.0)
+  tab.key_up("shift")
+  wait(600ms)
+  expect numbers_in(tab, ".caption h2") == [number_of_bird_nearest(vec2(900, 820))]
+  expect painted(tab) == 0 and tab.is_disabled("Undo")
+}
+
+test "a touch that's canceled at once paints nothing, and one that's canceled later can be undone" {
+  set_time_limit(1h)
+  tab = open_page(has_touch: true)
+  tab.finger_down(canvas, 1_072.0, 496.0)
+  tab.cancel_touch()
+  wait(600ms)
+  expect painted(tab) == 0 and flags_shown(tab) == []
+
+  tab.finger_down(canvas, 1_072.0, 496.0)
+  wait(1s)
+  tab.cancel_touch()
+  wait(200ms)
+  units = painted(tab)
+  wait(1s)
+  expect units > 0 and painted(tab) == units and flags_shown(tab) == ["1"]
+  tab.tap("Undo")
+  wait(200ms)
+  expect painted(tab) == 0
 }

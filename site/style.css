@@ -4,7 +4,8 @@
 :root { --font-size: 14px; --radius: 10px; --gap-to-edge: 14px; --tool-size: var(--control-height); --lit: #ffd66b; --serif: "Iowan Old Style", Palatino, Georgia, serif; }
 html, body { height: 100%; overflow: hidden; background: #0a1c33; }
 
-main > canvas { position: fixed; inset: 0; width: 100%; height: 100%; touch-action: none; }
+.lake { position: fixed; inset: 0; touch-action: none; }
+.lake canvas { display: block; width: 100%; height: 100%; }
 .tool-paint { cursor: crosshair; }
 .tool-look { cursor: grab; }
 .no-gpu { position: fixed; inset: 45% 0 auto; text-align: center; font-size: 1.2rem; }

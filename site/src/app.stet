@@ -3,6 +3,7 @@ import widgets/tooltips { Tooltips }
 import ./life/world { World }
 import ./page/almanac { Almanac, Happenings }
 import ./page/controls { Toolbar }
+import ./page/display
 import ./page/flags { Flags }
 import ./page/painter
 import ./page/scoreboard { Scoreboard }
@@ -12,21 +13,17 @@ import ./page/surface { Surface }
 import ./rules/pigment { Ledger }
 
 // Nothing on the page adds pigment but the viewer's brush, or starts the ledger afresh.
-claim never uses Ledger.paint except [painter.paint]
+claim never uses Ledger.paint except [painter.carry_out_orders]
 claim never uses Ledger.new except [World.new]
 
 // Nothing else retires a ground either, which is the only way that a unit changes grounds.
-claim never uses Ledger.retire except [painter.paint]
+claim never uses Ledger.retire except [painter.carry_out_orders]
 
 // Nor does anything else take pigment away.
-claim never uses Ledger.unpaint except [painter.paint]
+claim never uses Ledger.unpaint except [painter.carry_out_orders]
 
 view Page() {
-  <main
-    class="dark"
-    on.keydown={controls.press(event)}
-    on.pointermove={surface.check_buttons(event)}
-  >
+  <main class="dark" on.keydown={controls.press(event)} on.pointermove={surface.move(event)}>
     <Surface/>
     if session.latest_census is some(census) { <Flags flags={census.flags}/> }
     <div class="left-edge">
@@ -42,7 +39,7 @@ view Page() {
         <Almanac census={census}/>
       }
     </div>
-    if session.has_gpu == false {
+    if display.status == :no_gpu {
       <p class="no-gpu">"This page needs WebGPU."</p>
     } else {
       <Toolbar/>

@@ -6,7 +6,7 @@ const frames_per_second = 5
 pub const frame = 1s / frames_per_second
 
 // A step on this fails if a panel is in the way.
-pub const canvas = css("main > canvas")
+pub const canvas = css(".lake canvas")
 
 // A point of this is a point of the window, whatever lies there.
 pub const anything = css("body")

@@ -1,6 +1,6 @@
 // The panels that say who has what color, and where all the pigment is.
 import ../life/census { Census, Hue, bands }
-import ./surface { QuietPanel }
+import ./surface { PointerArea }
 
 pub view Happenings(census: Census) {
   <ul class="happenings">
@@ -12,7 +12,12 @@ pub view Happenings(census: Census) {
 }
 
 pub view Almanac(census: Census) {
-  <QuietPanel class="almanac panel" aria-label="Who has the pigment">
+  <PointerArea
+    area={:quiet_panel}
+    class="almanac panel"
+    role="complementary"
+    aria-label="Who has the pigment"
+  >
     <Spectrum by_band={census.by_band}/>
     <ul class="hues">
       for hue in Hue.all {
@@ -20,7 +25,7 @@ pub view Almanac(census: Census) {
       }
     </ul>
     <Accounts census={census}/>
-  </QuietPanel>
+  </PointerArea>
 }
 
 // The palest band is cut off at the top, or it would flatten all the others.

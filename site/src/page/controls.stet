@@ -32,7 +32,7 @@ var shows_guide = false
 fn perform(chosen: Action) {
   match chosen {
     :paint => surface.pick_up(:paint)
-    :dab => painter.dab(camera.width / 2.0, camera.height / 2.0)
+    :dab => painter.dab((camera.width / 2.0, camera.height / 2.0))
     :undo => painter.undo()
     :look => surface.pick_up(:look)
     :pick => spyglass.follow_nearest(camera.place_under(camera.width / 2.0, camera.height / 2.0))

@@ -1,134 +1,154 @@
-// Carries the pointer's strokes to the world. Events come between frames, so they wait in a queue.
+// A stroke of the brush, from its press to its end. surface.stet says which pointer's events to
+// pass here. They come between frames, so `press`, `drag` and `end_stroke` only keep track of the
+// brush and queue orders. At the next frame, `carry_out_orders` paints the world.
 import shading { Vec2, clamp, srgb }
 import ../life/brush { Stroke }
 import ../life/habitat { Habitat }
 import ../life/world { World }
 import ../picture/rings { Ring }
 import ./camera
+import ./display
 
 const brush_pixels = 42.0
 const fertile = srgb(0xc6f27a)
 const barren = srgb(0x7c8590)
 
+// A finger may be the first of two that are about to pinch, so its paint is held back this long.
+const pinch_seconds = 0.15
+
 // Points are in the window's pixels.
 type Point = (F64, F64)
 
-// The queue holds places on the lake, since the view may move before the next frame.
+// What the brush covers on the lake. Orders hold this, since the view may move before they're
+// carried out.
 data Tip { at: Vec2, radius: F32 }
-type Touch = dab(Tip) | press(Tip) | drag(Tip) | jump(Tip) | lift | undo
 
-var touches: List<Touch> = []
-var stroke: Stroke? = none
+// Who has the brush now, by the pointer's id. It's `down` during a stroke, where `tip` is what was
+// under `point` when that was last looked at. It's `raised` if the pointer that has it can't paint,
+// because it was pressed on a panel or the lake wasn't shown, or because the lake has gone since.
+type Brush = free | raised(holder: Int) | down(holder: Int, point: Point, tip: Tip)
+
+// A stroke is `released` when its button is up or the tab is hidden, and `interrupted` by another
+// pointer's press or a canceled touch.
+pub type Ending = released | interrupted | lake_gone
+
+type Order = begin(Tip) | drag(Tip) | jump(Tip) | end | dab(Tip) | undo
+
+var brush = Brush.free
+var orders: List<Order> = []
 var seconds_held_back: F32 = 0
+
+// These two are what the orders have done so far, so they lag behind `brush`.
+var stroke_in_world: Stroke? = none
+var has_stroke_to_undo = false
+
+// Where the brush's outline is drawn.
 var cursor: Point? = none
 
-// Where the brush is being held, and what was under it when it was last looked at.
-var grip: (Point, Tip)? = none
+pub live holder: Int? = match @brush {
+  :free => none
+  :raised(pointer) | :down(pointer, _, _) => pointer
+}
 
 // Nothing is painted or undone unless the viewer can see the lake.
-var is_lake_shown = false
+live can_paint = display.status == :showing_lake
+live takes_undo = @can_paint and @brush is not :down(_, _, _)
+pub live can_undo = @takes_undo and @has_stroke_to_undo
 
-var has_stroke_to_undo = false
-pub live can_undo = @has_stroke_to_undo and @is_lake_shown and @grip is none
-
-pub fn note_lake_shown() { @is_lake_shown = true }
-
-pub fn note_lake_gone() {
-  @is_lake_shown = false
-  lift()
-}
-
-// A finger may be the first of two that are about to pinch, so its paint is held back a moment.
-pub fn press(x: F64, y: F64, is_finger: Bool) {
-  if not @is_lake_shown { return }
-  @touches.push(:press(grip_at(x, y)))
-  @seconds_held_back = if is_finger { 0.15 } else { 0 }
-}
-
-pub fn drag(x: F64, y: F64) {
-  if @grip is none { return }
-  follow_view()
-  @touches.push(:drag(grip_at(x, y)))
-}
-
-pub fn lift() {
-  @grip = none
-  @touches.push(:lift)
-}
-
-// Ends the stroke, and forgets it if it hasn't reached the water yet.
-pub fn cancel() {
-  if @grip is not none and @touches.find_last_where(touch => touch is :press(_)) is some(start) {
-    @touches.truncate(start)
+// The pointer takes the brush, and begins a stroke if it can.
+pub fn press(pointer: Int, point: Point, is_on_lake: Bool, is_finger: Bool) {
+  if is_on_lake and @can_paint {
+    @orders.push(:begin(put_down(pointer, point)))
+    @seconds_held_back = if is_finger { pinch_seconds } else { 0 }
+  } else {
+    @brush = :raised(pointer)
   }
-
-  lift()
 }
 
-// This doesn't go by `can_undo`, since the latest stroke may still be in the queue.
-pub fn undo() {
-  if @is_lake_shown and @grip is none { @touches.push(:undo) }
+pub fn drag(point: Point) {
+  :down(pointer, _, _) = @brush else return
+  follow_view()
+  @orders.push(:drag(put_down(pointer, point)))
 }
 
-pub fn dab(x: F64, y: F64) {
-  if @is_lake_shown { @touches.push(:dab(tip_at(x, y))) }
+// When the view moves under the brush, the stroke goes on from whatever is under it now.
+fn follow_view() {
+  :down(pointer, point, tip) = @brush else return
+  if tip_at(point) != tip { @orders.push(:jump(put_down(pointer, point))) }
 }
 
-pub fn leave() { @cursor = none }
-pub fn hover(x: F64, y: F64) { @cursor = (x, y) }
-
-// The brush stays the same size in the window, so it's finer when the view is closer.
-fn tip_at(x: F64, y: F64) -> Tip {
-  Tip { at: camera.place_under(x, y), radius: clamp(camera.paces_across(brush_pixels), 12, 56) }
-}
-
-fn grip_at(x: F64, y: F64) -> Tip {
-  tip = tip_at(x, y)
-  @grip = ((x, y), tip)
+fn put_down(pointer: Int, point: Point) -> Tip {
+  tip = tip_at(point)
+  @brush = :down(pointer, point, tip)
   tip
 }
 
-// When the view moves under a held brush, the stroke goes on from whatever is under it now.
-fn follow_view() {
-  ((x, y), tip) = @grip else return
-  if tip_at(x, y) != tip { @touches.push(:jump(grip_at(x, y))) }
+// Every stroke ends here.
+pub fn end_stroke(ending: Ending) {
+  if @brush is :down(_, _, _) {
+    // One that's interrupted before it has reached the water is forgotten.
+    unbegun = @orders.find_last_where(order => order is :begin(_))
+    if ending == :interrupted and unbegun is some(start) { @orders.truncate(start) }
+    @orders.push(:end)
+  }
+
+  // When the lake goes, the pointer is still pressed, so it keeps the brush until it's released.
+  @brush = if ending == :lake_gone and @holder is some(pointer) { :raised(pointer) } else { :free }
 }
 
-// Returns true if it ended a stroke or undid one.
-pub fn paint(edit world: World, seconds: F32) -> Bool {
+// A stroke of its own, from the keyboard, which leaves the brush as it is.
+pub fn dab(point: Point) {
+  if @can_paint { @orders.push(:dab(tip_at(point))) }
+}
+
+// This doesn't go by `can_undo`, since the latest stroke may still be among the orders.
+pub fn undo() {
+  if @takes_undo { @orders.push(:undo) }
+}
+
+// Runs at each frame, and returns true if it ended a stroke or undid one.
+pub fn carry_out_orders(edit world: World, seconds: F32) -> Bool {
   follow_view()
   if @seconds_held_back > 0 {
     @seconds_held_back -= seconds
     return false
   }
 
-  var has_settled = false
-  for touch in replace(edit @touches, []) {
-    match touch {
-      :dab(tip) => if @stroke is some(stroke) {
+  var has_ended_or_undone = false
+  for order in replace(edit @orders, []) {
+    match order {
+      :begin(tip) => @stroke_in_world = Stroke.begin(tip.at, tip.radius, edit world)
+      :drag(tip) => if edit @stroke_in_world is some(stroke) { stroke.drag_to(tip.at, edit world) }
+      :jump(tip) => if edit @stroke_in_world is some(stroke) { stroke.jump_to(tip.at, tip.radius) }
+      :end => if @stroke_in_world.take() is not none { has_ended_or_undone = true }
+      :dab(tip) => if @stroke_in_world is some(stroke) {
         stroke.dab_aside(tip.at, tip.radius, edit world)
       } else {
         _ = Stroke.begin(tip.at, tip.radius, edit world)
       }
-      :press(tip) => @stroke = Stroke.begin(tip.at, tip.radius, edit world)
-      :drag(tip) => if edit @stroke is some(stroke) { stroke.drag_to(tip.at, edit world) }
-      :jump(tip) => if edit @stroke is some(stroke) { stroke.jump_to(tip.at, tip.radius) }
-      :lift => if @stroke.take() is not none { has_settled = true }
       :undo => if world.can_undo() {
         world.undo()
-        has_settled = true
+        has_ended_or_undone = true
       }
     }
   }
 
-  if edit @stroke is some(stroke) { stroke.hold(seconds, edit world) }
+  if edit @stroke_in_world is some(stroke) { stroke.hold(seconds, edit world) }
   @has_stroke_to_undo = world.can_undo()
-  has_settled
+  has_ended_or_undone
 }
+
+// The brush stays the same size in the window, so it's finer when the view is closer.
+fn tip_at(point: Point) -> Tip {
+  (x, y) = point
+  Tip { at: camera.place_under(x, y), radius: clamp(camera.paces_across(brush_pixels), 12, 56) }
+}
+
+pub fn hover(point: Point) { @cursor = point }
+pub fn leave() { @cursor = none }
 
 // The brush's outline, which is green where algae would grow.
 pub fn outline(habitat: Habitat) -> Ring? {
-  (x, y) = try @cursor
-  Tip { at, radius } = tip_at(x, y)
+  Tip { at, radius } = tip_at(try @cursor)
   Ring { center: at, radius, color: if habitat.shallows.has(at) { fertile } else { barren } }
 }

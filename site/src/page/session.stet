@@ -1,6 +1,5 @@
 // Runs the world, and draws it at each frame.
 import browser
-import gpu
 import graphics
 import ../life/census { Census }
 import ../life/ticks { ticks_per_second }
@@ -8,6 +7,7 @@ import ../life/world { World }
 import ../picture/rings { Ring }
 import ../picture/scene { Scene }
 import ./camera
+import ./display
 import ./light
 import ./painter
 import ./spyglass
@@ -17,32 +17,15 @@ const longest_frame_seconds = 0.25
 const hurried_speed = 3.0
 const census_interval_ms = 400.0
 
-pub var has_gpu: Bool? = none
 pub var is_paused = false
 pub var is_hurried = false
 pub var latest_census: Census? = none
 
-var has_new_gpu = false
 var screen: HTMLCanvasElement? = none
 
 pub fn show_on(canvas: HTMLCanvasElement) { @screen = canvas }
 pub fn toggle_pause() { @is_paused = not @is_paused }
 pub fn toggle_hurry() { @is_hurried = not @is_hurried }
-
-// A browser may take its GPU away, as after a long sleep, and then have none for a while.
-task find_gpu {
-  loop {
-    @has_gpu = await gpu.start()
-    if @has_gpu == true {
-      @has_new_gpu = true
-      await gpu.lost()
-      @has_gpu = none
-      painter.note_lake_gone()
-    }
-
-    await sleep(2s)
-  }
-}
 
 // The GPU holds only a copy of the world, so the lake outlives the loss of it.
 task play {
@@ -54,18 +37,18 @@ task play {
     last_frame = now
 
     founded = world.habitat.grounds.founded
-    has_settled = painter.paint(edit world, F32(seconds))
+    has_ended_or_undone = painter.carry_out_orders(edit world, F32(seconds))
     light.put_out_if_retired(world.habitat.grounds)
 
     // A new ground is shown at once, and so are a stroke's last units and an undo, even if the GPU
     // has just gone.
-    has_news = has_settled or world.habitat.grounds.founded > founded
-    if @has_gpu != true {
+    has_news = has_ended_or_undone or world.habitat.grounds.founded > founded
+    if display.status is :seeking_gpu | :no_gpu {
       if has_news { @latest_census = Census(world) }
       continue
     }
 
-    if replace(edit @has_new_gpu, false) { scene = Scene(world) }
+    if display.status == :blank { scene = Scene(world) }
     edit picture = scene else panic("a scene is made for each GPU")
 
     spyglass.choose_bird(picture, world)
@@ -98,5 +81,5 @@ fn draw(scene: Scene, world: World) {
   if painter.outline(world.habitat) is some(outline) { marks.push(outline) }
   scene.draw(canvas, camera.shown(), marks)
   spyglass.draw(scene, world)
-  painter.note_lake_shown()
+  display.note_frame_drawn()
 }

@@ -1,12 +1,17 @@
-// The canvas that shows the lake, and what the pointer does on it.
+// The canvas that shows the lake, and what each pointer is doing: holding the brush, moving the
+// view or picking a bird. What the brush does then is in painter.stet.
 import browser
 import extra/gestures
 import ./camera
-import ./painter
+import ./painter { Ending }
 import ./session
 import ./spyglass
 
 pub type Tool = paint | look
+
+// Nothing is painted or picked from a panel that has no buttons. But the view moves as it does from
+// the lake, so a pinch that has one finger there doesn't paint with the other.
+pub type Area = lake | quiet_panel
 
 // The left button's bit, among those that are down. A finger or a pen's tip counts as that one.
 const left_button = 1
@@ -15,22 +20,11 @@ pub var tool = Tool.paint
 
 var pointers = gestures.Pointers()
 
-// The id of the pointer that has the brush. It doesn't move the view, even if it can't paint.
-var brush_holder: Int? = none
-
 // A press picks no bird if it's on a panel, or if it was a stroke, which may end before it does.
 var may_pick = false
 
-// What's let go while the tab is hidden is never reported.
-task let_go_when_hidden {
-  loop {
-    await Window.wait_for(["visibilitychange"])
-    if not Window.is_visible() {
-      @pointers = gestures.Pointers()
-      lift_brush()
-    }
-  }
-}
+// An area that hears a move names itself here, and the event then bubbles up to `move`.
+var area_of_move: Area? = none
 
 pub fn pick_up(chosen: Tool) {
   @tool = chosen
@@ -38,101 +32,95 @@ pub fn pick_up(chosen: Tool) {
 }
 
 // A second finger, another button or Shift moves the view, whichever tool is in hand.
-fn press(event: PointerEvent, is_on_lake: Bool) {
+fn press(event: PointerEvent, area: Area) {
   // If this pointer seems to be down already, its release was missed.
-  note_buttons(event, 0)
+  forget(event, :released)
+
   @pointers.press(event)
   takes_brush = @tool == :paint and @pointers.count() == 1 and event.button == 0 and not event.shift
-  @may_pick = is_on_lake and not takes_brush
+  @may_pick = area == :lake and not takes_brush
   if takes_brush {
-    @brush_holder = event.id
-    if is_on_lake { painter.press(event.x, event.y, event.touch) }
+    painter.press(event.id, (event.x, event.y), is_on_lake: area == :lake, is_finger: event.touch)
   } else {
-    drop_brush()
+    painter.end_stroke(:interrupted)
   }
 }
 
-// A release isn't reported while another button is down, and may be missed altogether. So each
-// move, wherever it is on the page, is checked for the buttons that are really down.
-pub fn check_buttons(event: PointerEvent) {
-  pointer = browser.event_of(event.handle)?.as<MouseEvent>() else panic("it's a pointer's event")
-  note_buttons(event, pointer.buttons)
-}
+// The page passes on every move, wherever it is. A release isn't reported while another button is
+// down, and may be missed altogether, so this first looks at which buttons are really down.
+pub fn move(on_page: PointerEvent) {
+  (event, area) = (in_window(on_page), @area_of_move.take())
+  mouse = browser.event_of(event.handle)?.as<MouseEvent>() else panic("it's a pointer's event")
+  if mouse.buttons == 0 {
+    forget(event, :released)
+  } else if painter.holder == event.id and (mouse.buttons & left_button) == 0 {
+    painter.end_stroke(:released)
+  }
 
-fn note_buttons(event: PointerEvent, buttons: Int) {
-  if buttons == 0 { @pointers.cancel(event) }
-  if @brush_holder == event.id and (buttons & left_button) == 0 { lift_brush() }
-}
+  if area is none { return }
 
-fn move(event: PointerEvent, is_on_lake: Bool) {
-  check_buttons(event)
-  if @pointers.move(event) is some(motion) and @brush_holder is none { camera.follow(motion) }
-  if @brush_holder is some(holder) {
+  // The view stays still while a pointer has the brush, and the brush follows only that one.
+  if @pointers.move(event) is some(motion) and painter.holder is none { camera.follow(motion) }
+  if painter.holder is some(holder) {
     if event.id != holder { return }
-    painter.drag(event.x, event.y)
+    painter.drag((event.x, event.y))
   }
 
-  if @tool == :paint and is_on_lake { painter.hover(event.x, event.y) }
+  if @tool == :paint and area == :lake { painter.hover((event.x, event.y)) }
 }
 
-fn lift(event: PointerEvent) {
+fn release(event: PointerEvent) {
   was_click = @pointers.lift(event)
-  if @brush_holder == event.id {
-    lift_brush()
+  if painter.holder == event.id {
+    painter.end_stroke(:released)
   } else if was_click and @may_pick {
     spyglass.follow_nearest(camera.place_under(event.x, event.y))
   }
 }
 
-fn cancel(event: PointerEvent) {
+// The pointer is no longer down, though the page didn't hear it let go.
+fn forget(event: PointerEvent, ending: Ending) {
   @pointers.cancel(event)
-  if @brush_holder == event.id { drop_brush() }
+  if painter.holder == event.id { painter.end_stroke(ending) }
 }
 
-fn lift_brush() {
-  @brush_holder = none
-  painter.lift()
+// What's let go while the tab is hidden is never reported.
+task let_go_when_hidden {
+  loop {
+    await Window.wait_for(["visibilitychange"])
+    if not Window.is_visible() {
+      @pointers = gestures.Pointers()
+      painter.end_stroke(:released)
+    }
+  }
 }
 
-fn drop_brush() {
-  @brush_holder = none
-  painter.cancel()
-}
-
-fn turn_wheel(event: PointerEvent) { camera.follow(gestures.wheel(event, always_zooms: true)) }
-
-pub view Surface() {
-  <canvas
-    role="img"
-    aria-label="A soda lake seen from above, with fifty thousand flamingos"
-    class="tool-{@tool.name}"
-    on.mount={session.show_on(element)}
-    on.pointerdown={press(event, is_on_lake: true)}
-    on.pointermove={move(event, is_on_lake: true)}
-    on.pointerup={lift(event)}
-    on.pointercancel={cancel(event)}
-    on.pointerleave={painter.leave()}
-    on.contextmenu={event.prevent_default()}
-    on.wheel.prevent={turn_wheel(event)}
-  ></canvas>
-}
-
+// An event's x and y are from the corner of its handler's element, and this page uses the window's.
 fn in_window(event: PointerEvent) -> PointerEvent {
   PointerEvent { ..event, x: event.client_x, y: event.client_y }
 }
 
-// A panel that has no buttons. Nothing is painted or picked from it, but the view moves as it does
-// from the lake, so a pinch that has one finger here doesn't paint with the other.
-pub view QuietPanel(children: view(), ...aside) {
-  <aside
-    on.pointerdown={press(in_window(event), is_on_lake: false)}
-    on.pointermove={move(in_window(event), is_on_lake: false)}
-    on.pointerup={lift(in_window(event))}
-    on.pointercancel={cancel(event)}
+// A pointer that's pressed here goes on being heard here, wherever it's dragged.
+pub view PointerArea(area: Area, children: view(), ...div) {
+  <div
+    on.pointerdown={press(in_window(event), area)}
+    on.pointermove={@area_of_move = area}
+    on.pointerup={release(in_window(event))}
+    on.pointercancel={forget(event, :interrupted)}
     on.contextmenu={event.prevent_default()}
-    on.wheel.prevent={turn_wheel(in_window(event))}
+    on.wheel.prevent={camera.follow(gestures.wheel(in_window(event), always_zooms: true))}
     ...
   >
     children()
-  </aside>
+  </div>
+}
+
+pub view Surface() {
+  <PointerArea area={:lake} class="lake tool-{@tool.name}" on.pointerleave={painter.leave()}>
+    <canvas
+      role="img"
+      aria-label="A soda lake seen from above, with fifty thousand flamingos"
+      on.mount={session.show_on(element)}
+    ></canvas>
+  </PointerArea>
 }

@@ -1,8 +1,8 @@
-// Words for the claims that each bird's idea of what it's doing agrees with the habitat's. None of
-// this runs.
-import ../rules/counts { BirdId, Cell, NestId }
+// Words for the world's claims about its birds: that each one's idea of what it's doing agrees with
+// the habitat's, and that they keep the rules for parades, mates and chicks. None of this runs.
+// Those for the brush and Undo are in stroke_books.stet.
+import ../rules/counts { BirdId, NestId }
 import ./bird { Bird }
-import ./grounds { Mark }
 import ./habitat { Habitat }
 
 pub spec fn marches_in(bird: Bird, parade: Size) -> Bool {
@@ -149,26 +149,4 @@ pub spec fn keeps_chicks(before: Habitat, habitat: Habitat) -> Bool {
   }
 
   only_parents_feed(before, habitat) and parents_stay(before, habitat) and keeps_stages
-}
-
-// A stroke has just painted a cell. If it's new and added anything, it's now the one to undo, with
-// a fresh coat. The coat has gained what was added if it's this stroke's, and otherwise nothing.
-pub spec fn keeps_coat(
-  before: Habitat,
-  habitat: Habitat,
-  cell: Cell,
-  mark: Mark?,
-  is_new: Bool,
-) -> Bool {
-  added = habitat.ledger.algae[cell] - before.ledger.algae[cell]
-  takes_over = is_new and added > 0
-  undoable = if takes_over { mark } else { before.grounds.undoable?.mark }
-  (was, coat) = (before.ledger.origins.coat, habitat.ledger.origins.coat)
-  records_paint = every other: Cell {
-    gain = if other == cell and undoable == mark { added } else { 0 }
-    coat.laid[other] == (if takes_over { 0 } else { was.laid[other] }) + gain
-      and coat.eaten[other] == if takes_over { 0 } else { was.eaten[other] }
-  }
-
-  habitat.grounds.undoable?.mark == undoable and records_paint and if added > 0 { mark is not none }
 }

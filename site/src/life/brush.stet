@@ -1,8 +1,8 @@
 // Painting algae, which is the only way that pigment enters the world.
 import shading { Vec2, saturate }
 import ../rules/pigment
-import ./grounds { Mark }
 import ./lake
+import ./last_stroke { Progress }
 import ./world { World }
 
 // These are the units that go to the cell under the middle of the brush.
@@ -10,9 +10,8 @@ const units_at_press = 600
 const units_per_drag_stamp = 150
 const units_per_second = 1_300
 
-// A stroke that's under way. `at` is where its last stamp was, and it has no `mark` until it has
-// added some algae.
-pub type Stroke { at: Vec2, radius: F32, mark: Mark? = none, is_undoable: Bool = true }
+// A stroke that's under way. `at` is where its last stamp was.
+pub type Stroke { at: Vec2, radius: F32, progress: Progress = :fresh }
 
 // A dab, as from the keyboard, is a stroke that goes no further than this.
 pub fn Stroke.begin(at: Vec2, radius: F32, edit world: World) -> Stroke {
@@ -22,9 +21,9 @@ pub fn Stroke.begin(at: Vec2, radius: F32, edit world: World) -> Stroke {
 }
 
 // Dabs another place while this stroke is under way. That's a stroke of its own, but this one
-// ends later, so if it has added any algae, it's still the one to undo.
+// ends later, so if it has added any algae, it stays the last stroke.
 pub fn Stroke.dab_aside(self, at: Vec2, radius: F32, edit world: World) {
-  var aside = Stroke { at, radius, is_undoable: @mark is none }
+  var aside = Stroke { at, radius, progress: if @progress is :begun(_) { :aside } else { :fresh } }
   aside.stamp(units_at_press, edit world)
 }
 
@@ -51,6 +50,6 @@ fn Stroke.stamp(edit self, units: F32, edit world: World) {
     at = lake.center_of(cell)
     share = saturate(1 - (at - @at).length_squared() / (@radius * @radius)).powi(2)
     added = (units * share + 0.5).to_int_clamped(0, pigment.thickest_algae)
-    world.paint(cell, added, @at, edit @mark, @is_undoable)
+    world.paint(cell, added, @at, edit @progress)
   }
 }

@@ -17,21 +17,14 @@ pub fn name_of(number: GroundNumber) -> Text {
 // `last_painted` is what the count of paintings was when this ground last had one.
 pub data Flag { number: GroundNumber, at: Vec2, last_painted: Size }
 
-// What a stroke is known by, once it has added algae. `began` is what the count of paintings was
-// then, so no two strokes have the same mark.
-pub data Mark { ground: GroundNumber, began: Size }
-
-// The stroke that can be undone. `last_painted` is what its ground's flag would have without it.
-pub data Undoable { mark: Mark, is_founder: Bool, last_painted: Size }
-
-// Unmarked has no flag, so a flag's rank is one more than its index. `raised_on` has, for each
-// nest, the ground that its latest chick belonged to when it had just grown.
+// Unmarked has no flag, so a flag's rank is one more than its index. `paintings` counts the times
+// that a cell has been painted, which puts strokes in order even in a pause. `raised_on` has, for
+// each nest, the ground that its latest chick belonged to when it had just grown.
 pub type Grounds {
   pub readonly flags: List<Flag> = [],
   pub readonly founded: Size = 0,
   pub readonly mated: Tally = Tally {},
   pub readonly fledged: Tally = Tally {},
-  pub readonly undoable: Undoable? = none,
   pub readonly paintings: Size = 0,
   raised_on: List<GroundNumber>,
 } where raised_on.size == nest_count
@@ -41,7 +34,6 @@ pub type Grounds {
   claim every later in 0..@flags.size {
     every earlier in 0..later { @flags[earlier].number < @flags[later].number }
   }
-  claim if @undoable is some(stroke) { stroke.mark.ground <= @founded }
 
 pub fn Grounds.new() -> Grounds {
   Grounds { raised_on: List.filled(nest_count, unmarked_number) }
@@ -87,29 +79,14 @@ pub fn Grounds.found(edit self, at: Vec2) -> GroundNumber {
   @founded
 }
 
-pub fn Grounds.make_undoable(edit self, mark: Mark, is_founder: Bool) {
-  proved require @rank_of(mark.ground) != unmarked
-
-  last_painted = @flags[@rank_of(mark.ground) - 1].last_painted
-  @undoable = Undoable { mark, is_founder, last_painted }
-}
-
-pub fn Grounds.note_paint(edit self, mark: Mark) {
+pub fn Grounds.note_paint(edit self, number: GroundNumber) {
   @paintings += 1
-  @set_last_painted(mark.ground, @paintings)
-  if edit @undoable is some(other) and other.mark != mark and other.mark.ground == mark.ground {
-    other.last_painted = @paintings
-  }
+  @set_last_painted(number, @paintings)
 }
 
-// Takes the undoable stroke out of the record of paintings, and returns it.
-pub fn Grounds.forget_stroke(edit self) -> Undoable? {
-  stroke = try @undoable.take()
-  @set_last_painted(stroke.mark.ground, stroke.last_painted)
-  stroke
-}
+pub fn Grounds.set_last_painted(edit self, number: GroundNumber, painting: Size) {
+  claim every other: GroundNumber { @rank_of(other) == (old self).rank_of(other) }
 
-fn Grounds.set_last_painted(edit self, number: GroundNumber, painting: Size) {
   rank = @rank_of(number)
   if rank != unmarked { @flags[rank - 1].last_painted = painting }
 }

@@ -51,9 +51,9 @@ test "a stroke on algae that are as thick as can be changes nothing" {
   stroke.hold(100, edit world)
   for at in far_apart[1..6] { dab(edit world, at) }
 
-  before = copy world.habitat.grounds
+  before = copy world
   for at in [east_shallows, east_shallows + vec2(0, 70)] { paint_bloom(edit world, at, 12, 600) }
-  expect world.habitat.grounds == before
+  expect world == before
 }
 
 test "a seventh flag retires the ground that has gone longest without paint, even in a pause" {

@@ -1,18 +1,20 @@
 // The lake and its birds, a tick at a time.
 import shading { Vec2, vec2 }
-import ../rules/counts { BirdId, Cell, NestId, bird_count, cell_count, nest_count }
-import ../rules/pigment { Algae, Holder, thickest_algae }
+import ../rules/counts { BirdId, Cell, NestId, bird_count, nest_count }
+import ../rules/pigment { Algae, thickest_algae }
 import ../rules/tally { Rank, most_flags, unmarked }
 import ./bird { Bird }
 import ./books
 import ./feeding
-import ./grounds { GroundNumber, Mark }
+import ./grounds { GroundNumber }
 import ./lake
+import ./last_stroke { LastStroke, Progress, StrokeId }
 import ./marching
 import ./chicks
 import ./nesting
 import ./regrowth { Regrowth }
 import ./resting
+import ./stroke_books
 import ./track { Track, Waypoint }
 import ./habitat { Habitat }
 import ./ticks
@@ -21,6 +23,7 @@ import ./ticks
 pub type World {
   pub readonly birds: List<Bird>,
   pub readonly habitat: Habitat,
+  pub readonly last_stroke: LastStroke? = none,
   regrowth: Regrowth = Regrowth(),
 } where birds.size == bird_count
   claim every id: BirdId { @birds[id].id == id }
@@ -44,9 +47,10 @@ pub type World {
   claim every rank: Rank {
     rank <= @habitat.grounds.flags.size or @habitat.ledger.origins.given.of[rank] == 0
   }
-  // The ledger's coat is of the same ground as the stroke that can be undone.
-  claim if @habitat.grounds.undoable is some(stroke) {
-    @habitat.ledger.origins.coat.ground == @habitat.grounds.rank_of(stroke.mark.ground)
+  // The last stroke is of a ground that has been founded, and its coat is of the same one.
+  claim if @last_stroke is some(last) { last.id.ground <= @habitat.grounds.founded }
+  claim if @last_stroke is some(last) {
+    @habitat.ledger.origins.coat.ground == @habitat.grounds.rank_of(last.id.ground)
   }
   // A chick hatches with no pigment, and leaves with none.
   claim every id: NestId {
@@ -80,89 +84,63 @@ fn settle(id: BirdId, edit habitat: Habitat) -> Bird {
   Bird { id, lane, haunt: at, track: Track(Waypoint { at, facing }) }
 }
 
-// Algae take hold only in the shallows. `middle` is the middle of the brush, and `mark` is the
-// stroke's, which it gets when it first adds some. If it's undoable, it then takes the place of
-// the last stroke that was.
-pub fn World.paint(
-  edit self,
-  cell: Cell,
-  units: Algae,
-  middle: Vec2,
-  edit mark: Mark?,
-  is_undoable: Bool,
-) {
-  // The brush touches no bird, chick, nest or parade.
-  claim identical(@birds, old @birds)
-  claim identical(@habitat, Habitat {
-    ..old @habitat,
-    ledger: @habitat.ledger,
-    grounds: @habitat.grounds,
-  })
+// Algae take hold only in the shallows. `middle` is the middle of the brush, and `progress` is the
+// stroke's. last_stroke.stet says what's recorded for Undo.
+pub fn World.paint(edit self, cell: Cell, units: Algae, middle: Vec2, edit progress: Progress) {
+  claim stroke_books.touches_no_creature(old self, self)
+  claim stroke_books.adds_to_own_ground(old @habitat, @habitat, cell, progress)
+  claim stroke_books.records_last_stroke(old self, self, cell, old progress, progress)
 
-  claim @habitat.ledger.birds == old @habitat.ledger.birds
-  claim @habitat.ledger.chicks == old @habitat.ledger.chicks
-
-  // A stroke that adds nothing changes nothing, and one that has a ground keeps it.
+  // A stroke that has a ground keeps it, and one that adds nothing changes nothing.
+  claim if old progress is :begun(_) { progress == old progress }
   claim if @habitat.ledger.painted == old @habitat.ledger.painted {
-    identical(self, old self) and mark == old mark
+    identical(self, old self) and progress == old progress
   }
-
-  claim if old mark is not none { mark == old mark }
-
-  // No unit that was already there changes ground, unless this founds a seventh.
-  claim if @habitat.grounds.founded == old @habitat.grounds.founded
-      or old @habitat.grounds.flags.size < 6 {
-    every holder: Holder {
-      every rank: Rank {
-        is_painted = holder == :algae(cell)
-          and mark is some(own)
-          and rank == @habitat.grounds.rank_of(own.ground)
-        gain = if is_painted { @habitat.ledger.painted - old @habitat.ledger.painted } else { 0 }
-        @habitat.ledger.origins.held_by(holder).of[rank]
-          == (old @habitat.ledger.origins).held_by(holder).of[rank] + gain
-      }
-    }
-  }
-
-  // The coat holds just what the undoable stroke has put in each cell.
-  claim books.keeps_coat(old @habitat, @habitat, cell, mark, is_undoable and old mark is none)
 
   has_room = @habitat.ledger.algae[cell] < thickest_algae
   if units == 0 or not has_room or not @habitat.shallows.has(lake.center_of(cell)) { return }
-  own = mark else @begin_stroke(middle, is_undoable)
-  mark = own
-  rank = @habitat.grounds.rank_of(own.ground)
-  @habitat.ledger.paint(cell, units, rank, is_of_coat: @habitat.grounds.undoable?.mark == own)
-  @habitat.grounds.note_paint(own)
-}
-
-fn World.begin_stroke(edit self, middle: Vec2, is_undoable: Bool) -> Mark {
-  nearest = @habitat.grounds.nearest(middle)
-  ground = nearest else @found_ground(middle)
-  mark = Mark { ground, began: @habitat.grounds.paintings }
-  if is_undoable {
-    @habitat.grounds.make_undoable(mark, is_founder: nearest is none)
-    @habitat.ledger.begin_coat(@habitat.grounds.rank_of(ground))
+  stroke = match progress {
+    :fresh => @begin_last_stroke(middle)
+    :aside => @begin_stroke(middle)
+    :begun(id) => id
   }
 
-  mark
+  progress = :begun(stroke)
+  @add_algae(cell, units, stroke)
+}
+
+fn World.add_algae(edit self, cell: Cell, units: Algae, stroke: StrokeId) {
+  // The proof of `paint` rests on these.
+  claim stroke_books.adds_to_own_ground(old @habitat, @habitat, cell, :begun(stroke))
+  claim stroke_books.records_last_stroke(old self, self, cell, :begun(stroke), :begun(stroke))
+
+  @habitat.grounds.note_paint(stroke.ground)
+  if @last_stroke?.id == stroke {
+    @habitat.ledger.paint_coat(cell, units)
+  } else {
+    @habitat.ledger.paint(cell, units, @habitat.grounds.rank_of(stroke.ground))
+    if edit @last_stroke is some(last) {
+      last.note_other_paint(stroke.ground, @habitat.grounds.paintings)
+    }
+  }
+}
+
+fn World.begin_stroke(edit self, middle: Vec2) -> StrokeId {
+  ground = @habitat.grounds.nearest(middle) else @found_ground(middle)
+  StrokeId { ground, began: @habitat.grounds.paintings }
+}
+
+fn World.begin_last_stroke(edit self, middle: Vec2) -> StrokeId {
+  founded_before = @habitat.grounds.founded
+  id = @begin_stroke(middle)
+  is_founder = id.ground > founded_before
+  @last_stroke = LastStroke(id, is_founder, @habitat.grounds)
+  @habitat.ledger.begin_coat(@habitat.grounds.rank_of(id.ground))
+  id
 }
 
 fn World.found_ground(edit self, at: Vec2) -> GroundNumber {
-  // A seventh flag retires the stalest ground, whose units and figures all pass to Unmarked.
-  spec before = old @habitat
-  claim if before.grounds.flags.size == 6 {
-    retired = before.grounds.stalest()
-    passes_units = every holder: Holder {
-      @habitat.ledger.origins.held_by(holder)
-        .is_after_retiring(retired, before.ledger.origins.held_by(holder))
-    }
-
-    passes_units
-      and @habitat.grounds.mated.is_after_retiring(retired, before.grounds.mated)
-      and @habitat.grounds.fledged.is_after_retiring(retired, before.grounds.fledged)
-      and identical(@habitat.grounds.flags[..5], before.grounds.flags.without(retired - 1))
-  }
+  claim stroke_books.seventh_retires_stalest(old @habitat, @habitat)
 
   if @habitat.grounds.flags.size == most_flags { @retire(@habitat.grounds.stalest()) }
   @habitat.grounds.found(at)
@@ -175,65 +153,27 @@ fn World.retire(edit self, ground: Rank) {
   @habitat.grounds.retire(ground)
 }
 
-pub fn World.can_undo(self) -> Bool { @habitat.grounds.undoable is not none }
+pub fn World.can_undo(self) -> Bool { @last_stroke is not none }
 
-// Takes back the latest stroke that added algae. What birds have eaten of it stays in the lake, so
-// a ground that it founded has to retire.
+// Takes back the last stroke. What birds have eaten of it stays in the lake, so a ground that it
+// founded has to retire.
 pub fn World.undo(edit self) {
-  spec before = old @habitat
-  spec coat = before.ledger.origins.coat
-
-  // It touches no bird, chick, feather, nest or parade.
-  claim identical(@birds, old @birds) and identical(@regrowth, old @regrowth)
-  claim identical(@habitat, Habitat {
-    ..before,
-    ledger: @habitat.ledger,
-    grounds: @habitat.grounds,
-  })
-
-  claim @habitat.ledger.birds == before.ledger.birds
-  claim @habitat.ledger.chicks == before.ledger.chicks
-  claim @habitat.ledger.feathers == before.ledger.feathers
-  claim @habitat.ledger.litter == before.ledger.litter
-  claim @habitat.ledger.at_start == before.ledger.at_start
+  claim stroke_books.takes_only_coat(old self, self)
+  claim stroke_books.retires_only_what_it_founded(old self, self)
+  claim stroke_books.touches_no_creature(old self, self)
+  claim stroke_books.touches_no_feather(old @habitat, @habitat)
+  claim identical(@regrowth, old @regrowth)
+  claim @habitat.ledger.at_start == old @habitat.ledger.at_start
 
   // Only one stroke can be undone, and its ground's number isn't used again.
-  claim not @can_undo() and @habitat.grounds.founded == before.grounds.founded
+  claim not @can_undo() and @habitat.grounds.founded == old @habitat.grounds.founded
   claim if not old @can_undo() { identical(self, old self) }
 
-  // A cell loses what the stroke put there and birds haven't eaten, and never more than it put.
-  claim every cell: Cell {
-    taken = before.ledger.algae[cell] - @habitat.ledger.algae[cell]
-    0 <= taken <= coat.laid[cell]
-      and if old @can_undo() { taken == coat.laid[cell] - coat.eaten[cell] }
-  }
-
-  // A ground that the stroke founded retires. Otherwise every flag stands, and no unit changes
-  // ground.
-  spec retires = before.grounds.undoable?.is_founder == true and coat.ground != unmarked
-  claim if retires {
-    keeps_others = every holder: Holder {
-      every rank in 1..most_flags {
-        @habitat.ledger.origins.held_by(holder).of[rank]
-          == before.ledger.origins.held_by(holder).of[
-            if rank < coat.ground { rank } else { rank + 1 }
-          ]
-      }
-    }
-
-    keeps_others
-      and identical(@habitat.grounds.flags, before.grounds.flags.without(coat.ground - 1))
-      and @habitat.grounds.mated.is_after_retiring(coat.ground, before.grounds.mated)
-      and @habitat.grounds.fledged.is_after_retiring(coat.ground, before.grounds.fledged)
-  } else {
-    @habitat.grounds.flags.size == before.grounds.flags.size
-      and if old @can_undo() { @habitat.ledger.has_unpainted(before.ledger, cell_count) }
-  }
-
-  stroke = @habitat.grounds.forget_stroke() else return
+  last = @last_stroke.take() else return
+  @habitat.grounds.set_last_painted(last.id.ground, last.others_last_painted)
   @habitat.ledger.unpaint()
-  rank = @habitat.grounds.rank_of(stroke.mark.ground)
-  if stroke.is_founder and rank != unmarked { @retire(rank) }
+  rank = @habitat.grounds.rank_of(last.id.ground)
+  if last.is_founder and rank != unmarked { @retire(rank) }
 }
 
 pub fn World.step(edit self) {
@@ -245,8 +185,8 @@ pub fn World.step(edit self) {
   claim identical(@habitat.ledger.origins.given, old @habitat.ledger.origins.given)
   claim identical(@habitat.grounds.flags, old @habitat.grounds.flags)
 
-  // Nor does it change which stroke can be undone, or the record of what that put in each cell.
-  claim identical(@habitat.grounds.undoable, old @habitat.grounds.undoable)
+  // Nor does it change the last stroke, or the record of what that put in each cell.
+  claim identical(@last_stroke, old @last_stroke)
   claim identical(@habitat.ledger.origins.coat.laid, old @habitat.ledger.origins.coat.laid)
 
   // Only its own two parents feed a chick, and they stay together until it has grown.

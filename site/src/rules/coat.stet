@@ -1,4 +1,5 @@
-// The algae of the one stroke that can be undone.
+// The algae of the last stroke, which Undo would take back. life/last_stroke.stet says how this
+// fits with the rest of that stroke's record.
 import ./counts { Cell, cell_count }
 import ./tally { Rank, unmarked }
 

@@ -7,7 +7,7 @@ fn coated_ledger() -> Ledger {
   ledger.paint(7, 100, unmarked)
   ledger.paint(7, 100, 2)
   ledger.begin_coat(2)
-  ledger.paint(7, 200, 2, is_of_coat: true)
+  ledger.paint_coat(7, 200)
   ledger
 }
 
@@ -25,7 +25,7 @@ test "unpainting takes the coat, and leaves what's under it and what was painted
 test "paint that a cell had no room for isn't taken back" {
   var ledger = coated_ledger()
   ledger.begin_coat(1)
-  ledger.paint(7, 2_000, 1, is_of_coat: true)
+  ledger.paint_coat(7, 2_000)
   ledger.unpaint()
   expect ledger.origins.held_by(:algae(7)) == tally_of([100, 0, 300])
 }

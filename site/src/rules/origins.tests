@@ -89,7 +89,7 @@ test "through painting, unpainting, moving and retiring, the origins agree with 
     } else if holders[to] is :algae(cell) and step % 2 == 0 {
       is_of_coat = step % 4 == 0
       rank = if is_of_coat { ledger.origins.coat.ground } else { ground }
-      ledger.paint(cell, units, rank, is_of_coat)
+      if is_of_coat { ledger.paint_coat(cell, units) } else { ledger.paint(cell, units, rank) }
       added = ledger.held_by(holders[to]) - before
       model[to].extend(List.filled(added, Unit { ground: rank, is_of_coat }))
     } else if from != to {

@@ -1,5 +1,6 @@
 // The ledger of all the pigment in the world, in whole units. Other modules can change it only by
-// `paint`, `unpaint`, `move` and `retire`, so its rules hold whatever the birds do.
+// `paint`, `begin_coat`, `paint_coat`, `unpaint`, `move` and `retire`, so its rules hold whatever
+// the birds do.
 import fields
 import ./counts {
   BirdId, Cell, FeatherId, NestId, bird_count, cell_count, feather_count, nest_count,
@@ -86,12 +87,8 @@ table capacity(holder: Holder) -> Units {
   else       => deepest_shade
 }
 
-// Begins the coat that `unpaint` would take back. The last one is there for good.
-pub fn Ledger.begin_coat(edit self, ground: Rank) { @origins.begin_coat(ground) }
-
 // Adds as many of these units to a cell's algae as it has room for.
-pub fn Ledger.paint(edit self, cell: Cell, units: Algae, ground: Rank, is_of_coat: Bool = false) {
-  proved require if is_of_coat { ground == @origins.coat.ground }
+pub fn Ledger.paint(edit self, cell: Cell, units: Algae, ground: Rank) {
   claim @algae[cell] == min(old @algae[cell] + units, thickest_algae)
   claim @painted - old @painted == @algae[cell] - old @algae[cell]
   claim every other: Holder {
@@ -102,7 +99,16 @@ pub fn Ledger.paint(edit self, cell: Cell, units: Algae, ground: Rank, is_of_coa
   @algae[cell] += added
   @painted += added
   @origins.paint(:algae(cell), ground, added)
-  if is_of_coat { @origins.add_to_coat(cell, added) }
+}
+
+// Begins the coat that `unpaint` would take back. The one before it is there for good.
+pub fn Ledger.begin_coat(edit self, ground: Rank) { @origins.begin_coat(ground) }
+
+// Paints units that are of the coat, and so of its ground.
+pub fn Ledger.paint_coat(edit self, cell: Cell, units: Algae) {
+  before = @algae[cell]
+  @paint(cell, units, @origins.coat.ground)
+  @origins.add_to_coat(cell, @algae[cell] - before)
 }
 
 // Takes what's left of the coat out of the water.

@@ -28,6 +28,7 @@ pub type Grounds {
   pub readonly paintings: Size = 0,
   raised_on: List<GroundNumber>,
 } where raised_on.size == nest_count
+  // The 6 is spelled out on purpose, so that this checks `most_flags`.
   claim @flags.size <= 6
   // The flags are in order of age, and no two have the same number.
   claim every flag in @flags { 1 <= flag.number <= @founded }

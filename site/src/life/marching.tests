@@ -7,7 +7,8 @@ import ./ticks { Tick, seconds_at, ticks_per_second }
 import ./world { World, send_to_parade }
 
 // A parade as an onlooker knows it, from watching its birds come and go. Its founder marches in its
-// middle.
+// middle. This model, and its figures of 11 shades, 170 paces and 36 seconds, are kept apart from
+// the code on purpose.
 data Party { founder: Membership, began: Tick, shades: Map<Int, Int> = Map() }
 
 fn Party.shades_from(self, shade: Int) -> Int {

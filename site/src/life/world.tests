@@ -97,7 +97,9 @@ fn fingerprint(world: World) -> u32 {
   hash
 }
 
-test "three blooms give the same lake as they did before there were grounds" {
+// The hash leaves out the grounds, and was first taken from a lake that had none. So it also shows
+// that they make no difference to the birds. It should change only when the birds' rules do.
+test "five minutes after three blooms, every bird and unit of pigment is where it always is" {
   set_time_limit(5m)
   var world = World(1)
   paint_three_blooms(edit world)

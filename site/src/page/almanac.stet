@@ -1,5 +1,6 @@
 // The panels that say who has what color, and where all the pigment is.
 import ../life/census { Census, Hue, bands }
+import ./holders { HolderKind }
 import ./surface { PointerArea }
 
 pub view Happenings(census: Census) {
@@ -46,10 +47,9 @@ view Accounts(census: Census) {
   <section class="accounts">
     <h2>"Units of pigment"</h2>
     <dl>
-      <div><dt>"Algae"</dt><dd>{census.pigment.algae.with_commas()}</dd></div>
-      <div><dt>"Birds"</dt><dd>{census.pigment.birds.with_commas()}</dd></div>
-      <div><dt>"Chicks"</dt><dd>{census.pigment.chicks.with_commas()}</dd></div>
-      <div><dt>"Feathers"</dt><dd>{census.pigment.feathers.with_commas()}</dd></div>
+      for kind in HolderKind.all {
+        <div><dt>{kind.heading}</dt><dd>{kind.units_in(census.pigment).with_commas()}</dd></div>
+      }
     </dl>
     <p>"= {census.at_start.with_commas()} at first + {census.painted.with_commas()} painted"</p>
   </section>

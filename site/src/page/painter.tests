@@ -81,6 +81,7 @@ test "a dab from the keyboard doesn't end the pointer's stroke" {
 }
 
 // What a viewer of an 800 by 500 window can see of the brush, with no thought of events or queues.
+// This model and its figures are kept apart from painter.stet and camera.stet on purpose.
 data Onlooker { visit: Visit, zoom: Zoom = Zoom() }
 
 fn Onlooker.brush_at(self, x: F64, y: F64) -> (Vec2, F32) {

@@ -53,7 +53,8 @@ fn Flying.is_clear_of(self, area: Area) -> Bool {
   @cloth_area().is_clear_of(area) and @pole_area().is_clear_of(area)
 }
 
-// Whether they'd overlap if each grew by a pixel, as its outline makes it.
+// Whether they'd overlap if each grew by a pixel, as its outline makes it. This is kept apart
+// from `is_clear_of` on purpose, so that one slip can't change both the code and its claim.
 spec fn meet(one: Area, other: Area) -> Bool {
   max(one.left, other.left) - 1 < min(one.right, other.right) + 1
     and max(one.top, other.top) - 1 < min(one.bottom, other.bottom) + 1

@@ -2,7 +2,7 @@
 import extra/data_table
 import ../life/census { GroundReport }
 import ../life/grounds { name_of }
-import ../rules/pigment { Totals }
+import ./holders { HolderKind }
 import ./light
 
 // A phone is narrow when it's upright, and low when it's on its side.
@@ -16,22 +16,6 @@ const columns = [
   data_table.column("mated", "Mated", sortable: false),
   data_table.column("fledged", "Fledged", sortable: false),
 ]
-
-table Place | label: Str {
-  algae     | "Algae"
-  birds     | "Birds"
-  chicks    | "Chicks"
-  feathers  | "Feathers"
-}
-
-fn units_in(place: Place, pigment: Totals) -> Int {
-  match place {
-    :algae => pigment.algae
-    :birds => pigment.birds
-    :chicks => pigment.chicks
-    :feathers => pigment.feathers
-  }
-}
 
 pub view Scoreboard(rows: List<GroundReport>) {
   var starts_open = not Window.matches_media(phone)
@@ -69,12 +53,12 @@ view Chooser(row: GroundReport) {
 }
 
 view Units(row: GroundReport) {
-  parts = Place.all.map(place => "{units_in(place, row.pigment).with_commas()} in {place.name}")
+  parts = HolderKind.all.map(kind => "{kind.units_in(row.pigment).with_commas()} in {kind.name}")
 
   {row.given.with_commas()}
   <div class="units-bar" role="img" aria-label={parts.join(", ")}>
-    for place in Place.all {
-      <span class="in-{place.name}" style.flex-grow={units_in(place, row.pigment)}></span>
+    for kind in HolderKind.all {
+      <span class="in-{kind.name}" style.flex-grow={kind.units_in(row.pigment)}></span>
     }
   </div>
 }
@@ -82,10 +66,10 @@ view Units(row: GroundReport) {
 // The bars' key, which also has the chosen row's exact figures.
 view Key(chosen: GroundReport?) {
   <dl class="units-key">
-    for place in Place.all {
-      <div class="in-{place.name}">
-        <dt>{place.label}</dt>
-        if chosen is some(row) { <dd>{units_in(place, row.pigment).with_commas()}</dd> }
+    for kind in HolderKind.all {
+      <div class="in-{kind.name}">
+        <dt>{kind.heading}</dt>
+        if chosen is some(row) { <dd>{kind.units_in(row.pigment).with_commas()}</dd> }
       </div>
     }
   </dl>

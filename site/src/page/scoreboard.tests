@@ -34,8 +34,8 @@ test "each row gives its ground's figures, and the chosen one says exactly where
     expect numbers_in(tab, ".units-key dd") == units
 
     whole = tab.bounding_box(css("{selector} .units-bar")).width
-    for place, part in tab.bounding_boxes(css("{selector} .units-bar span")) {
-      expect part.width.is_near(whole * F64(units[place]) / F64(row.given), 0.1)
+    for kind, part in tab.bounding_boxes(css("{selector} .units-bar span")) {
+      expect part.width.is_near(whole * F64(units[kind]) / F64(row.given), 0.1)
     }
   }
 

@@ -17,6 +17,7 @@ pub data Sighting { spot: Spot, shade: Shade }
 pub type Choice = join(Size) | start_own
 
 pub fn can_see(from: Spot, to: Spot) -> Bool {
+  // The 170 is spelled out on purpose, so that this checks `sight`.
   claim result
     == ((to.x - from.x) * (to.x - from.x) + (to.y - from.y) * (to.y - from.y) <= 170 * 170)
 

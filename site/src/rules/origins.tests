@@ -43,7 +43,8 @@ const holders: List<Holder> = [
   :litter(cell_count - 1),
 ]
 
-// A slow model, in which a holder has a list of its units.
+// A slow model, in which a holder has a list of its units. It's kept apart from the code on
+// purpose.
 data Unit { ground: Int, is_of_coat: Bool = false }
 
 fn count_of(units: [Unit], ground: Int) -> Size { units.count(unit => unit.ground == ground) }

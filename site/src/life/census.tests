@@ -1,5 +1,5 @@
 import ./brush { paint_bloom }
-import ./helpers { dab, far_apart, paint_three_blooms, run_for, starting_units }
+import ./helpers { dab, east_shallows, far_apart, paint_three_blooms, run_for, starting_units }
 
 test "the census agrees with a count of the birds themselves" {
   var world = World(1)
@@ -63,6 +63,14 @@ test "after five minutes, the census says what each of three blooms did" {
   expect census.pigment
     == Totals { algae: 29_096, birds: 318_019, chicks: 18_528, feathers: 260_703 }
   expect census.fledged == 4_903
+}
+
+test "README.md's example: after five minutes, the census says what one bloom did" {
+  set_time_limit(5m)
+  var world = World(1)
+  paint_bloom(edit world, east_shallows, 56, 2_600)
+  run_for(edit world, 300)
+  expect rows_of(world)[1] == [1, 127_764, 5_355, 79_817, 13_247, 29_345, 3_537, 3_184, 1_051]
 }
 
 test "a retired ground's figures pass to Unmarked, and so do its chicks that have yet to leave" {

@@ -48,8 +48,8 @@ The page can change the world only by stepping it, painting it or undoing a stro
 | Pigment | The units always add up to those at the start, plus those painted and not taken back. Each of the panel's four figures counts just its own kind. The compiler checks that only the code for the brush and Undo paints, takes paint back or retires a ground. | The tests check when, where and how much the brush paints, and where one stroke ends and the next begins, which the proofs take on trust. |
 | Parades | A bird joins the open parade in sight that's nearest its shade, and starts its own only if all are too far off. It sets off for that parade's line of march, and doesn't leave while it's open. A parade's shade is its birds' rounded mean. | The tests check the limits of 11 shades and 36 seconds, that a parade's middle is where its birds are, and that a bird reaches its place and keeps to it. |
 | Marching | A marcher that has landed is never on land or in deep water. That's because the rule is checked at every step, which isn't taken if it fails, and at every landing place, where a failure is a panic. | The tests check that this stops nobody, even in a parade of all fifty thousand, and that the map's edge is dry, which keeps marchers on the map. They also check speeds and crowding. |
-| Mates | Bonds are mutual, and no bird is its own mate or shares one. Each pair has its own nest, and stays with it until the chick has grown. The chick gains just what those two lose, and a nest with no chick holds no pigment. | The tests check that the two come from one parade, stand by the nest with no third bird, and part and go home afterward. |
-| Grounds | The grounds' units add up everywhere, as do each row and the spyglass's list, and no ground with pigment lacks a row. Moves are split by the rule below, and only a retirement changes a unit's ground. There are six flags at most, each takes the next number, and a stroke keeps its ground until that retires. A stroke that adds nothing changes nothing. | The tests check which flag a stroke goes to, which ground has gone longest without paint, the counts of Flock, Mated and Fledged, and that grounds make no difference to the birds. |
+| Mates | Bonds are mutual, and no bird is its own mate or shares one. Each pair has its own nest, and stays together until the chick has grown. Once the two have left their parade, they do nothing but go to that nest and tend it. The chick gains just what those two lose, and a nest with no chick holds no pigment. | The tests check that the two come from one parade, stand by the nest with no third bird, and part and go home afterward. |
+| Grounds | The grounds' units add up to the pigment in every bird, chick, feather and patch, and each ground's to what it was given. So do the figures for the rows and the spyglass, and no ground with pigment lacks a row. Moves are split by the rule below. Only a retirement changes a unit's ground, and it passes just that ground's units and figures to Unmarked. There are six flags at most, each takes the next number, and a stroke keeps its ground until that retires. A stroke that adds nothing changes nothing. | The tests check which flag a stroke goes to, which ground has gone longest without paint, the counts of Flock, Mated and Fledged, and that grounds make no difference to the birds. |
 | Undo | It never takes more from a patch than the stroke put there. The painted figure and the ground's row go down by just that, and painted is never below 0. It changes no bird, chick, feather, nest, parade or pair, except by a retirement. With nothing to undo it changes nothing, and after it there's nothing to undo. | The tests check which stroke is the last, whether its flag goes with it, and how much of it has been eaten. So once the lake has run, it's only tested that Undo takes all that's left, and none of the ground's older algae. |
 | Flags | Every flag is flown from its own foot, and no cloth or pole is placed on another's number. | The tests check that the page draws them there, and that a number fits its cloth. |
 

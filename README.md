@@ -8,7 +8,7 @@ It's written in Stet, and needs a browser that has WebGPU. Run this from the pro
     stet run
 
 ## An example
-1. Hold the mouse's button down for two seconds on the pale blue shallows at the east end of the lake. In a window of 1280 by 800, pixel (1072, 496) is a good spot. A green bloom appears, with a flag numbered 1.
+1. Hold the mouse's button down for two seconds on the shallows, which are the lighter water, at the east end of the lake. In a window of 1280 by 800, pixel (1072, 496) is a good spot. A green bloom appears, with a flag numbered 1.
 2. Press `H` to hurry time. White birds fly to the bloom, turn rose and coral as they feed, and march off in parades.
 3. Wait a minute, and look at Ground 1 in the Feeding grounds panel. Its Flock and its Mated are each over a thousand, and its first chicks have fledged.
 4. Click that row. The birds that your bloom fed keep their colors, and all the others are dimmed.
